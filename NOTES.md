@@ -1,0 +1,19 @@
+# Notes
+
+## Open questions
+The spec is silent on these. Each says what the service does until the owner decides.
+
+1. **Which sequential test?** Kaplan-Markov on a ballot-by-ballot comparison, run once for each winner. README.md states it. Check that the law where it's used allows it.
+2. **What if an observer never reveals their piece?** The audit waits, and the official can only order a full count. Going on without the piece would let the last observer choose between two samples. The price is that one observer can force a full count.
+3. **How bad is "the worst case"?** A missing ballot counts as a two-vote overstatement for every winner, even if the scanner recorded it for a loser. Some tools count less there.
+4. **Does "compares the readings" mean two boards to a ballot?** It's taken to mean one board's reading against the scanner's record.
+5. **May an election be audited twice?** The service can't tell that two audits are of one election, so an official could start over to get another sample. A locked audit can't be deleted, and its observers keep their view of it.
+
+## Rules that must always hold
+1. A board never sees the scanner's record of a ballot before the round that drew it has closed.
+2. A ballot that can't be found counts as the worst case for every reported winner.
+3. The same seed and box list always give the same pull list.
+4. Nobody can steer the sample: the boxes, the records and the seals are fixed before any piece is revealed, and the seed takes every piece, exactly as it was sealed.
+5. An election is confirmed only when every winner passes the stated test. Otherwise the sample grows, or a full count is ordered.
+6. Only the board that was given a ballot can enter its reading, and nothing that a closed round found ever changes.
+7. Only the people of an audit can see it or act in it.
