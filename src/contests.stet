@@ -1,0 +1,24 @@
+// The contests of an election, with their reported results.
+import json { Json }
+import ./names { Name }
+
+pub const max_ballots = 5_000_000
+pub const max_contests = 50
+pub const max_candidates = 50
+
+pub type Votes = Int where 0 <= it <= max_ballots
+pub data Candidate { name: Name, votes: Votes }
+
+// The `seats` candidates with the most votes win, and a voter may mark that many.
+pub data Contest { name: Name, seats: Int = 1, candidates: List<Candidate> }
+  where 1 <= seats < candidates.size <= max_candidates,
+    "needs at least one seat, more candidates than seats, and at most 50 candidates"
+
+pub Contest is Json
+
+pub type Contests = List<Contest> where 1 <= it.size <= max_contests, "must have 1 to 50 contests"
+
+pub fn have_distinct_names(contests: [Contest]) -> Bool {
+  names.are_distinct(contests.map(contest => contest.name))
+    and contests.all(contest => names.are_distinct(contest.candidates.map(each => each.name)))
+}
