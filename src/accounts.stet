@@ -1,10 +1,12 @@
 // Signing up, logging in, and saying who may start audits. Accounts can't be deleted, since an
 // audit's record names the people who took part.
+import error
 import server/http { Anyone, NoLimit, Request, Response, SignedIn, Staff }
 import server/members
 import server/verbs { Verbs }
 import ./state { database }
 
+const member_role = 0
 const official_role = 1
 pub const admin_role = 2
 
@@ -13,6 +15,8 @@ pub type Official = verbs.HasRole<Text, official_role>
 
 pub fn add_routes(edit router: http.Router<Text>) {
   router.write("POST /logout", log_out)
+  router.write("PUT /officials/:name", add_official)
+  router.write("DELETE /officials/:name", remove_official)
 
   // These hash a password, so they get a longer time limit.
   router.with(members.slow, group => {
@@ -32,4 +36,21 @@ fn log_in(_: Anyone<NoLimit>, request: Request) -> Response {
 
 fn log_out(caller: SignedIn<Text>, request: Request) -> Response {
   members.log_out(request, caller, database)
+}
+
+fn add_official(admin: Staff<Text>, request: Request, name: Str) -> Response {
+  set_role(admin, request, name, official_role)
+}
+
+// They keep the audits that they've started, which nobody else could finish.
+fn remove_official(admin: Staff<Text>, request: Request, name: Str) -> Response {
+  set_role(admin, request, name, member_role)
+}
+
+fn set_role(admin: Staff<Text>, request: Request, name: Str, role: Int) -> Response {
+  database.write(request, admin, (_, tx) => {
+    member = error.found(tx.members.by_name(name))
+    members.set_role(edit tx, member.id, role, members.as_staff(admin), database)
+    http.empty(204)
+  })
 }
