@@ -22,3 +22,25 @@ pub fn have_distinct_names(contests: [Contest]) -> Bool {
   names.are_distinct(contests.map(contest => contest.name))
     and contests.all(contest => names.are_distinct(contest.candidates.map(each => each.name)))
 }
+
+// A candidate's position in their contest's list.
+pub type CandidateIndex = Int where 0 <= it < max_candidates
+
+// `margin` is the winner's lead in votes over the strongest loser. It's 0 for a tie.
+pub data Winner { candidate: CandidateIndex, margin: Votes }
+pub data Standings { winners: List<Winner>, losers: List<CandidateIndex> }
+
+// Who was reported to win. Of candidates who tie for the last seat, the first listed counts as
+// the winner, with a margin of 0.
+pub fn Contest.standings(self) -> Standings {
+  var ranking = List<CandidateIndex>()
+  for candidate in 0..@candidates.size { ranking.push(candidate) }
+  ranking.sort_by(candidate => -@candidates[candidate].votes)
+
+  runner_up = @candidates[ranking[@seats]]
+  winners = ranking[..@seats].map(candidate => {
+    Winner { candidate, margin: @candidates[candidate].votes - runner_up.votes }
+  })
+
+  Standings { winners, losers: copy ranking[@seats..] }
+}
