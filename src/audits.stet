@@ -1,22 +1,68 @@
 // The routes for an audit as a whole.
 import error
 import json { Json }
-import server/http { Created, Reply, Request, Response }
+import server/http { Created, Reply, Request, Response, SignedIn }
 import server/verbs { Verbs }
+import ./access
 import ./accounts { Official }
 import ./contests { Contests }
 import ./names { Name }
-import ./state { Audit, database }
+import ./paging { Page }
+import ./risk { DrawLimit, RiskLimit }
+import ./state { Audit, Person, Phase, Role, State, Terms, database }
 
 pub fn add_routes(edit router: http.Router<Text>) {
+  router.read("GET /audits", list)
+  router.read("GET /audits/:id", show)
+  router.write("DELETE /audits/:id", delete)
   router.with(http.Options { max_body: 2 << 20 }, group => group.write("POST /audits", create))
 }
 
-data NewAudit is Json { name: Name, contests: Contests }
-data AuditView is Json { id: Text, name: Text, contests: Contests }
+data Summary { id: Text, name: Text, phase: Phase, your_role: Role }
+data AuditList is Json { audits: List<Summary>, next: Text? }
 
-fn describe(id: Str, audit: Audit) -> AuditView {
-  AuditView { id, name: audit.name, contests: audit.contests }
+fn list(caller: SignedIn<Text>, request: Request, wanted: Page) -> AuditList {
+  database.read(request, state => {
+    places = state.people.all_with_key(it => it.member, caller.id)
+    page = places.page(wanted.from, wanted.limit, ((id, _), person) => {
+      audit = access.admit(state, caller.id, id, :see).audit(state)
+      Summary { id, name: audit.terms.name, phase: audit.phase, your_role: person.role }
+    })
+
+    AuditList { audits: page.items, next: page.next }
+  })
+}
+
+data AuditView is Json {
+  id: Text,
+  name: Text,
+  phase: Phase,
+  risk_limit_percent: Int,
+  max_draws: Int,
+  contests: Contests,
+}
+
+fn describe(state: State, viewer: access.Viewer) -> AuditView {
+  Audit { terms, phase } = viewer.audit(state)
+  AuditView {
+    id: viewer.audit_id,
+    name: terms.name,
+    phase,
+    risk_limit_percent: terms.risk_limit,
+    max_draws: terms.draw_limit,
+    contests: terms.contests,
+  }
+}
+
+fn show(caller: SignedIn<Text>, request: Request, id: Str) -> AuditView {
+  database.read(request, state => describe(state, access.admit(state, caller.id, id, :see)))
+}
+
+data NewAudit is Json {
+  name: Name,
+  risk_limit_percent: RiskLimit = 5,
+  max_draws: DrawLimit = risk.max_draws,
+  contests: Contests,
 }
 
 fn create(official: Official, request: Request, new: NewAudit) -> Response {
@@ -28,8 +74,27 @@ fn create(official: Official, request: Request, new: NewAudit) -> Response {
 
   database.write(request, official.caller, (state, tx) => {
     id = tx.new_id()
-    audit = Audit { name: new.name, contests: new.contests }
-    state.audits.insert(id, audit)
-    Created(describe(id, audit)).respond()
+    terms = Terms {
+      name: new.name,
+      risk_limit: new.risk_limit_percent,
+      draw_limit: new.max_draws,
+      contests: new.contests,
+    }
+
+    member = tx.members.get(tx.user_id) else panic("the caller is signed in")
+    state.audits.insert(id, Audit { terms, phase: :setup })
+    state.people.insert((id, tx.user_id), Person { name: member.name, role: :official })
+    Created(describe(state, access.admit(state, tx.user_id, id, :see))).respond()
+  })
+}
+
+// This is for a mistake in the terms. Once an audit is locked, it stays on the record.
+fn delete(caller: SignedIn<Text>, request: Request, id: Str) -> Response {
+  database.write(request, caller, (state, tx) => {
+    viewer = access.admit(state, tx.user_id, id, :manage)
+    _ = viewer.audit_in(state, :setup)
+    state.audits.remove(viewer.audit_id)
+    _ = state.people.remove_range(:under(viewer.audit_id))
+    http.empty(204)
   })
 }

@@ -1,5 +1,5 @@
 import server/scenarios { anonymous }
-import ./scenes { log_in, mayoral_race, sign_up, with_server }
+import ./scenes { appointed, refusal, log_in, mayoral_race, sign_up, with_server }
 
 with scenarios
 
@@ -20,6 +20,9 @@ test "an audit that makes no sense is refused" {
       (`"Ben"`, `" Ben"`),
       (`"Ben"`, `"B\nen"`),
       (`"Ben"`, `""`),
+      (`"contests"`, `"risk_limit_percent":0,"contests"`),
+      (`"contests"`, `"risk_limit_percent":100,"contests"`),
+      (`"contests"`, `"max_draws":0,"contests"`),
       (`60`, `-1`),
       (`60`, `5000001`),
       (`"Mayor"`, `"Mayor","seats":2`),
@@ -27,5 +30,26 @@ test "an audit that makes no sense is refused" {
     ] {
       expect root.post("/audits", mayoral_race.replace(good, bad)).status() == 400
     }
+  })
+}
+
+test "an audit is seen only by its people" {
+  with_server(() => {
+    (team, eve) = (appointed(), sign_up("eve"))
+    expect team.boards[0].get(team.path).int_at("risk_limit_percent") == 5
+    expect team.boards[0].get("/audits").text_at("audits.0.your_role") == "board"
+    expect eve.get(team.path).status() == 404
+    expect eve.get("/audits").int_at("audits.size") == 0
+  })
+}
+
+test "the official can delete an audit that's being set up" {
+  with_server(() => {
+    team = appointed()
+    expect refusal(team.observers[0].delete(team.path)) == "403 wrong_role"
+    expect team.phase() == "setup"
+    expect team.official.delete(team.path).status() == 204
+    expect team.official.get(team.path).status() == 404
+    expect team.boards[0].get("/audits").int_at("audits.size") == 0
   })
 }

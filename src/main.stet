@@ -11,11 +11,13 @@ import server/members
 import server/saved_state
 import ./accounts
 import ./audits
+import ./people
 import ./state { database }
 
 fn add_routes(edit router: http.Router<Text>) {
   accounts.add_routes(edit router)
   audits.add_routes(edit router)
+  people.add_routes(edit router)
   router.health("/healthz", () => true)
 }
 

@@ -1,4 +1,5 @@
 // Helpers for the tests that run the real server on a simulated network, disk and clock.
+import json
 import server/scenarios { Reply, TestClient, anonymous, as_user }
 import ./main
 
@@ -19,3 +20,36 @@ pub fn log_in(name: Str) -> TestClient {
 pub fn refusal(reply: Reply) -> Text { "{reply.status()} {reply.text_at("error")}" }
 
 pub const mayoral_race = `{"name":"Spring election","contests":[{"name":"Mayor","candidates":[{"name":"Ada","votes":140},{"name":"Ben","votes":60}]}]}`
+
+// An audit's path and its people, who are signed in.
+pub data Team {
+  path: Text,
+  official: TestClient,
+  observers: List<TestClient>,
+  boards: List<TestClient>,
+}
+
+pub fn Team.appoint(self, name: Str, role: Str) -> Reply {
+  @official.post("{@path}/people", json.object().put("name", name).put("role", role).finish())
+}
+
+// Starts an audit, with two observers and two boards.
+pub fn appointed(name: Str = "ann", terms: Str = mayoral_race) -> Team {
+  official = sign_up(name)
+  expect log_in("root").put("/officials/{name}", "").status() == 204
+  team = Team {
+    path: "/audits/{official.post("/audits", terms).text_at("id")}",
+    official,
+    observers: [sign_up("{name}_observer1"), sign_up("{name}_observer2")],
+    boards: [sign_up("{name}_board1"), sign_up("{name}_board2")],
+  }
+
+  for observer in team.observers {
+    expect team.appoint(observer.name, "observer").status() == 201
+  }
+
+  for board in team.boards { expect team.appoint(board.name, "board").status() == 201 }
+  team
+}
+
+pub fn Team.phase(self) -> Text { @official.get(@path).text_at("phase") }

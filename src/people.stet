@@ -1,0 +1,72 @@
+// The routes that appoint and dismiss an audit's observers and boards.
+import error
+import json { Json }
+import server/http { Created, Reply, Request, Response, SignedIn }
+import server/verbs { Verbs }
+import ./access
+import ./state { Person, Phase, Role, database }
+
+const max_people = 500
+
+pub fn add_routes(edit router: http.Router<Text>) {
+  router.read("GET /audits/:id/people", list)
+  router.write("POST /audits/:id/people", appoint)
+  router.write("DELETE /audits/:id/people/:name", dismiss)
+}
+
+data Appointment is Json { name: Text, role: Role }
+data PeopleView is Json { people: List<Appointment> }
+
+fn list(caller: SignedIn<Text>, request: Request, id: Str) -> PeopleView {
+  database.read(request, state => {
+    viewer = access.admit(state, caller.id, id, :see)
+    people = state.people.all().under(viewer.audit_id).values()
+    PeopleView {
+      people: people.map(person => Appointment { name: person.name, role: person.role }),
+    }
+  })
+}
+
+// Boards may join while the ballots are being read, but the observers are fixed by the lock.
+fn check_can_change(role: Role, phase: Phase) {
+  is_allowed = match role {
+    :official => fail error.conflict(
+      "an audit's only official is the one who started it",
+      code: "one_official",
+    )
+    :observer => phase == :setup
+    :board => not phase.is_over()
+  }
+
+  if not is_allowed { fail access.wrong_phase(phase) }
+}
+
+fn appoint(caller: SignedIn<Text>, request: Request, id: Str, new: Appointment) -> Response {
+  database.write(request, caller, (state, tx) => {
+    viewer = access.admit(state, tx.user_id, id, :manage)
+    check_can_change(new.role, viewer.audit(state).phase)
+    member = error.check_field("name", tx.members.by_name(new.name), "isn't anyone's name")
+    if state.people.has((viewer.audit_id, member.id)) {
+      fail error.conflict("they already have a role in this audit", code: "already_appointed")
+    }
+
+    if state.people.count_under(viewer.audit_id) >= max_people {
+      fail error.conflict("an audit has at most {max_people} people", code: "too_many_people")
+    }
+
+    state.people.insert((viewer.audit_id, member.id), Person { name: member.name, role: new.role })
+    Created(Appointment { name: member.name, role: new.role }).respond()
+  })
+}
+
+fn dismiss(caller: SignedIn<Text>, request: Request, id: Str, name: Str) -> Response {
+  database.write(request, caller, (state, tx) => {
+    viewer = access.admit(state, tx.user_id, id, :manage)
+    member = error.found(tx.members.by_name(name))
+    person = error.found(state.people.get((viewer.audit_id, member.id)))
+    audit = viewer.audit(state)
+    check_can_change(person.role, audit.phase)
+    state.people.remove((viewer.audit_id, member.id))
+    http.empty(204)
+  })
+}
