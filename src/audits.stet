@@ -94,6 +94,8 @@ fn delete(caller: SignedIn<Text>, request: Request, id: Str) -> Response {
     viewer = access.admit(state, tx.user_id, id, :manage)
     _ = viewer.audit_in(state, :setup)
     state.audits.remove(viewer.audit_id)
+    state.box_lists.remove(viewer.audit_id)
+    state.scans.keep_only(viewer.audit_id, [])
     _ = state.people.remove_range(:under(viewer.audit_id))
     http.empty(204)
   })

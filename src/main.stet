@@ -11,6 +11,7 @@ import server/members
 import server/saved_state
 import ./accounts
 import ./audits
+import ./boxes
 import ./people
 import ./state { database }
 
@@ -18,6 +19,7 @@ fn add_routes(edit router: http.Router<Text>) {
   accounts.add_routes(edit router)
   audits.add_routes(edit router)
   people.add_routes(edit router)
+  boxes.add_routes(edit router)
   router.health("/healthz", () => true)
 }
 

@@ -7,10 +7,10 @@ import ./names { Name }
 pub const max_boxes = 10_000
 pub const max_box_size = 10_000
 
-// A box's name is one part of a URL's path.
+// A box's name is one part of a URL's path, and the server refuses a part that could pass for "..".
 pub type BoxName = Name
-  where not it.has('/') and not it.has('\\') and it != "." and it != "..",
-    "can't have a slash, or be . or .."
+  where not it.has('/') and not it.has('\\') and not it.starts_with("."),
+    "can't have a slash, or begin with a dot"
 
 pub type BoxSize = Int where 1 <= it <= max_box_size
 pub data BallotBox { name: BoxName, ballots: BoxSize }

@@ -53,3 +53,30 @@ pub fn appointed(name: Str = "ann", terms: Str = mayoral_race) -> Team {
 }
 
 pub fn Team.phase(self) -> Text { @official.get(@path).text_at("phase") }
+
+pub const two_boxes = `{"boxes":[{"name":"east","ballots":100},{"name":"west","ballots":100}]}`
+pub const for_ada = `{"Mayor":["Ada"]}`
+pub const for_ben = `{"Mayor":["Ben"]}`
+
+// In each box, the scanner recorded 70 votes for Ada and then 30 for Ben.
+pub fn scanned_at(position: Int) -> Text {
+  if position <= 70 { for_ada } else { for_ben }
+}
+
+pub fn records_by(marks_at: fn(Int) -> Text) -> Text {
+  `{"ballots":[` + List.filled_by(100, at => marks_at(at + 1)).join(",") + `]}`
+}
+
+pub fn records() -> Text { records_by(scanned_at) }
+
+pub fn Team.load(self, box: Str, body: Str) -> Reply {
+  @official.put("{@path}/boxes/{box}/records", body)
+}
+
+// An audit that has its people, boxes and records.
+pub fn loaded(name: Str = "ann", terms: Str = mayoral_race) -> Team {
+  team = appointed(name, terms)
+  expect team.official.put("{team.path}/boxes", two_boxes).status() == 204
+  for box in ["east", "west"] { expect team.load(box, records()).status() == 204 }
+  team
+}

@@ -5,6 +5,8 @@ import server/store
 import ./contests { Contests }
 import ./names { Name }
 import ./risk { DrawLimit, RiskLimit }
+import ./sampling { BallotBox }
+import ./scans { Scans }
 
 // An audit goes through these in order, and ends in one of the last two.
 pub type Phase = setup | revealing | reading | confirmed | full_count
@@ -30,6 +32,8 @@ pub PersonIndexes is store.Indexes<(Text, Text), Person> {
 // Every key begins with an audit's id.
 pub type State {
   pub audits: store.Table<Text, Audit> = store.Table(),
+  pub box_lists: store.Table<Text, List<BallotBox>> = store.Table(),
+  pub scans: Scans = Scans(),
 
   // By member id.
   pub people: store.Table<(Text, Text), Person, store.InMemory, PersonIndexes> = store.Table(),
@@ -39,12 +43,19 @@ pub State is store.Tables
 
 pub const database = saved_state.Database<State>.new()
 
+// It's empty until the official has loaded one.
+pub fn State.box_list(self, audit_id: Str) -> List<BallotBox> { @box_lists.get(audit_id) else [] }
+
+fn State.is_in(self, audit_id: Str, phase: Phase) -> Bool {
+  @audits.read(audit_id, audit => audit.phase) == phase
+}
+
 pub State is saved_state.Stored {
   keeps_members = true
 
   fn rules(before: State, after: State, edit tx: Tx) {
     // A new table won't compile until it's listed here.
-    State { audits, people: _ } = after
+    State { audits, box_lists, scans, people: _ } = after
 
     terms_are_fixed = audits.all_changes(before.audits, (_, old_audit, new_audit) => {
       match (old_audit, new_audit) {
@@ -55,6 +66,12 @@ pub State is saved_state.Stored {
     })
 
     tx.guard_rule("an audit keeps its terms and only moves forward", terms_are_fixed)
+
+    loaded_in_setup = box_lists.all_changes(
+      before.box_lists,
+      (id, _, _) => before.is_in(id, :setup),
+    ) and scans.all_changed_audits(before.scans, id => before.is_in(id, :setup))
+    tx.guard_rule("boxes and records don't change after the lock", loaded_in_setup)
   }
 }
 

@@ -1,0 +1,105 @@
+// The routes that load the list of boxes, and the scanner's records for each.
+import error
+import json { Json }
+import server/http { Later, Request, Response, SignedIn }
+import server/verbs { Verbs }
+import ./access
+import ./contests { max_ballots }
+import ./named_marks { NamedMarks }
+import ./names
+import ./sampling { Boxes }
+import ./scans { BoxScan }
+import ./state { database }
+
+const box_list_limits = http.Options { max_body: 16 << 20, cpu: 5s }
+const record_limits = http.Options { max_body: 32 << 20, cpu: 5s, memory: 1 << 30 }
+
+pub fn add_routes(edit router: http.Router<Text>) {
+  router.read("GET /audits/:id/boxes", list)
+  router.with(box_list_limits, group => group.write("PUT /audits/:id/boxes", load_list))
+  router.with(record_limits, group => {
+    group.read("GET /audits/:id/boxes/:box/records", show_records)
+    group.write("PUT /audits/:id/boxes/:box/records", load_records)
+  })
+}
+
+data BoxView { name: Text, ballots: Int, has_records: Bool }
+data BoxListView is Json { ballots: Int, boxes: List<BoxView> }
+
+fn list(caller: SignedIn<Text>, request: Request, id: Str) -> BoxListView {
+  database.read(request, state => {
+    viewer = access.admit(state, caller.id, id, :see)
+    listed = state.box_list(viewer.audit_id)
+    views = listed.map(box => {
+      has_records = state.scans.has_box(viewer.audit_id, box.name)
+      BoxView { name: box.name, ballots: box.ballots, has_records }
+    })
+
+    BoxListView { ballots: sampling.ballot_count(listed), boxes: views }
+  })
+}
+
+data BoxList is Json { boxes: Boxes }
+
+// This and `load_records` check the caller before they parse the body, which may be large.
+fn load_list(caller: SignedIn<Text>, request: Request, id: Str, body: Later<BoxList>) -> Response {
+  _ = access.admit(database.state(), caller.id, id, :manage)
+
+  // allow(mass-assignment): the official gives all that there is to a box.
+  listed = body.read().boxes
+  error.check(
+    names.are_distinct(listed.map(box => box.name)),
+    "two boxes have the same name",
+    code: "duplicate_name",
+  )
+  error.check(
+    sampling.ballot_count(listed) <= max_ballots,
+    "an audit has at most {max_ballots} ballots",
+    code: "too_many_ballots",
+  )
+
+  database.write(request, caller, (state, tx) => {
+    viewer = access.admit(state, tx.user_id, id, :manage)
+    _ = viewer.audit_in(state, :setup)
+    state.scans.keep_only(viewer.audit_id, listed)
+    state.box_lists.put(viewer.audit_id, listed)
+    http.empty(204)
+  })
+}
+
+data Records is Json { ballots: List<NamedMarks> }
+
+fn show_records(caller: SignedIn<Text>, request: Request, id: Str, box: Str) -> Records {
+  database.read(request, state => {
+    viewer = access.admit(state, caller.id, id, :manage)
+    on_ballot = viewer.audit(state).terms.contests
+    records = error.found(state.scans.box_records(viewer, box))
+    Records { ballots: records.map(marks => named_marks.describe(marks, on_ballot)) }
+  })
+}
+
+fn load_records(
+  caller: SignedIn<Text>,
+  request: Request,
+  id: Str,
+  box: Str,
+  body: Later<Records>,
+) -> Response {
+  // An audit's contests never change, so it's safe to read them ahead of the write.
+  on_ballot = database.read(request, state => {
+    access.admit(state, caller.id, id, :manage).audit(state).terms.contests
+  })
+
+  sent = body.read().ballots
+  records = List.filled_by(sent.size, at => named_marks.parse(sent[at], on_ballot, "ballots[{at}]"))
+  scan = BoxScan(records, on_ballot)
+
+  database.write(request, caller, (state, tx) => {
+    viewer = access.admit(state, tx.user_id, id, :manage)
+    _ = viewer.audit_in(state, :setup)
+    listed = state.box_list(viewer.audit_id)
+    at = error.found(listed.find_where(each => each.name == box))
+    state.scans.put(viewer.audit_id, listed[at], scan)
+    http.empty(204)
+  })
+}

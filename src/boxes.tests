@@ -1,0 +1,77 @@
+import server/scenarios
+import ./scenes { appointed, loaded, refusal, with_server }
+
+with scenarios
+
+test "only the official can load records, or read them back" {
+  with_server(() => {
+    team = loaded()
+    path = "{team.path}/boxes/east/records"
+    expect team.official.get(path).body == scenes.records()
+    for other in [team.boards[0], team.observers[0]] {
+      expect refusal(other.get(path)) == "403 wrong_role"
+      expect refusal(other.put(path, scenes.records())) == "403 wrong_role"
+      expect refusal(other.put("{team.path}/boxes", scenes.two_boxes)) == "403 wrong_role"
+      expect other.get("{team.path}/boxes").int_at("ballots") == 200
+    }
+  })
+}
+
+test "a new box list keeps only the records that still fit it" {
+  with_server(() => {
+    team = loaded()
+    resized = `{"boxes":[{"name":"east","ballots":100},{"name":"west","ballots":99}]}`
+    expect team.official.put("{team.path}/boxes", resized).status() == 204
+    shown = team.official.get("{team.path}/boxes")
+    expect shown.json_at("boxes.0.has_records") == "true"
+    expect shown.json_at("boxes.1.has_records") == "false"
+
+    expect team.official.put("{team.path}/boxes", resized.replace("east", "north")).status() == 204
+    expect team.official.get("{team.path}/boxes/east/records").status() == 404
+  })
+}
+
+test "a box list that makes no sense is refused" {
+  with_server(() => {
+    team = appointed()
+    too_many = List.filled_by(501, at => sampling.BallotBox { name: "{at}", ballots: 10_000 })
+    for body in [
+      scenes.two_boxes.replace("west", "EAST"),
+      scenes.two_boxes.replace("west", "a/b"),
+      scenes.two_boxes.replace("west", ".."),
+      scenes.two_boxes.replace("west", "..;"),
+      scenes.two_boxes.replace("100", "0"),
+      json.object().put("boxes", too_many).finish(),
+      `{"boxes":[]}`,
+    ] {
+      expect team.official.put("{team.path}/boxes", body).status() == 400
+    }
+  })
+}
+
+test "a box with an odd name can still be loaded" {
+  with_server(() => {
+    team = appointed()
+    for name in [
+      "Ward 3 #2?", "100%", "%2F", "Åre", "a;b", "%2e%2e", "a%2F..", ";a", "a..", "a+b",
+    ] {
+      listed = scenes.two_boxes.replace("west", name)
+      expect team.official.put("{team.path}/boxes", listed).status() == 204
+      expect team.load(name.percent_encode(), scenes.records()).status() == 204
+    }
+  })
+}
+
+test "records have to fit their box and the contests" {
+  with_server(() => {
+    team = loaded()
+    expect team.load("north", scenes.records()).status() == 404
+    expect refusal(team.load("east", `{"ballots":[{}]}`)) == "409 wrong_count"
+    for bad in [`{"Judge":[]}`, `{"Mayor":["Cy"]}`, `{"Mayor":["Ada","Ada"]}`] {
+      reply = team.load("east", `{"ballots":[{},` + bad + `]}`)
+      expect refusal(reply) == "400 bad_marks" and reply.text_at("field") == "ballots[1]"
+    }
+
+    expect team.load("east", `{"ballots":[{"Mayor":["Ada"],"Mayor":["Ben"]}]}`).status() == 400
+  })
+}

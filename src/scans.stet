@@ -1,0 +1,71 @@
+// The scanner's records. Their table is private, so the functions here are the only ways to learn
+// anything of them. Keep it that way, since it's what keeps the boards blind.
+import error
+import server/store
+import ./access { Viewer }
+import ./ballots { Marks }
+import ./contests { Contest }
+import ./sampling { BallotBox }
+
+// The votes for each candidate, by contest.
+pub type Totals = List<List<Int>>
+
+// One box's records, in the order of its ballots. It keeps their totals, so that locking an audit
+// doesn't have to go through millions of records.
+pub type BoxScan { records: List<Marks>, totals: Totals }
+pub BoxScan is store.Row
+
+pub fn BoxScan.new(take records: List<Marks>, on_ballot: [Contest]) -> BoxScan {
+  totals = List.filled_by(on_ballot.size, at => {
+    contest = on_ballot[at]
+    List.filled_by(contest.candidates.size, candidate => {
+      records.sum(marks => ballots.vote_for(candidate, marks[at], contest.seats))
+    })
+  })
+
+  BoxScan { records, totals }
+}
+
+// The keys are an audit's id and a box's name.
+pub type Scans { boxes: store.Table<(Text, Text), BoxScan> = store.Table() }
+pub Scans is store.Tables
+
+pub fn Scans.new() -> Scans { Scans {} }
+
+// ## Changing records
+
+pub fn Scans.put(edit self, audit_id: Str, box: BallotBox, take scan: BoxScan) {
+  if scan.records.size != box.ballots {
+    fail error.conflict(
+      "the box has {box.ballots} ballots, but there are {scan.records.size} records",
+      code: "wrong_count",
+    )
+  }
+
+  @boxes.put((audit_id, box.name), scan)
+}
+
+// Removes the records of every box that isn't listed with the same number of ballots.
+pub fn Scans.keep_only(edit self, audit_id: Str, listed: [BallotBox]) {
+  sizes = Map.of(listed, box => (box.name, box.ballots))
+  for key in @boxes.keys_in(:under(audit_id)) {
+    if @boxes.read(key, scan => scan.records.size) != sizes.get(key.1) { @boxes.remove(key) }
+  }
+}
+
+// Whether every audit whose records have changed since `before` passes a test.
+pub inline fn Scans.all_changed_audits(self, before: Scans, test_id: fn(Str) -> Bool) -> Bool {
+  @boxes.all_changes(before.boxes, ((audit_id, _), _, _) => test_id(audit_id))
+}
+
+// ## Reading records
+
+pub fn Scans.has_box(self, audit_id: Str, box: Str) -> Bool { @boxes.has((audit_id, box)) }
+
+// Only the official, who loaded them, may read a whole box's records.
+pub fn Scans.box_records(self, viewer: Viewer, box: Str) -> List<Marks>? {
+  claim if result is not none { viewer.role == :official }
+
+  if viewer.role != :official { return none }
+  @boxes.read((viewer.audit_id, box), scan => scan.records)
+}
