@@ -96,6 +96,7 @@ fn delete(caller: SignedIn<Text>, request: Request, id: Str) -> Response {
     state.audits.remove(viewer.audit_id)
     state.box_lists.remove(viewer.audit_id)
     state.scans.keep_only(viewer.audit_id, [])
+    _ = state.contributions.remove_range(:under(viewer.audit_id))
     _ = state.people.remove_range(:under(viewer.audit_id))
     http.empty(204)
   })

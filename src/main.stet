@@ -12,6 +12,7 @@ import server/saved_state
 import ./accounts
 import ./audits
 import ./boxes
+import ./ceremony
 import ./people
 import ./state { database }
 
@@ -20,6 +21,7 @@ fn add_routes(edit router: http.Router<Text>) {
   audits.add_routes(edit router)
   people.add_routes(edit router)
   boxes.add_routes(edit router)
+  ceremony.add_routes(edit router)
   router.health("/healthz", () => true)
 }
 

@@ -67,6 +67,12 @@ fn dismiss(caller: SignedIn<Text>, request: Request, id: Str, name: Str) -> Resp
     audit = viewer.audit(state)
     check_can_change(person.role, audit.phase)
     state.people.remove((viewer.audit_id, member.id))
+    if audit.phase == :setup {
+      state.contributions.remove((viewer.audit_id, member.id))
+    } else if state.people_in(viewer.audit_id, :board).is_empty() {
+      fail error.conflict("appoint another board before dismissing the last", code: "needs_board")
+    }
+
     http.empty(204)
   })
 }

@@ -69,3 +69,17 @@ pub fn Scans.box_records(self, viewer: Viewer, box: Str) -> List<Marks>? {
   if viewer.role != :official { return none }
   @boxes.read((viewer.audit_id, box), scan => scan.records)
 }
+
+// The votes for each candidate over all the boxes, in the contest at position `at`. They're only
+// for the official, since anyone who watched them grow would learn each box's.
+pub fn Scans.totals(self, viewer: Viewer, at: Int, contest: Contest) -> List<Int> {
+  require viewer.role == :official
+
+  var totals = List.filled(contest.candidates.size, 0)
+  for key in @boxes.keys_in(:under(viewer.audit_id)) {
+    in_box = @boxes.read(key, scan => scan.totals[at]) else panic("its key was just listed")
+    for candidate, votes in in_box { totals[candidate] += votes }
+  }
+
+  totals
+}

@@ -2,6 +2,7 @@
 import json
 import server/scenarios { Reply, TestClient, anonymous, as_user }
 import ./main
+import ./seeds
 
 pub fn with_server(scene: fn()) {
   scenarios.run(main.main, settings: ["ADMIN_NAME=root", "ADMIN_PASSWORD=root password"], scene)
@@ -79,4 +80,28 @@ pub fn loaded(name: Str = "ann", terms: Str = mayoral_race) -> Team {
   expect team.official.put("{team.path}/boxes", two_boxes).status() == 204
   for box in ["east", "west"] { expect team.load(box, records()).status() == 204 }
   team
+}
+
+pub fn Team.dismiss(self, name: Str) -> Reply { @official.delete("{@path}/people/{name}") }
+
+pub const pieces: List<Text> = ["apple", "pear"]
+
+pub fn seal_of(piece: Str) -> Text { json.object().put("seal", seeds.hash(piece)).finish() }
+
+pub fn Team.seal(self, observer: Int, piece: Str) -> Reply {
+  @observers[observer].put("{@path}/seal", seal_of(piece))
+}
+
+pub fn Team.lock(self) -> Reply { @official.post("{@path}/lock", "") }
+
+// An audit that's waiting for its observers to reveal `pieces`.
+pub fn locked(name: Str = "ann", terms: Str = mayoral_race) -> Team {
+  team = loaded(name, terms)
+  team.seal_and_lock()
+  team
+}
+
+pub fn Team.seal_and_lock(self) {
+  for observer, piece in pieces { expect @seal(observer, piece).status() == 204 }
+  expect @lock().status() == 204
 }

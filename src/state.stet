@@ -7,6 +7,7 @@ import ./names { Name }
 import ./risk { DrawLimit, RiskLimit }
 import ./sampling { BallotBox }
 import ./scans { Scans }
+import ./seeds { Contribution }
 
 // An audit goes through these in order, and ends in one of the last two.
 pub type Phase = setup | revealing | reading | confirmed | full_count
@@ -37,6 +38,7 @@ pub type State {
 
   // By member id.
   pub people: store.Table<(Text, Text), Person, store.InMemory, PersonIndexes> = store.Table(),
+  pub contributions: store.Table<(Text, Text), Contribution> = store.Table(),
 }
 
 pub State is store.Tables
@@ -45,6 +47,22 @@ pub const database = saved_state.Database<State>.new()
 
 // It's empty until the official has loaded one.
 pub fn State.box_list(self, audit_id: Str) -> List<BallotBox> { @box_lists.get(audit_id) else [] }
+
+// The people who have a role, with their member ids, in the order of their names.
+pub fn State.people_in(self, audit_id: Str, role: Role) -> List<(Text, Person)> {
+  everyone = @people.all().under(audit_id).to_list().map((((_, id), person)) => (id, person))
+  everyone.filter(((_, person)) => person.role == role).sorted_by(entry => entry.1.name[..])
+}
+
+pub fn State.seed(self, audit_id: Str) -> Text? {
+  seeds.seed_from(@contributions.all().under(audit_id).values())
+}
+
+pub fn State.set_phase(edit self, audit_id: Str, phase: Phase) {
+  if not @audits.update(audit_id, audit => { audit.phase = phase }) {
+    panic("there's no such audit")
+  }
+}
 
 fn State.is_in(self, audit_id: Str, phase: Phase) -> Bool {
   @audits.read(audit_id, audit => audit.phase) == phase
@@ -55,7 +73,7 @@ pub State is saved_state.Stored {
 
   fn rules(before: State, after: State, edit tx: Tx) {
     // A new table won't compile until it's listed here.
-    State { audits, box_lists, scans, people: _ } = after
+    State { audits, box_lists, scans, people, contributions } = after
 
     terms_are_fixed = audits.all_changes(before.audits, (_, old_audit, new_audit) => {
       match (old_audit, new_audit) {
@@ -72,6 +90,22 @@ pub State is saved_state.Stored {
       (id, _, _) => before.is_in(id, :setup),
     ) and scans.all_changed_audits(before.scans, id => before.is_in(id, :setup))
     tx.guard_rule("boxes and records don't change after the lock", loaded_in_setup)
+
+    observers_are_fixed = people.all_changes(before.people, ((id, _), was, now) => {
+      (was?.role != :observer and now?.role != :observer) or before.is_in(id, :setup)
+    })
+
+    tx.guard_rule("observers don't change after the lock", observers_are_fixed)
+
+    seals_are_kept = contributions.all_changes(before.contributions, ((id, _), was, now) => {
+      if before.is_in(id, :setup) {
+        now?.piece is none
+      } else {
+        was?.seal == now?.seal and was?.piece is none
+      }
+    })
+
+    tx.guard_rule("a piece is sealed before the lock, and revealed once after it", seals_are_kept)
   }
 }
 

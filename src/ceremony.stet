@@ -1,0 +1,101 @@
+// The routes that make the seed. Each observer seals a piece, the official locks the audit, and
+// then the observers reveal their pieces.
+import error
+import json { Json }
+import server/http { Request, Response, SignedIn }
+import server/verbs { Verbs }
+import ./access { Viewer }
+import ./seeds { Contribution, Seal }
+import ./state { State, database }
+
+// One observer alone would know the seed in advance.
+const min_observers = 2
+
+pub fn add_routes(edit router: http.Router<Text>) {
+  router.read("GET /audits/:id/seed", show)
+  router.write("PUT /audits/:id/seal", seal_piece)
+  router.with(http.Options { cpu: 5s }, group => { group.write("POST /audits/:id/lock", lock) })
+}
+
+data ObserverView { name: Text, seal: Text?, piece: Text? }
+data SeedView is Json { observers: List<ObserverView>, seed: Text? }
+
+fn show(caller: SignedIn<Text>, request: Request, id: Str) -> SeedView {
+  database.read(request, state => {
+    viewer = access.admit(state, caller.id, id, :see)
+    observers = state.people_in(viewer.audit_id, :observer).map(((member_id, person)) => {
+      given = state.contributions.get((viewer.audit_id, member_id))
+      ObserverView { name: person.name, seal: given?.seal, piece: given?.piece }
+    })
+
+    SeedView { observers, seed: state.seed(viewer.audit_id) }
+  })
+}
+
+data NewSeal is Json { seal: Seal }
+
+fn seal_piece(caller: SignedIn<Text>, request: Request, id: Str, new: NewSeal) -> Response {
+  database.write(request, caller, (state, tx) => {
+    viewer = access.admit(state, tx.user_id, id, :contribute)
+    _ = viewer.audit_in(state, :setup)
+    for row in state.contributions.all().under(viewer.audit_id) {
+      if row.key().1 != viewer.id and row.value().seal == new.seal {
+        fail error.conflict("another observer has sent that seal", code: "duplicate_seal")
+      }
+    }
+
+    state.contributions.put((viewer.audit_id, viewer.id), Contribution { seal: new.seal })
+    http.empty(204)
+  })
+}
+
+fn lock(caller: SignedIn<Text>, request: Request, id: Str) -> Response {
+  database.write(request, caller, (state, tx) => {
+    viewer = access.admit(state, tx.user_id, id, :manage)
+    _ = viewer.audit_in(state, :setup)
+    check_records(state, viewer)
+    check_people(state, viewer.audit_id)
+    state.set_phase(viewer.audit_id, :revealing)
+    http.empty(204)
+  })
+}
+
+// The audit compares paper with records. That says nothing about the reported results unless the
+// records add up to them.
+fn check_records(state: State, viewer: Viewer) {
+  listed = state.box_list(viewer.audit_id)
+  if listed.is_empty() {
+    fail error.conflict("there's no list of boxes yet", code: "no_boxes")
+  }
+
+  if not listed.all(box => state.scans.has_box(viewer.audit_id, box.name)) {
+    fail error.conflict("some boxes have no records yet", code: "records_missing")
+  }
+
+  for at, contest in viewer.audit(state).terms.contests {
+    totals = state.scans.totals(viewer, at, contest)
+    for index, candidate in contest.candidates {
+      if totals[index] == candidate.votes { continue }
+      mismatch = error.conflict(
+        "is {candidate.votes}, but the records add up to {totals[index]}",
+        code: "totals_differ",
+      )
+      fail error.with_field(mismatch, "contests[{at}].candidates[{index}].votes")
+    }
+  }
+}
+
+fn check_people(state: State, audit_id: Str) {
+  if state.people_in(audit_id, :board).is_empty() {
+    fail error.conflict("an audit needs a board", code: "needs_board")
+  }
+
+  observers = state.people_in(audit_id, :observer)
+  if observers.size < min_observers {
+    fail error.conflict("an audit needs {min_observers} observers", code: "needs_observers")
+  }
+
+  if not observers.all(((member_id, _)) => state.contributions.has((audit_id, member_id))) {
+    fail error.conflict("some observers haven't sealed a piece yet", code: "seals_missing")
+  }
+}

@@ -1,0 +1,78 @@
+import server/scenarios
+import ./scenes { appointed, loaded, locked, refusal, with_server }
+
+with scenarios
+
+test "an audit can't be locked until every box has its records" {
+  with_server(() => {
+    team = appointed()
+    expect refusal(team.lock()) == "409 no_boxes"
+    _ = team.official.put("{team.path}/boxes", scenes.two_boxes)
+    _ = team.load("east", scenes.records())
+    expect refusal(team.lock()) == "409 records_missing"
+  })
+}
+
+test "the records have to add up to the reported results, and an overvote adds nothing" {
+  with_server(() => {
+    team = loaded()
+    overvoted = scenes.records_by(position => {
+      if position == 1 { `{"Mayor":["Ada","Ben"]}` } else { scenes.scanned_at(position) }
+    })
+
+    _ = team.load("west", overvoted)
+    reply = team.lock()
+    expect refusal(reply) == "409 totals_differ" and reply.contains("add up to 139")
+    expect reply.text_at("field") == "contests[0].candidates[0].votes"
+  })
+}
+
+test "a lock needs a board, two observers and a seal from each" {
+  with_server(() => {
+    team = loaded()
+    expect team.seal(0, "apple").status() == 204
+    expect refusal(team.lock()) == "409 seals_missing"
+    _ = team.dismiss("ann_observer2")
+    expect refusal(team.lock()) == "409 needs_observers"
+    for board in team.boards { _ = team.dismiss(board.name) }
+    expect refusal(team.lock()) == "409 needs_board"
+  })
+}
+
+test "a seal is an observer's own, and goes when they're dismissed" {
+  with_server(() => {
+    team = loaded()
+    expect team.seal(0, "apple").status() == 204 and team.seal(0, "apple").status() == 204
+    expect refusal(team.seal(1, "apple")) == "409 duplicate_seal"
+    expect team.observers[1].put("{team.path}/seal", `{"seal":"pear"}`).status() == 400
+    expect refusal(team.official.put("{team.path}/seal", scenes.seal_of("fig"))) == "403 wrong_role"
+    _ = team.dismiss("ann_observer1")
+    expect team.seal(1, "apple").status() == 204
+  })
+}
+
+test "the lock fixes all that could steer the sample" {
+  with_server(() => {
+    team = locked()
+    _ = scenes.sign_up("eve")
+    for reply in [
+      team.official.put("{team.path}/boxes", scenes.two_boxes),
+      team.load("east", scenes.records()),
+      team.seal(0, "fig"),
+      team.appoint("eve", "observer"),
+      team.dismiss("ann_observer1"),
+      team.official.delete(team.path),
+      team.lock(),
+    ] {
+      expect refusal(reply) == "409 wrong_phase"
+    }
+  })
+}
+
+test "a locked audit keeps at least one board" {
+  with_server(() => {
+    team = locked()
+    expect team.dismiss("ann_board1").status() == 204
+    expect refusal(team.dismiss("ann_board2")) == "409 needs_board"
+  })
+}
