@@ -1,6 +1,6 @@
 // Who may do what in an audit. A handler gets an audit's id only from a Viewer.
 import error
-import ./state { Audit, Phase, Role, State }
+import ./state { Audit, Phase, Pull, Role, State }
 
 pub type Action = see | manage | contribute | read_ballots
 
@@ -13,7 +13,12 @@ table may(role: Role, action: Action) -> Bool {
 }
 
 // Someone who has been let into an audit.
-pub check Viewer { pub readonly audit_id: Text, pub readonly id: Text, pub readonly role: Role }
+pub check Viewer {
+  pub readonly audit_id: Text,
+  pub readonly id: Text,
+  pub readonly name: Text,
+  pub readonly role: Role,
+}
 
 // Someone who isn't in the audit gets 404, as if it didn't exist.
 pub fn admit(state: State, member_id: Str, audit_id: Str, action: Action) -> Viewer {
@@ -22,7 +27,9 @@ pub fn admit(state: State, member_id: Str, audit_id: Str, action: Action) -> Vie
   claim if succeeds {
     result.audit_id == audit_id
       and result.id == member_id
-      and state.people.get((audit_id, member_id))?.role == result.role
+      and state.people.get((audit_id, member_id)) is some(known)
+      and known.name == result.name
+      and known.role == result.role
   }
 
   person = error.found(state.people.get((audit_id, member_id)))
@@ -30,8 +37,12 @@ pub fn admit(state: State, member_id: Str, audit_id: Str, action: Action) -> Vie
     fail error.forbidden("an audit's {person.role} can't do that", code: "wrong_role")
   }
 
-  Viewer { audit_id, id: member_id, role: person.role }
+  Viewer { audit_id, id: member_id, name: person.name, role: person.role }
 }
+
+pub fn Viewer.was_given(self, pull: Pull) -> Bool { @role == :board and pull.board == @name }
+
+pub fn Viewer.may_list(self, pull: Pull) -> Bool { @role != :board or @was_given(pull) }
 
 pub fn Viewer.audit(self, state: State) -> Audit {
   state.audits.get(@audit_id) else panic("an audit's people are removed with it")

@@ -5,6 +5,7 @@ import json { Json }
 import server/http { Request, Response, SignedIn }
 import server/verbs { Verbs }
 import ./access { Viewer }
+import ./progress
 import ./seeds { Contribution, Seal }
 import ./state { State, database }
 
@@ -14,7 +15,10 @@ const min_observers = 2
 pub fn add_routes(edit router: http.Router<Text>) {
   router.read("GET /audits/:id/seed", show)
   router.write("PUT /audits/:id/seal", seal_piece)
-  router.with(http.Options { cpu: 5s }, group => { group.write("POST /audits/:id/lock", lock) })
+  router.with(http.Options { cpu: 5s }, group => {
+    group.write("POST /audits/:id/lock", lock)
+    group.write("POST /audits/:id/reveal", reveal_piece)
+  })
 }
 
 data ObserverView { name: Text, seal: Text?, piece: Text? }
@@ -98,4 +102,27 @@ fn check_people(state: State, audit_id: Str) {
   if not observers.all(((member_id, _)) => state.contributions.has((audit_id, member_id))) {
     fail error.conflict("some observers haven't sealed a piece yet", code: "seals_missing")
   }
+}
+
+data Revelation is Json { piece: Text }
+
+// The last piece opens the first round in the same change, so nobody gets to decide whether to go
+// on with the seed that it makes.
+fn reveal_piece(caller: SignedIn<Text>, request: Request, id: Str, sent: Revelation) -> Response {
+  database.write(request, caller, (state, tx) => {
+    viewer = access.admit(state, tx.user_id, id, :contribute)
+    audit = viewer.audit_in(state, :revealing)
+    seal = state.contributions.get((viewer.audit_id, viewer.id))?.seal
+      else panic("a locked audit has every observer's seal")
+    if seeds.hash(sent.piece) != seal {
+      fail error.conflict("that isn't the piece that you sealed", code: "wrong_piece")
+    }
+
+    state.contributions.put((viewer.audit_id, viewer.id), Contribution { seal, piece: sent.piece })
+    if state.seed(viewer.audit_id) is not none {
+      progress.begin(edit state, viewer.audit_id, audit.terms, tx.now)
+    }
+
+    http.empty(204)
+  })
 }

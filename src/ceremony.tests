@@ -1,3 +1,4 @@
+import tasks
 import server/scenarios
 import ./scenes { appointed, loaded, locked, refusal, with_server }
 
@@ -74,5 +75,42 @@ test "a locked audit keeps at least one board" {
     team = locked()
     expect team.dismiss("ann_board1").status() == 204
     expect refusal(team.dismiss("ann_board2")) == "409 needs_board"
+  })
+}
+
+test "a piece can't be revealed before the lock" {
+  with_server(() => {
+    team = loaded()
+    _ = team.seal(0, "apple")
+    expect refusal(team.reveal_piece(0, "apple")) == "409 wrong_phase"
+    expect not team.official.get("{team.path}/seed").contains("apple")
+  })
+}
+
+test "there's no seed until every piece is revealed as it was sealed" {
+  with_server(() => {
+    team = locked()
+    expect team.reveal_piece(1, "pear").status() == 204
+    expect team.reveal_piece(1, "pear").status() == 204
+    expect refusal(team.reveal_piece(0, "pear")) == "409 wrong_piece"
+    expect team.phase() == "revealing"
+    expect not team.official.get("{team.path}/seed").body.contains(`"seed"`)
+
+    expect team.reveal_piece(0, "apple").status() == 204
+    expect team.phase() == "reading"
+    expect team.boards[0].get("{team.path}/seed").text_at("seed") == seeds.hash("apple\npear")
+  })
+}
+
+test "observers who reveal at the same time open one round" {
+  with_server(() => {
+    team = locked()
+    statuses = simulate(
+      only: [],
+      () => tasks.map_index(2, at => team.reveal_piece(at, scenes.pieces[at]).status()),
+    )
+    expect statuses == [204, 204]
+    expect team.pulls(team.official, 1).sum(pull => pull.draws.size) == 15
+    expect team.official.get("{team.path}/rounds/2/pulls").status() == 404
   })
 }

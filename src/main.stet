@@ -14,6 +14,7 @@ import ./audits
 import ./boxes
 import ./ceremony
 import ./people
+import ./pulls
 import ./state { database }
 
 fn add_routes(edit router: http.Router<Text>) {
@@ -22,6 +23,7 @@ fn add_routes(edit router: http.Router<Text>) {
   people.add_routes(edit router)
   boxes.add_routes(edit router)
   ceremony.add_routes(edit router)
+  pulls.add_routes(edit router)
   router.health("/healthz", () => true)
 }
 

@@ -2,6 +2,7 @@
 import json
 import server/scenarios { Reply, TestClient, anonymous, as_user }
 import ./main
+import ./pulls { PullList, PullView }
 import ./seeds
 
 pub fn with_server(scene: fn()) {
@@ -104,4 +105,34 @@ pub fn locked(name: Str = "ann", terms: Str = mayoral_race) -> Team {
 pub fn Team.seal_and_lock(self) {
   for observer, piece in pieces { expect @seal(observer, piece).status() == 204 }
   expect @lock().status() == 204
+}
+
+pub fn Team.reveal_piece(self, observer: Int, piece: Str) -> Reply {
+  @observers[observer].post("{@path}/reveal", json.object().put("piece", piece).finish())
+}
+
+pub fn Team.reveal_all(self) {
+  for observer, piece in pieces { expect @reveal_piece(observer, piece).status() == 204 }
+}
+
+// An audit whose first round is open.
+pub fn drawn(name: Str = "ann", terms: Str = mayoral_race) -> Team {
+  team = locked(name, terms)
+  team.reveal_all()
+  team
+}
+
+// The whole pull list that someone gets, fetched in small pages.
+pub fn Team.pulls(self, person: TestClient, round: Int) -> List<PullView> {
+  var found = List<PullView>(), cursor = ""
+  loop {
+    page = json.decode<PullList>(
+      person.get("{@path}/rounds/{round}/pulls?limit=10&from={cursor}").body
+    ) catch _ {
+      panic("that isn't a pull list")
+    }
+
+    found += page.pulls
+    cursor = page.next else return found
+  }
 }

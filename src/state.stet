@@ -4,7 +4,7 @@ import server/saved_state { Tx }
 import server/store
 import ./contests { Contests }
 import ./names { Name }
-import ./risk { DrawLimit, RiskLimit }
+import ./risk { DrawLimit, Draws, RiskLimit }
 import ./sampling { BallotBox }
 import ./scans { Scans }
 import ./seeds { Contribution }
@@ -30,6 +30,12 @@ pub PersonIndexes is store.Indexes<(Text, Text), Person> {
   fn add_keys(edit self, key: (Text, Text), _person: Person) { @member.add(key.1) }
 }
 
+// `sample_size` counts the draws of this round and all the earlier ones.
+pub data Round { sample_size: Draws, opened_at: Moment }
+
+// A ballot in the sample. `round` is the first that drew it, and `board` is a Person's name.
+pub data Pull { round: Int, draws: List<Int>, board: Text }
+
 // Every key begins with an audit's id.
 pub type State {
   pub audits: store.Table<Text, Audit> = store.Table(),
@@ -39,6 +45,12 @@ pub type State {
   // By member id.
   pub people: store.Table<(Text, Text), Person, store.InMemory, PersonIndexes> = store.Table(),
   pub contributions: store.Table<(Text, Text), Contribution> = store.Table(),
+
+  // By the round's number, from 1.
+  pub rounds: store.Table<(Text, Int), Round> = store.Table(),
+
+  // By box and position.
+  pub pulls: store.Table<(Text, Text, Int), Pull> = store.Table(),
 }
 
 pub State is store.Tables
@@ -52,6 +64,10 @@ pub fn State.box_list(self, audit_id: Str) -> List<BallotBox> { @box_lists.get(a
 pub fn State.people_in(self, audit_id: Str, role: Role) -> List<(Text, Person)> {
   everyone = @people.all().under(audit_id).to_list().map((((_, id), person)) => (id, person))
   everyone.filter(((_, person)) => person.role == role).sorted_by(entry => entry.1.name[..])
+}
+
+pub fn State.board_names(self, audit_id: Str) -> List<Text> {
+  @people_in(audit_id, :board).map(((_, person)) => person.name)
 }
 
 pub fn State.seed(self, audit_id: Str) -> Text? {
@@ -73,7 +89,7 @@ pub State is saved_state.Stored {
 
   fn rules(before: State, after: State, edit tx: Tx) {
     // A new table won't compile until it's listed here.
-    State { audits, box_lists, scans, people, contributions } = after
+    State { audits, box_lists, scans, people, contributions, rounds: _, pulls: _ } = after
 
     terms_are_fixed = audits.all_changes(before.audits, (_, old_audit, new_audit) => {
       match (old_audit, new_audit) {
