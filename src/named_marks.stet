@@ -1,6 +1,7 @@
 // A ballot's marks as callers write them, such as {"Mayor": ["Ada"]}.
 import error
-import ./ballots { Choices, Marks }
+import json { Json }
+import ./ballots { Choices, Marks, Reading }
 import ./contests { Contest }
 
 // The candidates who are marked in each contest. One that's blank, or isn't on the ballot, may be
@@ -40,4 +41,23 @@ pub fn describe(marks: Marks, on_ballot: [Contest]) -> NamedMarks {
   }
 
   named
+}
+
+// `marks` has no default, so that a ballot isn't taken for blank by mistake.
+pub data Found { marks: NamedMarks }
+pub type NamedReading = found(Found) | missing
+pub NamedReading is Json { tag = :member("status") }
+
+pub fn NamedReading.parse(self, on_ballot: [Contest]) -> Reading {
+  match self {
+    :found(seen) => :found(parse(seen.marks, on_ballot, "marks"))
+    :missing => :missing
+  }
+}
+
+pub fn describe_reading(reading: Reading, on_ballot: [Contest]) -> NamedReading {
+  match reading {
+    :found(marks) => :found(Found { marks: describe(marks, on_ballot) })
+    :missing => :missing
+  }
 }

@@ -1,17 +1,31 @@
-// The routes by which boards get their pull lists.
+// The routes by which boards get their pull lists and enter what they see.
 import error
 import json { Json }
-import server/http { Request, SignedIn }
+import server/http { Request, Response, SignedIn }
 import server/verbs { Verbs }
 import ./access
+import ./named_marks { NamedReading }
 import ./paging { Page }
 import ./state { database }
 
 pub fn add_routes(edit router: http.Router<Text>) {
   router.read("GET /audits/:id/rounds/:round/pulls", list)
+  router.with(http.Options { max_body: 2 << 20 }, group => {
+    group.write("PUT /audits/:id/readings/:box/:position", enter_reading)
+  })
 }
 
-pub data PullView { box: Text, position: Int, draws: List<Int>, board: Text }
+// `reading` is only sent to the board that entered it. The official knows the records, and could
+// otherwise send a board back to just the ballots that differ.
+pub data PullView {
+  box: Text,
+  position: Int,
+  draws: List<Int>,
+  board: Text,
+  is_read: Bool,
+  reading: NamedReading?,
+}
+
 pub data PullList { pulls: List<PullView>, next: Text? }
 pub PullList is Json
 
@@ -20,17 +34,48 @@ fn list(caller: SignedIn<Text>, request: Request, id: Str, round: Int, wanted: P
   database.read(request, state => {
     viewer = access.admit(state, caller.id, id, :see)
     sample_size = error.found(state.rounds.get((viewer.audit_id, round))).sample_size
+    on_ballot = viewer.audit(state).terms.contests
     rows = state.pulls.all().under(viewer.audit_id)
     page = rows.page(wanted.from, wanted.limit, ((_, box, position), pull) => {
       if pull.round != round or not viewer.may_list(pull) { return none }
+      own_reading = if viewer.was_given(pull) { pull.reading } else { none }
       PullView {
         box,
         position,
         draws: pull.draws.filter(draw => draw <= sample_size),
         board: pull.board,
+        is_read: pull.reading is not none,
+        reading: own_reading.map(reading => named_marks.describe_reading(reading, on_ballot)),
       }
     })
 
     PullList { pulls: page.items, next: page.next }
+  })
+}
+
+// A board may correct a reading until its round closes.
+fn enter_reading(
+  caller: SignedIn<Text>,
+  request: Request,
+  id: Str,
+  box: Str,
+  position: Int,
+  sent: NamedReading,
+) -> Response {
+  database.write(request, caller, (state, tx) => {
+    viewer = access.admit(state, tx.user_id, id, :read_ballots)
+    audit = viewer.audit_in(state, :reading)
+    var pull = error.found(state.pulls.get((viewer.audit_id, box, position)))
+    if not viewer.was_given(pull) {
+      fail error.forbidden("that ballot is on another board's list", code: "other_board")
+    }
+
+    if not state.is_open(viewer.audit_id, pull.round) {
+      fail error.conflict("round {pull.round} has closed", code: "round_closed")
+    }
+
+    pull.reading = sent.parse(audit.terms.contests)
+    state.pulls.put((viewer.audit_id, box, position), pull)
+    http.empty(204)
   })
 }

@@ -136,3 +136,14 @@ pub fn Team.pulls(self, person: TestClient, round: Int) -> List<PullView> {
     cursor = page.next else return found
   }
 }
+
+pub const missing = `{"status":"missing"}`
+
+pub fn seen(marks: Str) -> Text { `{"status":"found","marks":` + marks + `}` }
+
+// What a board sees if the scanner was right.
+pub fn as_scanned(pull: PullView) -> Text { seen(scanned_at(pull.position)) }
+
+pub fn Team.enter(self, board: TestClient, pull: PullView, reading: Str) -> Reply {
+  board.put("{@path}/readings/{pull.box}/{pull.position}", reading)
+}

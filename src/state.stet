@@ -2,6 +2,7 @@
 import json { Json }
 import server/saved_state { Tx }
 import server/store
+import ./ballots { Reading }
 import ./contests { Contests }
 import ./names { Name }
 import ./risk { DrawLimit, Draws, RiskLimit }
@@ -31,10 +32,10 @@ pub PersonIndexes is store.Indexes<(Text, Text), Person> {
 }
 
 // `sample_size` counts the draws of this round and all the earlier ones.
-pub data Round { sample_size: Draws, opened_at: Moment }
+pub data Round { sample_size: Draws, opened_at: Moment, closed_at: Moment? = none }
 
 // A ballot in the sample. `round` is the first that drew it, and `board` is a Person's name.
-pub data Pull { round: Int, draws: List<Int>, board: Text }
+pub data Pull { round: Int, draws: List<Int>, board: Text, reading: Reading? = none }
 
 // Every key begins with an audit's id.
 pub type State {
@@ -80,6 +81,13 @@ pub fn State.set_phase(edit self, audit_id: Str, phase: Phase) {
   }
 }
 
+// A round that was cut short by a full count is neither open nor closed.
+pub fn State.is_open(self, audit_id: Str, round: Int) -> Bool {
+  @is_in(audit_id, :reading)
+    and @rounds.get((audit_id, round)) is some(found)
+    and found.closed_at is none
+}
+
 fn State.is_in(self, audit_id: Str, phase: Phase) -> Bool {
   @audits.read(audit_id, audit => audit.phase) == phase
 }
@@ -89,7 +97,7 @@ pub State is saved_state.Stored {
 
   fn rules(before: State, after: State, edit tx: Tx) {
     // A new table won't compile until it's listed here.
-    State { audits, box_lists, scans, people, contributions, rounds: _, pulls: _ } = after
+    State { audits, box_lists, scans, people, contributions, rounds: _, pulls } = after
 
     terms_are_fixed = audits.all_changes(before.audits, (_, old_audit, new_audit) => {
       match (old_audit, new_audit) {
@@ -122,6 +130,19 @@ pub State is saved_state.Stored {
     })
 
     tx.guard_rule("a piece is sealed before the lock, and revealed once after it", seals_are_kept)
+
+    read_by_own_board = pulls.all_changes(before.pulls, ((id, _, _), old_pull, new_pull) => {
+      now = new_pull else return false
+      was = old_pull else return now.reading is none
+      is_its_board = before.people.get((id, tx.user_id)) == Person { name: was.board, role: :board }
+      now.round == was.round
+        and (now.reading == was.reading or (is_its_board and before.is_open(id, was.round)))
+    })
+
+    tx.guard_rule(
+      "a drawn ballot stays drawn, and only its board reads it, in its open round",
+      read_by_own_board,
+    )
   }
 }
 
