@@ -55,6 +55,12 @@ pub fn Viewer.audit_in(self, state: State, phase: Phase) -> Audit {
   audit
 }
 
+pub fn Viewer.check_open(self, state: State, round: Int) {
+  if not state.is_open(@audit_id, round) {
+    fail error.conflict("round {round} has closed", code: "round_closed")
+  }
+}
+
 pub fn wrong_phase(phase: Phase) -> error.Error {
   error.conflict("that can't be done while the audit's phase is {phase}", code: "wrong_phase")
 }

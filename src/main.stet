@@ -15,6 +15,7 @@ import ./boxes
 import ./ceremony
 import ./people
 import ./pulls
+import ./rounds
 import ./state { database }
 
 fn add_routes(edit router: http.Router<Text>) {
@@ -24,6 +25,7 @@ fn add_routes(edit router: http.Router<Text>) {
   boxes.add_routes(edit router)
   ceremony.add_routes(edit router)
   pulls.add_routes(edit router)
+  rounds.add_routes(edit router)
   router.health("/healthz", () => true)
 }
 

@@ -1,32 +1,79 @@
 // How an audit moves from its seed, through its rounds, to its end.
+import ./ballots { Marks, Race, Reading }
 import ./risk { BallotCount, Decision, Draws, Errors, Finding, Test }
 import ./sampling { Location, Sampler }
-import ./state { Pull, Round, State, Terms }
+import ./scans
+import ./state { Outcome, Pull, Round, State, Terms }
 
 // Opens the first round once the seed is known, unless a contest is too close for any sample.
 pub fn begin(edit state: State, audit_id: Str, terms: Terms, now: Moment) {
-  ballot_count = sampling.ballot_count(state.box_list(audit_id))
-  findings = find_errors(terms, ballot_count)
-  decision = Test(terms.risk_limit, terms.draw_limit, ballot_count).decide(findings, 0)
-  carry_out(edit state, audit_id, decision, now)
+  outcome = weigh(terms, sampling.ballot_count(state.box_list(audit_id)), [])
+  carry_out(edit state, audit_id, outcome.decision, now)
 }
 
-// Returns a finding for every reported winner of every contest.
-fn find_errors(terms: Terms, ballot_count: BallotCount) -> List<Finding> {
+// Closes an open round whose ballots have all been read, and opens the next if there's to be one.
+pub fn close_round(edit state: State, audit_id: Str, round: Int, terms: Terms, now: Moment) {
+  if not state.rounds.update((audit_id, round), open => { open.closed_at = now }) {
+    panic("there's no such round")
+  }
+
+  sample = state.pulls.all()
+    .under(audit_id)
+    .to_list()
+    .map((((_, box, position), pull)) => Comparison {
+      draws: pull.draws.size,
+      record: scans.disclose(state, audit_id, box, position) else panic("every round is closed"),
+      reading: pull.reading else panic("every ballot has been read"),
+    })
+
+  outcome = weigh(terms, sampling.ballot_count(state.box_list(audit_id)), sample)
+  state.outcomes.insert((audit_id, round), outcome)
+  carry_out(edit state, audit_id, outcome.decision, now)
+}
+
+// A ballot of the sample. It counts once for each time that it was drawn.
+data Comparison { draws: Draws, record: Marks, reading: Reading }
+
+// Puts every reported winner of every contest to the test.
+fn weigh(terms: Terms, ballot_count: BallotCount, sample: [Comparison]) -> Outcome {
   var findings = List<Finding>()
-  for contest in terms.contests {
-    for winner in contest.standings().winners {
+  for at, contest in terms.contests {
+    standings = contest.standings()
+    for winner in standings.winners {
+      race = Race { winner: winner.candidate, losers: standings.losers, seats: contest.seats }
       findings.push(Finding {
         contest: contest.name,
         winner: contest.candidates[winner.candidate].name,
         margin: winner.margin,
         gain: risk.gain_for(winner.margin, ballot_count),
-        errors: Errors {},
+        errors: count_errors(race, at, sample),
       })
     }
   }
 
-  findings
+  risk_test = Test(terms.risk_limit, terms.draw_limit, ballot_count)
+  decision = risk_test.decide(findings, sample.sum(ballot => ballot.draws))
+  Outcome { risk_test, findings, decision }
+}
+
+fn count_errors(race: Race, contest: Int, sample: [Comparison]) -> Errors {
+  claim result.two_over >= missing_draws(sample)
+
+  var errors = Errors {}
+  for at, ballot in sample {
+    invariant errors.two_over >= missing_draws(sample[..at])
+
+    errors.add(
+      race.overstatement(ballot.record[contest], ballot.reading.choices(contest)),
+      ballot.draws,
+    )
+  }
+
+  errors
+}
+
+spec fn missing_draws(sample: [Comparison]) -> Int {
+  sample.sum(ballot => if ballot.reading is :missing { ballot.draws } else { 0 })
 }
 
 fn carry_out(edit state: State, audit_id: Str, decision: Decision, now: Moment) {

@@ -70,10 +70,7 @@ fn enter_reading(
       fail error.forbidden("that ballot is on another board's list", code: "other_board")
     }
 
-    if not state.is_open(viewer.audit_id, pull.round) {
-      fail error.conflict("round {pull.round} has closed", code: "round_closed")
-    }
-
+    viewer.check_open(state, pull.round)
     pull.reading = sent.parse(audit.terms.contests)
     state.pulls.put((viewer.audit_id, box, position), pull)
     http.empty(204)

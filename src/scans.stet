@@ -6,6 +6,7 @@ import ./access { Viewer }
 import ./ballots { Marks }
 import ./contests { Contest }
 import ./sampling { BallotBox }
+import ./state { State }
 
 // The votes for each candidate, by contest.
 pub type Totals = List<List<Int>>
@@ -61,6 +62,19 @@ pub inline fn Scans.all_changed_audits(self, before: Scans, test_id: fn(Str) -> 
 // ## Reading records
 
 pub fn Scans.has_box(self, audit_id: Str, box: Str) -> Bool { @boxes.has((audit_id, box)) }
+
+// One ballot's record. It's none unless the ballot was drawn in a round that has closed.
+pub fn disclose(state: State, audit_id: Str, box: Str, position: Int) -> Marks? {
+  claim if result is not none {
+    state.pulls.get((audit_id, box, position)) is some(drawn)
+      and state.rounds.get((audit_id, drawn.round)) is some(its_round)
+      and its_round.closed_at is not none
+  }
+
+  pull = try state.pulls.get((audit_id, box, position))
+  if state.rounds.get((audit_id, pull.round))?.closed_at is none { return none }
+  state.scans.boxes.read((audit_id, box), scan => scan.records[position - 1])
+}
 
 // Only the official, who loaded them, may read a whole box's records.
 pub fn Scans.box_records(self, viewer: Viewer, box: Str) -> List<Marks>? {

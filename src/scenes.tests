@@ -147,3 +147,17 @@ pub fn as_scanned(pull: PullView) -> Text { seen(scanned_at(pull.position)) }
 pub fn Team.enter(self, board: TestClient, pull: PullView, reading: Str) -> Reply {
   board.put("{@path}/readings/{pull.box}/{pull.position}", reading)
 }
+
+// Has each board enter what `paper` says for every ballot on its list.
+pub fn Team.read_round(self, round: Int, paper: fn(PullView) -> Text) {
+  for board in @boards {
+    for pull in @pulls(board, round) { expect @enter(board, pull, paper(pull)).status() == 204 }
+  }
+}
+
+// The scanner was right, but the first ballot that was drawn is lost.
+pub fn first_is_missing(pull: PullView) -> Text {
+  if pull.draws.has(1) { missing } else { as_scanned(pull) }
+}
+
+pub fn Team.close(self, round: Int) -> Reply { @official.post("{@path}/rounds/{round}/close", "") }

@@ -5,7 +5,7 @@ import server/store
 import ./ballots { Reading }
 import ./contests { Contests }
 import ./names { Name }
-import ./risk { DrawLimit, Draws, RiskLimit }
+import ./risk { Decision, DrawLimit, Draws, Finding, RiskLimit, Test }
 import ./sampling { BallotBox }
 import ./scans { Scans }
 import ./seeds { Contribution }
@@ -34,6 +34,9 @@ pub PersonIndexes is store.Indexes<(Text, Text), Person> {
 // `sample_size` counts the draws of this round and all the earlier ones.
 pub data Round { sample_size: Draws, opened_at: Moment, closed_at: Moment? = none }
 
+// What the whole sample showed when a round closed.
+pub data Outcome { risk_test: Test, findings: List<Finding>, decision: Decision }
+
 // A ballot in the sample. `round` is the first that drew it, and `board` is a Person's name.
 pub data Pull { round: Int, draws: List<Int>, board: Text, reading: Reading? = none }
 
@@ -49,6 +52,7 @@ pub type State {
 
   // By the round's number, from 1.
   pub rounds: store.Table<(Text, Int), Round> = store.Table(),
+  pub outcomes: store.Table<(Text, Int), Outcome> = store.Table(),
 
   // By box and position.
   pub pulls: store.Table<(Text, Text, Int), Pull> = store.Table(),
@@ -97,7 +101,7 @@ pub State is saved_state.Stored {
 
   fn rules(before: State, after: State, edit tx: Tx) {
     // A new table won't compile until it's listed here.
-    State { audits, box_lists, scans, people, contributions, rounds: _, pulls } = after
+    State { audits, box_lists, scans, people, contributions, rounds, outcomes, pulls } = after
 
     terms_are_fixed = audits.all_changes(before.audits, (_, old_audit, new_audit) => {
       match (old_audit, new_audit) {
@@ -130,6 +134,10 @@ pub State is saved_state.Stored {
     })
 
     tx.guard_rule("a piece is sealed before the lock, and revealed once after it", seals_are_kept)
+
+    results_are_final = rounds.all_old_rows(before.rounds, round => round.closed_at is none)
+      and outcomes.all_old_rows(before.outcomes, _ => false)
+    tx.guard_rule("a closed round never changes", results_are_final)
 
     read_by_own_board = pulls.all_changes(before.pulls, ((id, _, _), old_pull, new_pull) => {
       now = new_pull else return false

@@ -1,0 +1,93 @@
+// The routes that close a round, and show what it found.
+import error
+import json { Json }
+import server/http { Request, Response, SignedIn }
+import server/verbs { Verbs }
+import ./access { Viewer }
+import ./progress
+import ./risk { Decision, Draws, Errors }
+import ./state { Outcome, Round, State, database }
+
+pub fn add_routes(edit router: http.Router<Text>) {
+  router.read("GET /audits/:id/rounds/:round", show)
+  router.with(http.Options { cpu: 10s }, group => {
+    group.write("POST /audits/:id/rounds/:round/close", close)
+  })
+}
+
+data WinnerView {
+  contest: Text,
+  name: Text,
+  margin: Int,
+  errors: Errors,
+  risk_percent: F64,
+  passes: Bool,
+}
+
+// The last three are left out until the round has closed.
+data RoundView is Json {
+  round: Int,
+  sample_size: Int,
+  ballots: Int,
+  unread: Int,
+  opened_at: Moment,
+  closed_at: Moment?,
+  decision: Text?,
+  winners: List<WinnerView>?,
+}
+
+table name_of(decision: Decision) -> Str {
+  :confirm    => "confirm"
+  :enlarge(_) => "enlarge"
+  :full_count => "full_count"
+}
+
+fn describe(state: State, viewer: Viewer, round: Int) -> RoundView {
+  Round { sample_size, opened_at, closed_at } =
+    error.found(state.rounds.get((viewer.audit_id, round)))
+  pulled = state.pulls.all().under(viewer.audit_id).values().filter(pull => pull.round == round)
+  outcome = state.outcomes.get((viewer.audit_id, round))
+  RoundView {
+    round,
+    sample_size,
+    ballots: pulled.size,
+    unread: pulled.count(pull => pull.reading is none),
+    opened_at,
+    closed_at,
+    decision: outcome.map(found => "{name_of(found.decision)}"),
+    winners: outcome.map(found => describe_winners(found, sample_size)),
+  }
+}
+
+fn describe_winners(outcome: Outcome, sample_size: Draws) -> List<WinnerView> {
+  outcome.findings.map(finding => WinnerView {
+    contest: finding.contest,
+    name: finding.winner,
+    margin: finding.margin,
+    errors: finding.errors,
+    risk_percent: finding.risk_percent(sample_size),
+    passes: outcome.risk_test.passes(finding, sample_size),
+  })
+}
+
+fn show(caller: SignedIn<Text>, request: Request, id: Str, round: Int) -> RoundView {
+  database.read(request, state => describe(state, access.admit(state, caller.id, id, :see), round))
+}
+
+fn close(caller: SignedIn<Text>, request: Request, id: Str, round: Int) -> Response {
+  database.write(request, caller, (state, tx) => {
+    viewer = access.admit(state, tx.user_id, id, :manage)
+    audit = viewer.audit_in(state, :reading)
+    unread = describe(state, viewer, round).unread
+    viewer.check_open(state, round)
+    if unread > 0 {
+      fail error.conflict(
+        "{unread} of the round's ballots have no reading yet",
+        code: "unread_ballots",
+      )
+    }
+
+    progress.close_round(edit state, viewer.audit_id, round, audit.terms, tx.now)
+    http.json_of(200, describe(state, viewer, round))
+  })
+}

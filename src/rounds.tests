@@ -1,0 +1,90 @@
+import tasks
+import server/scenarios
+import ./scenes {
+  as_scanned, drawn, first_is_missing, for_ben, missing, refusal, seen, with_server,
+}
+
+with scenarios
+
+test "a round with no errors confirms the election" {
+  with_server(() => {
+    team = drawn()
+    team.read_round(1, as_scanned)
+    closed = team.close(1)
+    expect closed.text_at("decision") == "confirm" and team.phase() == "confirmed"
+    expect closed.int_at("winners.0.margin") == 80
+    expect closed.json_at("winners.0.risk_percent").starts_with("4.04")
+    expect team.boards[0].get("{team.path}/rounds/1").body == closed.body
+    expect refusal(team.close(1)) == "409 wrong_phase"
+  })
+}
+
+test "only the official closes a round, and not before every ballot is read" {
+  with_server(() => {
+    team = drawn()
+    for pull in team.pulls(team.boards[0], 1) {
+      _ = team.enter(team.boards[0], pull, as_scanned(pull))
+    }
+
+    expect refusal(team.close(1)) == "409 unread_ballots"
+    expect team.close(2).status() == 404
+    team.read_round(1, as_scanned)
+    expect refusal(team.boards[0].post("{team.path}/rounds/1/close", "")) == "403 wrong_role"
+  })
+}
+
+test "a missing ballot enlarges the sample, and can't be found afterward" {
+  with_server(() => {
+    team = drawn()
+    team.read_round(1, first_is_missing)
+    first = team.close(1)
+    expect first.text_at("decision") == "enlarge" and first.int_at("winners.0.errors.two_over") == 1
+    expect refusal(team.close(1)) == "409 round_closed"
+    for board in team.boards {
+      for pull in team.pulls(board, 1) {
+        expect refusal(team.enter(board, pull, as_scanned(pull))) == "409 round_closed"
+      }
+    }
+
+    team.read_round(2, as_scanned)
+    second = team.close(2)
+    expect second.int_at("sample_size") == 30 and second.int_at("winners.0.errors.two_over") == 1
+    expect team.phase() == "confirmed"
+    expect team.official.get("{team.path}/rounds/1").body == first.body
+  })
+}
+
+test "paper that shows another winner leads to a full count" {
+  with_server(() => {
+    team = drawn()
+    var round = 0
+    while team.phase() == "reading" {
+      round += 1
+      listed = team.pulls(team.official, round).map(pull => (pull.box, pull.position, pull.draws))
+      team.read_round(round, _ => seen(for_ben))
+      expect team.close(round).json_at("winners.0.passes") == "false"
+
+      // Later rounds draw some of these ballots again, which mustn't change this list.
+      expect team.pulls(team.official, round).map(pull => (pull.box, pull.position, pull.draws))
+        == listed
+    }
+
+    expect team.phase() == "full_count"
+  })
+}
+
+test "a correction that races with two closes is counted or refused" {
+  with_server(() => {
+    team = drawn()
+    team.read_round(1, as_scanned)
+    pull = team.pulls(team.boards[0], 1)[0]
+    statuses = simulate(only: [], () => tasks.map_index(3, at => {
+      reply = if at == 1 { team.enter(team.boards[0], pull, missing) } else { team.close(1) }
+      reply.status()
+    }))
+
+    expect [statuses[0], statuses[2]].sorted() == [200, 409]
+    counted = team.official.get("{team.path}/rounds/1").int_at("winners.0.errors.two_over")
+    expect [(204, pull.draws.size), (409, 0)].has((statuses[1], counted))
+  })
+}
