@@ -37,6 +37,7 @@ data AuditView is Json {
   id: Text,
   name: Text,
   phase: Phase,
+  rounds: Int,  // how many have been opened
   risk_limit_percent: Int,
   max_draws: Int,
   contests: Contests,
@@ -48,6 +49,7 @@ fn describe(state: State, viewer: access.Viewer) -> AuditView {
     id: viewer.audit_id,
     name: terms.name,
     phase,
+    rounds: state.rounds.count_under(viewer.audit_id),
     risk_limit_percent: terms.risk_limit,
     max_draws: terms.draw_limit,
     contests: terms.contests,

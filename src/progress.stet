@@ -40,7 +40,7 @@ fn weigh(terms: Terms, ballot_count: BallotCount, sample: [Comparison]) -> Outco
   for at, contest in terms.contests {
     standings = contest.standings()
     for winner in standings.winners {
-      race = Race { winner: winner.candidate, losers: standings.losers, seats: contest.seats }
+      race = Race { winner: winner.candidate, losers: copy standings.losers, seats: contest.seats }
       findings.push(Finding {
         contest: contest.name,
         winner: contest.candidates[winner.candidate].name,

@@ -4,12 +4,16 @@ import json { Json }
 import server/http { Request, Response, SignedIn }
 import server/verbs { Verbs }
 import ./access { Viewer }
+import ./named_marks { NamedMarks, NamedReading }
+import ./paging { Page }
 import ./progress
 import ./risk { Decision, Draws, Errors }
+import ./scans
 import ./state { Outcome, Round, State, database }
 
 pub fn add_routes(edit router: http.Router<Text>) {
   router.read("GET /audits/:id/rounds/:round", show)
+  router.read("GET /audits/:id/rounds/:round/comparisons", list_comparisons)
   router.with(http.Options { cpu: 10s }, group => {
     group.write("POST /audits/:id/rounds/:round/close", close)
   })
@@ -89,5 +93,48 @@ fn close(caller: SignedIn<Text>, request: Request, id: Str, round: Int) -> Respo
 
     progress.close_round(edit state, viewer.audit_id, round, audit.terms, tx.now)
     http.json_of(200, describe(state, viewer, round))
+  })
+}
+
+data ComparisonView {
+  box: Text,
+  position: Int,
+  board: Text,
+  record: NamedMarks,
+  reading: NamedReading,
+}
+
+data ComparisonList is Json { comparisons: List<ComparisonView>, next: Text? }
+
+fn list_comparisons(
+  caller: SignedIn<Text>,
+  request: Request,
+  id: Str,
+  round: Int,
+  wanted: Page,
+) -> ComparisonList {
+  database.read(request, state => {
+    viewer = access.admit(state, caller.id, id, :see)
+    if error.found(state.rounds.get((viewer.audit_id, round))).closed_at is none {
+      fail error.conflict("round {round} hasn't closed", code: "round_not_closed")
+    }
+
+    on_ballot = viewer.audit(state).terms.contests
+    rows = state.pulls.all().under(viewer.audit_id)
+    page = rows.page(wanted.from, wanted.limit, ((_, box, position), pull) => {
+      if pull.round != round { return none }
+      record =
+        scans.disclose(state, viewer.audit_id, box, position) else panic("its round is closed")
+      reading = pull.reading else panic("a closed round has every reading")
+      ComparisonView {
+        box,
+        position,
+        board: pull.board,
+        record: named_marks.describe(record, on_ballot),
+        reading: named_marks.describe_reading(reading, on_ballot),
+      }
+    })
+
+    ComparisonList { comparisons: page.items, next: page.next }
   })
 }
