@@ -4,6 +4,7 @@ import json { Json }
 import server/http { Created, Reply, Request, Response, SignedIn }
 import server/verbs { Verbs }
 import ./access
+import ./progress
 import ./state { Person, Phase, Role, database }
 
 const max_people = 500
@@ -71,6 +72,8 @@ fn dismiss(caller: SignedIn<Text>, request: Request, id: Str, name: Str) -> Resp
       state.contributions.remove((viewer.audit_id, member.id))
     } else if state.people_in(viewer.audit_id, :board).is_empty() {
       fail error.conflict("appoint another board before dismissing the last", code: "needs_board")
+    } else {
+      progress.hand_over(edit state, viewer.audit_id, person.name)
     }
 
     http.empty(204)

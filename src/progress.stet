@@ -106,6 +106,17 @@ fn open_round(edit state: State, audit_id: Str, sample_size: Draws, now: Moment)
   state.rounds.insert((audit_id, round), Round { sample_size, opened_at: now })
 }
 
+// Gives a dismissed board's unread ballots to the boards that are left. Its readings stand, so that
+// dismissing a board isn't a way to get rid of what it found.
+pub fn hand_over(edit state: State, audit_id: Str, dismissed: Str) {
+  var dealer = Dealer(state.board_names(audit_id))
+  for key in state.pulls.keys_in(:under(audit_id)) {
+    _ = state.pulls.update(key, pull => {
+      if pull.board == dismissed and pull.reading is none { pull.board = dealer.deal(key.1) }
+    })
+  }
+}
+
 // Shares ballots among boards. A box goes to one board, so that two never need it at once.
 type Dealer { loads: List<Load>, owners: Map<Text, Int> = Map() }
 data Load { board: Text, ballots: Int = 0 }
