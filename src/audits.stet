@@ -15,6 +15,7 @@ pub fn add_routes(edit router: http.Router<Text>) {
   router.read("GET /audits", list)
   router.read("GET /audits/:id", show)
   router.write("DELETE /audits/:id", delete)
+  router.write("POST /audits/:id/full-count", order_full_count)
   router.with(http.Options { max_body: 2 << 20 }, group => group.write("POST /audits", create))
 }
 
@@ -100,6 +101,18 @@ fn delete(caller: SignedIn<Text>, request: Request, id: Str) -> Response {
     state.scans.keep_only(viewer.audit_id, [])
     _ = state.contributions.remove_range(:under(viewer.audit_id))
     _ = state.people.remove_range(:under(viewer.audit_id))
+    http.empty(204)
+  })
+}
+
+// A full count can only correct a wrong result, so the official may order one at any time after the
+// lock. It's the way out when an observer won't reveal their piece.
+fn order_full_count(caller: SignedIn<Text>, request: Request, id: Str) -> Response {
+  database.write(request, caller, (state, tx) => {
+    viewer = access.admit(state, tx.user_id, id, :manage)
+    phase = viewer.audit(state).phase
+    if phase is not :revealing | :reading { fail access.wrong_phase(phase) }
+    state.set_phase(viewer.audit_id, :full_count)
     http.empty(204)
   })
 }

@@ -53,3 +53,22 @@ test "the official can delete an audit that's being set up" {
     expect team.boards[0].get("/audits").int_at("audits.size") == 0
   })
 }
+
+test "the official can end an audit with a full count, which is final" {
+  with_server(() => {
+    team = scenes.locked()
+    if each(false, true) { team.reveal_all() }
+    order = "{team.path}/full-count"
+    expect refusal(team.observers[0].post(order, "")) == "403 wrong_role"
+    expect team.official.post(order, "").status() == 204
+    expect team.phase() == "full_count"
+    for reply in [
+      team.reveal_piece(0, "apple"),
+      team.close(1),
+      team.dismiss("ann_board1"),
+      team.official.post(order, ""),
+    ] {
+      expect refusal(reply) == "409 wrong_phase"
+    }
+  })
+}
