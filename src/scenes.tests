@@ -65,8 +65,8 @@ pub fn scanned_at(position: Int) -> Text {
   if position <= 70 { for_ada } else { for_ben }
 }
 
-pub fn records_by(marks_at: fn(Int) -> Text) -> Text {
-  `{"ballots":[` + List.filled_by(100, at => marks_at(at + 1)).join(",") + `]}`
+pub fn records_by(marks_at: fn(Int) -> Text, count: Int = 100) -> Text {
+  `{"ballots":[` + List.filled_by(count, at => marks_at(at + 1)).join(",") + `]}`
 }
 
 pub fn records() -> Text { records_by(scanned_at) }

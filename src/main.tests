@@ -1,0 +1,79 @@
+// Tests of the whole server. The first two find every route by themselves.
+import server/access_test { Customer }
+import server/request_search
+import server/scenarios
+import ./scenes { Team, drawn, first_is_missing, with_server }
+
+with scenarios
+
+// It's small, to keep the searches quick. Its first round has two draws.
+const landslide = `{"name":"Spring election","risk_limit_percent":50,"max_draws":12,"contests":[{"name":"Mayor","seats":1,"candidates":[{"name":"Ada","votes":12},{"name":"Ben","votes":0}]}]}`
+
+// Takes an audit to its second round, by way of every route that a search couldn't use by chance.
+fn set_up_customer(name: Str) -> Customer {
+  terms = landslide.replace("Spring", name)
+  team = scenes.appointed(name, terms)
+  Team { path, official, observers, boards } = team
+  mistake = official.post("/audits", terms).text_at("id")
+  expect official.delete("/audits/{mistake}").status() == 204
+  expect team.dismiss(boards[1].name).status() == 204
+
+  expect official.put("{path}/boxes", `{"boxes":[{"name":"east","ballots":12}]}`).status() == 204
+  expect team.load("east", scenes.records_by(_ => scenes.for_ada, 12)).status() == 204
+  team.seal_and_lock()
+  team.reveal_all()
+
+  // This board comes back too late to be given a ballot, so it's free to leave again.
+  expect team.appoint(boards[1].name, "board").status() == 201
+  team.read_round(1, first_is_missing)
+  expect team.close(1).status() == 200
+  Customer {
+    people: [official, observers[0], observers[1], boards[0]],
+    leavers: [(boards[1], official.new_request("DELETE", "{path}/people/{boards[1].name}", ""))],
+    staff: [scenes.log_in("root")],
+    staff_only: ["/officials/*"],
+  }
+}
+
+test "each route keeps audits apart" {
+  set_time_limit(10m)
+
+  // An official may appoint anyone whose name they know.
+  access_test.run(with_server, set_up_customer, [:shared_input("POST /audits/:id/people", "name")])
+}
+
+test "no sequence of requests breaks a rule" (seed: request_search.Seed) {
+  set_time_limit(10m)
+  request_search.run(with_server, seed, set_up_customer)
+}
+
+test "whatever fails, the last reveal opens the whole first round or nothing" {
+  set_time_limit(5m)
+  with_server(() => {
+    team = scenes.locked()
+    expect team.reveal_piece(0, "apple").status() == 204
+    reply = simulate(() => team.reveal_piece(1, "pear"))
+    if team.phase() == "revealing" {
+      expect reply.end is not :status(204)
+      expect team.reveal_piece(1, "pear").status() == 204
+    }
+
+    expect team.pulls(team.official, 1).sum(pull => pull.draws.size) == 15
+  })
+}
+
+test "whatever fails, a round closes once and keeps its readings" {
+  set_time_limit(5m)
+  with_server(() => {
+    team = drawn()
+    team.read_round(1, first_is_missing)
+    (official, path) =
+      (team.official.with_header("idempotency-key", "k"), "{team.path}/rounds/1/close")
+    reply = simulate(() => official.post(path, ""))
+    if reply.end is :status(200) { expect official.get(team.path).int_at("rounds") == 2 }
+
+    expect official.post(path, "").int_at("winners.0.errors.two_over") == 1
+    expect official.get(team.path).int_at("rounds") == 2
+    expect official.get("{team.path}/rounds/2").int_at("sample_size") == 30
+  })
+}
