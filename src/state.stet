@@ -96,6 +96,15 @@ fn State.is_in(self, audit_id: Str, phase: Phase) -> Bool {
   @audits.read(audit_id, audit => audit.phase) == phase
 }
 
+fn State.every_winner_passed(self, audit_id: Str) -> Bool {
+  last = @rounds.count_under(audit_id)
+  audit = @audits.get(audit_id) else return false
+  round = @rounds.get((audit_id, last)) else return false
+  outcome = @outcomes.get((audit_id, last)) else return false
+  outcome.findings.size == audit.terms.contests.sum(contest => contest.seats)
+    and outcome.findings.all(finding => outcome.risk_test.passes(finding, round.sample_size))
+}
+
 pub State is saved_state.Stored {
   keeps_members = true
 
@@ -138,6 +147,12 @@ pub State is saved_state.Stored {
     results_are_final = rounds.all_old_rows(before.rounds, round => round.closed_at is none)
       and outcomes.all_old_rows(before.outcomes, _ => false)
     tx.guard_rule("a closed round never changes", results_are_final)
+
+    confirmed_by_test = audits.all_changes(before.audits, (id, _, now) => {
+      now?.phase != :confirmed or after.every_winner_passed(id)
+    })
+
+    tx.guard_rule("an audit is confirmed only if every winner passed", confirmed_by_test)
 
     read_by_own_board = pulls.all_changes(before.pulls, ((id, _, _), old_pull, new_pull) => {
       now = new_pull else return false

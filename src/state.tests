@@ -1,0 +1,149 @@
+// These tests break each of `State.rules` on purpose. The routes never do, so nothing else would
+// notice if a rule were weakened.
+import ./contests { Candidate, Contest }
+import ./progress
+import ./scans { BoxScan }
+
+const east = BallotBox { name: "east", ballots: 20 }
+
+fn terms() -> Terms {
+  candidates: List<Candidate> = [
+    Candidate { name: "Ada", votes: 20 },
+    Candidate { name: "Ben", votes: 0 },
+  ]
+  Terms {
+    name: "Spring",
+    risk_limit: 50,
+    draw_limit: 20,
+    contests: [Contest { name: "Mayor", candidates }],
+  }
+}
+
+fn sealed(piece: Str) -> Contribution { Contribution { seal: seeds.hash(piece) } }
+
+fn revealed(piece: Str) -> Contribution { Contribution { seal: seeds.hash(piece), piece } }
+
+fn scan_as(edit state: State, choices: u64) {
+  state.scans.put("a", east, BoxScan(List.filled(20, List.filled(1, choices)), terms().contests))
+}
+
+// Audit "a", with the observer Oz and the boards Bo and Cy.
+fn audit_in(phase: Phase) -> State {
+  var state = State {}
+  state.audits.put("a", Audit { terms: terms(), phase })
+  state.box_lists.put("a", [east])
+  scan_as(edit state, 0b01)
+  state.people.put(("a", "oz"), Person { name: "oz", role: :observer })
+  state.contributions.put(("a", "oz"), sealed("apple"))
+  for name in ["bo", "cy"] { state.people.put(("a", name), Person { name, role: :board }) }
+  state
+}
+
+// Its first round is open, and every ballot is on Bo's list.
+fn drawn() -> State {
+  var state = audit_in(:revealing)
+  state.contributions.put(("a", "oz"), revealed("apple"))
+  progress.begin(edit state, "a", terms(), Moment.epoch())
+  state
+}
+
+fn read_all(edit state: State, reading: Reading) {
+  for key in state.pulls.keys_in(:under("a")) {
+    expect state.pulls.update(key, pull => { pull.reading = reading })
+  }
+}
+
+fn read_as(reading: Reading) -> State {
+  var state = drawn()
+  read_all(edit state, reading)
+  state
+}
+
+fn close(edit state: State) {
+  progress.close_round(edit state, "a", 1, terms(), Moment.epoch())
+}
+
+fn allows(before: State, user_id: Str, change: fn(edit State)) -> Bool {
+  var after = copy before, tx = saved_state.fake_tx(user_id, Moment.epoch())
+  change(edit after)
+  saved_state.run_rules(before, after, edit tx)
+  tx.broken_rule is none
+}
+
+fn only_before_the_lock(change: fn(edit State)) -> Bool {
+  allows(audit_in(:setup), "ann", change) and not allows(audit_in(:revealing), "ann", change)
+}
+
+test "an audit keeps its terms, and never goes back" {
+  looser = Audit { terms: Terms { ..terms(), risk_limit: 99 }, phase: :revealing }
+  expect allows(audit_in(:setup), "ann", state => state.set_phase("a", :revealing))
+  expect not allows(audit_in(:setup), "ann", state => state.audits.put("a", looser))
+  expect not allows(audit_in(:revealing), "ann", state => state.set_phase("a", :setup))
+  expect not allows(audit_in(:full_count), "ann", state => state.set_phase("a", :reading))
+}
+
+test "nothing that could steer the sample changes after the lock" {
+  expect only_before_the_lock(state => state.audits.remove("a"))
+  expect only_before_the_lock(state => state.box_lists.put("a", []))
+  expect only_before_the_lock(state => scan_as(edit state, 0b10))
+  expect only_before_the_lock(state => state.people.remove(("a", "oz")))
+  expect only_before_the_lock(state => state.people.put(("a", "di"), Person {
+    name: "di",
+    role: :observer,
+  }))
+
+  expect only_before_the_lock(state => state.contributions.remove(("a", "oz")))
+  expect only_before_the_lock(state => state.contributions.put(("a", "oz"), sealed("pear")))
+  expect only_before_the_lock(state => state.contributions.put(("a", "di"), sealed("pear")))
+}
+
+test "a piece is revealed only after the lock, and stays revealed" {
+  expect allows(
+    audit_in(:revealing),
+    "oz",
+    state => state.contributions.put(("a", "oz"), revealed("apple")),
+  )
+  expect not allows(
+    audit_in(:setup),
+    "oz",
+    state => state.contributions.put(("a", "oz"), revealed("apple")),
+  )
+  expect not allows(drawn(), "oz", state => state.contributions.put(("a", "oz"), sealed("apple")))
+}
+
+test "a drawn ballot stays drawn, and only its board reads it" {
+  expect allows(drawn(), "bo", state => read_all(edit state, :missing))
+  expect not allows(drawn(), each("cy", "oz", "ann"), state => read_all(edit state, :missing))
+  expect not allows(drawn(), "bo", state => { _ = state.pulls.remove_range(:under("a")) })
+}
+
+test "nothing that a closed round found can change" {
+  var closed = read_as(:missing)
+  close(edit closed)
+  expect closed.is_open("a", 2)
+
+  first = closed.pulls.all().to_list().filter(((_, pull)) => pull.round == 1)[0].0
+  expect not allows(closed, "bo", state => {
+    _ = state.pulls.update(first, pull => { pull.reading = :found([0b10]) })
+  })
+
+  expect not allows(closed, "ann", state => {
+    _ = state.rounds.update(("a", 1), round => { round.closed_at = none })
+  })
+
+  expect not allows(closed, "ann", state => state.outcomes.remove(("a", 1)))
+}
+
+test "an audit is confirmed only by a round in which every winner passed" {
+  expect allows(read_as(:found([0b01])), "ann", state => {
+    close(edit state)
+    expect state.is_in("a", :confirmed)
+  })
+
+  expect not allows(drawn(), "ann", state => state.set_phase("a", :confirmed))
+  expect not allows(read_as(:missing), "ann", state => {
+    progress.close_round(edit state, "a", 1, Terms { ..terms(), draw_limit: 2 }, Moment.epoch())
+    expect state.is_in("a", :full_count)
+    state.set_phase("a", :confirmed)
+  })
+}
