@@ -112,12 +112,13 @@ fn reveal_piece(caller: SignedIn<Text>, request: Request, id: Str, sent: Revelat
   database.write(request, caller, (state, tx) => {
     viewer = access.admit(state, tx.user_id, id, :contribute)
     audit = viewer.audit_in(state, :revealing)
-    seal = state.contributions.get((viewer.audit_id, viewer.id))?.seal
+    Contribution { seal, piece } = state.contributions.get((viewer.audit_id, viewer.id))
       else panic("a locked audit has every observer's seal")
     if seeds.hash(sent.piece) != seal {
       fail error.conflict("that isn't the piece that you sealed", code: "wrong_piece")
     }
 
+    if piece is not none { return http.empty(204) }
     state.contributions.put((viewer.audit_id, viewer.id), Contribution { seal, piece: sent.piece })
     if state.seed(viewer.audit_id) is not none {
       progress.begin(edit state, viewer.audit_id, audit.terms, tx.now)

@@ -33,6 +33,8 @@ pub data Standings { winners: List<Winner>, losers: List<CandidateIndex> }
 // Who was reported to win. Of candidates who tie for the last seat, the first listed counts as
 // the winner, with a margin of 0.
 pub fn Contest.standings(self) -> Standings {
+  claim result.winners.size == @seats
+
   var ranking = List<CandidateIndex>()
   for candidate in 0..@candidates.size { ranking.push(candidate) }
   ranking.sort_by(candidate => -@candidates[candidate].votes)

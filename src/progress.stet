@@ -36,10 +36,25 @@ data Comparison { draws: Draws, record: Marks, reading: Reading }
 
 // Puts every reported winner of every contest to the test.
 fn weigh(terms: Terms, ballot_count: BallotCount, sample: [Comparison]) -> Outcome {
+  claim result.findings.size == terms.contests.sum(contest => contest.seats)
+  claim if sample.is_empty() { result.decision is not :confirm }
+
   var findings = List<Finding>()
   for at, contest in terms.contests {
+    invariant findings.size == terms.contests[..at].sum(done => done.seats)
+    invariant findings.size >= at
+    invariant if sample.is_empty() {
+      every finding in findings { finding.errors == Errors {} }
+    }
+
     standings = contest.standings()
-    for winner in standings.winners {
+    for place, winner in standings.winners {
+      invariant findings.size == terms.contests[..at].sum(done => done.seats) + place
+      invariant findings.size >= at + place
+      invariant if sample.is_empty() {
+        every finding in findings { finding.errors == Errors {} }
+      }
+
       race = Race { winner: winner.candidate, losers: copy standings.losers, seats: contest.seats }
       findings.push(Finding {
         contest: contest.name,
@@ -58,6 +73,7 @@ fn weigh(terms: Terms, ballot_count: BallotCount, sample: [Comparison]) -> Outco
 
 fn count_errors(race: Race, contest: Int, sample: [Comparison]) -> Errors {
   claim result.two_over >= missing_draws(sample)
+  claim if sample.is_empty() { result == Errors {} }
 
   var errors = Errors {}
   for at, ballot in sample {

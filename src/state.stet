@@ -120,19 +120,25 @@ pub State is saved_state.Stored {
       }
     })
 
-    tx.guard_rule("an audit keeps its terms and only moves forward", terms_are_fixed)
+    kept_terms_are_fixed =
+      tx.keeps_rule("an audit keeps its terms and only moves forward", terms_are_fixed)
+    proved require kept_terms_are_fixed
 
     loaded_in_setup = box_lists.all_changes(
       before.box_lists,
       (id, _, _) => before.is_in(id, :setup),
     ) and scans.all_changed_audits(before.scans, id => before.is_in(id, :setup))
-    tx.guard_rule("boxes and records don't change after the lock", loaded_in_setup)
+    kept_loaded_in_setup =
+      tx.keeps_rule("boxes and records don't change after the lock", loaded_in_setup)
+    proved require kept_loaded_in_setup
 
     observers_are_fixed = people.all_changes(before.people, ((id, _), was, now) => {
       (was?.role != :observer and now?.role != :observer) or before.is_in(id, :setup)
     })
 
-    tx.guard_rule("observers don't change after the lock", observers_are_fixed)
+    kept_observers_are_fixed =
+      tx.keeps_rule("observers don't change after the lock", observers_are_fixed)
+    proved require kept_observers_are_fixed
 
     seals_are_kept = contributions.all_changes(before.contributions, ((id, _), was, now) => {
       if before.is_in(id, :setup) {
@@ -142,11 +148,14 @@ pub State is saved_state.Stored {
       }
     })
 
-    tx.guard_rule("a piece is sealed before the lock, and revealed once after it", seals_are_kept)
+    kept_seals_are_kept =
+      tx.keeps_rule("a piece is sealed before the lock, and revealed once after it", seals_are_kept)
+    proved require kept_seals_are_kept
 
     results_are_final = rounds.all_old_rows(before.rounds, round => round.closed_at is none)
       and outcomes.all_old_rows(before.outcomes, _ => false)
-    tx.guard_rule("a closed round never changes", results_are_final)
+    kept_results_are_final = tx.keeps_rule("a closed round never changes", results_are_final)
+    proved require kept_results_are_final
 
     confirmed_by_test = audits.all_changes(before.audits, (id, _, now) => {
       now?.phase != :confirmed or after.every_winner_passed(id)
