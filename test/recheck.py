@@ -1,0 +1,156 @@
+#!/usr/bin/env python3
+"""Runs whole audits on the built server, and rechecks them as an observer could, from README.md
+alone and in exact fractions. The server is killed and restarted before each round closes."""
+import random
+from collections import Counter
+from fractions import Fraction
+
+from service import Team, running, sha256
+
+GAMMA = Fraction("1.03905")
+RISK_LIMIT = Fraction(5, 100)
+MAX_DRAWS = 250
+ERROR_NAMES = {2: "two_over", 1: "one_over", -1: "one_under", -2: "two_under"}
+BOXES = {"west": 150, "East": 90, "north-10": 1, "north-2": 159}
+CONTESTS = {"Mayor": (1, ["Ada", "Ben", "Cy"]), "Council": (2, ["Di", "Ed", "Flo", "Gus"])}
+
+
+def random_marks(rng):
+    """Ada, Ed and Flo are popular. Some ballots are blank, and some are overvotes."""
+    chance = {"Ada": 0.7, "Ed": 0.8, "Flo": 0.6}
+    return {
+        contest: [name for name in names if rng.random() < chance.get(name, 0.15)]
+        for contest, (_, names) in CONTESTS.items()
+    }
+
+
+def vote(marks, contest, name):
+    return int(name in marks[contest] and len(marks[contest]) <= CONTESTS[contest][0])
+
+
+class Audit:
+    def __init__(self, team, number, misread, lost):
+        """`misread` and `lost` are the shares of ballots that were scanned wrongly, or are gone."""
+        rng = random.Random(number)
+        self.team, self.round, self.decision = team, 0, None
+        self.ballots = [(box, at + 1) for box in sorted(BOXES) for at in range(BOXES[box])]
+        self.records = {ballot: random_marks(rng) for ballot in self.ballots}
+        self.paper = {
+            ballot: random_marks(rng) if rng.random() < misread else record
+            for ballot, record in self.records.items()
+            if rng.random() >= lost
+        }
+        self.sample = []
+
+        contests = [
+            {
+                "name": contest,
+                "seats": seats,
+                "candidates": [{"name": name, "votes": self.total(contest, name)} for name in names],
+            }
+            for contest, (seats, names) in CONTESTS.items()
+        ]
+        self.path = team.start_audit({"name": "Town", "max_draws": MAX_DRAWS, "contests": contests})
+        boxes = [{"name": box, "ballots": size} for box, size in BOXES.items()]
+        team.official.call("PUT", f"{self.path}/boxes", {"boxes": boxes})
+        for box, size in BOXES.items():
+            records = [self.records[box, at + 1] for at in range(size)]
+            team.official.call("PUT", f"{self.path}/boxes/{box}/records", {"ballots": records})
+
+        pieces = [f"{rng.getrandbits(128):x}" for _ in team.observers]
+        team.make_seed(self.path, pieces)
+        self.seed = sha256("\n".join(sorted(pieces)))
+        assert team.observers[0].call("GET", f"{self.path}/seed")["seed"] == self.seed
+        self.decide()
+
+    def total(self, contest, name):
+        return sum(vote(marks, contest, name) for marks in self.records.values())
+
+    def overstatement(self, ballot, contest, winner, losers):
+        if ballot not in self.paper:
+            return 2
+
+        def lead(marks, loser):
+            return vote(marks, contest, winner) - vote(marks, contest, loser)
+
+        record, paper = self.records[ballot], self.paper[ballot]
+        return max(lead(record, loser) - lead(paper, loser) for loser in losers)
+
+    def winners(self):
+        """Each winner's name, margin, and how many draws had each overstatement."""
+        for contest, (seats, names) in CONTESTS.items():
+            ranked = sorted(names, key=lambda name: -self.total(contest, name))
+            losers = ranked[seats:]
+            for winner in ranked[:seats]:
+                margin = self.total(contest, winner) - self.total(contest, losers[0])
+                errors = [self.overstatement(each, contest, winner, losers) for each in self.sample]
+                yield winner, margin, Counter(errors)
+
+    def risk(self, margin, errors, draws):
+        risk = (1 - margin / (2 * GAMMA * len(self.ballots))) ** draws
+        for overstatement, count in errors.items():
+            risk /= (1 - overstatement / (2 * GAMMA)) ** count
+        return risk
+
+    def decide(self):
+        drawn, winners = len(self.sample), list(self.winners())
+        needed = drawn
+        while needed <= MAX_DRAWS and any(
+            self.risk(margin, errors, needed) > RISK_LIMIT for _, margin, errors in winners
+        ):
+            needed += 1
+
+        if needed == drawn:
+            self.decision, phase = "confirm", "confirmed"
+        elif needed > MAX_DRAWS:
+            self.decision, phase = "full_count", "full_count"
+        else:
+            self.decision, phase = "enlarge", "reading"
+            self.round += 1
+            for number in range(drawn + 1, min(max(needed, drawn + drawn // 4), MAX_DRAWS) + 1):
+                index = int(sha256(f"{self.seed},{number}"), 16) % len(self.ballots)
+                self.sample.append(self.ballots[index])
+            self.new_ballots = sorted(set(self.sample) - set(self.sample[:drawn]))
+        assert self.team.official.call("GET", self.path)["phase"] == phase
+
+    def read_round(self):
+        pulled = []
+        for board in self.team.boards:
+            for pull in board.all_pages(f"{self.path}/rounds/{self.round}/pulls", "pulls"):
+                ballot = box, position = pull["box"], pull["position"]
+                assert pull["draws"] == [n + 1 for n, each in enumerate(self.sample) if each == ballot]
+                pulled.append(ballot)
+                reading = {"status": "missing"}
+                if ballot in self.paper:
+                    reading = {"status": "found", "marks": self.paper[ballot]}
+                board.call("PUT", f"{self.path}/readings/{box}/{position}", reading)
+        assert sorted(pulled) == self.new_ballots
+
+    def close_round(self):
+        closed = self.team.official.call("POST", f"{self.path}/rounds/{self.round}/close")
+        assert closed["sample_size"] == len(self.sample)
+        for shown, (name, margin, errors) in zip(closed["winners"], self.winners(), strict=True):
+            risk = self.risk(margin, errors, len(self.sample))
+            assert (shown["name"], shown["margin"]) == (name, margin)
+            assert shown["errors"] == {field: errors[size] for size, field in ERROR_NAMES.items()}
+            assert shown["passes"] == (risk <= RISK_LIMIT)
+            assert abs(shown["risk_percent"] / (100 * min(risk, 1)) - 1) < 1e-8
+        self.decide()
+        assert closed["decision"] == self.decision
+
+
+with running():
+    team = Team()
+    flaws = [(0, 0), (0.1, 0), (0, 0.03), (0.15, 0.02), (0.3, 0), (0, 0.5), (0, 1)] * 3
+    audits = [Audit(team, number, *flaw) for number, flaw in enumerate(flaws)]
+
+while unfinished := [audit for audit in audits if audit.decision == "enlarge"]:
+    with running():
+        for audit in unfinished:
+            audit.read_round()
+    with running():
+        for audit in unfinished:
+            audit.close_round()
+
+endings = Counter((audit.decision, audit.round > 1) for audit in audits)
+assert len(endings) == 4, f"each ending should come both in the first round and later: {endings}"

@@ -1,0 +1,85 @@
+"""Starts the built server and talks to it, for the scripts that try it from outside."""
+import contextlib
+import hashlib
+import http.client
+import json
+import os
+import subprocess
+import urllib.parse
+
+PASSWORD = "a long password"
+
+
+def sha256(text):
+    return hashlib.sha256(text.encode()).hexdigest()
+
+
+@contextlib.contextmanager
+def running():
+    """Runs the server, and then kills it, so that only what it had saved is left."""
+    env = dict(os.environ, ADMIN_NAME="root", ADMIN_PASSWORD=PASSWORD)
+    with open("server.log", "a") as log:
+        server = subprocess.Popen([env["PROGRAM"]], env=env, stdout=subprocess.PIPE, stderr=log)
+    try:
+        assert server.stdout.readline(), "the server didn't start"
+        yield server
+    except Exception:
+        with open("server.log") as log:
+            print("".join(log.readlines()[-10:]))
+        raise
+    finally:
+        server.kill()
+        server.wait()
+
+
+class Client:
+    def __init__(self, name, route="/join"):
+        self.name = name
+        self.headers = {"Content-Type": "application/json"}
+        token = self.call("POST", route, {"name": name, "password": PASSWORD})["token"]
+        self.headers["Authorization"] = f"Bearer {token}"
+
+    def call(self, method, path, body=None):
+        """Returns the reply's JSON. Any refusal fails the script."""
+        connection = http.client.HTTPConnection("127.0.0.1", int(os.environ["PORT"]), timeout=120)
+        with contextlib.closing(connection):
+            sent = None if body is None else json.dumps(body, separators=(",", ":"))
+            connection.request(method, path, sent, self.headers)
+            reply = connection.getresponse()
+            text = reply.read()
+        assert reply.status < 300, f"{method} {path}: {reply.status} {text[:300]}"
+        return json.loads(text) if text else None
+
+    def all_pages(self, path, field):
+        items, query = [], {"limit": 1000}
+        while True:
+            page = self.call("GET", f"{path}?{urllib.parse.urlencode(query)}")
+            items += page[field]
+            if not page.get("next"):
+                return items
+            query["from"] = page["next"]
+
+
+class Team:
+    """An official, two observers and two boards."""
+
+    def __init__(self):
+        self.official = Client("ann")
+        Client("root", "/login").call("PUT", "/officials/ann")
+        self.observers = [Client("olga"), Client("omar")]
+        self.boards = [Client("board1"), Client("board2")]
+
+    def start_audit(self, terms):
+        """Returns the audit's path."""
+        path = "/audits/" + self.official.call("POST", "/audits", terms)["id"]
+        for role, people in [("observer", self.observers), ("board", self.boards)]:
+            for person in people:
+                self.official.call("POST", f"{path}/people", {"name": person.name, "role": role})
+        return path
+
+    def make_seed(self, path, pieces):
+        for observer, piece in zip(self.observers, pieces):
+            observer.call("PUT", f"{path}/seal", {"seal": sha256(piece)})
+        self.official.call("POST", f"{path}/lock")
+        for observer, piece in zip(self.observers, pieces):
+            observer.call("POST", f"{path}/reveal", {"piece": piece})
