@@ -7,7 +7,7 @@ import ./access
 import ./contests { max_ballots }
 import ./named_marks { NamedMarks }
 import ./names
-import ./sampling { Boxes }
+import ./sampling { Boxes, max_box_size }
 import ./scans { BoxScan }
 import ./state { database }
 
@@ -67,7 +67,8 @@ fn load_list(caller: SignedIn<Text>, request: Request, id: Str, body: Later<BoxL
   })
 }
 
-data Records is Json { ballots: List<NamedMarks> }
+type BoxOfMarks = List<NamedMarks> where it.size <= max_box_size, "must have at most 10,000 records"
+data Records is Json { ballots: BoxOfMarks }
 
 fn show_records(caller: SignedIn<Text>, request: Request, id: Str, box: Str) -> Records {
   database.read(request, state => {

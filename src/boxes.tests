@@ -67,6 +67,7 @@ test "records have to fit their box and the contests" {
     team = loaded()
     expect team.load("north", scenes.records()).status() == 404
     expect refusal(team.load("east", `{"ballots":[{}]}`)) == "409 wrong_count"
+    expect team.load("east", scenes.records_by(_ => `{}`, 10_001)).status() == 400
     for bad in [`{"Judge":[]}`, `{"Mayor":["Cy"]}`, `{"Mayor":["Ada","Ada"]}`] {
       reply = team.load("east", `{"ballots":[{},` + bad + `]}`)
       expect refusal(reply) == "400 bad_marks" and reply.text_at("field") == "ballots[1]"
