@@ -14,9 +14,9 @@ import ./state { Audit, Person, Phase, Role, State, Terms, database }
 pub fn add_routes(edit router: http.Router<Text>) {
   router.read("GET /audits", list)
   router.read("GET /audits/:id", show)
-  router.write("DELETE /audits/:id", delete)
   router.write("POST /audits/:id/full-count", order_full_count)
   router.with(http.Options { max_body: 2 << 20 }, group => group.write("POST /audits", create))
+  router.with(http.Options { cpu: 5s }, group => group.write("DELETE /audits/:id", delete))
 }
 
 data Summary { id: Text, name: Text, phase: Phase, your_role: Role }

@@ -12,7 +12,9 @@ const max_people = 500
 pub fn add_routes(edit router: http.Router<Text>) {
   router.read("GET /audits/:id/people", list)
   router.write("POST /audits/:id/people", appoint)
-  router.write("DELETE /audits/:id/people/:name", dismiss)
+  router.with(http.Options { cpu: 5s }, group => {
+    group.write("DELETE /audits/:id/people/:name", dismiss)
+  })
 }
 
 data Appointment is Json { name: Text, role: Role }
