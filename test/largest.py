@@ -1,8 +1,12 @@
 #!/usr/bin/env python3
 """Takes the largest audits that the limits allow through the routes of the built server, and prints
-the longest that each kind of request took. The server needs about 3 GB of memory for this."""
+the longest that each kind of request took.
+
+The one argument is the number of contests in the audit of five million ballots. It's 2 if it's
+left out, and slow/largest.sh passes the limit, which is 50."""
 import re
 import string
+import sys
 import time
 
 from service import Client, Team, running
@@ -82,11 +86,12 @@ with running():
     team.official.call("DELETE", path)
 
     # The most boxes and ballots, once to delete and once to keep.
+    names = letters[: int(sys.argv[1]) if len(sys.argv) > 1 else 2]
     largest = dict(seats=1, boxes=10_000, box_size=500, marked=1)
-    path, records = load(team, letters, **largest)
+    path, records = load(team, names, **largest)
     team.official.call("DELETE", path)
-    path, records = load(team, letters, **largest)
-    assert confirm(team, path, records, overvote={"a": letters}) == 3_112
+    path, records = load(team, names, **largest)
+    assert confirm(team, path, records, overvote={"a": names}) == 3_112
 
 with running():
     assert team.official.call("GET", path)["phase"] == "confirmed"
