@@ -37,12 +37,14 @@ data Comparison { draws: Draws, record: Marks, reading: Reading }
 // Puts every reported winner of every contest to the test.
 fn weigh(terms: Terms, ballot_count: BallotCount, sample: [Comparison]) -> Outcome {
   claim result.findings.size == terms.contests.sum(contest => contest.seats)
+  claim every finding in result.findings { finding.errors.two_over >= missing_draws(sample) }
   claim if sample.is_empty() { result.decision is not :confirm }
 
   var findings = List<Finding>()
   for at, contest in terms.contests {
     invariant findings.size == terms.contests[..at].sum(done => done.seats)
     invariant findings.size >= at
+    invariant every finding in findings { finding.errors.two_over >= missing_draws(sample) }
     invariant if sample.is_empty() {
       every finding in findings { finding.errors == Errors {} }
     }
@@ -51,6 +53,7 @@ fn weigh(terms: Terms, ballot_count: BallotCount, sample: [Comparison]) -> Outco
     for place, winner in standings.winners {
       invariant findings.size == terms.contests[..at].sum(done => done.seats) + place
       invariant findings.size >= at + place
+      invariant every finding in findings { finding.errors.two_over >= missing_draws(sample) }
       invariant if sample.is_empty() {
         every finding in findings { finding.errors == Errors {} }
       }
