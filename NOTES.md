@@ -17,3 +17,19 @@ The spec is silent on these. Each says what the service does until the owner dec
 5. An election is confirmed only when every winner passes the stated test. Otherwise the sample grows, or a full count is ordered.
 6. Only the board that was given a ballot can enter its reading, and nothing that a closed round found ever changes.
 7. Only the people of an audit can see it or act in it.
+
+## Other rules
+- A ballot with more marks than seats is an overvote, and counts for nobody in that contest. A contest that's left out of a record or a reading is blank.
+- A box has one record for each of its ballots. Load a blank record for a ballot that wasn't scanned.
+- A new box list drops the records of any box that's gone or has changed its size.
+- Names have 1 to 100 printable characters, and two in one list can't differ only in case. A box's name has no slash or backslash, and doesn't begin with a dot.
+- The lock needs records for every box that add up to the reported votes, a board, and at least two observers, each with a seal.
+- Until the lock, an observer may replace their seal. Two observers can't have the same one.
+- Nobody has two roles in one audit, and its only official is the one who started it.
+- Within a round, a box goes to one board. Boards may be appointed until the audit ends.
+- A dismissed board's readings stand, and its unread ballots go to the others. A locked audit's last board can't be dismissed.
+- Until its round closes, a reading is shown only to its board, which may correct it.
+- A round can't close while a ballot has no reading. A ballot that was entered as missing stays so once its round has closed.
+- A ballot that's drawn again isn't read again, and its reading counts once for each draw. So a round may have no new ballots, and the official just closes it.
+- If the official orders a full count during a round, that round's records are never shown to boards or observers. The count itself is done outside the service.
+- Someone who is no longer an official keeps the audits that they started. Accounts can't be deleted.
