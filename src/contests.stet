@@ -34,6 +34,19 @@ pub data Standings { winners: List<Winner>, losers: List<CandidateIndex> }
 // the winner, with a margin of 0.
 pub fn Contest.standings(self) -> Standings {
   claim result.winners.size == @seats
+  claim result.losers.size == @candidates.size - @seats
+
+  // Every candidate is a winner or a loser, and is listed once.
+  claim is_permutation(
+    result.winners.map(winner => Int(winner.candidate)) + result.losers.map(loser => Int(loser)),
+    range_list(0, @candidates.size),
+  )
+
+  // No loser has more votes than a winner, and a margin is the lead over the closest of them.
+  claim every winner in result.winners {
+    every loser in result.losers { 0 <= winner.margin <= @lead(winner.candidate, loser) }
+      and any loser in result.losers { winner.margin == @lead(winner.candidate, loser) }
+  }
 
   var ranking = List<CandidateIndex>()
   for candidate in 0..@candidates.size { ranking.push(candidate) }
@@ -45,4 +58,8 @@ pub fn Contest.standings(self) -> Standings {
   })
 
   Standings { winners, losers: copy ranking[@seats..] }
+}
+
+spec fn Contest.lead(self, winner: Int, loser: Int) -> Int {
+  @candidates[winner].votes - @candidates[loser].votes
 }
