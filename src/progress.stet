@@ -1,9 +1,9 @@
 // How an audit moves from its seed, through its rounds, to its end.
-import ./ballots { Marks, Race, Reading }
-import ./risk { BallotCount, Decision, Draws, Errors, Finding, Test }
+import ./risk { Decision, Draws }
 import ./sampling { Location, Sampler }
 import ./scans
-import ./state { Outcome, Pull, Round, State, Terms }
+import ./state { Pull, Round, State, Terms }
+import ./weighing { Comparison, weigh }
 
 // Opens the first round once the seed is known, unless a contest is too close for any sample.
 pub fn begin(edit state: State, audit_id: Str, terms: Terms, now: Moment) {
@@ -29,70 +29,6 @@ pub fn close_round(edit state: State, audit_id: Str, round: Int, terms: Terms, n
   outcome = weigh(terms, sampling.ballot_count(state.box_list(audit_id)), sample)
   state.outcomes.insert((audit_id, round), outcome)
   carry_out(edit state, audit_id, outcome.decision, now)
-}
-
-// A ballot of the sample. It counts once for each time that it was drawn.
-data Comparison { draws: Draws, record: Marks, reading: Reading }
-
-// Puts every reported winner of every contest to the test.
-fn weigh(terms: Terms, ballot_count: BallotCount, sample: [Comparison]) -> Outcome {
-  claim result.findings.size == terms.contests.sum(contest => contest.seats)
-  claim every finding in result.findings { finding.errors.two_over >= missing_draws(sample) }
-  claim if sample.is_empty() { result.decision is not :confirm }
-
-  var findings = List<Finding>()
-  for at, contest in terms.contests {
-    invariant findings.size == terms.contests[..at].sum(done => done.seats)
-    invariant findings.size >= at
-    invariant every finding in findings { finding.errors.two_over >= missing_draws(sample) }
-    invariant if sample.is_empty() {
-      every finding in findings { finding.errors == Errors {} }
-    }
-
-    standings = contest.standings()
-    for place, winner in standings.winners {
-      invariant findings.size == terms.contests[..at].sum(done => done.seats) + place
-      invariant findings.size >= at + place
-      invariant every finding in findings { finding.errors.two_over >= missing_draws(sample) }
-      invariant if sample.is_empty() {
-        every finding in findings { finding.errors == Errors {} }
-      }
-
-      race = Race { winner: winner.candidate, losers: copy standings.losers, seats: contest.seats }
-      findings.push(Finding {
-        contest: contest.name,
-        winner: contest.candidates[winner.candidate].name,
-        margin: winner.margin,
-        gain: risk.gain_for(winner.margin, ballot_count),
-        errors: count_errors(race, at, sample),
-      })
-    }
-  }
-
-  risk_test = Test(terms.risk_limit, terms.draw_limit, ballot_count)
-  decision = risk_test.decide(findings, sample.sum(ballot => ballot.draws))
-  Outcome { risk_test, findings, decision }
-}
-
-fn count_errors(race: Race, contest: Int, sample: [Comparison]) -> Errors {
-  claim result.two_over >= missing_draws(sample)
-  claim if sample.is_empty() { result == Errors {} }
-
-  var errors = Errors {}
-  for at, ballot in sample {
-    invariant errors.two_over >= missing_draws(sample[..at])
-
-    errors.add(
-      race.overstatement(ballot.record[contest], ballot.reading.choices(contest)),
-      ballot.draws,
-    )
-  }
-
-  errors
-}
-
-spec fn missing_draws(sample: [Comparison]) -> Int {
-  sample.sum(ballot => if ballot.reading is :missing { ballot.draws } else { 0 })
 }
 
 fn carry_out(edit state: State, audit_id: Str, decision: Decision, now: Moment) {

@@ -1,0 +1,33 @@
+import ./contests { Candidate, Contest }
+
+fn contest_of(name: Str, seats: Int, votes: [Int]) -> Contest {
+  candidates = List.filled_by(votes.size, at => Candidate { name: "{name} {at}", votes: votes[at] })
+  Contest { name, seats, candidates }
+}
+
+fn two_contests() -> Terms {
+  on_ballot = [contest_of("Mayor", 1, [300, 700]), contest_of("Council", 2, [900, 200, 600])]
+  Terms { name: "Spring", risk_limit: 5, draw_limit: 100, contests: copy on_ballot[..] }
+}
+
+// A ballot for every winner, read as `reading`.
+fn winners_ballot(draws: Draws, reading: Reading = :found([0b10, 0b101])) -> Comparison {
+  Comparison { draws, record: [0b10, 0b101], reading }
+}
+
+test "one winner in doubt keeps the whole audit going" {
+  expect weigh(two_contests(), 1_000, [winners_ballot(15)]).decision == :confirm
+
+  outcome =
+    weigh(two_contests(), 1_000, [winners_ballot(14), winners_ballot(1, :found([0b10, 0b001]))])
+  expect outcome.findings.map(
+    finding => "{finding.winner}: {finding.margin}, {finding.errors.one_over}"
+  ) == ["Mayor 1: 400, 0", "Council 0: 700, 0", "Council 2: 400, 1"]
+  expect outcome.decision == :enlarge(18)
+}
+
+test "a missing ballot counts against every winner, each time that it's drawn" {
+  findings =
+    weigh(two_contests(), 1_000, [winners_ballot(13), winners_ballot(2, :missing)]).findings
+  expect findings.map(finding => finding.errors) == List.filled(3, Errors { two_over: 2 })
+}
