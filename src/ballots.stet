@@ -49,6 +49,8 @@ pub fn Race.overstatement(self, scanned: Choices, paper: Choices?) -> Overstatem
     result == 2
   }
 
+  claim result == @error_on(scanned, paper)
+
   read = paper else return 2
   least_excess =
     @losers.map(loser => @excess(loser, scanned, read)).min() else panic("a race has a loser")
@@ -58,6 +60,12 @@ pub fn Race.overstatement(self, scanned: Choices, paper: Choices?) -> Overstatem
 // The votes that the scanner gave a candidate beyond those on the paper.
 fn Race.excess(self, candidate: CandidateIndex, scanned: Choices, paper: Choices) -> Int {
   vote_for(candidate, scanned, @seats) - vote_for(candidate, paper, @seats)
+}
+
+// The same amount as README.md words it, for claims that add it up over a sample.
+pub spec fn Race.error_on(self, scanned: Choices, paper: Choices?) -> Int {
+  seen = paper else return 2
+  @losers.map(loser => @lead(loser, scanned) - @lead(loser, seen)).max() else 2
 }
 
 spec fn Race.lead(self, loser: CandidateIndex, choices: Choices) -> Int {

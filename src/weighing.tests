@@ -31,3 +31,18 @@ test "a missing ballot counts against every winner, each time that it's drawn" {
     weigh(two_contests(), 1_000, [winners_ballot(13), winners_ballot(2, :missing)]).findings
   expect findings.map(finding => finding.errors) == List.filled(3, Errors { two_over: 2 })
 }
+
+test "each kind of error is counted once for each draw of its ballot" {
+  (for_winner, for_loser): (Marks, Marks) = ([0b10, 0b101], [0b01, 0b101])
+  blank: Marks = [0, 0b101]
+  sample = [
+    Comparison { draws: 1, record: for_winner, reading: :found(for_loser) },
+    Comparison { draws: 2, record: for_winner, reading: :found(blank) },
+    Comparison { draws: 3, record: blank, reading: :found(for_winner) },
+    Comparison { draws: 4, record: for_loser, reading: :found(for_winner) },
+    Comparison { draws: 5, record: for_loser, reading: :found(for_loser) },
+  ]
+
+  expect weigh(two_contests(), 1_000, sample).findings.map(finding => finding.errors)
+    == [Errors { two_over: 1, one_over: 2, one_under: 3, two_under: 4 }, Errors {}, Errors {}]
+}
