@@ -24,13 +24,21 @@ pub fn ballot_count(boxes: [BallotBox]) -> Int { boxes.sum(box => box.ballots) }
 pub data Location { box: Text, position: Int }
 
 // `ends[i]` is the number of ballots in `boxes[i]` and all the boxes before it.
-pub type Sampler { seed: Text, boxes: List<BallotBox>, ends: List<Int> }
+pub type Sampler { pub readonly seed: Text, pub readonly boxes: Boxes, ends: List<Int> }
+  claim @ends.size == @boxes.size
+  claim every at in 0..@boxes.size { @ends[at] == ballots_in(@boxes[..at + 1]) }
 
 // The boxes are put in the order of their names, so it doesn't matter how they were listed.
 pub fn Sampler.new(seed: Str, listed: Boxes) -> Sampler uses nothing {
+  claim result.seed == seed and is_permutation(result.boxes, listed)
+  claim every at in 1..result.boxes.size { result.boxes[at - 1].name <= result.boxes[at].name }
+
   boxes = listed.sorted_by(box => box.name[..])
   var ends = List<Int>(), total = 0
-  for box in boxes {
+  for at, box in boxes {
+    invariant ends.size == at and total == ballots_in(boxes[..at])
+    invariant every done in 0..at { ends[done] == ballots_in(boxes[..done + 1]) }
+
     total += box.ballots
     ends.push(total)
   }
@@ -40,17 +48,67 @@ pub fn Sampler.new(seed: Str, listed: Boxes) -> Sampler uses nothing {
 
 // Draws are numbered from 1, and two of them may pick the same ballot.
 pub fn Sampler.draw(self, number: Int) -> Location uses nothing {
+  claim never panics
+  claim is_ballot_number(
+    result,
+    big_endian(sha256.sha256("{@seed},{number}")) % ballots_in(@boxes),
+    @boxes,
+  )
+
   total = @ends[@ends.size - 1]
 
   // This reads the hash as one big-endian number, modulo the total.
+  hash = sha256.sha256("{@seed},{number}")
   var index = 0
-  for byte in sha256.sha256("{@seed},{number}") { index = (index * 256 + Int(byte)) % total }
+  for at, byte in hash {
+    invariant index == big_endian(hash[..at]) % total
+
+    index = (index * 256 + Int(byte)) % total
+  }
 
   @locate(index)
 }
 
 fn Sampler.locate(self, index: Int) -> Location {
+  proved require 0 <= index < ballots_in(@boxes)
+  claim is_ballot_number(result, index, @boxes)
+
   at = @ends.partition_point(end => end <= index)
   box = @boxes[at]
   Location { box: box.name, position: index - (@ends[at] - box.ballots) + 1 }
+}
+
+// Counting from 0 through the boxes in their order, the ballot at `place` has this index.
+spec fn is_ballot_number(place: Location, index: Int, boxes: [BallotBox]) -> Bool {
+  any at, box in boxes {
+    box.name == place.box
+      and 1 <= place.position <= box.ballots
+      and index == ballots_in(boxes[..at]) + place.position - 1
+  }
+}
+
+spec fn ballots_in(boxes: [BallotBox]) -> Int { boxes.sum(box => box.ballots) }
+
+// A board is never sent for a ballot that isn't there.
+pub proof fn a_draw_lands_on_a_listed_ballot(seed: Str, listed: Boxes, number: Int) {
+  claim if Sampler(seed, listed).draw(number) returns place {
+    any box in listed { box.name == place.box and 1 <= place.position <= box.ballots }
+  }
+}
+
+// No two boxes have the same name, which the route that loads them checks.
+pub proof fn the_order_of_the_list_is_ignored(seed: Str, listed: Boxes, shuffled: Boxes) {
+  require is_permutation(listed, shuffled)
+  require every one in listed {
+    every other in listed { one.name != other.name or one == other }
+  }
+
+  claim identical(Sampler(seed, listed), Sampler(seed, shuffled))
+
+  (first, second) = (Sampler(seed, listed), Sampler(seed, shuffled))
+  prove is_permutation(first.boxes, second.boxes)
+  prove every box in second.boxes { listed.has(box) }
+  permutation_sorted(first.boxes, second.boxes, (one, other) => one.name < other.name)
+  prove identical(first.boxes, second.boxes)
+  prove first.ends == second.ends
 }
