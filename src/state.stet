@@ -171,10 +171,19 @@ pub State is saved_state.Stored {
         and (now.reading == was.reading or (is_its_board and before.is_open(id, was.round)))
     })
 
-    tx.guard_rule(
+    kept_read_by_own_board = tx.keeps_rule(
       "a drawn ballot stays drawn, and only its board reads it, in its open round",
       read_by_own_board,
     )
+    proved require kept_read_by_own_board
+
+    stays_with_its_reader = pulls.all_changes(before.pulls, (_, was, now) => {
+      was?.board == now?.board or (was?.reading is none and now?.reading is none)
+    })
+
+    kept_stays_with_its_reader =
+      tx.keeps_rule("a ballot that has been read stays with its board", stays_with_its_reader)
+    proved require kept_stays_with_its_reader
   }
 }
 

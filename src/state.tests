@@ -117,14 +117,42 @@ test "a drawn ballot stays drawn, and only its board reads it" {
   expect not allows(drawn(), "bo", state => { _ = state.pulls.remove_range(:under("a")) })
 }
 
-test "nothing that a closed round found can change" {
-  var closed = read_as(:missing)
-  close(edit closed)
-  expect closed.is_open("a", 2)
+// Its first round has closed with every ballot missing, and its second is open.
+fn enlarged() -> State {
+  var state = read_as(:missing)
+  close(edit state)
+  expect state.is_open("a", 2)
+  state
+}
 
-  first = closed.pulls.all().to_list().filter(((_, pull)) => pull.round == 1)[0].0
+// Edits one of the ballots that a round drew.
+fn edit_pull(edit state: State, round: Int, change: fn(edit Pull)) {
+  key = state.pulls.all().to_list().filter(((_, pull)) => pull.round == round)[0].0
+  expect state.pulls.update(key, pull => change(edit pull))
+}
+
+test "only an unread ballot can be handed to another board" {
+  expect allows(drawn(), "ann", state => edit_pull(edit state, 1, pull => { pull.board = "cy" }))
+  for before in [read_as(:missing), enlarged()] {
+    expect not allows(before, each("ann", "bo", "cy"), state => {
+      edit_pull(edit state, 1, pull => { pull.board = "cy" })
+    })
+  }
+
+  // Nor can a board pass its reading off as another's, or withdraw it as the ballot moves.
+  expect not allows(drawn(), "bo", state => edit_pull(edit state, 1, pull => {
+    (pull.board, pull.reading) = ("cy", some(Reading.missing))
+  }))
+
+  expect not allows(read_as(:missing), "bo", state => edit_pull(edit state, 1, pull => {
+    (pull.board, pull.reading) = ("cy", none)
+  }))
+}
+
+test "nothing that a closed round found can change" {
+  closed = enlarged()
   expect not allows(closed, "bo", state => {
-    _ = state.pulls.update(first, pull => { pull.reading = :found([0b10]) })
+    edit_pull(edit state, 1, pull => { pull.reading = :found([0b10]) })
   })
 
   expect not allows(closed, "ann", state => {
