@@ -1,4 +1,5 @@
 // How an audit moves from its seed, through its rounds, to its end.
+import server/store
 import ./risk { Decision, Draws }
 import ./sampling { Location, Sampler }
 import ./scans
@@ -43,22 +44,95 @@ fn carry_out(edit state: State, audit_id: Str, decision: Decision, now: Moment) 
 }
 
 fn open_round(edit state: State, audit_id: Str, sample_size: Draws, now: Moment) {
+  claim state.sample_size(audit_id) == sample_size
+
+  // If the pull list was the sampler's, as an empty one is before round 1, then it still is.
+  claim state.sampler(audit_id) is some(stated)
+    and if lists_draws(old state.pulls, audit_id, stated, (old state).sample_size(audit_id)) {
+      lists_draws(state.pulls, audit_id, stated, sample_size)
+    }
+
   round = state.rounds.count_under(audit_id) + 1
   drawn = state.rounds.get((audit_id, round - 1))?.sample_size else 0
   seed = state.seed(audit_id) else panic("no round opens until every piece is revealed")
   sampler = Sampler(seed, state.box_list(audit_id))
-  var dealer = Dealer(state.board_names(audit_id))
-  for draw in drawn + 1..=sample_size {
+  boards = state.board_names(audit_id)
+  add_draws(edit state.pulls, audit_id, round, sampler, drawn, sample_size, boards)
+  state.rounds.insert((audit_id, round), Round { sample_size, opened_at: now })
+}
+
+type Pulls = store.Table<(Text, Text, Int), Pull>
+
+fn add_draws(
+  edit pulls: Pulls,
+  audit_id: Str,
+  round: Int,
+  sampler: Sampler,
+  drawn: Draws,
+  sample_size: Draws,
+  boards: [Text],
+) {
+  require drawn < sample_size
+  claim only_gains_draws(old pulls, pulls, audit_id, round, drawn, sample_size)
+  claim if lists_draws(old pulls, audit_id, sampler, drawn) {
+    lists_draws(pulls, audit_id, sampler, sample_size)
+  }
+
+  var dealer = Dealer(boards)
+  for done in drawn..sample_size {
+    invariant only_gains_draws(old pulls, pulls, audit_id, round, drawn, done)
+    invariant if lists_draws(old pulls, audit_id, sampler, drawn) {
+      lists_draws(pulls, audit_id, sampler, done)
+    }
+
+    draw = done + 1
     Location { box, position } = sampler.draw(draw)
 
     // A ballot that's drawn again isn't read again, since its record may have been shown by now.
-    if not state.pulls.update((audit_id, box, position), pull => pull.draws.push(draw)) {
+    if not pulls.update((audit_id, box, position), pull => pull.draws.push(draw)) {
       pull = Pull { round, draws: [draw], board: dealer.deal(box) }
-      state.pulls.insert((audit_id, box, position), pull)
+      pulls.insert((audit_id, box, position), pull)
     }
   }
+}
 
-  state.rounds.insert((audit_id, round), Round { sample_size, opened_at: now })
+// Each of the draws 1 to `size` is listed once, on the ballot that it picks, and no other is.
+spec fn lists_draws(pulls: Pulls, audit_id: Str, sampler: Sampler, size: Draws) -> Bool {
+  every entry: (Text, Int, Int) {
+    (box, position, draw) = entry
+    listed = if pulls.row((audit_id, box, position)) is some(pull) {
+      pull.draws.count(each => each == draw)
+    } else {
+      0
+    }
+
+    listed == if 1 <= draw <= size and sampler.picks(draw, box, position) { 1 } else { 0 }
+  }
+}
+
+// This is what `State.rules` needs to know of a new round's edits.
+spec fn only_gains_draws(
+  before: Pulls,
+  after: Pulls,
+  audit_id: Str,
+  round: Int,
+  drawn: Draws,
+  size: Draws,
+) -> Bool {
+  every key: (Text, Text, Int) {
+    match (before.row(key), after.row(key)) {
+      (some(was), some(now)) => was.draws.is_prefix_of(now.draws)
+        and (key.0 == audit_id or now.draws == was.draws)
+        and every draw in now.draws[was.draws.size..] { drawn < draw <= size }
+        and (now.round, now.board, now.reading) == (was.round, was.board, was.reading)
+      (none, some(now)) => key.0 == audit_id
+        and not now.draws.is_empty()
+        and every draw in now.draws { drawn < draw <= size }
+        and now.round == round
+        and now.reading is none
+      (was, none) => was is none
+    }
+  }
 }
 
 // Gives a dismissed board's unread ballots to the boards that are left. Its readings stand, so that

@@ -78,6 +78,13 @@ fn Sampler.locate(self, index: Int) -> Location {
   Location { box: box.name, position: index - (@ends[at] - box.ballots) + 1 }
 }
 
+pub spec fn Sampler.picks(self, number: Int, box: Str, position: Int) -> Bool {
+  @pick(number) is some(place) and place.box == box and place.position == position
+}
+
+// A proof reads a call that doesn't return as none, so a spec can call this in place of `draw`.
+fn Sampler.pick(self, number: Int) -> Location? { @draw(number) }
+
 // Counting from 0 through the boxes in their order, the ballot at `place` has this index.
 spec fn is_ballot_number(place: Location, index: Int, boxes: [BallotBox]) -> Bool {
   any at, box in boxes {

@@ -6,7 +6,7 @@ import ./ballots { Reading }
 import ./contests { Contests }
 import ./names { Name }
 import ./risk { Decision, DrawLimit, Draws, Finding, RiskLimit, Test }
-import ./sampling { BallotBox }
+import ./sampling { BallotBox, Boxes, Location, Sampler }
 import ./scans { Scans }
 import ./seeds { Contribution }
 
@@ -94,6 +94,27 @@ pub fn State.is_open(self, audit_id: Str, round: Int) -> Bool {
 
 fn State.is_in(self, audit_id: Str, phase: Phase) -> Bool {
   @audits.read(audit_id, audit => audit.phase) == phase
+}
+
+// The number of draws in all of an audit's rounds so far.
+pub fn State.sample_size(self, audit_id: Str) -> Draws {
+  @rounds.get((audit_id, @rounds.count_under(audit_id)))?.sample_size else 0
+}
+
+// It's none until the seed is known.
+pub fn State.sampler(self, audit_id: Str) -> Sampler? {
+  Sampler(try @seed(audit_id), try Boxes.of(@box_list(audit_id)))
+}
+
+fn State.lists_each_draw_once(self, audit_id: Str) -> Bool {
+  sampler = @sampler(audit_id) else return false
+  size = @sample_size(audit_id)
+  for draw in 1..=size {
+    Location { box, position } = sampler.draw(draw)
+    if @pulls.read((audit_id, box, position), pull => pull.draws.has(draw)) != true { return false }
+  }
+
+  @pulls.all().under(audit_id).values().sum(pull => pull.draws.size) == size
 }
 
 fn State.every_winner_passed(self, audit_id: Str) -> Bool {
@@ -184,6 +205,41 @@ pub State is saved_state.Stored {
     kept_stays_with_its_reader =
       tx.keeps_rule("a ballot that has been read stays with its board", stays_with_its_reader)
     proved require kept_stays_with_its_reader
+
+    rounds_are_in_order = rounds.all_changes(
+      before.rounds,
+      ((id, number), old_round, new_round) => {
+        now = new_round else return false
+        if old_round is some(was) { return now.sample_size == was.sample_size }
+        number == before.rounds.count_under(id) + 1 and now.sample_size > before.sample_size(id)
+      },
+    )
+
+    kept_rounds_are_in_order =
+      tx.keeps_rule("a round comes next in order, and keeps its larger sample", rounds_are_in_order)
+    proved require kept_rounds_are_in_order
+
+    draws_are_only_added = pulls.all_changes(before.pulls, ((id, _, _), was, new_pull) => {
+      now = new_pull else return false
+      earlier = was?.draws else []
+      (drawn, to_draw) = (before.sample_size(id), after.sample_size(id))
+      now.draws.first_items(earlier.size) == earlier
+        and now.draws[earlier.size..].all(draw => drawn < draw <= to_draw)
+        and (was is not none
+          or (not now.draws.is_empty() and now.round == before.rounds.count_under(id) + 1))
+    })
+
+    kept_draws_are_only_added = tx.keeps_rule(
+      "a ballot keeps its draws, and only a new round adds a ballot or a draw",
+      draws_are_only_added,
+    )
+    proved require kept_draws_are_only_added
+
+    is_the_samplers = rounds.all_changes(before.rounds, ((id, _), was, _) => {
+      was is not none or after.lists_each_draw_once(id)
+    })
+
+    tx.guard_rule("a round opens with each of the sampler's draws listed once", is_the_samplers)
   }
 }
 

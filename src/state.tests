@@ -42,9 +42,13 @@ fn audit_in(phase: Phase) -> State {
 // Its first round is open, and every ballot is on Bo's list.
 fn drawn() -> State {
   var state = audit_in(:revealing)
+  reveal_and_begin(edit state)
+  state
+}
+
+fn reveal_and_begin(edit state: State) {
   state.contributions.put(("a", "oz"), revealed("apple"))
   progress.begin(edit state, "a", terms(), Moment.epoch())
-  state
 }
 
 fn read_all(edit state: State, reading: Reading) {
@@ -63,11 +67,16 @@ fn close(edit state: State) {
   progress.close_round(edit state, "a", 1, terms(), Moment.epoch())
 }
 
-fn allows(before: State, user_id: Str, change: fn(edit State)) -> Bool {
+// The name of the first rule that a change breaks.
+fn broken_rule(before: State, user_id: Str, change: fn(edit State)) -> Text? {
   var after = copy before, tx = saved_state.fake_tx(user_id, Moment.epoch())
   change(edit after)
   saved_state.run_rules(before, after, edit tx)
-  tx.broken_rule is none
+  tx.broken_rule.map(broken => "{broken.text()}")
+}
+
+fn allows(before: State, user_id: Str, change: fn(edit State)) -> Bool {
+  broken_rule(before, user_id, change) is none
 }
 
 fn only_before_the_lock(change: fn(edit State)) -> Bool {
@@ -147,6 +156,69 @@ test "only an unread ballot can be handed to another board" {
   expect not allows(read_as(:missing), "bo", state => edit_pull(edit state, 1, pull => {
     (pull.board, pull.reading) = ("cy", none)
   }))
+}
+
+test "a round keeps its size, and the next is the next in number and larger" {
+  in_order = "a round comes next in order, and keeps its larger sample"
+  size = drawn().sample_size("a")
+  expect broken_rule(drawn(), "ann", state => state.rounds.remove(("a", 1))) == in_order
+  for (number, sample_size) in [(1, size - 1), (1, size + 1), (2, size), (3, size + 1)] {
+    round = Round { sample_size, opened_at: Moment.epoch() }
+    expect broken_rule(drawn(), "ann", state => state.rounds.put(("a", number), round)) == in_order
+  }
+}
+
+// Where no draw of these tests lands.
+const undrawn: (Text, Text, Int) = ("a", "east", 20)
+
+const only_added = "a ballot keeps its draws, and only a new round adds a ballot or a draw"
+
+test "no ballot or draw comes or goes between the openings of rounds" {
+  (before, round) = (enlarged(), each(1, 2))
+  next = before.sample_size("a") + 1
+  expect not before.pulls.has(undrawn)
+  for draws in [List<Int>(), [1], [next]] {
+    expect broken_rule(before, "ann", state => {
+      state.pulls.put(undrawn, Pull { round, draws, board: "bo" })
+    }) == only_added
+  }
+
+  expect broken_rule(before, "ann", state => {
+    edit_pull(edit state, round, pull => { _ = pull.draws.pop() })
+  }) == only_added
+
+  expect broken_rule(before, "ann", state => {
+    edit_pull(edit state, round, pull => pull.draws.push(each(1, next)))
+  }) == only_added
+}
+
+test "a new round can't take over a closed round's draw, or add a ballot to that round" {
+  expect allows(read_as(:missing), "ann", state => close(edit state))
+  for (round, draw) in [(2, 1), (1, enlarged().sample_size("a"))] {
+    expect broken_rule(read_as(:missing), "ann", state => {
+      close(edit state)
+      state.pulls.put(undrawn, Pull { round, draws: [draw], board: "bo" })
+    }) == only_added
+  }
+}
+
+type Tampering = drop_ballot | move_ballot | add_ballot | repeat_draw
+
+test "a round opens with just the sampler's draws" {
+  expect allows(audit_in(:revealing), "oz", state => reveal_and_begin(edit state))
+  expect broken_rule(audit_in(:revealing), "oz", state => {
+    reveal_and_begin(edit state)
+    (key, pull) = state.pulls.all().to_list()[0]
+    match each(Tampering.all) {
+      :drop_ballot => state.pulls.remove(key)
+      :move_ballot => {
+        state.pulls.remove(key)
+        state.pulls.insert(undrawn, pull)
+      }
+      :add_ballot => state.pulls.insert(undrawn, pull)
+      :repeat_draw => state.pulls.put(key, Pull { ..pull, draws: pull.draws + pull.draws })
+    }
+  }) == "a round opens with each of the sampler's draws listed once"
 }
 
 test "nothing that a closed round found can change" {
