@@ -4,7 +4,7 @@ import ./risk { Decision, Draws }
 import ./sampling { Location, Sampler }
 import ./scans
 import ./state { Pull, Round, State, Terms }
-import ./weighing { Comparison, weigh }
+import ./weighing { weigh }
 
 // Opens the first round once the seed is known, unless a contest is too close for any sample.
 pub fn begin(edit state: State, audit_id: Str, terms: Terms, now: Moment) {
@@ -13,22 +13,21 @@ pub fn begin(edit state: State, audit_id: Str, terms: Terms, now: Moment) {
 }
 
 // Closes an open round whose ballots have all been read, and opens the next if there's to be one.
-pub fn close_round(edit state: State, audit_id: Str, round: Int, terms: Terms, now: Moment) {
+pub fn close_round(edit state: State, audit_id: Str, round: Int, now: Moment) {
+  require round == state.rounds.count_under(audit_id)
+
   if not state.rounds.update((audit_id, round), open => { open.closed_at = now }) {
     panic("there's no such round")
   }
 
-  sample = state.pulls.all()
-    .under(audit_id)
-    .to_list()
-    .map((((_, box, position), pull)) => Comparison {
-      draws: pull.draws.size,
-      record: scans.disclose(state, audit_id, box, position) else panic("every round is closed"),
-      reading: pull.reading else panic("every ballot has been read"),
-    })
+  audit = state.audits.get(audit_id) else panic("there's no such audit")
+  sample = state.sample(audit_id)
+  if sample.sum(ballot => ballot.draws) != state.sample_size(audit_id) {
+    panic("the pull list has each draw once")
+  }
 
-  outcome = weigh(terms, sampling.ballot_count(state.box_list(audit_id)), sample)
-  state.outcomes.insert((audit_id, round), outcome)
+  outcome = weigh(audit.terms, sampling.ballot_count(state.box_list(audit_id)), sample)
+  state.add_outcome(audit_id, round, outcome)
   carry_out(edit state, audit_id, outcome.decision, now)
 }
 

@@ -81,7 +81,7 @@ fn show(caller: SignedIn<Text>, request: Request, id: Str, round: Int) -> RoundV
 fn close(caller: SignedIn<Text>, request: Request, id: Str, round: Int) -> Response {
   database.write(request, caller, (state, tx) => {
     viewer = access.admit(state, tx.user_id, id, :manage)
-    audit = viewer.audit_in(state, :reading)
+    _ = viewer.audit_in(state, :reading)
     unread = describe(state, viewer, round).unread
     viewer.check_open(state, round)
     if unread > 0 {
@@ -91,7 +91,7 @@ fn close(caller: SignedIn<Text>, request: Request, id: Str, round: Int) -> Respo
       )
     }
 
-    progress.close_round(edit state, viewer.audit_id, round, audit.terms, tx.now)
+    progress.close_round(edit state, viewer.audit_id, round, tx.now)
     http.json_of(200, describe(state, viewer, round))
   })
 }

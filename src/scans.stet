@@ -71,6 +71,10 @@ pub fn disclose(state: State, audit_id: Str, box: Str, position: Int) -> Marks? 
       and its_round.closed_at is not none
   }
 
+  claim if result is some(marks) {
+    state.scans.boxes.row((audit_id, box)) is some(scan) and scan.records.get(position - 1) == marks
+  }
+
   pull = try state.pulls.get((audit_id, box, position))
   if state.rounds.get((audit_id, pull.round))?.closed_at is none { return none }
   state.scans.boxes.read((audit_id, box), scan => scan.records[position - 1])

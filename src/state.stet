@@ -5,10 +5,11 @@ import server/store
 import ./ballots { Reading }
 import ./contests { Contests }
 import ./names { Name }
-import ./risk { Decision, DrawLimit, Draws, Finding, RiskLimit, Test }
+import ./risk { BallotCount, Decision, DrawLimit, Draws, Finding, RiskLimit, Test }
 import ./sampling { BallotBox, Boxes, Location, Sampler }
 import ./scans { Scans }
 import ./seeds { Contribution }
+import ./weighing { Comparison }
 
 // An audit goes through these in order, and ends in one of the last two.
 pub type Phase = setup | revealing | reading | confirmed | full_count
@@ -52,7 +53,7 @@ pub type State {
 
   // By the round's number, from 1.
   pub rounds: store.Table<(Text, Int), Round> = store.Table(),
-  pub outcomes: store.Table<(Text, Int), Outcome> = store.Table(),
+  pub readonly outcomes: store.Table<(Text, Int), Outcome> = store.Table(),  // see `add_outcome`
 
   // By box and position.
   pub pulls: store.Table<(Text, Text, Int), Pull> = store.Table(),
@@ -83,6 +84,36 @@ pub fn State.set_phase(edit self, audit_id: Str, phase: Phase) {
   if not @audits.update(audit_id, audit => { audit.phase = phase }) {
     panic("there's no such audit")
   }
+}
+
+// The whole sample, once every round has closed.
+pub fn State.sample(self, audit_id: Str) -> List<Comparison> {
+  claim result.size == @pulls.count_under(audit_id)
+  claim every at, key in @pulls.keys_in(:under(audit_id)) {
+    @pulls.row(key) is some(drawn)
+      and result[at].draws == drawn.draws.size
+      and result[at].reading == drawn.reading
+      and result[at].record == scans.disclose(self, audit_id, key.1, key.2)
+  }
+
+  @pulls.keys_in(:under(audit_id)).map(key => {
+    pull = @pulls.get(key) else panic("its key was just listed")
+    Comparison {
+      draws: pull.draws.size,
+      record: scans.disclose(self, audit_id, key.1, key.2) else panic("every round is closed"),
+      reading: pull.reading else panic("every ballot has been read"),
+    }
+  })
+}
+
+// This is the only way to store an outcome. Whoever calls it has to prove that the outcome follows
+// from the stored terms, boxes, records and readings, since checking would take as long again.
+pub fn State.add_outcome(edit self, audit_id: Str, round: Int, take outcome: Outcome) {
+  proved require @audits.row(audit_id) is some(audit)
+    and BallotCount.of(sampling.ballot_count(@box_list(audit_id))) is some(ballot_count)
+    and weighing.follows_from(outcome, audit.terms, ballot_count, @sample(audit_id))
+
+  @outcomes.insert((audit_id, round), outcome)
 }
 
 // A round that was cut short by a full count is neither open nor closed.
@@ -182,7 +213,9 @@ pub State is saved_state.Stored {
       now?.phase != :confirmed or after.every_winner_passed(id)
     })
 
-    tx.guard_rule("an audit is confirmed only if every winner passed", confirmed_by_test)
+    kept_confirmed_by_test =
+      tx.keeps_rule("an audit is confirmed only if every winner passed", confirmed_by_test)
+    proved require kept_confirmed_by_test
 
     read_by_own_board = pulls.all_changes(before.pulls, ((id, _, _), old_pull, new_pull) => {
       now = new_pull else return false

@@ -63,9 +63,7 @@ fn read_as(reading: Reading) -> State {
   state
 }
 
-fn close(edit state: State) {
-  progress.close_round(edit state, "a", 1, terms(), Moment.epoch())
-}
+fn close(edit state: State) { progress.close_round(edit state, "a", 1, Moment.epoch()) }
 
 // The name of the first rule that a change breaks.
 fn broken_rule(before: State, user_id: Str, change: fn(edit State)) -> Text? {
@@ -241,9 +239,11 @@ test "an audit is confirmed only by a round in which every winner passed" {
   })
 
   expect not allows(drawn(), "ann", state => state.set_phase("a", :confirmed))
-  expect not allows(read_as(:missing), "ann", state => {
-    progress.close_round(edit state, "a", 1, Terms { ..terms(), draw_limit: 2 }, Moment.epoch())
+  var hopeless = read_as(:missing)
+  hopeless.audits.put("a", Audit { terms: Terms { ..terms(), draw_limit: 2 }, phase: :reading })
+  expect broken_rule(hopeless, "ann", state => {
+    close(edit state)
     expect state.is_in("a", :full_count)
     state.set_phase("a", :confirmed)
-  })
+  }) == "an audit is confirmed only if every winner passed"
 }
