@@ -157,6 +157,15 @@ fn State.every_winner_passed(self, audit_id: Str) -> Bool {
     and outcome.findings.all(finding => outcome.risk_test.passes(finding, round.sample_size))
 }
 
+fn State.has_carried_out(self, audit_id: Str, round: Int) -> Bool {
+  match @outcomes.read((audit_id, round), outcome => outcome.decision) {
+    none => false
+    some(:confirm) => @is_in(audit_id, :confirmed)
+    some(:full_count) => @is_in(audit_id, :full_count)
+    some(:enlarge(size)) => @is_open(audit_id, round + 1) and @sample_size(audit_id) == size
+  }
+}
+
 pub State is saved_state.Stored {
   keeps_members = true
 
@@ -216,6 +225,19 @@ pub State is saved_state.Stored {
     kept_confirmed_by_test =
       tx.keeps_rule("an audit is confirmed only if every winner passed", confirmed_by_test)
     proved require kept_confirmed_by_test
+
+    closes_with_a_decision = rounds.all_changes(before.rounds, ((id, number), _, now) => {
+      now?.closed_at is none or (before.is_open(id, number) and after.has_carried_out(id, number))
+    })
+      and outcomes.all_changes(before.outcomes, ((id, number), _, _) => {
+        before.is_open(id, number) and rounds.get((id, number))?.closed_at is not none
+      })
+
+    kept_closes_with_a_decision = tx.keeps_rule(
+      "an open round closes with a decision, which is carried out",
+      closes_with_a_decision,
+    )
+    proved require kept_closes_with_a_decision
 
     read_by_own_board = pulls.all_changes(before.pulls, ((id, _, _), old_pull, new_pull) => {
       now = new_pull else return false

@@ -247,3 +247,35 @@ test "an audit is confirmed only by a round in which every winner passed" {
     state.set_phase("a", :confirmed)
   }) == "an audit is confirmed only if every winner passed"
 }
+
+test "a round closes only with a decision, which is carried out" {
+  carried_out = "an open round closes with a decision, which is carried out"
+  expect broken_rule(drawn(), "ann", state => {
+    _ = state.rounds.update(("a", 1), round => { round.closed_at = Moment.epoch() })
+  }) == carried_out
+
+  expect broken_rule(read_as(:missing), "ann", state => {
+    state.outcomes.put(("a", 1), enlarged().outcomes.get(("a", 1)) else panic("round 1 has closed"))
+  }) == carried_out
+
+  // The decision is to confirm in the first case, and to enlarge in the others.
+  for (reading, phase) in [(Reading.found([0b01]), Phase.reading), (:missing, :full_count)] {
+    expect broken_rule(read_as(reading), "ann", state => {
+      close(edit state)
+      state.set_phase("a", phase)
+    }) == carried_out
+  }
+
+  expect broken_rule(read_as(:missing), "ann", state => {
+    close(edit state)
+    _ = state.rounds.update(("a", 2), round => { round.sample_size -= 1 })
+  }) == carried_out
+}
+
+test "a round that a full count cut short can't be closed" {
+  var cut_short = read_as(:found([0b01]))
+  cut_short.set_phase("a", :full_count)
+  expect not allows(cut_short, "ann", state => {
+    _ = state.rounds.update(("a", 1), round => { round.closed_at = Moment.epoch() })
+  })
+}
