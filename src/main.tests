@@ -11,9 +11,13 @@ const landslide = `{"name":"Spring election","risk_limit_percent":50,"max_draws"
 
 // Takes an audit to its second round, by way of every route that a search couldn't use by chance.
 fn set_up_customer(name: Str) -> Customer {
+  // A role can only try the requests that work once if the set-up has no later use for its client.
+  idle_board = scenes.sign_up("{name}_board3")
+
   terms = landslide.replace("Spring", name)
   team = scenes.appointed(name, terms)
   Team { path, official, observers, boards } = team
+  expect team.appoint(idle_board.name, "board").status() == 201
   mistake = official.post("/audits", terms).text_at("id")
   expect official.delete("/audits/{mistake}").status() == 204
   expect team.dismiss(boards[1].name).status() == 204
@@ -28,13 +32,22 @@ fn set_up_customer(name: Str) -> Customer {
   team.read_round(1, first_is_missing)
   expect team.close(1).status() == 200
   Customer {
-    people: [official, observers[0], observers[1], boards[0]],
+    people: [official, observers[0], observers[1], boards[0], idle_board],
+    refused: [
+      // The set-up appoints people before this board is one, so access.tests tries that route.
+      (idle_board, "POST PUT DELETE /audits/* except /audits/:id/readings/* /audits/:id/people"),
+      (idle_board, "/audits/:id/boxes/:box/records"),
+    ],
     leavers: [(boards[1], official.new_request("DELETE", "{path}/people/{boards[1].name}", ""))],
     staff: [scenes.log_in("root")],
     staff_only: ["/officials/*"],
   }
 }
 
+// This notes that no POST /audits worked with `seats` or two `candidates`. To try those inputs, it
+// builds a contest of its own from the set-up's first candidate, with 73 seats or with that
+// candidate twice. The server is right to refuse both, and no set-up changes what's built. The rest
+// of that route is tried, and access.tests sends those two inputs by hand.
 test "each route keeps audits apart" {
   set_time_limit(10m)
 
