@@ -127,6 +127,10 @@ fn State.is_in(self, audit_id: Str, phase: Phase) -> Bool {
   @audits.read(audit_id, audit => audit.phase) == phase
 }
 
+fn State.has_role(self, audit_id: Str, member_id: Str, role: Role) -> Bool {
+  @people.get((audit_id, member_id))?.role == role
+}
+
 // The number of draws in all of an audit's rounds so far.
 pub fn State.sample_size(self, audit_id: Str) -> Draws {
   @rounds.get((audit_id, @rounds.count_under(audit_id)))?.sample_size else 0
@@ -295,6 +299,42 @@ pub State is saved_state.Stored {
     })
 
     tx.guard_rule("a round opens with each of the sampler's draws listed once", is_the_samplers)
+
+    user = tx.user_id
+    changed_by_its_people = audits.all_changes(before.audits, (id, was, _) => {
+      was is none or before.people.has((id, user))
+    })
+      and rounds.all_changes(before.rounds, ((id, _), _, _) => before.people.has((id, user)))
+      and outcomes.all_changes(before.outcomes, ((id, _), _, _) => before.people.has((id, user)))
+      and pulls.all_changes(before.pulls, ((id, _, _), _, _) => before.people.has((id, user)))
+    kept_changed_by_its_people =
+      tx.keeps_rule("only an audit's people move it on", changed_by_its_people)
+    proved require kept_changed_by_its_people
+
+    set_up_by_official = people.all_changes(before.people, ((id, member), _, _) => {
+      before.has_role(id, user, :official) or (member == user and not before.audits.has(id))
+    })
+      and box_lists.all_changes(
+        before.box_lists,
+        (id, _, _) => before.has_role(id, user, :official),
+      )
+      and scans.all_changed_audits(before.scans, id => before.has_role(id, user, :official))
+    kept_set_up_by_official = tx.keeps_rule(
+      "only its official changes an audit's people, boxes or records",
+      set_up_by_official,
+    )
+    proved require kept_set_up_by_official
+
+    seals_are_own = contributions.all_changes(before.contributions, ((id, member), _, now) => {
+      if now is none { return before.has_role(id, user, :official) }
+      member == user and before.has_role(id, user, :observer)
+    })
+
+    kept_seals_are_own = tx.keeps_rule(
+      "only an observer sets their seal, and only the official removes it",
+      seals_are_own,
+    )
+    proved require kept_seals_are_own
   }
 }
 

@@ -27,12 +27,13 @@ fn scan_as(edit state: State, choices: u64) {
   state.scans.put("a", east, BoxScan(List.filled(20, List.filled(1, choices)), terms().contests))
 }
 
-// Audit "a", with the observer Oz and the boards Bo and Cy.
+// Audit "a", with the official Ann, the observer Oz, and the boards Bo and Cy.
 fn audit_in(phase: Phase) -> State {
   var state = State {}
   state.audits.put("a", Audit { terms: terms(), phase })
   state.box_lists.put("a", [east])
   scan_as(edit state, 0b01)
+  state.people.put(("a", "ann"), Person { name: "ann", role: :official })
   state.people.put(("a", "oz"), Person { name: "oz", role: :observer })
   state.contributions.put(("a", "oz"), sealed("apple"))
   for name in ["bo", "cy"] { state.people.put(("a", name), Person { name, role: :board }) }
@@ -77,8 +78,8 @@ fn allows(before: State, user_id: Str, change: fn(edit State)) -> Bool {
   broken_rule(before, user_id, change) is none
 }
 
-fn only_before_the_lock(change: fn(edit State)) -> Bool {
-  allows(audit_in(:setup), "ann", change) and not allows(audit_in(:revealing), "ann", change)
+fn only_before_the_lock(change: fn(edit State), user_id: Str = "ann") -> Bool {
+  allows(audit_in(:setup), user_id, change) and not allows(audit_in(:revealing), user_id, change)
 }
 
 test "an audit keeps its terms, and never goes back" {
@@ -100,8 +101,13 @@ test "nothing that could steer the sample changes after the lock" {
   }))
 
   expect only_before_the_lock(state => state.contributions.remove(("a", "oz")))
-  expect only_before_the_lock(state => state.contributions.put(("a", "oz"), sealed("pear")))
-  expect only_before_the_lock(state => state.contributions.put(("a", "di"), sealed("pear")))
+  expect only_before_the_lock(state => state.contributions.put(("a", "oz"), sealed("pear")), "oz")
+  for (phase, is_allowed) in [(Phase.setup, true), (Phase.revealing, false)] {
+    var unsealed = audit_in(phase)
+    unsealed.contributions.remove(("a", "oz"))
+    expect allows(unsealed, "oz", state => state.contributions.put(("a", "oz"), sealed("pear")))
+      == is_allowed
+  }
 }
 
 test "a piece is revealed only after the lock, and stays revealed" {
@@ -277,5 +283,35 @@ test "a round that a full count cut short can't be closed" {
   cut_short.set_phase("a", :full_count)
   expect not allows(cut_short, "ann", state => {
     _ = state.rounds.update(("a", 1), round => { round.closed_at = Moment.epoch() })
+  })
+}
+
+test "a stranger can't move an audit on" {
+  its_people = "only an audit's people move it on"
+  stranger = each("eve", "")
+  expect broken_rule(drawn(), stranger, state => state.set_phase("a", :full_count)) == its_people
+  expect broken_rule(audit_in(:setup), stranger, state => state.audits.remove("a")) == its_people
+  expect broken_rule(read_as(:missing), stranger, state => close(edit state)) == its_people
+  expect broken_rule(drawn(), stranger, state => {
+    edit_pull(edit state, 1, pull => { pull.board = "cy" })
+  }) == its_people
+}
+
+fn only_by(who: Str, change: fn(edit State)) -> Bool {
+  ["ann", "oz", "bo", "eve", ""].all(
+    user => allows(audit_in(:setup), user, change) == (user == who)
+  )
+}
+
+test "the official alone sets an audit up, and an observer alone seals their piece" {
+  eve = Person { name: "eve", role: :board }
+  expect only_by("ann", state => state.people.put(("a", "eve"), eve))
+  expect only_by("ann", state => state.people.remove(("a", "bo")))
+  expect only_by("ann", state => state.box_lists.put("a", []))
+  expect only_by("ann", state => scan_as(edit state, 0b10))
+  expect only_by("ann", state => state.contributions.remove(("a", "oz")))
+  expect only_by("oz", state => state.contributions.put(("a", "oz"), sealed("pear")))
+  expect not allows(audit_in(:setup), each("ann", "oz", "bo"), state => {
+    state.contributions.put(("a", "bo"), sealed("pear"))
   })
 }
