@@ -131,6 +131,12 @@ fn State.has_role(self, audit_id: Str, member_id: Str, role: Role) -> Bool {
   @people.get((audit_id, member_id))?.role == role
 }
 
+fn State.has_every_seal(self, audit_id: Str) -> Bool {
+  observers = @people_in(audit_id, :observer)
+  observers.size >= 2
+    and observers.all(((member_id, _)) => @contributions.has((audit_id, member_id)))
+}
+
 // The number of draws in all of an audit's rounds so far.
 pub fn State.sample_size(self, audit_id: Str) -> Draws {
   @rounds.get((audit_id, @rounds.count_under(audit_id)))?.sample_size else 0
@@ -216,6 +222,14 @@ pub State is saved_state.Stored {
     kept_seals_are_kept =
       tx.keeps_rule("a piece is sealed before the lock, and revealed once after it", seals_are_kept)
     proved require kept_seals_are_kept
+
+    locked_with_every_seal = audits.all_changes(before.audits, (id, _, now) => {
+      now?.phase != :revealing or after.has_every_seal(id)
+    })
+
+    kept_locked_with_every_seal =
+      tx.keeps_rule("the lock needs two observers, and a seal from each", locked_with_every_seal)
+    proved require kept_locked_with_every_seal
 
     results_are_final = rounds.all_old_rows(before.rounds, round => round.closed_at is none)
       and outcomes.all_old_rows(before.outcomes, _ => false)

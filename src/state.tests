@@ -82,10 +82,18 @@ fn only_before_the_lock(change: fn(edit State), user_id: Str = "ann") -> Bool {
   allows(audit_in(:setup), user_id, change) and not allows(audit_in(:revealing), user_id, change)
 }
 
+// It's still being set up, and has a second observer.
+fn ready_to_lock() -> State {
+  var state = audit_in(:setup)
+  state.people.put(("a", "ed"), Person { name: "ed", role: :observer })
+  state.contributions.put(("a", "ed"), sealed("pear"))
+  state
+}
+
 test "an audit keeps its terms, and never goes back" {
   looser = Audit { terms: Terms { ..terms(), risk_limit: 99 }, phase: :revealing }
-  expect allows(audit_in(:setup), "ann", state => state.set_phase("a", :revealing))
-  expect not allows(audit_in(:setup), "ann", state => state.audits.put("a", looser))
+  expect allows(ready_to_lock(), "ann", state => state.set_phase("a", :revealing))
+  expect not allows(ready_to_lock(), "ann", state => state.audits.put("a", looser))
   expect not allows(audit_in(:revealing), "ann", state => state.set_phase("a", :setup))
   expect not allows(audit_in(:full_count), "ann", state => state.set_phase("a", :reading))
 }
@@ -108,6 +116,16 @@ test "nothing that could steer the sample changes after the lock" {
     expect allows(unsealed, "oz", state => state.contributions.put(("a", "oz"), sealed("pear")))
       == is_allowed
   }
+}
+
+test "an audit is locked only with a seal from each of two observers" {
+  every_seal = "the lock needs two observers, and a seal from each"
+  expect broken_rule(audit_in(:setup), "ann", state => state.set_phase("a", :revealing))
+    == every_seal
+  expect broken_rule(ready_to_lock(), "ann", state => {
+    state.contributions.remove(("a", "ed"))
+    state.set_phase("a", :revealing)
+  }) == every_seal
 }
 
 test "a piece is revealed only after the lock, and stays revealed" {
