@@ -1,45 +1,8 @@
 import json
-import server/scenarios { TestClient, anonymous }
-import ./scenes { Team, refusal, sign_up, with_server }
+import server/scenarios { anonymous }
+import ./scenes { Team, refusal, routes, sign_up, with_server }
 
 with scenarios
-
-// A request under /audits/ID, and the only role that may send it, unless all may.
-data Route { method: Text, rest: Text, role: Role? = none, body: Text = "" }
-
-// This is README.md's table. Each body is valid, so that no refusal is down to that.
-fn routes() -> List<Route> {
-  [
-    Route { method: "GET", rest: "" },
-    Route { method: "GET", rest: "/people" },
-    Route { method: "GET", rest: "/boxes" },
-    Route { method: "GET", rest: "/seed" },
-    Route { method: "GET", rest: "/rounds/1" },
-    Route { method: "GET", rest: "/rounds/1/pulls" },
-    Route { method: "GET", rest: "/rounds/1/comparisons" },
-    Route { method: "GET", rest: "/boxes/east/records", role: :official },
-    Route { method: "PUT", rest: "/boxes/east/records", role: :official, body: scenes.records() },
-    Route { method: "PUT", rest: "/boxes", role: :official, body: scenes.two_boxes },
-    Route {
-      method: "POST",
-      rest: "/people",
-      role: :official,
-      body: `{"name":"eve","role":"board"}`,
-    },
-    Route { method: "DELETE", rest: "/people/ann_board2", role: :official },
-    Route { method: "POST", rest: "/lock", role: :official },
-    Route { method: "POST", rest: "/rounds/1/close", role: :official },
-    Route { method: "POST", rest: "/full-count", role: :official },
-    Route { method: "DELETE", rest: "", role: :official },
-    Route { method: "PUT", rest: "/seal", role: :observer, body: scenes.seal_of("fig") },
-    Route { method: "POST", rest: "/reveal", role: :observer, body: `{"piece":"apple"}` },
-    Route { method: "PUT", rest: "/readings/east/1", role: :board, body: scenes.missing },
-  ]
-}
-
-fn Route.send(self, client: TestClient, path: Str) -> scenarios.Reply {
-  client.call(@method, "{path}{@rest}", @body)
-}
 
 fn audit_in(phase: Phase) -> Team {
   team = scenes.loaded()

@@ -4,6 +4,7 @@ import server/scenarios { Reply, TestClient, anonymous, as_user }
 import ./main
 import ./pulls { PullList, PullView }
 import ./seeds
+import ./state { Role }
 
 pub fn with_server(scene: fn()) {
   scenarios.run(main.main, settings: ["ADMIN_NAME=root", "ADMIN_PASSWORD=root password"], scene)
@@ -161,3 +162,40 @@ pub fn first_is_missing(pull: PullView) -> Text {
 }
 
 pub fn Team.close(self, round: Int) -> Reply { @official.post("{@path}/rounds/{round}/close", "") }
+
+// A request under /audits/ID, and the only role that may send it, unless all may.
+pub data Route { method: Text, rest: Text, role: Role? = none, body: Text = "" }
+
+// This is README.md's table. Each body is valid, so that no refusal is down to that.
+pub fn routes() -> List<Route> {
+  [
+    Route { method: "GET", rest: "" },
+    Route { method: "GET", rest: "/people" },
+    Route { method: "GET", rest: "/boxes" },
+    Route { method: "GET", rest: "/seed" },
+    Route { method: "GET", rest: "/rounds/1" },
+    Route { method: "GET", rest: "/rounds/1/pulls" },
+    Route { method: "GET", rest: "/rounds/1/comparisons" },
+    Route { method: "GET", rest: "/boxes/east/records", role: :official },
+    Route { method: "PUT", rest: "/boxes/east/records", role: :official, body: records() },
+    Route { method: "PUT", rest: "/boxes", role: :official, body: two_boxes },
+    Route {
+      method: "POST",
+      rest: "/people",
+      role: :official,
+      body: `{"name":"eve","role":"board"}`,
+    },
+    Route { method: "DELETE", rest: "/people/ann_board2", role: :official },
+    Route { method: "POST", rest: "/lock", role: :official },
+    Route { method: "POST", rest: "/rounds/1/close", role: :official },
+    Route { method: "POST", rest: "/full-count", role: :official },
+    Route { method: "DELETE", rest: "", role: :official },
+    Route { method: "PUT", rest: "/seal", role: :observer, body: seal_of("fig") },
+    Route { method: "POST", rest: "/reveal", role: :observer, body: `{"piece":"apple"}` },
+    Route { method: "PUT", rest: "/readings/east/1", role: :board, body: missing },
+  ]
+}
+
+pub fn Route.send(self, client: TestClient, path: Str) -> Reply {
+  client.call(@method, "{path}{@rest}", @body)
+}
