@@ -19,22 +19,24 @@ pub fn add_routes(edit router: http.Router<Text>) {
   router.with(http.Options { cpu: 5s }, group => group.write("DELETE /audits/:id", delete))
 }
 
-data Summary { id: Text, name: Text, phase: Phase, your_role: Role }
-data AuditList is Json { audits: List<Summary>, next: Text? }
+pub data Summary { id: Text, name: Text, phase: Phase, your_role: Role }
+pub data AuditList is Json { audits: List<Summary>, next: Text? }
 
 fn list(caller: SignedIn<Text>, request: Request, wanted: Page) -> AuditList {
-  database.read(request, state => {
-    places = state.people.all_with_key(it => it.member, caller.id)
-    page = places.page(wanted.from, wanted.limit, ((id, _), person) => {
-      audit = access.admit(state, caller.id, id, :see).audit(state)
-      Summary { id, name: audit.terms.name, phase: audit.phase, your_role: person.role }
-    })
-
-    AuditList { audits: page.items, next: page.next }
-  })
+  database.read(request, state => list_for(state, caller.id, wanted))
 }
 
-data AuditView is Json {
+pub fn list_for(state: State, member_id: Str, wanted: Page) -> AuditList {
+  places = state.people.all_with_key(it => it.member, member_id)
+  page = places.page(wanted.from, wanted.limit, ((id, _), person) => {
+    audit = access.admit(state, member_id, id, :see).audit(state)
+    Summary { id, name: audit.terms.name, phase: audit.phase, your_role: person.role }
+  })
+
+  AuditList { audits: page.items, next: page.next }
+}
+
+pub data AuditView is Json {
   id: Text,
   name: Text,
   phase: Phase,
@@ -44,7 +46,7 @@ data AuditView is Json {
   contests: Contests,
 }
 
-fn describe(state: State, viewer: access.Viewer) -> AuditView {
+pub fn describe(state: State, viewer: access.Viewer) -> AuditView {
   Audit { terms, phase } = viewer.audit(state)
   AuditView {
     id: viewer.audit_id,

@@ -12,20 +12,20 @@ with scenarios
 // Half of its 28 ballots are blank. Its first round draws four, and has some for each board.
 const terms = `{"name":"Tiny","risk_limit_percent":40,"contests":[{"name":"Mayor","candidates":[{"name":"Ada","votes":14},{"name":"Ben","votes":0}]}]}`
 
-const boxes: List<BallotBox> = [
+const two_boxes: List<BallotBox> = [
   BallotBox { name: "east", ballots: 14 },
   BallotBox { name: "west", ballots: 14 },
 ]
 
 fn every_ballot() -> List<Location> {
-  boxes.flat_map(box => List.filled_by(box.ballots, at => Location {
+  two_boxes.flat_map(box => List.filled_by(box.ballots, at => Location {
     box: box.name,
     position: at + 1,
   }))
 }
 
 fn first_round() -> List<Location> {
-  sampler = Sampler(seeds.hash(scenes.pieces.join("\n")), copy boxes[..])
+  sampler = Sampler(seeds.hash(scenes.pieces.join("\n")), copy two_boxes[..])
   List.filled_by(4, at => sampler.draw(at + 1))
 }
 
@@ -35,7 +35,7 @@ fn load_records(team: Team, shown: [Location], is_flipped: Bool) -> Reply {
   hidden = every_ballot().filter(ballot => not shown.has(ballot))
   half = hidden.size / 2
   marked = shown[..shown.size / 2] + if is_flipped { hidden[half..] } else { hidden[..half] }
-  replies = boxes.map(box => {
+  replies = two_boxes.map(box => {
     marks_at =
       List.filled_by(box.ballots, at => marked.has(Location { box: box.name, position: at + 1 }))
     team.load(
@@ -53,7 +53,7 @@ fn load_records(team: Team, shown: [Location], is_flipped: Bool) -> Reply {
 // Opens the first round. The records of `shown` are the same in both worlds.
 fn drawn_in(edit worlds: Worlds, shown: [Location]) -> Team {
   team = scenes.appointed("ann", terms)
-  _ = team.official.put("{team.path}/boxes", json.object().put("boxes", boxes).finish())
+  _ = team.official.put("{team.path}/boxes", json.object().put("boxes", two_boxes).finish())
   _ = worlds.secretly_either(
     owner: team.official,
     outsiders: outsiders_of(team),

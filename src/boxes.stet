@@ -9,7 +9,7 @@ import ./named_marks { NamedMarks }
 import ./names
 import ./sampling { Boxes, max_box_size }
 import ./scans { BoxScan }
-import ./state { database }
+import ./state { State, database }
 
 const box_list_limits = http.Options { max_body: 16 << 20, cpu: 5s }
 const record_limits = http.Options { max_body: 32 << 20, cpu: 5s, memory: 1 << 30 }
@@ -23,20 +23,22 @@ pub fn add_routes(edit router: http.Router<Text>) {
   })
 }
 
-data BoxView { name: Text, ballots: Int, has_records: Bool }
-data BoxListView is Json { ballots: Int, boxes: List<BoxView> }
+pub data BoxView { name: Text, ballots: Int, has_records: Bool }
+pub data BoxListView is Json { ballots: Int, boxes: List<BoxView> }
 
 fn list(caller: SignedIn<Text>, request: Request, id: Str) -> BoxListView {
-  database.read(request, state => {
-    viewer = access.admit(state, caller.id, id, :see)
-    listed = state.box_list(viewer.audit_id)
-    views = listed.map(box => {
-      has_records = state.scans.has_box(viewer.audit_id, box.name)
-      BoxView { name: box.name, ballots: box.ballots, has_records }
-    })
+  database.read(request, state => list_for(state, caller.id, id))
+}
 
-    BoxListView { ballots: sampling.ballot_count(listed), boxes: views }
+pub fn list_for(state: State, member_id: Str, id: Str) -> BoxListView {
+  viewer = access.admit(state, member_id, id, :see)
+  listed = state.box_list(viewer.audit_id)
+  views = listed.map(box => {
+    has_records = state.scans.has_box(viewer.audit_id, box.name)
+    BoxView { name: box.name, ballots: box.ballots, has_records }
   })
+
+  BoxListView { ballots: sampling.ballot_count(listed), boxes: views }
 }
 
 data BoxList is Json { boxes: Boxes }
@@ -67,16 +69,20 @@ fn load_list(caller: SignedIn<Text>, request: Request, id: Str, body: Later<BoxL
   })
 }
 
-type BoxOfMarks = List<NamedMarks> where it.size <= max_box_size, "must have at most 10,000 records"
-data Records is Json { ballots: BoxOfMarks }
+pub type BoxOfMarks = List<NamedMarks>
+  where it.size <= max_box_size, "must have at most 10,000 records"
+
+pub data Records is Json { ballots: BoxOfMarks }
 
 fn show_records(caller: SignedIn<Text>, request: Request, id: Str, box: Str) -> Records {
-  database.read(request, state => {
-    viewer = access.admit(state, caller.id, id, :manage)
-    on_ballot = viewer.audit(state).terms.contests
-    records = error.found(state.scans.box_records(viewer, box))
-    Records { ballots: records.map(marks => named_marks.describe(marks, on_ballot)) }
-  })
+  database.read(request, state => records_for(state, caller.id, id, box))
+}
+
+pub fn records_for(state: State, member_id: Str, id: Str, box: Str) -> Records {
+  viewer = access.admit(state, member_id, id, :manage)
+  on_ballot = viewer.audit(state).terms.contests
+  records = error.found(state.scans.box_records(viewer, box))
+  Records { ballots: records.map(marks => named_marks.describe(marks, on_ballot)) }
 }
 
 fn load_records(

@@ -21,19 +21,21 @@ pub fn add_routes(edit router: http.Router<Text>) {
   })
 }
 
-data ObserverView { name: Text, seal: Text?, piece: Text? }
-data SeedView is Json { observers: List<ObserverView>, seed: Text? }
+pub data ObserverView { name: Text, seal: Text?, piece: Text? }
+pub data SeedView is Json { observers: List<ObserverView>, seed: Text? }
 
 fn show(caller: SignedIn<Text>, request: Request, id: Str) -> SeedView {
-  database.read(request, state => {
-    viewer = access.admit(state, caller.id, id, :see)
-    observers = state.people_in(viewer.audit_id, :observer).map(((member_id, person)) => {
-      given = state.contributions.get((viewer.audit_id, member_id))
-      ObserverView { name: person.name, seal: given?.seal, piece: given?.piece }
-    })
+  database.read(request, state => seed_for(state, caller.id, id))
+}
 
-    SeedView { observers, seed: state.seed(viewer.audit_id) }
+pub fn seed_for(state: State, member_id: Str, id: Str) -> SeedView {
+  viewer = access.admit(state, member_id, id, :see)
+  observers = state.people_in(viewer.audit_id, :observer).map(((observer_id, person)) => {
+    given = state.contributions.get((viewer.audit_id, observer_id))
+    ObserverView { name: person.name, seal: given?.seal, piece: given?.piece }
   })
+
+  SeedView { observers, seed: state.seed(viewer.audit_id) }
 }
 
 data NewSeal is Json { seal: Seal }
@@ -67,6 +69,8 @@ fn lock(caller: SignedIn<Text>, request: Request, id: Str) -> Response {
 // The audit compares paper with records. That says nothing about the reported results unless the
 // records add up to them.
 fn check_records(state: State, viewer: Viewer) {
+  proved require viewer.role == :official
+
   listed = state.box_list(viewer.audit_id)
   if listed.is_empty() {
     fail error.conflict("there's no list of boxes yet", code: "no_boxes")

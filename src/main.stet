@@ -11,6 +11,7 @@ import server/members
 import server/saved_state
 import ./accounts
 import ./audits
+import ./blindness
 import ./boxes
 import ./ceremony
 import ./people

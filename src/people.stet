@@ -5,7 +5,7 @@ import server/http { Created, Reply, Request, Response, SignedIn }
 import server/verbs { Verbs }
 import ./access
 import ./progress
-import ./state { Person, Phase, Role, database }
+import ./state { Person, Phase, Role, State, database }
 
 const max_people = 500
 
@@ -17,17 +17,17 @@ pub fn add_routes(edit router: http.Router<Text>) {
   })
 }
 
-data Appointment is Json { name: Text, role: Role }
-data PeopleView is Json { people: List<Appointment> }
+pub data Appointment is Json { name: Text, role: Role }
+pub data PeopleView is Json { people: List<Appointment> }
 
 fn list(caller: SignedIn<Text>, request: Request, id: Str) -> PeopleView {
-  database.read(request, state => {
-    viewer = access.admit(state, caller.id, id, :see)
-    people = state.people.all().under(viewer.audit_id).values()
-    PeopleView {
-      people: people.map(person => Appointment { name: person.name, role: person.role }),
-    }
-  })
+  database.read(request, state => list_for(state, caller.id, id))
+}
+
+pub fn list_for(state: State, member_id: Str, id: Str) -> PeopleView {
+  viewer = access.admit(state, member_id, id, :see)
+  people = state.people.all().under(viewer.audit_id).values()
+  PeopleView { people: people.map(person => Appointment { name: person.name, role: person.role }) }
 }
 
 // Boards may join while the ballots are being read, but the observers are fixed by the lock.

@@ -6,7 +6,7 @@ import server/verbs { Verbs }
 import ./access
 import ./named_marks { NamedReading }
 import ./paging { Page }
-import ./state { database }
+import ./state { State, database }
 
 pub fn add_routes(edit router: http.Router<Text>) {
   router.read("GET /audits/:id/rounds/:round/pulls", list)
@@ -31,26 +31,28 @@ pub PullList is Json
 
 // A board gets its own ballots, and the official and the observers get every board's.
 fn list(caller: SignedIn<Text>, request: Request, id: Str, round: Int, wanted: Page) -> PullList {
-  database.read(request, state => {
-    viewer = access.admit(state, caller.id, id, :see)
-    sample_size = error.found(state.rounds.get((viewer.audit_id, round))).sample_size
-    on_ballot = viewer.audit(state).terms.contests
-    rows = state.pulls.all().under(viewer.audit_id)
-    page = rows.page(wanted.from, wanted.limit, ((_, box, position), pull) => {
-      if pull.round != round or not viewer.may_list(pull) { return none }
-      own_reading = if viewer.was_given(pull) { pull.reading } else { none }
-      PullView {
-        box,
-        position,
-        draws: pull.draws.filter(draw => draw <= sample_size),
-        board: pull.board,
-        is_read: pull.reading is not none,
-        reading: own_reading.map(reading => named_marks.describe_reading(reading, on_ballot)),
-      }
-    })
+  database.read(request, state => list_for(state, caller.id, id, round, wanted))
+}
 
-    PullList { pulls: page.items, next: page.next }
+pub fn list_for(state: State, member_id: Str, id: Str, round: Int, wanted: Page) -> PullList {
+  viewer = access.admit(state, member_id, id, :see)
+  sample_size = error.found(state.rounds.get((viewer.audit_id, round))).sample_size
+  on_ballot = viewer.audit(state).terms.contests
+  rows = state.pulls.all().under(viewer.audit_id)
+  page = rows.page(wanted.from, wanted.limit, ((_, box, position), pull) => {
+    if pull.round != round or not viewer.may_list(pull) { return none }
+    own_reading = if viewer.was_given(pull) { pull.reading } else { none }
+    PullView {
+      box,
+      position,
+      draws: pull.draws.filter(draw => draw <= sample_size),
+      board: pull.board,
+      is_read: pull.reading is not none,
+      reading: own_reading.map(reading => named_marks.describe_reading(reading, on_ballot)),
+    }
   })
+
+  PullList { pulls: page.items, next: page.next }
 }
 
 // A board may correct a reading until its round closes.
@@ -63,16 +65,27 @@ fn enter_reading(
   sent: NamedReading,
 ) -> Response {
   database.write(request, caller, (state, tx) => {
-    viewer = access.admit(state, tx.user_id, id, :read_ballots)
-    audit = viewer.audit_in(state, :reading)
-    var pull = error.found(state.pulls.get((viewer.audit_id, box, position)))
-    if not viewer.was_given(pull) {
-      fail error.forbidden("that ballot is on another board's list", code: "other_board")
-    }
-
-    viewer.check_open(state, pull.round)
-    pull.reading = sent.parse(audit.terms.contests)
-    state.pulls.put((viewer.audit_id, box, position), pull)
+    save_reading(edit state, tx.user_id, id, box, position, sent)
     http.empty(204)
   })
+}
+
+pub fn save_reading(
+  edit state: State,
+  member_id: Str,
+  id: Str,
+  box: Str,
+  position: Int,
+  sent: NamedReading,
+) {
+  viewer = access.admit(state, member_id, id, :read_ballots)
+  audit = viewer.audit_in(state, :reading)
+  var pull = error.found(state.pulls.get((viewer.audit_id, box, position)))
+  if not viewer.was_given(pull) {
+    fail error.forbidden("that ballot is on another board's list", code: "other_board")
+  }
+
+  viewer.check_open(state, pull.round)
+  pull.reading = sent.parse(audit.terms.contests)
+  state.pulls.put((viewer.audit_id, box, position), pull)
 }

@@ -19,7 +19,7 @@ pub fn add_routes(edit router: http.Router<Text>) {
   })
 }
 
-data WinnerView {
+pub data WinnerView {
   contest: Text,
   name: Text,
   margin: Int,
@@ -29,7 +29,7 @@ data WinnerView {
 }
 
 // The last three are left out until the round has closed.
-data RoundView is Json {
+pub data RoundView is Json {
   round: Int,
   sample_size: Int,
   ballots: Int,
@@ -46,7 +46,7 @@ table name_of(decision: Decision) -> Str {
   :full_count => "full_count"
 }
 
-fn describe(state: State, viewer: Viewer, round: Int) -> RoundView {
+pub fn describe(state: State, viewer: Viewer, round: Int) -> RoundView {
   Round { sample_size, opened_at, closed_at } =
     error.found(state.rounds.get((viewer.audit_id, round)))
   pulled = state.pulls.all().under(viewer.audit_id).values().filter(pull => pull.round == round)

@@ -54,6 +54,28 @@ pub fn Scans.keep_only(edit self, audit_id: Str, listed: [BallotBox]) {
   }
 }
 
+// This is only for blindness.stet, whose proofs change a record to show that nothing depends on it.
+pub fn Scans.alter(
+  edit self,
+  audit_id: Str,
+  box: Str,
+  position: Int,
+  take marks: Marks,
+  take totals: Totals,
+) {
+  // If this changed nothing, those proofs would pass whatever the routes did.
+  claim if (old @boxes).row((audit_id, box)) is some(was) and 1 <= position <= was.records.size {
+    @boxes.row((audit_id, box)) is some(now)
+      and now.records.get(position - 1) == old marks
+      and now.totals == old totals
+  }
+
+  var scan = @boxes.get((audit_id, box)) else return
+  if 1 <= position <= scan.records.size { scan.records[position - 1] = marks }
+  scan.totals = totals
+  @boxes.put((audit_id, box), scan)
+}
+
 // Whether every audit whose records have changed since `before` passes a test.
 pub inline fn Scans.all_changed_audits(self, before: Scans, test_id: fn(Str) -> Bool) -> Bool {
   @boxes.all_changes(before.boxes, ((audit_id, _), _, _) => test_id(audit_id))
@@ -92,6 +114,7 @@ pub fn Scans.box_records(self, viewer: Viewer, box: Str) -> List<Marks>? {
 // for the official, since anyone who watched them grow would learn each box's.
 pub fn Scans.totals(self, viewer: Viewer, at: Int, contest: Contest) -> List<Int> {
   require viewer.role == :official
+  proved require viewer.role == :official
 
   var totals = List.filled(contest.candidates.size, 0)
   for key in @boxes.keys_in(:under(viewer.audit_id)) {
