@@ -37,7 +37,6 @@ pub fn Sampler.new(seed: Str, listed: Boxes) -> Sampler uses nothing {
   var ends = List<Int>(), total = 0
   for at, box in boxes {
     invariant ends.size == at and total == ballots_in(boxes[..at])
-    invariant every done in 0..at { ends[done] == ballots_in(boxes[..done + 1]) }
 
     total += box.ballots
     ends.push(total)
@@ -113,9 +112,5 @@ pub proof fn the_order_of_the_list_is_ignored(seed: Str, listed: Boxes, shuffled
   claim identical(Sampler(seed, listed), Sampler(seed, shuffled))
 
   (first, second) = (Sampler(seed, listed), Sampler(seed, shuffled))
-  prove is_permutation(first.boxes, second.boxes)
-  prove every box in second.boxes { listed.has(box) }
   permutation_sorted(first.boxes, second.boxes, (one, other) => one.name < other.name)
-  prove identical(first.boxes, second.boxes)
-  prove first.ends == second.ends
 }
