@@ -2,7 +2,6 @@
 import server/store
 import ./risk { Decision, Draws }
 import ./sampling { Location, Sampler }
-import ./scans
 import ./state { Pull, Round, State, Terms }
 import ./weighing { weigh }
 
@@ -14,8 +13,7 @@ pub fn begin(edit state: State, audit_id: Str, terms: Terms, now: Moment) {
 
 // Closes an open round whose ballots have all been read, and opens the next if there's to be one.
 pub fn close_round(edit state: State, audit_id: Str, round: Int, now: Moment) {
-  require round == state.rounds.count_under(audit_id)
-
+  if round != state.rounds.count_under(audit_id) { panic("only the last round can be open") }
   if not state.rounds.update((audit_id, round), open => { open.closed_at = now }) {
     panic("there's no such round")
   }
@@ -62,6 +60,7 @@ fn open_round(edit state: State, audit_id: Str, sample_size: Draws, now: Moment)
 
 type Pulls = store.Table<(Text, Text, Int), Pull>
 
+// Adds the draws after `drawn`, up to `sample_size`, and shares their new ballots among the boards.
 fn add_draws(
   edit pulls: Pulls,
   audit_id: Str,

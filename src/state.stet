@@ -131,6 +131,10 @@ fn State.has_role(self, audit_id: Str, member_id: Str, role: Role) -> Bool {
   @people.get((audit_id, member_id))?.role == role
 }
 
+fn State.may_load(self, audit_id: Str, member_id: Str) -> Bool {
+  @is_in(audit_id, :setup) and @has_role(audit_id, member_id, :official)
+}
+
 fn State.has_every_seal(self, audit_id: Str) -> Bool {
   observers = @people_in(audit_id, :observer)
   observers.size >= 2
@@ -182,6 +186,7 @@ pub State is saved_state.Stored {
   fn rules(before: State, after: State, edit tx: Tx) {
     // A new table won't compile until it's listed here.
     State { audits, box_lists, scans, people, contributions, rounds, outcomes, pulls } = after
+    user = tx.user_id
 
     terms_are_fixed = audits.all_changes(before.audits, (_, old_audit, new_audit) => {
       match (old_audit, new_audit) {
@@ -197,10 +202,10 @@ pub State is saved_state.Stored {
 
     loaded_in_setup = box_lists.all_changes(
       before.box_lists,
-      (id, _, _) => before.is_in(id, :setup),
-    ) and scans.all_changed_audits(before.scans, id => before.is_in(id, :setup))
+      (id, _, _) => before.may_load(id, user),
+    ) and scans.all_changed_audits(before.scans, id => before.may_load(id, user))
     kept_loaded_in_setup =
-      tx.keeps_rule("boxes and records don't change after the lock", loaded_in_setup)
+      tx.keeps_rule("only the official changes boxes and records, before the lock", loaded_in_setup)
     proved require kept_loaded_in_setup
 
     observers_are_fixed = people.all_changes(before.people, ((id, _), was, now) => {
@@ -260,7 +265,7 @@ pub State is saved_state.Stored {
     read_by_own_board = pulls.all_changes(before.pulls, ((id, _, _), old_pull, new_pull) => {
       now = new_pull else return false
       was = old_pull else return now.reading is none
-      is_its_board = before.people.get((id, tx.user_id)) == Person { name: was.board, role: :board }
+      is_its_board = before.people.get((id, user)) == Person { name: was.board, role: :board }
       now.round == was.round
         and (now.reading == was.reading or (is_its_board and before.is_open(id, was.round)))
     })
@@ -292,6 +297,8 @@ pub State is saved_state.Stored {
       tx.keeps_rule("a round comes next in order, and keeps its larger sample", rounds_are_in_order)
     proved require kept_rounds_are_in_order
 
+    // A closed round's list is its ballots' draws up to its sample size, so this keeps it as it
+    // was.
     draws_are_only_added = pulls.all_changes(before.pulls, ((id, _, _), was, new_pull) => {
       now = new_pull else return false
       earlier = was?.draws else []
@@ -308,13 +315,14 @@ pub State is saved_state.Stored {
     )
     proved require kept_draws_are_only_added
 
+    // This one is checked and not proved, since a rule's proof can't follow the sampler. The claims
+    // on `progress.open_round` prove it of the code that opens rounds.
     is_the_samplers = rounds.all_changes(before.rounds, ((id, _), was, _) => {
       was is not none or after.lists_each_draw_once(id)
     })
 
     tx.guard_rule("a round opens with each of the sampler's draws listed once", is_the_samplers)
 
-    user = tx.user_id
     changed_by_its_people = audits.all_changes(before.audits, (id, was, _) => {
       was is none or before.people.has((id, user))
     })
@@ -325,19 +333,13 @@ pub State is saved_state.Stored {
       tx.keeps_rule("only an audit's people move it on", changed_by_its_people)
     proved require kept_changed_by_its_people
 
-    set_up_by_official = people.all_changes(before.people, ((id, member), _, _) => {
+    appointed_by_official = people.all_changes(before.people, ((id, member), _, _) => {
       before.has_role(id, user, :official) or (member == user and not before.audits.has(id))
     })
-      and box_lists.all_changes(
-        before.box_lists,
-        (id, _, _) => before.has_role(id, user, :official),
-      )
-      and scans.all_changed_audits(before.scans, id => before.has_role(id, user, :official))
-    kept_set_up_by_official = tx.keeps_rule(
-      "only its official changes an audit's people, boxes or records",
-      set_up_by_official,
-    )
-    proved require kept_set_up_by_official
+
+    kept_appointed_by_official =
+      tx.keeps_rule("only its official changes an audit's people", appointed_by_official)
+    proved require kept_appointed_by_official
 
     seals_are_own = contributions.all_changes(before.contributions, ((id, member), _, now) => {
       if now is none { return before.has_role(id, user, :official) }
