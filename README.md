@@ -83,16 +83,16 @@ test/recheck.py does all of this a second time, in Python with exact fractions.
 
 ## What's proved, and what isn't
 
-The numbers are those of the rules in NOTES.md. The proofs trust the library's store.
+The numbers are those of the rules in NOTES.md. "No route" covers any that's added later, and the same is checked again on every write. The proofs trust the library's store, sign-in and SHA-256, and say nothing of a request that panics, which saves nothing.
 
 | Rule | Proved | Checked at run time, or only tested |
 |-|-|-|
-| 1. Boards are blind | Looking up a ballot's record gives nothing unless a closed round drew it. Looking up a box's gives nothing to anyone but the official. | Tested: what a board is sent in an open round is the same whatever the records are. |
-| 2. A missing ballot is the worst case | Each draw of one is a two-vote overstatement for every winner who is weighed. No reading overstates by more, and a larger error always costs more. | Tested: finding the winners, and gathering the sample from the stored readings. |
-| 3. The pull list repeats | The compiler checks that the seed and the draw use no clock, randomness or other outside input. | Tested: the draws match Rivest's published example, the order of the box list doesn't matter, and two audits pull the same ballots. |
-| 4. Nobody steers the sample | No route changes an audit's terms or moves it back, changes its boxes, records, observers or seals after the lock, or stores a piece before the lock. There's no seed until every sealed piece is revealed. | Checked whenever one is stored: a piece matches its seal. Tested: the lock needs every observer's seal, and each piece changes the seed. |
-| 5. Only the test confirms | Given each winner's errors and evidence per draw, the decision is to confirm just when all pass, and a full count just when one can't pass at the largest sample. Otherwise the sample grows, by enough. No audit is confirmed straight from its seed. | Checked on every write: an audit is confirmed only if every winner passed its last round. Tested: margins, overvotes, and that the arithmetic is the formula above. |
-| 6. Readings and results stand | No route changes a closed round or its outcome. | Checked on every write: a drawn ballot stays drawn, and only its board changes its reading, in its open round. |
-| 7. An audit is private | The check at an audit's door lets in just its people, each to do what the table of roles allows. | Tested: that table, and that every route makes the check. |
+| 1. Boards are blind | Until a closed round has drawn a ballot, its record and its box's totals make no difference to what anyone but the official gets from today's `GET` routes, or from entering a reading. That includes refusals. For the comparisons, it's proved only of the lookup that they use, which gives a ballot's own record or nothing. | Tested: boards and an observer are sent the same bytes by each of an audit's routes, whatever the secret records are, in rounds 1 and 2, after a full count cuts a round short, and after a confirmation. Only those tests cover the other writes, and that a handler passes on the real caller. |
+| 2. A missing ballot is the worst case | In a stored outcome, each draw of one is a two-vote overstatement for every winner. No reading overstates by more, and a larger error always costs more. | Tested: that `{"status":"missing"}` is stored as missing. |
+| 3. The pull list repeats | A draw is the ballot that the formula above gives, which is a ballot of the box list. The order of the list doesn't matter, given that its names differ. Opening a round leaves each of the draws 1 to its sample size listed exactly once, on its ballot, if the earlier draws were. No route adds a ballot or a draw at any other time, or removes one. The seed and the draw use no clock, randomness or other outside input. | Checked whenever a round opens, by any route: the whole stored list is the sampler's. Tested: the draws match Rivest's published example, two boxes can't share a name, and the pages that boards get make up the stored list. |
+| 4. Nobody steers the sample | No route changes an audit's terms or moves it back, locks it without two observers and a seal from each, changes its boxes, records, observers or seals after the lock, or stores a piece before the lock. There's no seed until every sealed piece is revealed. | Checked whenever one is stored: a piece matches its seal. Tested: the seed is the stated hash, and each piece changes it. |
+| 5. Only the test confirms | The winners have the most votes, the losers are all the others, and a margin is the lead over the strongest loser. A stored outcome follows from the stored terms, boxes, records and readings: it has a finding for every winner, which counts each draw under its ballot's error. Given the evidence per draw and per error, the decision is to confirm just when all pass, and a full count just when one can't pass at the largest sample. Otherwise the sample grows, by enough. No route closes a round without carrying out its decision, or confirms an audit unless every winner passed its last round. | Checked as a round closes: its sample has as many draws as it should. Tested: that the logarithms are those of the formula above, which marks count as votes, that the records add up to the reported votes at the lock, and the size of round 1. |
+| 6. Readings and results stand | No route changes a closed round or its outcome, takes a draw from a ballot, or hands a ballot that has been read to another board. Only a ballot's board changes its reading, and only in its open round. | Checked as a round closes: every ballot has a reading. |
+| 7. An audit is private | No route lets a stranger change an audit. Only its official changes its people, boxes and records, and only an observer sets their own seal. The check at an audit's door lets in just its people, each to do what the table of roles allows. | Tested: that table, and that every route makes the check. So it's only tested that a stranger can read nothing, and that the official alone locks, closes a round or orders a full count. |
 
-Crashes, failing disks, simultaneous requests and the largest inputs are only tested. The service can't stop an official, or whoever runs its machine, from showing a board the records by other means.
+A server that refused everything would keep these rules too. That a valid request is accepted is only tested, as are crashes, failing disks, simultaneous requests and the largest inputs. Nothing checks whether the time that a reply takes gives a record away. The service can't stop an official, or whoever runs its machine, from showing a board the records by other means. Nor can it stop a board from guessing them from the reported votes, as in a contest that was unanimous.
