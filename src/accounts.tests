@@ -1,4 +1,5 @@
-import server/scenarios
+import json
+import server/scenarios { Reply, anonymous }
 import ./scenes { mayoral_race, sign_up, with_server }
 
 test "the admin alone says who may start audits" with scenarios {
@@ -13,5 +14,18 @@ test "the admin alone says who may start audits" with scenarios {
     expect root.delete("/officials/root").status() == 403
     expect root.delete("/officials/olga").status() == 204
     expect olga.post("/audits", mayoral_race).status() == 403
+  })
+}
+
+fn join_as(name: Str) -> Reply {
+  login = json.object().put("name", name).put("password", "a long password").finish()
+  anonymous().post("/join", login)
+}
+
+// Nothing here could show that the address is theirs, so it could never be given a role.
+test "nobody joins under an email address" with scenarios {
+  with_server(() => {
+    expect scenes.refusal(join_as("olga@example.org")) == "400 bad_name"
+    expect join_as("olga").status() == 200
   })
 }
