@@ -29,3 +29,29 @@ test "nobody joins under an email address" with scenarios {
     expect join_as("olga").status() == 200
   })
 }
+
+// Parts of a name that mean something in an address or a path.
+const odd_parts: List<Text> = ["a", "B", "@", ".", ".org", ";", "/", "\\", "%2e", "+", " ", "é"]
+
+type OddPart = Int where 0 <= it < 12
+type OddName = List<OddPart> where 1 <= it.size <= 5
+
+test "whoever can join can be appointed, dismissed and made an official" (parts: OddName)
+    with scenarios {
+  with_server(() => {
+    name = parts.map(part => odd_parts[part]).join("")
+    joined = join_as(name)
+    if joined.status() != 200 {
+      expect scenes.refusal(joined) == "400 bad_name"
+      return
+    }
+
+    root = scenes.log_in("root")
+    people = "/audits/{root.post("/audits", mayoral_race).text_at("id")}/people"
+    as_board = json.object().put("name", name).put("role", "board").finish()
+    expect root.post(people, as_board).status() == 201
+    expect root.delete("{people}/{name.percent_encode()}").status() == 204
+    expect root.put("/officials/{name.percent_encode()}", "").status() == 204
+    expect root.delete("/officials/{name.percent_encode()}").status() == 204
+  })
+}
