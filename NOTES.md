@@ -32,4 +32,5 @@ The spec is silent on these. Each says what the service does until the owner dec
 - A round can't close while a ballot has no reading. A ballot that was entered as missing stays so once its round has closed.
 - A ballot that's drawn again isn't read again, and its reading counts once for each draw. So a round may have no new ballots, and the official just closes it.
 - If the official orders a full count during a round, that round's records are never shown to boards or observers. The count itself is done outside the service.
+- Nobody can join under an email address, or any name with an @ after its first character, since the service can't check whose it is.
 - Someone who is no longer an official keeps the audits that they started. Accounts can't be deleted.

@@ -27,7 +27,15 @@ pub fn add_routes(edit router: http.Router<Text>) {
 
 // server/members limits the rate of these two itself.
 fn join(_: Anyone<NoLimit>, request: Request) -> Response {
-  members.sign_up_by_name(request, database)
+  members.sign_up_and_log_in(request, members.login_in(request, "name"), database, (_, member) => {
+    // Anyone can type someone else's address, so `by_name` doesn't find one until it's confirmed.
+    // This service sends no mail, so the account could never be given a role.
+    if member.unconfirmed {
+      fail error.bad_request("a name can't be an email address, or look like one", code: "bad_name")
+    }
+
+    member.to_member().to_response()
+  })
 }
 
 fn log_in(_: Anyone<NoLimit>, request: Request) -> Response {
