@@ -76,3 +76,14 @@ test "records have to fit their box and the contests" {
     expect team.load("east", `{"ballots":[{"Mayor":["Ada"],"Mayor":["Ben"]}]}`).status() == 400
   })
 }
+
+// The server refuses a path that has one of these, so its records could never be loaded.
+test "a box can't have a name with only a dot or two after a semicolon" {
+  with_server(() => {
+    team = appointed()
+    for name in ["Ward 3;.", "a;..", "a;.;b"] {
+      listed = scenes.two_boxes.replace("west", name)
+      expect team.official.put("{team.path}/boxes", listed).status() == 400
+    }
+  })
+}
