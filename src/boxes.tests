@@ -87,3 +87,24 @@ test "a box can't have a name with only a dot or two after a semicolon" {
     }
   })
 }
+
+// These mean something in a path, apart from the letter.
+const path_parts: List<Text> = ["a", ".", "..", ";", "/", "\\", "%2e", "?", " "]
+
+test "any box that can be listed can be loaded and read back" {
+  set_time_limit(2m)
+  with_server(() => {
+    team = appointed()
+    first = each(path_parts)
+    endings = path_parts + path_parts.flat_map(second => path_parts.map(third => second + third))
+    for name in [first] + endings.map(ending => first + ending) {
+      listed = `{"boxes":[{"name":` + json.quote(name) + `,"ballots":1}]}`
+      status = team.official.put("{team.path}/boxes", listed).status()
+      if status == 400 { continue }
+
+      (path, records) = ("{team.path}/boxes/{name.percent_encode()}/records", `{"ballots":[{}]}`)
+      expect status == 204 and team.official.put(path, records).status() == 204
+      expect team.official.get(path).body == records
+    }
+  })
+}
