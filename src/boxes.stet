@@ -55,6 +55,11 @@ fn load_list(caller: SignedIn<Text>, request: Request, id: Str, body: Later<BoxL
     code: "duplicate_name",
   )
   error.check(
+    listed.all(box => sampling.fits_in_a_path(box.name)),
+    "a box's name can't have only a dot or two after a semicolon",
+    code: "bad_name",
+  )
+  error.check(
     sampling.ballot_count(listed) <= max_ballots,
     "an audit has at most {max_ballots} ballots",
     code: "too_many_ballots",

@@ -12,6 +12,12 @@ pub type BoxName = Name
   where not it.has('/') and not it.has('\\') and not it.starts_with("."),
     "can't have a slash, or begin with a dot"
 
+// The server also splits a path at each semicolon. This isn't in BoxName's `where`, which names
+// that are already stored have to meet.
+pub fn fits_in_a_path(name: BoxName) -> Bool {
+  name.split(';').all(part => part != "." and part != "..")
+}
+
 pub type BoxSize = Int where 1 <= it <= max_box_size
 pub data BallotBox { name: BoxName, ballots: BoxSize }
 pub BallotBox is Json
