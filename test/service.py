@@ -83,3 +83,9 @@ class Team:
         self.official.call("POST", f"{path}/lock")
         for observer, piece in zip(self.observers, pieces):
             observer.call("POST", f"{path}/reveal", {"piece": piece})
+
+    def load_box(self, path, records):
+        self.official.call("PUT", path, {"ballots": records})
+
+    def read_box(self, path):
+        return self.official.call("GET", path)["ballots"]
