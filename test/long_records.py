@@ -1,6 +1,9 @@
 #!/usr/bin/env python3
 """Loads boxes whose records are too long for one request into the built server, and reads them
 back."""
+import json
+import random
+
 from service import Team, running
 
 
@@ -26,6 +29,21 @@ def check(team, contests, records):
     team.make_seed(path, ["apple", "pear"])
 
 
+def check_random(team, rng, contest_count, seats, letter):
+    """Draws records until there are about 40 MB of them as they're sent, or the box is full."""
+    names = [f"{number:02}" + letter * 98 for number in range(50)]
+    contests = {name: (seats, names) for name in names[:contest_count]}
+    records, size = [], 0
+    while size < 40 << 20 and len(records) < 10_000:
+        marks = {}
+        for contest in contests:
+            if count := rng.choice([0, rng.randint(1, seats), seats, seats]):
+                marks[contest] = sorted(rng.sample(names, count))
+        records.append(marks)
+        size += len(json.dumps(marks))
+    check(team, contests, records)
+
+
 with running():
     team = Team()
 
@@ -34,3 +52,13 @@ with running():
     names = ["Alexandra Featherstone II", "Benjamin Okonkwo"]
     marks = {office: names[:1] for office in offices}
     check(team, {office: (1, names) for office in offices}, [marks] * 10_000)
+
+    # Each of these letters takes another number of bytes, or has to be escaped.
+    rng = random.Random(1)
+    for letter in 'a"я議𠀀':
+        check_random(team, rng, rng.randint(20, 50), rng.randint(2, 49), letter)
+
+    # The longest record that there can be, which is 1 MB, and three times that as it's sent.
+    names = [chr(0x20000 + number) * 100 for number in range(50)]
+    marks = {name: names[:49] for name in names}
+    check(team, {name: (49, names) for name in names}, [marks] * 40)
