@@ -20,7 +20,7 @@ The spec is silent on these. Each says what the service does until the owner dec
 
 ## Other rules
 - A ballot with more marks than seats is an overvote, and counts for nobody in that contest. A contest that's left out of a record or a reading is blank.
-- A box has one record for each of its ballots. Load a blank record for a ballot that wasn't scanned.
+- By the lock, a box has one record for each of its ballots, and `has_records` is false until it does. Load a blank record for a ballot that wasn't scanned.
 - A new box list drops the records of any box that's gone or has changed its size.
 - Names have 1 to 100 printable characters, and two in one list can't differ only in case. A box's name has no slash or backslash, doesn't begin with a dot, and has no `.` or `..` as a part between semicolons or after the last.
 - The lock needs records for every box that add up to the reported votes, a board, and at least two observers, each with a seal.

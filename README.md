@@ -65,6 +65,8 @@ Anyone may `POST /join` or `/login` with `{name, password}`, which returns a bea
 
 Audits, pulls and comparisons come in pages: pass a reply's `next` as `?from=`, and up to 1,000 as `limit`. A refusal is `{error, message}`. An audit may have 50 contests of 50 candidates, 10,000 boxes of up to 10,000 ballots, five million ballots in all, 10,000 draws and 500 people.
 
+One request holds up to 32 MiB of records. Send a larger box in parts, in order, each with `?from=` and the position of its first ballot. A part replaces all of the box's records from there on. Such a box also comes back in parts, by `next` and `?from=`.
+
 ## The draw and the test
 
 **The seed** is the SHA-256, in lower-case hex, of the pieces, sorted by their bytes and joined by newlines.

@@ -15,7 +15,10 @@ pub fn add_routes(edit router: http.Router<Text>) {
   router.read("GET /audits", list)
   router.read("GET /audits/:id", show)
   router.write("POST /audits/:id/full-count", order_full_count)
-  router.with(http.Options { max_body: 2 << 20 }, group => group.write("POST /audits", create))
+  router.with(
+    http.Options { max_body: contests.max_json_bytes },
+    group => group.write("POST /audits", create),
+  )
   router.with(http.Options { cpu: 5s }, group => group.write("DELETE /audits/:id", delete))
 }
 

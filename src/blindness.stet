@@ -50,7 +50,15 @@ inline fn Secret.is_kept_by<T: Copy + Owned>(
 }
 
 // Every input that a route takes from its path or its query.
-pub data Ask { member_id: Text, id: Text, box: Text, position: Int, round: Int, wanted: Page }
+pub data Ask {
+  member_id: Text,
+  id: Text,
+  box: Text,
+  position: Int,
+  round: Int,
+  wanted: Page,
+  part_of_box: boxes.Part,
+}
 
 pub fn list_audits_is_blind(edit state: State, secret: Secret, ask: Ask) -> ProofOnly<Bool>
     fails nothing {
@@ -95,7 +103,7 @@ pub fn show_records_is_blind(edit state: State, secret: Secret, ask: Ask) -> Pro
   secret.is_kept_by(
     edit state,
     ask.member_id,
-    seen => boxes.records_for(seen, ask.member_id, ask.id, ask.box),
+    seen => boxes.records_for(seen, ask.member_id, ask.id, ask.box, ask.part_of_box),
   )
 }
 

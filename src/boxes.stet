@@ -1,18 +1,21 @@
 // The routes that load the list of boxes, and the scanner's records for each.
 import error
-import json { Json }
+import json { Json, RawJson }
 import server/http { Later, Request, Response, SignedIn }
 import server/verbs { Verbs }
 import ./access
-import ./contests { max_ballots }
+import ./ballots { Marks }
+import ./contests { Contest, max_ballots }
 import ./named_marks { NamedMarks }
 import ./names
-import ./sampling { Boxes, max_box_size }
-import ./scans { BoxScan }
+import ./sampling { BoxSize, Boxes, max_box_size }
 import ./state { State, database }
 
 const box_list_limits = http.Options { max_body: 16 << 20, cpu: 5s }
-const record_limits = http.Options { max_body: 32 << 20, cpu: 5s, memory: 1 << 30 }
+
+// A box whose records take more than this is loaded and shown in parts.
+const max_part_bytes = 32 << 20
+const record_limits = http.Options { max_body: max_part_bytes, cpu: 5s, memory: 1 << 30 }
 
 pub fn add_routes(edit router: http.Router<Text>) {
   router.read("GET /audits/:id/boxes", list)
@@ -34,7 +37,7 @@ pub fn list_for(state: State, member_id: Str, id: Str) -> BoxListView {
   viewer = access.admit(state, member_id, id, :see)
   listed = state.box_list(viewer.audit_id)
   views = listed.map(box => {
-    has_records = state.scans.has_box(viewer.audit_id, box.name)
+    has_records = state.scans.has_whole_box(viewer.audit_id, box)
     BoxView { name: box.name, ballots: box.ballots, has_records }
   })
 
@@ -68,7 +71,9 @@ fn load_list(caller: SignedIn<Text>, request: Request, id: Str, body: Later<BoxL
   database.write(request, caller, (state, tx) => {
     viewer = access.admit(state, tx.user_id, id, :manage)
     _ = viewer.audit_in(state, :setup)
-    state.scans.keep_only(viewer.audit_id, listed)
+    old_sizes = Map.of(state.box_list(viewer.audit_id), box => (box.name, box.ballots))
+    unchanged = listed.filter(box => old_sizes.get(box.name) == box.ballots)
+    state.scans.keep_only(viewer.audit_id, unchanged)
     state.box_lists.put(viewer.audit_id, listed)
     http.empty(204)
   })
@@ -77,17 +82,39 @@ fn load_list(caller: SignedIn<Text>, request: Request, id: Str, body: Later<BoxL
 pub type BoxOfMarks = List<NamedMarks>
   where it.size <= max_box_size, "must have at most 10,000 records"
 
-pub data Records is Json { ballots: BoxOfMarks }
+data Records is Json { ballots: BoxOfMarks }
 
-fn show_records(caller: SignedIn<Text>, request: Request, id: Str, box: Str) -> Records {
-  database.read(request, state => records_for(state, caller.id, id, box))
+// `from` is the position in the box at which a part of its records begins.
+pub data Part is http.Query { from: BoxSize? }
+
+pub data RecordPage is Json { ballots: List<RawJson>, next: Int? }
+
+fn show_records(
+  caller: SignedIn<Text>,
+  request: Request,
+  id: Str,
+  box: Str,
+  wanted: Part,
+) -> RecordPage {
+  database.read(request, state => records_for(state, caller.id, id, box, wanted))
 }
 
-pub fn records_for(state: State, member_id: Str, id: Str, box: Str) -> Records {
+pub fn records_for(state: State, member_id: Str, id: Str, box: Str, wanted: Part) -> RecordPage {
   viewer = access.admit(state, member_id, id, :manage)
   on_ballot = viewer.audit(state).terms.contests
-  records = error.found(state.scans.box_records(viewer, box))
-  Records { ballots: records.map(marks => named_marks.describe(marks, on_ballot)) }
+  page_of(error.found(state.scans.box_records(viewer, box)), wanted.from else 1, on_ballot)
+}
+
+fn page_of(records: [Marks], from: BoxSize, on_ballot: [Contest]) -> RecordPage {
+  var shown = List<RawJson>(), bytes = 0
+  for position in from..=records.size {
+    record = json.encode_raw(named_marks.describe(records[position - 1], on_ballot))
+    bytes += record.text().size
+    if bytes > max_part_bytes { return RecordPage { ballots: shown, next: position } }
+    shown.push(record)
+  }
+
+  RecordPage { ballots: shown, next: none }
 }
 
 fn load_records(
@@ -95,6 +122,7 @@ fn load_records(
   request: Request,
   id: Str,
   box: Str,
+  part_of_box: Part,
   body: Later<Records>,
 ) -> Response {
   // An audit's contests never change, so it's safe to read them ahead of the write.
@@ -104,14 +132,20 @@ fn load_records(
 
   sent = body.read().ballots
   records = List.filled_by(sent.size, at => named_marks.parse(sent[at], on_ballot, "ballots[{at}]"))
-  scan = BoxScan(records, on_ballot)
 
   database.write(request, caller, (state, tx) => {
     viewer = access.admit(state, tx.user_id, id, :manage)
     _ = viewer.audit_in(state, :setup)
     listed = state.box_list(viewer.audit_id)
     at = error.found(listed.find_where(each => each.name == box))
-    state.scans.put(viewer.audit_id, listed[at], scan)
+    if part_of_box.from is none and records.size != listed[at].ballots {
+      fail error.conflict(
+        "the box has {listed[at].ballots} ballots, but there are {records.size} records",
+        code: "wrong_count",
+      )
+    }
+
+    state.scans.put(viewer.audit_id, listed[at], part_of_box.from else 1, records, on_ballot)
     http.empty(204)
   })
 }

@@ -1,5 +1,5 @@
-import server/scenarios
-import ./scenes { appointed, loaded, refusal, with_server }
+import server/scenarios { Reply }
+import ./scenes { Team, appointed, loaded, refusal, with_server }
 
 with scenarios
 
@@ -106,5 +106,64 @@ test "any box that can be listed can be loaded and read back" {
       expect status == 204 and team.official.put(path, records).status() == 204
       expect team.official.get(path).body == records
     }
+  })
+}
+
+fn has_records(team: Team) -> Bool {
+  team.official.get("{team.path}/boxes").json_at("boxes.0.has_records") == "true"
+}
+
+fn load_part(team: Team, from: Int, body: Str) -> Reply {
+  team.official.put("{team.path}/boxes/east/records?from={from}", body)
+}
+
+fn east_of(ballots: Int) -> Text { `{"boxes":[{"name":"east","ballots":` + "{ballots}" + `}]}` }
+
+type Few = Int where 0 <= it <= 4
+data SentPart { kept: Few, are_for_ada: List<Bool> } where are_for_ada.size <= 4
+
+test "a part replaces the records from its position on" (parts: [SentPart; 8]) {
+  with_server(() => {
+    team = appointed()
+    _ = team.official.put("{team.path}/boxes", east_of(4))
+    expect load_part(team, 1, `{"ballots":[]}`).status() == 204
+
+    var model = List<Text>()
+    for SentPart { kept, are_for_ada } in parts {
+      sent =
+        are_for_ada.map(is_hers => if is_hers { "{scenes.for_ada}" } else { "{scenes.for_ben}" })
+      reply =
+        load_part(team, kept + 1, scenes.records_by(position => sent[position - 1], sent.size))
+      if kept > model.size {
+        expect refusal(reply) == "409 records_missing"
+      } else if kept + sent.size > 4 {
+        expect refusal(reply) == "409 wrong_count"
+      } else {
+        expect reply.status() == 204
+        model = model[..kept] + sent
+      }
+
+      shown = team.official.get("{team.path}/boxes/east/records?from={kept + 1}")
+      expect shown.json_at("ballots") == "[{model[min(kept, model.size)..].join(",")}]"
+      expect has_records(team) == (model.size == 4)
+    }
+  })
+}
+
+// The records that are loaded already add up to the reported votes, since the last is blank.
+test "a box that's partly loaded holds up the lock, and is kept only while its size is" {
+  with_server(() => {
+    team = appointed()
+    for observer, piece in scenes.pieces { _ = team.seal(observer, piece) }
+    _ = team.official.put("{team.path}/boxes", east_of(201))
+    expect load_part(team, 1, scenes.records()).status() == 204
+    expect load_part(team, 101, scenes.records()).status() == 204
+    expect refusal(team.lock()) == "409 records_missing"
+
+    is_resized = each(false, true)
+    _ = team.official.put("{team.path}/boxes", east_of(if is_resized { 200 } else { 201 }))
+    expect not has_records(team)
+    last = load_part(team, 201, `{"ballots":[{}]}`)
+    expect (last.status(), team.lock().status()) == if is_resized { (409, 409) } else { (204, 204) }
   })
 }

@@ -76,8 +76,8 @@ fn check_records(state: State, viewer: Viewer) {
     fail error.conflict("there's no list of boxes yet", code: "no_boxes")
   }
 
-  if not listed.all(box => state.scans.has_box(viewer.audit_id, box.name)) {
-    fail error.conflict("some boxes have no records yet", code: "records_missing")
+  if not listed.all(box => state.scans.has_whole_box(viewer.audit_id, box)) {
+    fail error.conflict("some boxes don't have all their records yet", code: "records_missing")
   }
 
   for at, contest in viewer.audit(state).terms.contests {

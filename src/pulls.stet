@@ -4,13 +4,14 @@ import json { Json }
 import server/http { Request, Response, SignedIn }
 import server/verbs { Verbs }
 import ./access
+import ./contests
 import ./named_marks { NamedReading }
 import ./paging { Page }
 import ./state { State, database }
 
 pub fn add_routes(edit router: http.Router<Text>) {
   router.read("GET /audits/:id/rounds/:round/pulls", list)
-  router.with(http.Options { max_body: 2 << 20 }, group => {
+  router.with(http.Options { max_body: contests.max_json_bytes }, group => {
     group.write("PUT /audits/:id/readings/:box/:position", enter_reading)
   })
 }

@@ -5,14 +5,15 @@ import server/store
 import ./access { Viewer }
 import ./ballots { Marks }
 import ./contests { Contest }
-import ./sampling { BallotBox }
+import ./sampling { BallotBox, BoxSize }
 import ./state { State }
 
 // The votes for each candidate, by contest.
 pub type Totals = List<List<Int>>
 
-// One box's records, in the order of its ballots. It keeps their totals, so that locking an audit
-// doesn't have to go through millions of records.
+// One box's records, in the order of its ballots. Until the lock, it may have only the first of
+// them. It keeps their totals, so that locking an audit doesn't have to go through millions of
+// records.
 pub type BoxScan { records: List<Marks>, totals: Totals }
 pub BoxScan is store.Row
 
@@ -35,22 +36,36 @@ pub fn Scans.new() -> Scans { Scans {} }
 
 // ## Changing records
 
-pub fn Scans.put(edit self, audit_id: Str, box: BallotBox, take scan: BoxScan) {
-  if scan.records.size != box.ballots {
+// Keeps a box's records before the position `from`, and replaces all the rest with these.
+pub fn Scans.put(
+  edit self,
+  audit_id: Str,
+  box: BallotBox,
+  from: BoxSize,
+  records: [Marks],
+  on_ballot: [Contest],
+) {
+  loaded = @boxes.read((audit_id, box.name), scan => scan.records) else []
+  if from > loaded.size + 1 {
+    fail error.conflict("the box's next record is at {loaded.size + 1}", code: "records_missing")
+  }
+
+  joined = loaded[..from - 1] + records
+  if joined.size > box.ballots {
     fail error.conflict(
-      "the box has {box.ballots} ballots, but there are {scan.records.size} records",
+      "the box has {box.ballots} ballots, but there would be {joined.size} records",
       code: "wrong_count",
     )
   }
 
-  @boxes.put((audit_id, box.name), scan)
+  @boxes.put((audit_id, box.name), BoxScan(joined, on_ballot))
 }
 
-// Removes the records of every box that isn't listed with the same number of ballots.
-pub fn Scans.keep_only(edit self, audit_id: Str, listed: [BallotBox]) {
-  sizes = Map.of(listed, box => (box.name, box.ballots))
+// Removes the records of every other box.
+pub fn Scans.keep_only(edit self, audit_id: Str, kept: [BallotBox]) {
+  names = Set.of(kept.map(box => box.name))
   for key in @boxes.keys_in(:under(audit_id)) {
-    if @boxes.read(key, scan => scan.records.size) != sizes.get(key.1) { @boxes.remove(key) }
+    if not names.has(key.1) { @boxes.remove(key) }
   }
 }
 
@@ -83,7 +98,9 @@ pub inline fn Scans.all_changed_audits(self, before: Scans, test_id: fn(Str) -> 
 
 // ## Reading records
 
-pub fn Scans.has_box(self, audit_id: Str, box: Str) -> Bool { @boxes.has((audit_id, box)) }
+pub fn Scans.has_whole_box(self, audit_id: Str, box: BallotBox) -> Bool {
+  @boxes.read((audit_id, box.name), scan => scan.records.size) == box.ballots
+}
 
 // One ballot's record. It's none unless the ballot was drawn in a round that has closed.
 pub fn disclose(state: State, audit_id: Str, box: Str, position: Int) -> Marks? {

@@ -2,7 +2,6 @@
 // notice if a rule were weakened.
 import ./contests { Candidate, Contest }
 import ./progress
-import ./scans { BoxScan }
 
 const east = BallotBox { name: "east", ballots: 20 }
 
@@ -24,7 +23,7 @@ fn sealed(piece: Str) -> Contribution { Contribution { seal: seeds.hash(piece) }
 fn revealed(piece: Str) -> Contribution { Contribution { seal: seeds.hash(piece), piece } }
 
 fn scan_as(edit state: State, choices: u64) {
-  state.scans.put("a", east, BoxScan(List.filled(20, List.filled(1, choices)), terms().contests))
+  state.scans.put("a", east, 1, List.filled(20, List.filled(1, choices)), terms().contests)
 }
 
 // Audit "a", with the official Ann, the observer Oz, and the boards Bo and Cy.

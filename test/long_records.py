@@ -8,7 +8,8 @@ from service import Team, running
 
 
 def check(team, contests, records):
-    """`contests` maps each name to its seats and candidates. No record is an overvote."""
+    """`contests` maps each name to its seats and candidates. No record is an overvote. Returns
+    the audit's path."""
     terms = [
         {
             "name": contest,
@@ -27,6 +28,7 @@ def check(team, contests, records):
 
     # The lock checks that the records add up to the reported votes.
     team.make_seed(path, ["apple", "pear"])
+    return path
 
 
 def check_random(team, rng, contest_count, seats, letter):
@@ -61,4 +63,11 @@ with running():
     # The longest record that there can be, which is 1 MB, and three times that as it's sent.
     names = [chr(0x20000 + number) * 100 for number in range(50)]
     marks = {name: names[:49] for name in names}
-    check(team, {name: (49, names) for name in names}, [marks] * 40)
+    path = check(team, {name: (49, names) for name in names}, [marks] * 40)
+
+    # A reading can be longer still, since it may be an overvote.
+    board = team.boards[0]
+    position = board.all_pages(f"{path}/rounds/1/pulls", "pulls")[0]["position"]
+    reading = {"status": "found", "marks": {name: names for name in names}}
+    board.call("PUT", f"{path}/readings/a/{position}", reading)
+    assert board.all_pages(f"{path}/rounds/1/pulls", "pulls")[0]["reading"] == reading

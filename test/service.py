@@ -85,7 +85,11 @@ class Team:
             observer.call("POST", f"{path}/reveal", {"piece": piece})
 
     def load_box(self, path, records):
-        self.official.call("PUT", path, {"ballots": records})
+        """Sends the records in parts that each fit in a request."""
+        per_part = (30 << 20) // max(len(json.dumps(marks)) for marks in records)
+        for at in range(0, len(records), per_part):
+            part = {"ballots": records[at : at + per_part]}
+            self.official.call("PUT", f"{path}?from={at + 1}", part)
 
     def read_box(self, path):
-        return self.official.call("GET", path)["ballots"]
+        return self.official.all_pages(path, "ballots")
