@@ -70,13 +70,16 @@ fn lock(caller: SignedIn<Text>, request: Request, id: Str) -> Response {
 // records add up to them.
 fn check_records(state: State, viewer: Viewer) {
   proved require viewer.role == :official
+  claim if succeeds {
+    state.scans.has_whole_boxes(viewer.audit_id, state.box_list(viewer.audit_id))
+  }
 
   listed = state.box_list(viewer.audit_id)
   if listed.is_empty() {
     fail error.conflict("there's no list of boxes yet", code: "no_boxes")
   }
 
-  if not listed.all(box => state.scans.has_whole_box(viewer.audit_id, box)) {
+  if not state.scans.has_whole_boxes(viewer.audit_id, listed) {
     fail error.conflict("some boxes don't have all their records yet", code: "records_missing")
   }
 

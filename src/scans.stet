@@ -102,6 +102,10 @@ pub fn Scans.has_whole_box(self, audit_id: Str, box: BallotBox) -> Bool {
   @boxes.read((audit_id, box.name), scan => scan.records.size) == box.ballots
 }
 
+pub fn Scans.has_whole_boxes(self, audit_id: Str, listed: [BallotBox]) -> Bool {
+  listed.all(box => @has_whole_box(audit_id, box))
+}
+
 // One ballot's record. It's none unless the ballot was drawn in a round that has closed.
 pub fn disclose(state: State, audit_id: Str, box: Str, position: Int) -> Marks? {
   claim if result is not none {

@@ -236,6 +236,14 @@ pub State is saved_state.Stored {
       tx.keeps_rule("the lock needs two observers, and a seal from each", locked_with_every_seal)
     proved require kept_locked_with_every_seal
 
+    locked_with_every_record = audits.all_changes(before.audits, (id, _, now) => {
+      now?.phase != :revealing or scans.has_whole_boxes(id, after.box_list(id))
+    })
+
+    kept_locked_with_every_record =
+      tx.keeps_rule("the lock needs a record for every ballot", locked_with_every_record)
+    proved require kept_locked_with_every_record
+
     results_are_final = rounds.all_old_rows(before.rounds, round => round.closed_at is none)
       and outcomes.all_old_rows(before.outcomes, _ => false)
     kept_results_are_final = tx.keeps_rule("a closed round never changes", results_are_final)

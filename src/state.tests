@@ -127,6 +127,18 @@ test "an audit is locked only with a seal from each of two observers" {
   }) == every_seal
 }
 
+test "an audit is locked only with a record for every ballot" {
+  var state = ready_to_lock()
+  if each(false, true) {
+    state.scans.keep_only("a", [])
+  } else {
+    state.scans.put("a", east, 20, [], terms().contests)
+  }
+
+  expect broken_rule(state, "ann", locked => locked.set_phase("a", :revealing))
+    == "the lock needs a record for every ballot"
+}
+
 test "a piece is revealed only after the lock, and stays revealed" {
   expect allows(
     audit_in(:revealing),
