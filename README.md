@@ -95,6 +95,6 @@ The numbers are those of the rules in NOTES.md. "No route" covers any that's add
 | 4. Nobody steers the sample | No route changes an audit's terms or moves it back, locks it without two observers, a seal from each and a record for every ballot, changes its boxes, records, observers or seals after the lock, or stores a piece before the lock. There's no seed until every sealed piece is revealed. | Checked whenever one is stored: a piece matches its seal. Tested: the seed is the stated hash, and each piece changes it. |
 | 5. Only the test confirms | The winners have the most votes, the losers are all the others, and a margin is the lead over the strongest loser. A stored outcome follows from the stored terms, boxes, records and readings: it has a finding for every winner, which counts each draw under its ballot's error. Given the evidence per draw and per error, the decision is to confirm just when all pass, and a full count just when one can't pass at the largest sample. Otherwise the sample grows, by enough. No route closes a round without carrying out its decision, or confirms an audit unless every winner passed its last round. | Checked as a round closes: its sample has as many draws as it should. Tested: that the logarithms are those of the formula above, which marks count as votes, that the records add up to the reported votes at the lock, and the size of round 1. |
 | 6. Readings and results stand | No route changes a closed round or its outcome, takes a draw from a ballot, or hands a ballot that has been read to another board. Only a ballot's board changes its reading, and only in its open round. | Checked as a round closes: every ballot has a reading. |
-| 7. An audit is private | No route lets a stranger change an audit. Only its official changes its people, boxes and records, and only an observer sets their own seal. The check at an audit's door lets in just its people, each to do what the table of roles allows. | Tested: that table, and that every route makes the check. So it's only tested that a stranger can read nothing, and that the official alone locks, closes a round or orders a full count. |
+| 7. An audit is private | No route lets a stranger change an audit. Only its official changes its people, boxes and records, nobody becomes its official but by starting it, and only an observer sets their own seal. The check at an audit's door lets in just its people, each to do what the table of roles allows. | Tested: that table, and that every route makes the check. So it's only tested that a stranger can read nothing, and that the official alone locks, closes a round or orders a full count. |
 
 A server that refused everything would keep these rules too. That a valid request is accepted is only tested, as are crashes, failing disks, simultaneous requests and the largest inputs. Nothing checks whether the time that a reply takes gives a record away. The service can't stop an official, or whoever runs its machine, from showing a board the records by other means. Nor can it stop a board from guessing them from the reported votes, as in a contest that was unanimous.

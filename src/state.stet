@@ -349,6 +349,15 @@ pub State is saved_state.Stored {
       tx.keeps_rule("only its official changes an audit's people", appointed_by_official)
     proved require kept_appointed_by_official
 
+    // An official may read the records, so making a board one would end its blindness.
+    started_by_official = people.all_changes(before.people, ((id, member), _, now) => {
+      now?.role != :official or (member == user and not before.audits.has(id))
+    })
+
+    kept_started_by_official =
+      tx.keeps_rule("nobody becomes an audit's official but by starting it", started_by_official)
+    proved require kept_started_by_official
+
     seals_are_own = contributions.all_changes(before.contributions, ((id, member), _, now) => {
       if now is none { return before.has_role(id, user, :official) }
       member == user and before.has_role(id, user, :observer)

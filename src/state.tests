@@ -344,3 +344,10 @@ test "the official alone sets an audit up, and an observer alone seals their pie
     state.contributions.put(("a", "bo"), sealed("pear"))
   })
 }
+
+test "nobody is made the official of an audit that has started" {
+  name = each("bo", "eve")
+  official = Person { name, role: :official }
+  expect broken_rule(drawn(), "ann", state => state.people.put(("a", name), official))
+    == "nobody becomes an audit's official but by starting it"
+}
