@@ -85,11 +85,12 @@ with running():
     path, records = load(team, letters, seats=15, boxes=1, box_size=10_000, marked=10_000)
     team.official.call("DELETE", path)
 
-    # The most boxes and ballots, once to delete and once to keep.
+    # The most boxes and ballots. Loading them is slow, so only slow/largest.sh also deletes them.
     names = letters[: int(sys.argv[1]) if len(sys.argv) > 1 else 2]
     largest = dict(seats=1, boxes=10_000, box_size=500, marked=1)
-    path, records = load(team, names, **largest)
-    team.official.call("DELETE", path)
+    if len(sys.argv) > 1:
+        path, records = load(team, names, **largest)
+        team.official.call("DELETE", path)
     path, records = load(team, names, **largest)
     assert confirm(team, path, records, overvote={"a": names}) == 3_112
 
