@@ -8,12 +8,18 @@ The spec is silent on these. Each says what the service does until the owner dec
 3. **How bad is "the worst case"?** A missing ballot counts as a two-vote overstatement for every winner, even if the scanner recorded it for a loser. Some tools count less there.
 4. **Does "compares the readings" mean two boards to a ballot?** It's taken to mean one board's reading against the scanner's record.
 5. **May an election be audited twice?** The service can't tell that two audits are of one election, so an official could start over to get another sample. A locked audit can't be deleted, and its observers keep their view of it.
+6. **What if the pieces can be foreseen?** Any piece is accepted, even one that's easy to guess from its seal or was revealed in an earlier audit. An official who knows them all before the lock knows which ballots will be drawn, and can have a wrong result confirmed. The service could refuse a piece that it has seen, or mix in randomness of its own, which observers would have to trust.
+7. **Who vouches for the observers and boards?** The official alone appoints and dismisses them, and anyone may make accounts, even with names that look like someone else's. So an official can fill both roles themselves, or take over the unread ballots in the middle of a round. The admin could have to approve each appointment.
+8. **How does a board enter a write-in?** It can't, unless the terms list a candidate for write-ins. A board that leaves one out may turn an overvote into a vote.
+9. **Should one close contest send every contest to a full count?** It does, even for a tie with no votes, and if that happens before round 1, no reply says which contest it was. The official can give such a contest an audit of its own.
+10. **What if a password is lost or stolen?** It can't be changed or reset. A board can be replaced, but nobody else can finish an official's audit.
+11. **May names differ only by characters that can't be seen?** Two boxes or candidates may, as by a zero-width space. Some scripts need such characters, so they aren't refused.
 
 ## Rules that must always hold
 1. A board never sees the scanner's record of a ballot before the round that drew it has closed.
 2. A ballot that can't be found counts as the worst case for every reported winner.
 3. The same seed and box list always give the same pull list.
-4. Nobody can steer the sample: the boxes, the records and the seals are fixed before any piece is revealed, and the seed takes every piece, exactly as it was sealed.
+4. Nobody can steer the sample, as long as one observer's piece is secret and can't be guessed: the boxes, the records and the seals are fixed before any piece is revealed, and the seed takes every piece, exactly as it was sealed.
 5. An election is confirmed only when every winner passes the stated test. Otherwise the sample grows, or a full count is ordered.
 6. Only the board that was given a ballot can enter its reading, and nothing that a closed round found ever changes.
 7. Only the people of an audit can see it or act in it.

@@ -41,7 +41,7 @@ call $ann POST $audit/rounds/1/close | jq .decision   # "confirm"
 
 ## Routes
 
-Anyone may `POST /join` or `/login` with `{name, password}`, which returns a bearer token, and `POST /logout` ends it. The admin says who else may start audits, by `PUT` and `DELETE /officials/NAME`. `GET /healthz` is for monitors.
+Anyone may `POST /join` or `/login` with `{name, password}`, which returns a bearer token, and `POST /logout` ends it. A name can't be an email address. The admin says who else may start audits, by `PUT` and `DELETE /officials/NAME`. `GET /healthz` is for monitors.
 
 `POST /audits` takes `{name, contests: [{name, seats?, candidates: [{name, votes}]}], risk_limit_percent?, max_draws?}`. The defaults are 1 seat, 5% and 10,000 draws. `GET /audits` lists your own. The rest are under `/audits/ID`, where "all" means all of that audit's people:
 
@@ -53,7 +53,7 @@ Anyone may `POST /join` or `/login` with `{name, password}`, which returns a bea
 | `POST /people`, `DELETE /people/NAME` | official | Appoint or dismiss an observer or a board. |
 | `PUT /boxes` | official | Loads the list of boxes. |
 | `PUT`, `GET /boxes/BOX/records` | official | Load or show one box's records, in the order of its ballots. |
-| `PUT /seal` | observer | Takes the SHA-256 of a secret piece. |
+| `PUT /seal` | observer | Takes the SHA-256 of a secret piece, which has to be text, of well under 64 KB, or it can't be revealed. Make a new random one for each audit. |
 | `POST /lock` | official | Fixes the boxes, records, observers and seals. |
 | `POST /reveal` | observer | Takes the piece. The last one opens round 1. |
 | `GET /rounds/N/pulls` | all | Lists the ballots to pull. A board gets only its own. |
@@ -92,9 +92,9 @@ The numbers are those of the rules in NOTES.md. "No route" covers any that's add
 | 1. Boards are blind | Until a closed round has drawn a ballot, its record and its box's totals make no difference to what anyone but the official gets from today's `GET` routes, or from entering a reading. That includes refusals. For the comparisons, it's proved only of the lookup that they use, which gives a ballot's own record or nothing. | Tested: boards and an observer are sent the same bytes by each of an audit's routes, whatever the secret records are, in rounds 1 and 2, after a full count cuts a round short, and after a confirmation. Only those tests cover the other writes, and that a handler passes on the real caller. |
 | 2. A missing ballot is the worst case | In a stored outcome, each draw of one is a two-vote overstatement for every winner. No reading overstates by more, and a larger error always costs more. | Tested: that `{"status":"missing"}` is stored as missing. |
 | 3. The pull list repeats | A draw is the ballot that the formula above gives, which is a ballot of the box list. The order of the list doesn't matter, given that its names differ. Opening a round leaves each of the draws 1 to its sample size listed exactly once, on its ballot, if the earlier draws were. No route adds a ballot or a draw at any other time, or removes one. The seed and the draw use no clock, randomness or other outside input. | Checked whenever a round opens, by any route: the whole stored list is the sampler's. Tested: the draws match Rivest's published example, two boxes can't share a name, and the pages that boards get make up the stored list. |
-| 4. Nobody steers the sample | No route changes an audit's terms or moves it back, locks it without two observers, a seal from each and a record for every ballot, changes its boxes, records, observers or seals after the lock, or stores a piece before the lock. There's no seed until every sealed piece is revealed. | Checked whenever one is stored: a piece matches its seal. Tested: the seed is the stated hash, and each piece changes it. |
-| 5. Only the test confirms | The winners have the most votes, the losers are all the others, and a margin is the lead over the strongest loser. A stored outcome follows from the stored terms, boxes, records and readings: it has a finding for every winner, which counts each draw under its ballot's error. Given the evidence per draw and per error, the decision is to confirm just when all pass, and a full count just when one can't pass at the largest sample. Otherwise the sample grows, by enough. No route closes a round without carrying out its decision, or confirms an audit unless every winner passed its last round. | Checked as a round closes: its sample has as many draws as it should. Tested: that the logarithms are those of the formula above, which marks count as votes, that the records add up to the reported votes at the lock, and the size of round 1. |
+| 4. Nobody steers the sample | No route changes an audit's terms or moves it back, locks it without two observers, a seal from each and a record for every ballot, changes its boxes, records, observers or seals after the lock, or stores a piece before the lock. There's no seed until every sealed piece is revealed. | Checked whenever one is stored: a piece matches its seal. Tested: the seed is the stated hash, and each piece changes it. Not checked at all: that a piece is new and can't be guessed, or that the observers are independent. An official who knows every piece before the lock can steer the sample. |
+| 5. Only the test confirms | The winners have the most votes, the losers are all the others, and a margin is the lead over the strongest loser. A stored outcome follows from the stored terms, boxes, records and readings: it has a finding for every winner, which counts each draw under its ballot's error. Given the evidence per draw and per error, the decision is to confirm just when all pass, and a full count just when one can't pass at the largest sample. Otherwise the sample grows, by enough. No route closes a round without carrying out its decision, or confirms an audit unless every winner passed its last round. | Checked as a round closes: its sample has as many draws as it should. Tested: that the logarithms and the largest sample are those stated above, that records and readings are stored as they were sent, which marks count as votes, that the records add up to the reported votes at the lock, and the size of round 1. |
 | 6. Readings and results stand | No route changes a closed round or its outcome, takes a draw from a ballot, or hands a ballot that has been read to another board. Only a ballot's board changes its reading, and only in its open round. | Checked as a round closes: every ballot has a reading. |
 | 7. An audit is private | No route lets a stranger change an audit. Only its official changes its people, boxes and records, nobody becomes its official but by starting it, and only an observer sets their own seal. The check at an audit's door lets in just its people, each to do what the table of roles allows. | Tested: that table, and that every route makes the check. So it's only tested that a stranger can read nothing, and that the official alone locks, closes a round or orders a full count. |
 
-A server that refused everything would keep these rules too. That a valid request is accepted is only tested, as are crashes, failing disks, simultaneous requests and the largest inputs. Nothing checks whether the time that a reply takes gives a record away. The service can't stop an official, or whoever runs its machine, from showing a board the records by other means. Nor can it stop a board from guessing them from the reported votes, as in a contest that was unanimous.
+A server that refused everything would keep these rules too. That a valid request is accepted is only tested, as are crashes, failing disks, simultaneous requests and the largest inputs. Nothing checks whether the time that a reply takes gives a record away. The service can't stop an official, or whoever runs its machine, from showing a board the records by other means, or an official from appointing their own accounts as boards. Nor can it stop a board from guessing them from the reported votes, as in a contest that was unanimous.
