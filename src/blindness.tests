@@ -25,7 +25,7 @@ fn every_ballot() -> List<Location> {
 }
 
 fn first_round() -> List<Location> {
-  sampler = Sampler(seeds.hash(scenes.pieces.join("\n")), copy two_boxes[..])
+  sampler = Sampler(seeds.hash(scenes.usual_pieces.join("\n")), copy two_boxes[..])
   List.filled_by(4, at => sampler.draw(at + 1))
 }
 

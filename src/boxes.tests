@@ -154,7 +154,7 @@ test "a part replaces the records from its position on" (parts: [SentPart; 8]) {
 test "a box that's partly loaded holds up the lock, and is kept only while its size is" {
   with_server(() => {
     team = appointed()
-    for observer, piece in scenes.pieces { _ = team.seal(observer, piece) }
+    for observer, piece in team.pieces { _ = team.seal(observer, piece) }
     _ = team.official.put("{team.path}/boxes", east_of(201))
     expect load_part(team, 1, scenes.records()).status() == 204
     expect load_part(team, 101, scenes.records()).status() == 204

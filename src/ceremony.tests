@@ -107,7 +107,7 @@ test "observers who reveal at the same time open one round" {
     team = locked()
     statuses = simulate(
       only: [],
-      () => tasks.map_index(2, at => team.reveal_piece(at, scenes.pieces[at]).status()),
+      () => tasks.map_index(2, at => team.reveal_piece(at, team.pieces[at]).status()),
     )
     expect statuses == [204, 204]
     expect team.pulls(team.official, 1).sum(pull => pull.draws.size) == 15

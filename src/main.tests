@@ -9,14 +9,19 @@ with scenarios
 // It's small, to keep the searches quick. Its first round has two draws.
 const landslide = `{"name":"Spring election","risk_limit_percent":50,"max_draws":12,"contests":[{"name":"Mayor","seats":1,"candidates":[{"name":"Ada","votes":12},{"name":"Ben","votes":0}]}]}`
 
+// The searches need both customers to send the same requests, so these draw the same first round.
+fn pieces_of(name: Str) -> List<Text> {
+  if name == access_test.names[0] { ["apple", "pear"] } else { ["fig498", "lime"] }
+}
+
 // Takes an audit to its second round, by way of every route that a search couldn't use by chance.
 fn set_up_customer(name: Str) -> Customer {
   // A role can only try the requests that work once if the set-up has no later use for its client.
   idle_board = scenes.sign_up("{name}_board3")
 
   terms = landslide.replace("Spring", name)
-  team = scenes.appointed(name, terms)
-  Team { path, official, observers, boards } = team
+  team = Team { ..scenes.appointed(name, terms), pieces: pieces_of(name) }
+  Team { path, official, observers, boards, .. } = team
   expect team.appoint(idle_board.name, "board").status() == 201
   mistake = official.post("/audits", terms).text_at("id")
   expect official.delete("/audits/{mistake}").status() == 204

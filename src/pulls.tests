@@ -19,7 +19,8 @@ test "the boards' lists make up the whole sample" {
 
 test "two audits with the same seed and boxes pull the same ballots" {
   with_server(() => {
-    lists = [drawn("ann"), drawn("bo")].map(team => {
+    lists = [locked("ann"), locked("bo")].map(team => {
+      team.reveal_all()
       team.pulls(team.official, 1).map(pull => (pull.box, pull.position, pull.draws))
     })
 

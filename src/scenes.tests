@@ -24,12 +24,13 @@ pub fn refusal(reply: Reply) -> Text { "{reply.status()} {reply.text_at("error")
 
 pub const mayoral_race = `{"name":"Spring election","contests":[{"name":"Mayor","candidates":[{"name":"Ada","votes":140},{"name":"Ben","votes":60}]}]}`
 
-// An audit's path and its people, who are signed in.
+// An audit's path, its people, who are signed in, and its observers' pieces.
 pub data Team {
   path: Text,
   official: TestClient,
   observers: List<TestClient>,
   boards: List<TestClient>,
+  pieces: List<Text> = usual_pieces,
 }
 
 pub fn Team.appoint(self, name: Str, role: Str) -> Reply {
@@ -86,7 +87,7 @@ pub fn loaded(name: Str = "ann", terms: Str = mayoral_race) -> Team {
 
 pub fn Team.dismiss(self, name: Str) -> Reply { @official.delete("{@path}/people/{name}") }
 
-pub const pieces: List<Text> = ["apple", "pear"]
+pub const usual_pieces: List<Text> = ["apple", "pear"]
 
 pub fn seal_of(piece: Str) -> Text { json.object().put("seal", seeds.hash(piece)).finish() }
 
@@ -96,7 +97,7 @@ pub fn Team.seal(self, observer: Int, piece: Str) -> Reply {
 
 pub fn Team.lock(self) -> Reply { @official.post("{@path}/lock", "") }
 
-// An audit that's waiting for its observers to reveal `pieces`.
+// An audit that's waiting for its observers to reveal their pieces.
 pub fn locked(name: Str = "ann", terms: Str = mayoral_race) -> Team {
   team = loaded(name, terms)
   team.seal_and_lock()
@@ -104,7 +105,7 @@ pub fn locked(name: Str = "ann", terms: Str = mayoral_race) -> Team {
 }
 
 pub fn Team.seal_and_lock(self) {
-  for observer, piece in pieces { expect @seal(observer, piece).status() == 204 }
+  for observer, piece in @pieces { expect @seal(observer, piece).status() == 204 }
   expect @lock().status() == 204
 }
 
@@ -113,7 +114,7 @@ pub fn Team.reveal_piece(self, observer: Int, piece: Str) -> Reply {
 }
 
 pub fn Team.reveal_all(self) {
-  for observer, piece in pieces { expect @reveal_piece(observer, piece).status() == 204 }
+  for observer, piece in @pieces { expect @reveal_piece(observer, piece).status() == 204 }
 }
 
 // An audit whose first round is open.

@@ -55,7 +55,7 @@ def load(team, names, seats, boxes, box_size, marked):
 
 def confirm(team, path, records, overvote):
     """The blank ballots of the first page are read as `overvote`, which makes that page large."""
-    team.make_seed(path, ["apple", "pear"])
+    team.make_seed(path, team.new_pieces())
     team.official.call("DELETE", f"{path}/people/{team.boards[1].name}")
     board = team.boards[0]
     pulls = board.all_pages(f"{path}/rounds/1/pulls", "pulls")

@@ -27,7 +27,7 @@ def check(team, contests, records):
     assert team.read_box(f"{path}/boxes/a/records") == records
 
     # The lock checks that the records add up to the reported votes.
-    team.make_seed(path, ["apple", "pear"])
+    team.make_seed(path, team.new_pieces())
     return path
 
 

@@ -2,6 +2,7 @@
 import contextlib
 import hashlib
 import http.client
+import itertools
 import json
 import os
 import subprocess
@@ -68,6 +69,7 @@ class Team:
         Client("root", "/login").call("PUT", "/officials/ann")
         self.observers = [Client("olga"), Client("omar")]
         self.boards = [Client("board1"), Client("board2")]
+        self.piece_numbers = itertools.count()
 
     def start_audit(self, terms):
         """Returns the audit's path."""
@@ -76,6 +78,9 @@ class Team:
             for person in people:
                 self.official.call("POST", f"{path}/people", {"name": person.name, "role": role})
         return path
+
+    def new_pieces(self):
+        return [f"piece {next(self.piece_numbers)}" for _ in self.observers]
 
     def make_seed(self, path, pieces):
         for observer, piece in zip(self.observers, pieces):
