@@ -1,6 +1,6 @@
 import tasks
 import server/scenarios
-import ./scenes { appointed, loaded, locked, refusal, with_server }
+import ./scenes { appointed, loaded, locked, refusal, unanimous, with_server }
 
 with scenarios
 
@@ -112,5 +112,26 @@ test "observers who reveal at the same time open one round" {
     expect statuses == [204, 204]
     expect team.pulls(team.official, 1).sum(pull => pull.draws.size) == 15
     expect team.official.get("{team.path}/rounds/2/pulls").status() == 404
+  })
+}
+
+test "a rehearsal's pieces can't be sealed again" {
+  with_server(() => {
+    rehearsal = unanimous()
+    rehearsal.seal_and_lock()
+    rehearsal.reveal_all()
+    expect rehearsal.first_positions() == [25, 57, 71, 127, 151]
+
+    team = rehearsal.again()
+    for piece in ["apple", "pear"] {
+      reply = team.seal(0, piece)
+      expect reply.status() == 409 and reply.text_at("error") == "piece_known"
+      expect reply.text_at("message").contains("make a new piece")
+    }
+
+    expect team.official.get("{team.path}/seed").json_at("observers.0") == `{"name":"olga"}`
+    expect team.seal(0, "plum").status() == 204
+    expect refusal(team.seal(0, "apple")) == "409 piece_known"
+    expect team.official.get("{team.path}/seed").text_at("observers.0.seal") == seeds.hash("plum")
   })
 }

@@ -124,6 +124,31 @@ pub fn drawn(name: Str = "ann", terms: Str = mayoral_race) -> Team {
   team
 }
 
+const all_for_ada = `{"name":"Unanimous","contests":[{"name":"Mayor","candidates":[{"name":"Ada","votes":200},{"name":"Ben","votes":0}]}]}`
+
+// An audit of one box of 200 ballots, all recorded for Ada. It lacks only its seals.
+pub fn unanimous() -> Team {
+  official = sign_up("ann")
+  expect log_in("root").put("/officials/ann", "").status() == 204
+  unanimous_by(official, [sign_up("olga"), sign_up("omar")], sign_up("board1"))
+}
+
+pub fn unanimous_by(official: TestClient, observers: [TestClient], board: TestClient) -> Team {
+  path = "/audits/{official.post("/audits", all_for_ada).text_at("id")}"
+  team = Team { path, official, observers, boards: [board] }
+  for observer in observers {
+    expect team.appoint(observer.name, "observer").status() == 201
+  }
+
+  expect team.appoint(board.name, "board").status() == 201
+  expect official.put("{path}/boxes", `{"boxes":[{"name":"east","ballots":200}]}`).status() == 204
+  expect team.load("east", records_by(_ => for_ada, 200)).status() == 204
+  team
+}
+
+// Another such audit, with the same people.
+pub fn Team.again(self) -> Team { unanimous_by(@official, @observers, @boards[0]) }
+
 // The whole pull list that someone gets, fetched in small pages.
 pub fn Team.pulls(self, person: TestClient, round: Int) -> List<PullView> {
   var found = List<PullView>(), cursor = ""
@@ -138,6 +163,8 @@ pub fn Team.pulls(self, person: TestClient, round: Int) -> List<PullView> {
     cursor = page.next else return found
   }
 }
+
+pub fn Team.first_positions(self) -> List<Int> { @pulls(@official, 1).map(pull => pull.position) }
 
 pub const missing = `{"status":"missing"}`
 
