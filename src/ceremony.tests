@@ -1,5 +1,5 @@
 import tasks
-import server/scenarios
+import server/scenarios { kill, start }
 import ./scenes { appointed, loaded, locked, refusal, unanimous, with_server }
 
 with scenarios
@@ -133,5 +133,121 @@ test "a rehearsal's pieces can't be sealed again" {
     expect team.seal(0, "plum").status() == 204
     expect refusal(team.seal(0, "apple")) == "409 piece_known"
     expect team.official.get("{team.path}/seed").text_at("observers.0.seal") == seeds.hash("plum")
+  })
+}
+
+type AuditNumber = Int where 0 <= it < 3
+type Observer = olga | omar
+type Piece = apple | pear | fig | lime
+
+type Step =
+  | seal(AuditNumber, Observer, Piece)
+  | lock(AuditNumber)
+  | reveal_sealed(AuditNumber, Observer)
+  | reveal_any(AuditNumber, Observer, Piece)
+  | full_count(AuditNumber)
+  | restart
+
+type Steps = [Step; 40]  // A scene gets few runs, so each is long.
+
+data ModelAudit {
+  sealed: List<Piece> = [:apple, :pear],  // by observer
+  revealed: Set<Piece> = Set(),
+  is_locked: Bool = false,
+  is_counted: Bool = false,
+}
+
+// Each method returns the answer that README.md gives for its request.
+data Model { audits: List<ModelAudit>, known: Set<Piece> = Set() }
+
+fn Model.seal(edit self, at: Int, observer: Observer, piece: Piece) -> Str {
+  if @audits[at].is_locked { return "409 wrong_phase" }
+  if @audits[at].sealed[1 - Int(observer)] == piece { return "409 duplicate_seal" }
+  if @known.has(piece) { return "409 piece_known" }
+  @audits[at].sealed[Int(observer)] = piece
+  "204"
+}
+
+fn Model.lock(edit self, at: Int) -> Text {
+  if @audits[at].is_locked { return "409 wrong_phase" }
+  late = Observer.all.filter(observer => @known.has(@audits[at].sealed[Int(observer)]))
+  if not late.is_empty() {
+    return "409 piece_known" + late.map(observer => " {observer}").join("")
+  }
+
+  @audits[at].is_locked = true
+  "204"
+}
+
+fn Model.reveal_piece(edit self, at: Int, observer: Observer, piece: Piece) -> Str {
+  edit audit = @audits[at]
+  if not audit.is_locked or audit.is_counted or audit.revealed.size == 2 {
+    return "409 wrong_phase"
+  }
+
+  if audit.sealed[Int(observer)] != piece { return "409 wrong_piece" }
+  audit.revealed.add(piece)
+  @known.add(piece)
+  "204"
+}
+
+fn Model.full_count(edit self, at: Int) -> Str {
+  if not @audits[at].is_locked or @audits[at].is_counted { return "409 wrong_phase" }
+  @audits[at].is_counted = true
+  "204"
+}
+
+// A reply's status, its code, and the observers whom it names.
+fn summary(reply: scenarios.Reply) -> Text {
+  if reply.status() == 204 { return "204" }
+  named = Observer.all.filter(observer => reply.text_at("message").contains(observer.name))
+  refusal(reply) + named.map(observer => " {observer}").join("")
+}
+
+test "in any order of seals, locks and reveals, just the known pieces are refused" (steps: Steps) {
+  set_time_limit(5m)
+  with_server(() => {
+    first = unanimous()
+    teams = [copy first, first.again(), first.again()]
+    var model = Model { audits: List.filled(3, ModelAudit {}) }
+    for team in teams {
+      for observer, piece in team.pieces { expect team.seal(observer, piece).status() == 204 }
+    }
+
+    // With one audit locked from the start, most runs reveal a piece early on.
+    expect summary(first.lock()) == model.lock(0)
+    for step in steps {
+      match step {
+        :seal(at, who, piece) => {
+          expect summary(teams[at].seal(Int(who), piece.name)) == model.seal(at, who, piece)
+        }
+        :lock(at) => expect summary(teams[at].lock()) == model.lock(at)
+        :reveal_sealed(at, who) => {
+          piece = model.audits[at].sealed[Int(who)]
+          reply = teams[at].reveal_piece(Int(who), piece.name)
+          expect summary(reply) == model.reveal_piece(at, who, piece)
+        }
+        :reveal_any(at, who, piece) => {
+          reply = teams[at].reveal_piece(Int(who), piece.name)
+          expect summary(reply) == model.reveal_piece(at, who, piece)
+        }
+        :full_count(at) => {
+          reply = first.official.post("{teams[at].path}/full-count", "")
+          expect summary(reply) == model.full_count(at)
+        }
+        :restart => {
+          kill()
+          start([])
+        }
+      }
+    }
+
+    for at, team in teams {
+      shown = team.official.get("{team.path}/seed")
+      expect (team.phase() != "setup") == model.audits[at].is_locked
+      for observer, piece in model.audits[at].sealed {
+        expect shown.text_at("observers.{observer}.seal") == seeds.hash(piece.name)
+      }
+    }
   })
 }

@@ -32,6 +32,14 @@ pub PersonIndexes is store.Indexes<(Text, Text), Person> {
   fn add_keys(edit self, key: (Text, Text), _person: Person) { @member.add(key.1) }
 }
 
+pub data ContributionIndexes { revealed: store.Index<Text> }  // by seal
+
+pub ContributionIndexes is store.Indexes<(Text, Text), Contribution> {
+  fn add_keys(edit self, _key: (Text, Text), given: Contribution) {
+    if given.piece is not none { @revealed.add(given.seal) }
+  }
+}
+
 // `sample_size` counts the draws of this round and all the earlier ones.
 pub data Round { sample_size: Draws, opened_at: Moment, closed_at: Moment? = none }
 
@@ -49,7 +57,8 @@ pub type State {
 
   // By member id.
   pub people: store.Table<(Text, Text), Person, store.InMemory, PersonIndexes> = store.Table(),
-  pub contributions: store.Table<(Text, Text), Contribution> = store.Table(),
+  pub contributions: store.Table<(Text, Text), Contribution, store.InMemory, ContributionIndexes> =
+    store.Table(),
 
   // By the round's number, from 1.
   pub rounds: store.Table<(Text, Int), Round> = store.Table(),
@@ -78,6 +87,16 @@ pub fn State.board_names(self, audit_id: Str) -> List<Text> {
 
 pub fn State.seed(self, audit_id: Str) -> Text? {
   seeds.seed_from(@contributions.all().under(audit_id).values())
+}
+
+// Whether a seal's piece has been revealed in any audit. It stays so, since the rules never let a
+// revealed piece be changed or removed.
+pub fn State.is_known(self, seal: Str) -> Bool {
+  claim result == not every key: (Text, Text) {
+    if @contributions.row(key)?.piece is some(piece) { seeds.hash(piece) != seal }
+  }
+
+  @contributions.count_by(it => it.revealed, seal) > 0
 }
 
 pub fn State.set_phase(edit self, audit_id: Str, phase: Phase) {
@@ -235,6 +254,15 @@ pub State is saved_state.Stored {
     kept_locked_with_every_seal =
       tx.keeps_rule("the lock needs two observers, and a seal from each", locked_with_every_seal)
     proved require kept_locked_with_every_seal
+
+    locked_with_new_pieces = audits.all_changes(before.audits, (id, _, now) => {
+      now?.phase != :revealing
+        or contributions.all().under(id).values().all(given => not after.is_known(given.seal))
+    })
+
+    kept_locked_with_new_pieces =
+      tx.keeps_rule("no audit is locked with the seal of a known piece", locked_with_new_pieces)
+    proved require kept_locked_with_new_pieces
 
     locked_with_every_record = audits.all_changes(before.audits, (id, _, now) => {
       now?.phase != :revealing or scans.has_whole_boxes(id, after.box_list(id))

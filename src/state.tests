@@ -127,6 +127,18 @@ test "an audit is locked only with a seal from each of two observers" {
   }) == every_seal
 }
 
+test "an audit is locked only if none of its pieces has been revealed in another" {
+  (piece, is_revealed) = (each("apple", "pear", "fig"), each(false, true))
+  var state = ready_to_lock()
+  state.contributions.put(("b", "di"), if is_revealed { revealed(piece) } else { sealed(piece) })
+  broken = broken_rule(state, "ann", locked => locked.set_phase("a", :revealing))
+  if is_revealed and piece != "fig" {
+    expect broken == "no audit is locked with the seal of a known piece"
+  } else {
+    expect broken is none
+  }
+}
+
 test "an audit is locked only with a record for every ballot" {
   var state = ready_to_lock()
   if each(false, true) {
@@ -151,6 +163,7 @@ test "a piece is revealed only after the lock, and stays revealed" {
     state => state.contributions.put(("a", "oz"), revealed("apple")),
   )
   expect not allows(drawn(), "oz", state => state.contributions.put(("a", "oz"), sealed("apple")))
+  expect not allows(drawn(), each("ann", "oz"), state => state.contributions.remove(("a", "oz")))
 }
 
 test "a drawn ballot stays drawn, and only its board reads it" {
