@@ -8,7 +8,6 @@ The spec is silent on these. Each says what the service does until the owner dec
 3. **How bad is "the worst case"?** A missing ballot counts as a two-vote overstatement for every winner, even if the scanner recorded it for a loser. Some tools count less there.
 4. **Does "compares the readings" mean two boards to a ballot?** It's taken to mean one board's reading against the scanner's record.
 5. **May an election be audited twice?** The service can't tell that two audits are of one election, so an official could start over to get another sample. A locked audit can't be deleted, and its observers keep their view of it.
-6. **What if the pieces can be foreseen?** Any piece is accepted, even one that's easy to guess from its seal or was revealed in an earlier audit. An official who knows them all before the lock knows which ballots will be drawn, and can have a wrong result confirmed. The service could refuse a piece that it has seen, or mix in randomness of its own, which observers would have to trust.
 7. **Who vouches for the observers and boards?** The official alone appoints and dismisses them, and anyone may make accounts, even with names that look like someone else's. So an official can fill both roles themselves, or take over the unread ballots in the middle of a round. The admin could have to approve each appointment.
 8. **How does a board enter a write-in?** It can't, unless the terms list a candidate for write-ins. A board that leaves one out may turn an overvote into a vote.
 9. **Should one close contest send every contest to a full count?** It does, even for a tie with no votes, and if that happens before round 1, no reply says which contest it was. The official can give such a contest an audit of its own.
@@ -23,6 +22,7 @@ The spec is silent on these. Each says what the service does until the owner dec
 5. An election is confirmed only when every winner passes the stated test. Otherwise the sample grows, or a full count is ordered.
 6. Only the board that was given a ballot can enter its reading, and nothing that a closed round found ever changes.
 7. Only the people of an audit can see it or act in it.
+8. No audit is locked with the seal of a piece that has already been revealed on this service.
 
 ## Other rules
 - A ballot with more marks than seats is an overvote, and counts for nobody in that contest. A contest that's left out of a record or a reading is blank.
@@ -31,6 +31,7 @@ The spec is silent on these. Each says what the service does until the owner dec
 - Names have 1 to 100 printable characters, and two in one list can't differ only in case. A box's name has no slash or backslash, doesn't begin with a dot, and has no `.` or `..` as a part between semicolons or after the last.
 - The lock needs records for every box that add up to the reported votes, a board, and at least two observers, each with a seal.
 - Until the lock, an observer may replace their seal. Two observers can't have the same one.
+- A known piece is the last thing that a seal or a lock is refused for. The refusal says nothing of the other audit or its people, though it does tell the caller that the piece was revealed somewhere.
 - Nobody has two roles in one audit, and its only official is the one who started it.
 - Within a round, a box goes to one board. Boards may be appointed until the audit ends.
 - A dismissed board's readings stand, and its unread ballots go to the others. A locked audit's last board can't be dismissed.

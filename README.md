@@ -15,6 +15,7 @@ This runs a whole audit of six ballots, with curl and jq:
 site=http://127.0.0.1:8080
 token() { curl -s $site/$1 --json '{"name":"'$2'","password":"a long password"}' | jq -r .token; }
 call() { curl -s -H "Authorization: Bearer $1" -X $2 $site$3 ${4:+--json "$4"}; }
+new_piece() { od -An -v -N32 -tx1 /dev/urandom | tr -d ' \n'; }   # 64 random hex digits
 seal() { printf %s "$1" | sha256sum | cut -c1-64; }
 ann=$(token login ann) olga=$(token join olga) omar=$(token join omar) board=$(token join board1)
 
@@ -26,12 +27,13 @@ call $ann POST $audit/people '{"name":"board1","role":"board"}'
 call $ann PUT $audit/boxes '{"boxes":[{"name":"east","ballots":6}]}'
 call $ann PUT $audit/boxes/east/records "$(jq -n '{ballots: [range(6) | {Mayor: ["Ada"]}]}')"
 
-# A real piece has to be too long and random to guess from its seal.
-call $olga PUT $audit/seal '{"seal":"'$(seal apple)'"}'
-call $omar PUT $audit/seal '{"seal":"'$(seal pear)'"}'
+# Each observer makes a new piece on their own machine, and keeps it secret until the lock.
+olga_piece=$(new_piece) omar_piece=$(new_piece)
+call $olga PUT $audit/seal '{"seal":"'$(seal $olga_piece)'"}'
+call $omar PUT $audit/seal '{"seal":"'$(seal $omar_piece)'"}'
 call $ann POST $audit/lock
-call $olga POST $audit/reveal '{"piece":"apple"}'
-call $omar POST $audit/reveal '{"piece":"pear"}'
+call $olga POST $audit/reveal '{"piece":"'$olga_piece'"}'
+call $omar POST $audit/reveal '{"piece":"'$omar_piece'"}'
 
 for ballot in $(call $board GET $audit/rounds/1/pulls | jq -r '.pulls[] | "\(.box)/\(.position)"'); do
   call $board PUT $audit/readings/$ballot '{"status":"found","marks":{"Mayor":["Ada"]}}'
@@ -71,6 +73,8 @@ One request holds up to 32 MiB of records. Send a larger box in parts, in order,
 
 **The seed** is the SHA-256, in lower-case hex, of the pieces, sorted by their bytes and joined by newlines.
 
+**A piece is used once.** It's *known* as soon as any audit on this service accepts a reveal of it. Its seal then gets 409 `piece_known`. If it was sealed earlier, the lock gets that instead, and names the observers who have to seal again. An audit that's already locked goes on. The service adds no randomness of its own, and can't tell whether a piece is guessable or was used elsewhere. An official who knows every piece before the lock can steer the sample.
+
 **The draw** is Rivest's sampler, with replacement. Number the N ballots from 0, with the boxes sorted by the bytes of their names. Draw k, from 1, picks ballot `SHA-256("SEED,k") mod N`. Positions in a box count from 1.
 
 **The test** is Kaplan-Markov, with γ = 1.03905 (Lindeman and Stark, "A Gentle Introduction to Risk-limiting Audits", 2012). For a winner who leads the strongest loser by V votes, the risk is the product over all draws of
@@ -92,9 +96,10 @@ The numbers are those of the rules in NOTES.md. "No route" covers any that's add
 | 1. Boards are blind | Until a closed round has drawn a ballot, its record and its box's totals make no difference to what anyone but the official gets from today's `GET` routes, or from entering a reading. That includes refusals. For the comparisons, it's proved only of the lookup that they use, which gives a ballot's own record or nothing. | Tested: boards and an observer are sent the same bytes by each of an audit's routes, whatever the secret records are, in rounds 1 and 2, after a full count cuts a round short, and after a confirmation. Only those tests cover the other writes, and that a handler passes on the real caller. |
 | 2. A missing ballot is the worst case | In a stored outcome, each draw of one is a two-vote overstatement for every winner. No reading overstates by more, and a larger error always costs more. | Tested: that `{"status":"missing"}` is stored as missing. |
 | 3. The pull list repeats | A draw is the ballot that the formula above gives, which is a ballot of the box list. The order of the list doesn't matter, given that its names differ. Opening a round leaves each of the draws 1 to its sample size listed exactly once, on its ballot, if the earlier draws were. No route adds a ballot or a draw at any other time, or removes one. The seed and the draw use no clock, randomness or other outside input. | Checked whenever a round opens, by any route: the whole stored list is the sampler's. Tested: the draws match Rivest's published example, two boxes can't share a name, and the pages that boards get make up the stored list. |
-| 4. Nobody steers the sample | No route changes an audit's terms or moves it back, locks it without two observers, a seal from each and a record for every ballot, changes its boxes, records, observers or seals after the lock, or stores a piece before the lock. There's no seed until every sealed piece is revealed. | Checked whenever one is stored: a piece matches its seal. Tested: the seed is the stated hash, and each piece changes it. Not checked at all: that a piece is new and can't be guessed, or that the observers are independent. An official who knows every piece before the lock can steer the sample. |
+| 4. Nobody steers the sample | No route changes an audit's terms or moves it back, locks it without two observers, a seal from each and a record for every ballot, changes its boxes, records, observers or seals after the lock, or stores a piece before the lock. There's no seed until every sealed piece is revealed. | Checked whenever one is stored: a piece matches its seal. Tested: the seed is the stated hash, and each piece changes it. Not checked at all: that a piece can't be guessed and wasn't used outside this service, or that the observers are independent. |
 | 5. Only the test confirms | The winners have the most votes, the losers are all the others, and a margin is the lead over the strongest loser. A stored outcome follows from the stored terms, boxes, records and readings: it has a finding for every winner, which counts each draw under its ballot's error. Given the evidence per draw and per error, the decision is to confirm just when all pass, and a full count just when one can't pass at the largest sample. Otherwise the sample grows, by enough. No route closes a round without carrying out its decision, or confirms an audit unless every winner passed its last round. | Checked as a round closes: its sample has as many draws as it should. Tested: that the logarithms and the largest sample are those stated above, that records and readings are stored as they were sent, which marks count as votes, that the records add up to the reported votes at the lock, and the size of round 1. |
 | 6. Readings and results stand | No route changes a closed round or its outcome, takes a draw from a ballot, or hands a ballot that has been read to another board. Only a ballot's board changes its reading, and only in its open round. | Checked as a round closes: every ballot has a reading. |
 | 7. An audit is private | No route lets a stranger change an audit. Only its official changes its people, boxes and records, nobody becomes its official but by starting it, and only an observer sets their own seal. The check at an audit's door lets in just its people, each to do what the table of roles allows. | Tested: that table, and that every route makes the check. So it's only tested that a stranger can read nothing, and that the official alone locks, closes a round or orders a full count. |
+| 8. No known piece is used | No route locks an audit while any audit holds a revealed piece that matches one of its seals, and none changes or removes a piece that was revealed after a lock. | Tested: that a known piece's seal is refused, whom a refused lock names, and that neither refusal tells of the other audit. |
 
 A server that refused everything would keep these rules too. That a valid request is accepted is only tested, as are crashes, failing disks, simultaneous requests and the largest inputs. Nothing checks whether the time that a reply takes gives a record away. The service can't stop an official, or whoever runs its machine, from showing a board the records by other means, or an official from appointing their own accounts as boards. Nor can it stop a board from guessing them from the reported votes, as in a contest that was unanimous.

@@ -50,6 +50,10 @@ fn seal_piece(caller: SignedIn<Text>, request: Request, id: Str, new: NewSeal) -
       }
     }
 
+    if state.is_known(new.seal) {
+      fail error.conflict("that piece is already known, so make a new piece", code: "piece_known")
+    }
+
     state.contributions.put((viewer.audit_id, viewer.id), Contribution { seal: new.seal })
     http.empty(204)
   })
@@ -61,6 +65,9 @@ fn lock(caller: SignedIn<Text>, request: Request, id: Str) -> Response {
     _ = viewer.audit_in(state, :setup)
     check_records(state, viewer)
     check_people(state, viewer.audit_id)
+
+    // A piece may have been revealed in another audit since it was sealed in this one.
+    if state.has_known_piece(viewer.audit_id) { return ask_to_seal_again(state, viewer.audit_id) }
     state.set_phase(viewer.audit_id, :revealing)
     http.empty(204)
   })
@@ -109,6 +116,17 @@ fn check_people(state: State, audit_id: Str) {
   if not observers.all(((member_id, _)) => state.contributions.has((audit_id, member_id))) {
     fail error.conflict("some observers haven't sealed a piece yet", code: "seals_missing")
   }
+}
+
+// This isn't an `error.Error`, whose message is logged, and so can't hold people's names.
+fn ask_to_seal_again(state: State, audit_id: Str) -> Response {
+  names = state.people_in(audit_id, :observer).filter_map(((member_id, person)) => {
+    given = try state.contributions.get((audit_id, member_id))
+    if state.is_known(given.seal) { person.name } else { none }
+  })
+
+  message = "these observers' pieces are known, so each has to seal a new one: {names.join(", ")}"
+  http.json(409, json.object().put("error", "piece_known").put("message", message).finish())
 }
 
 data Revelation is Json { piece: Text }

@@ -1,6 +1,6 @@
 import tasks
-import server/scenarios { kill, start }
-import ./scenes { appointed, loaded, locked, refusal, unanimous, with_server }
+import server/scenarios { kill, power_loss, start }
+import ./scenes { Team, appointed, loaded, locked, refusal, unanimous, with_server }
 
 with scenarios
 
@@ -133,6 +133,93 @@ test "a rehearsal's pieces can't be sealed again" {
     expect team.seal(0, "plum").status() == 204
     expect refusal(team.seal(0, "apple")) == "409 piece_known"
     expect team.official.get("{team.path}/seed").text_at("observers.0.seal") == seeds.hash("plum")
+  })
+}
+
+test "a piece stays known after a restart, to people who are told nothing of its audit" {
+  with_server(() => {
+    first = unanimous()
+    other = scenes.loaded("bo")
+    for observer, piece in other.pieces { expect other.seal(observer, piece).status() == 204 }
+    first.seal_and_lock()
+    first.reveal_all()
+    power_loss()
+    start([])
+
+    for reply in [other.seal(0, "apple"), other.lock()] {
+      expect refusal(reply) == "409 piece_known"
+      for secret in [first.path.trim_prefix("/audits/"), "ann", "olga", "omar", "board1"] {
+        expect not reply.contains(secret)
+      }
+    }
+
+    expect other.lock().text_at("message").ends_with(": bo_observer1, bo_observer2")
+  })
+}
+
+// Two audits in which the same people have sealed the same pieces.
+fn twins(pieces: [Str]) -> (Team, Team) {
+  first = Team { ..unanimous(), pieces: pieces.map(piece => "{piece}") }
+  second = Team { ..first.again(), pieces: first.pieces }
+  for team in [first, second] {
+    for observer, piece in pieces { expect team.seal(observer, piece).status() == 204 }
+  }
+
+  (first, second)
+}
+
+test "a piece that becomes known after it's sealed holds up the lock, until it's replaced" {
+  with_server(() => {
+    (first, second) = twins(["fig", "lime"])
+    expect first.lock().status() == 204 and first.reveal_piece(0, "fig").status() == 204
+    expect summary(second.lock()) == "409 piece_known olga" and second.phase() == "setup"
+    expect second.seal(0, "kiwi").status() == 204 and second.lock().status() == 204
+    expect first.reveal_piece(1, "lime").status() == 204
+    Team { ..second, pieces: ["kiwi", "lime"] }.reveal_all()
+    expect second.first_positions() == [54, 100, 108, 143, 179]
+  })
+}
+
+test "a refused reveal makes nothing known, and a locked audit goes on with known pieces" {
+  with_server(() => {
+    (first, second) = twins(["date", "yuzu"])
+    expect refusal(first.reveal_piece(0, "date")) == "409 wrong_phase"
+    expect first.lock().status() == 204
+    expect refusal(first.reveal_piece(0, "yuzu")) == "409 wrong_piece"
+    expect second.lock().status() == 204
+    for team in [first, second] {
+      team.reveal_all()
+      expect team.first_positions() == [29, 93, 106, 143, 183]
+    }
+  })
+}
+
+test "every other refusal comes before that of a known piece" {
+  with_server(() => {
+    (first, second) = twins(["fig", "lime"])
+    expect first.lock().status() == 204
+    first.reveal_all()
+    expect refusal(first.seal(0, "fig")) == "409 wrong_phase"
+    expect refusal(second.seal(0, "lime")) == "409 duplicate_seal"
+    expect refusal(second.official.put("{second.path}/seal", scenes.seal_of("fig")))
+      == "403 wrong_role"
+
+    _ = second.appoint(scenes.sign_up("eve").name, "observer")
+    expect refusal(second.lock()) == "409 seals_missing"
+    _ = second.load("east", scenes.records_by(_ => scenes.for_ben, 200))
+    expect refusal(second.lock()) == "409 totals_differ"
+  })
+}
+
+test "a lock that races with a reveal elsewhere is made or refused whole" {
+  with_server(() => {
+    (first, second) = twins(["fig", "lime"])
+    expect first.lock().status() == 204
+    (revealed, locking) =
+      simulate(only: [], () => tasks.all(() => first.reveal_piece(0, "fig"), () => second.lock()))
+    expect revealed.status() == 204
+    expect summary(locking)
+      == if second.phase() == "setup" { "409 piece_known olga" } else { "204" }
   })
 }
 

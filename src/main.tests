@@ -14,8 +14,50 @@ fn pieces_of(name: Str) -> List<Text> {
   if name == access_test.names[0] { ["apple", "pear"] } else { ["fig498", "lime"] }
 }
 
+fn load_twelve(team: Team) {
+  expect team.official.put("{team.path}/boxes", `{"boxes":[{"name":"east","ballots":12}]}`).status()
+    == 204
+  expect team.load("east", scenes.records_by(_ => scenes.for_ada, 12)).status() == 204
+}
+
+// Another audit with the same people, which lacks only its seals.
+fn spare_of(team: Team) -> Team {
+  spare = Team {
+    ..team,
+    boards: [team.boards[0]],
+    path: "/audits/{team.official.post("/audits", landslide).text_at("id")}",
+  }
+
+  for observer in team.observers {
+    expect spare.appoint(observer.name, "observer").status() == 201
+  }
+
+  expect spare.appoint(team.boards[0].name, "board").status() == 201
+  load_twelve(spare)
+  spare
+}
+
 // Takes an audit to its second round, by way of every route that a search couldn't use by chance.
 fn set_up_customer(name: Str) -> Customer {
+  set_up(name, _ => {})
+}
+
+// A search can't lock a new audit by replaying the set-up, whose pieces are known by then. So this
+// leaves it one to lock, and two that are locked with the pieces that it has.
+fn set_up_with_spares(name: Str) -> Customer {
+  set_up(name, team => {
+    spares = List.filled_by(3, _ => spare_of(team))
+    for observer, piece in ["kiwi", "plum"] {
+      expect spares[0].seal(observer, piece).status() == 204
+    }
+
+    for spare in spares[1..] { spare.seal_and_lock() }
+    spares[2].reveal_all()
+    spares[2].read_round(1, first_is_missing)
+  })
+}
+
+fn set_up(name: Str, before_reveal: fn(Team)) -> Customer {
   // A role can only try the requests that work once if the set-up has no later use for its client.
   idle_board = scenes.sign_up("{name}_board3")
 
@@ -27,9 +69,9 @@ fn set_up_customer(name: Str) -> Customer {
   expect official.delete("/audits/{mistake}").status() == 204
   expect team.dismiss(boards[1].name).status() == 204
 
-  expect official.put("{path}/boxes", `{"boxes":[{"name":"east","ballots":12}]}`).status() == 204
-  expect team.load("east", scenes.records_by(_ => scenes.for_ada, 12)).status() == 204
+  load_twelve(team)
   team.seal_and_lock()
+  before_reveal(team)
   team.reveal_all()
 
   // This board comes back too late to be given a ballot, so it's free to leave again.
@@ -62,7 +104,7 @@ test "each route keeps audits apart" {
 
 test "no sequence of requests breaks a rule" (seed: request_search.Seed) {
   set_time_limit(10m)
-  request_search.run(with_server, seed, set_up_customer)
+  request_search.run(with_server, seed, set_up_with_spares)
 }
 
 test "whatever fails, the last reveal opens the whole first round or nothing" {

@@ -99,6 +99,14 @@ pub fn State.is_known(self, seal: Str) -> Bool {
   @contributions.count_by(it => it.revealed, seal) > 0
 }
 
+pub fn State.has_known_piece(self, audit_id: Str) -> Bool {
+  claim result == not every member_id: Text {
+    if @contributions.row((audit_id, member_id)) is some(given) { not @is_known(given.seal) }
+  }
+
+  @contributions.all().under(audit_id).values().any(given => @is_known(given.seal))
+}
+
 pub fn State.set_phase(edit self, audit_id: Str, phase: Phase) {
   if not @audits.update(audit_id, audit => { audit.phase = phase }) {
     panic("there's no such audit")
@@ -256,8 +264,7 @@ pub State is saved_state.Stored {
     proved require kept_locked_with_every_seal
 
     locked_with_new_pieces = audits.all_changes(before.audits, (id, _, now) => {
-      now?.phase != :revealing
-        or contributions.all().under(id).values().all(given => not after.is_known(given.seal))
+      now?.phase != :revealing or not after.has_known_piece(id)
     })
 
     kept_locked_with_new_pieces =
