@@ -1,10 +1,13 @@
 #!/bin/sh
-# Runs test/largest.py with 50 contests on five million ballots, which takes 3 GB of memory.
+# Runs test/largest.py with 50 contests on five million ballots, which takes 3 GB of memory, and
+# then most_observers.py, which spends a minute hashing their passwords.
 # Usage: slow/largest.sh PROGRAM
 set -e
 PROGRAM=$(realpath "$1")
-script=$(realpath "$(dirname "$0")/../test/largest.py")
+project=$(realpath "$(dirname "$0")/..")
 folder=$(mktemp -d)
 trap 'rm -rf "$folder"' EXIT
 cd "$folder"
-PROGRAM=$PROGRAM PORT=${PORT:-18080} DATA=data "$script" 50
+export PROGRAM PORT="${PORT:-18080}" PYTHONPATH="$project/test"
+DATA=data "$project/test/largest.py" 50
+DATA=observers "$project/slow/most_observers.py"

@@ -40,15 +40,16 @@ class Client:
         token = self.call("POST", route, {"name": name, "password": PASSWORD})["token"]
         self.headers["Authorization"] = f"Bearer {token}"
 
-    def call(self, method, path, body=None):
-        """Returns the reply's JSON. Any refusal fails the script."""
+    def call(self, method, path, body=None, status=None):
+        """Returns the reply's JSON. It has to have `status`, or else be a success."""
         connection = http.client.HTTPConnection("127.0.0.1", int(os.environ["PORT"]), timeout=120)
         with contextlib.closing(connection):
             sent = None if body is None else json.dumps(body, separators=(",", ":"))
             connection.request(method, path, sent, self.headers)
             reply = connection.getresponse()
             text = reply.read()
-        assert reply.status < 300, f"{method} {path}: {reply.status} {text[:300]}"
+        is_expected = reply.status == status if status else reply.status < 300
+        assert is_expected, f"{method} {path}: {reply.status} {text[:300]}"
         return json.loads(text) if text else None
 
     def all_pages(self, path, field):

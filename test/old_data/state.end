@@ -1,0 +1,2 @@
+
+2079614204 13711 35 2 4887
