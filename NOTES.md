@@ -1,18 +1,7 @@
 # Notes
 
 ## Open questions
-The spec is silent on these. Each says what the service does until the owner decides.
-
-1. **Which sequential test?** Kaplan-Markov on a ballot-by-ballot comparison, run once for each winner. README.md states it. Check that the law where it's used allows it.
-2. **What if an observer never reveals their piece?** The audit waits, and the official can only order a full count. Going on without the piece would let the last observer choose between two samples. The price is that one observer can force a full count.
-3. **How bad is "the worst case"?** A missing ballot counts as a two-vote overstatement for every winner, even if the scanner recorded it for a loser. Some tools count less there.
-4. **Does "compares the readings" mean two boards to a ballot?** It's taken to mean one board's reading against the scanner's record.
-5. **May an election be audited twice?** The service can't tell that two audits are of one election, so an official could start over to get another sample. A locked audit can't be deleted, and its observers keep their view of it.
-7. **Who vouches for the observers and boards?** The official alone appoints and dismisses them, and anyone may make accounts, even with names that look like someone else's. So an official can fill both roles themselves, or take over the unread ballots in the middle of a round. The admin could have to approve each appointment.
-8. **How does a board enter a write-in?** It can't, unless the terms list a candidate for write-ins. A board that leaves one out may turn an overvote into a vote.
-9. **Should one close contest send every contest to a full count?** It does, even for a tie with no votes, and if that happens before round 1, no reply says which contest it was. The official can give such a contest an audit of its own.
-10. **What if a password is lost or stolen?** It can't be changed or reset. A board can be replaced, but nobody else can finish an official's audit.
-11. **May names differ only by characters that can't be seen?** Two boxes or candidates may, as by a zero-width space. Some scripts need such characters, so they aren't refused.
+None.
 
 ## Rules that must always hold
 1. A board never sees the scanner's record of a ballot before the round that drew it has closed.
@@ -23,8 +12,18 @@ The spec is silent on these. Each says what the service does until the owner dec
 6. Only the board that was given a ballot can enter its reading, and nothing that a closed round found ever changes.
 7. Only the people of an audit can see it or act in it.
 8. No audit is locked with the seal of a piece that has already been revealed on this service.
+9. Nobody changes a password but its owner, and afterwards neither the old password nor an old token works.
 
 ## Other rules
+- The test is Kaplan-Markov on a ballot-by-ballot comparison, run once for each winner.
+- There's no seed without every piece. If an observer never reveals theirs, the official can only order a full count, since going on would let the last observer choose between two samples.
+- A missing ballot is a two-vote overstatement for every winner, even if the scanner recorded it for a loser.
+- One board reads a ballot, and its reading is compared with the scanner's record.
+- The service doesn't detect a second audit of one election. A locked audit can't be deleted, and its observers keep their view of it.
+- The official alone appoints and dismisses an audit's observers and boards, and nobody has to approve them.
+- Write-ins are listed in the terms as a candidate.
+- One contest can send the whole audit to a full count, even a tie with no votes. If that happens before round 1, no reply says which it was.
+- The names of two boxes or candidates may differ only by invisible characters, which some scripts need.
 - A ballot with more marks than seats is an overvote, and counts for nobody in that contest. A contest that's left out of a record or a reading is blank.
 - By the lock, a box has one record for each of its ballots, and `has_records` is false until it does. Load a blank record for a ballot that wasn't scanned.
 - A new box list drops the records of any box that's gone or has changed its size.

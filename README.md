@@ -69,6 +69,13 @@ Audits, pulls and comparisons come in pages: pass a reply's `next` as `?from=`, 
 
 One request holds up to 32 MiB of records. Send a larger box in parts, in order, each with `?from=` and the position of its first ballot. A part replaces all of the box's records from there on. Such a box also comes back in parts, by `next` and `?from=`.
 
+List write-ins in the terms as a candidate, such as "Write-in". A board can't enter them otherwise, and leaving one out may turn an overvote into a vote.
+
+## What observers should watch for
+
+- **A second audit of one election.** The service doesn't detect one, so an official could start over to get another sample. Make sure that the result that's announced is from the audit that you sealed a piece for, and that it's the only one that was locked.
+- **Who is appointed.** The official alone appoints people, and anyone may make an account, even with a name that looks like someone else's. So an official could fill the roles themselves, or hand the unread ballots to their own account in the middle of a round. Check `GET /people` against the people you know, before the lock and during each round.
+
 ## The draw and the test
 
 **The seed** is the SHA-256, in lower-case hex, of the pieces, sorted by their bytes and joined by newlines.
