@@ -1,7 +1,7 @@
 # Notes
 
 ## Open questions
-None.
+1. **What if a thief keeps a password from being changed?** After a few wrong passwords, `POST /password` allows one try every 30 s for that account, and others wait or get 429. Whoever holds one of its tokens can keep using those tries up, and nothing else ends their session before it expires. A route that ends all of the caller's other sessions would let the owner through.
 
 ## Rules that must always hold
 1. A board never sees the scanner's record of a ballot before the round that drew it has closed.
@@ -39,4 +39,5 @@ None.
 - A ballot that's drawn again isn't read again, and its reading counts once for each draw. So a round may have no new ballots, and the official just closes it.
 - If the official orders a full count during a round, that round's records are never shown to boards or observers. The count itself is done outside the service.
 - Nobody can join under an email address, or any name with an @ after its first character, since the service can't check whose it is.
+- A password has 8 characters to 4,096 bytes, and can't be a common one or the account's own name, in any case. `POST /password` checks the new one first, and it may be the same as the old.
 - Someone who is no longer an official keeps the audits that they started. Accounts can't be deleted.

@@ -45,6 +45,8 @@ call $ann POST $audit/rounds/1/close | jq .decision   # "confirm"
 
 Anyone may `POST /join` or `/login` with `{name, password}`, which returns a bearer token, and `POST /logout` ends it. A name can't be an email address. The admin says who else may start audits, by `PUT` and `DELETE /officials/NAME`. `GET /healthz` is for monitors.
 
+Anyone who's signed in may `POST /password` with `{password, new_password}`. That changes their own password, ends all their sessions, and replies as `/login` does. A wrong `password` gets 403 `bad_password`. `ADMIN_PASSWORD` is only the admin's first password, and a restart doesn't bring it back.
+
 `POST /audits` takes `{name, contests: [{name, seats?, candidates: [{name, votes}]}], risk_limit_percent?, max_draws?}`. The defaults are 1 seat, 5% and 10,000 draws. `GET /audits` lists your own. The rest are under `/audits/ID`, where "all" means all of that audit's people:
 
 | Route | Who | What it does |
@@ -70,6 +72,14 @@ Audits, pulls and comparisons come in pages: pass a reply's `next` as `?from=`, 
 One request holds up to 32 MiB of records. Send a larger box in parts, in order, each with `?from=` and the position of its first ballot. A part replaces all of the box's records from there on. Such a box also comes back in parts, by `next` and `?from=`.
 
 List write-ins in the terms as a candidate, such as "Write-in". A board can't enter them otherwise, and leaving one out may turn an overvote into a vote.
+
+## A lost password
+
+There's no reset, even by the admin, who could then act as any board or observer. A password is also lost if a thief changes it first. The person has to join under a new name, and:
+
+- **An official's** audits can't be finished, since nobody else can lock one, close a round or order a full count. The admin makes the new account an official, and it starts over, with new pieces.
+- **An observer** can be dismissed before the lock, and appointed again to seal a piece. After the lock they can't be replaced, so if they haven't revealed their piece, the audit can only end in a full count. If they have, it goes on, but they can't see it.
+- **A board** can be replaced until the audit ends: the official appoints the new account and dismisses the old. Its readings stand, and can no longer be corrected. Its unread ballots go to the other boards.
 
 ## What observers should watch for
 
@@ -108,5 +118,6 @@ The numbers are those of the rules in NOTES.md. "No route" covers any that's add
 | 6. Readings and results stand | No route changes a closed round or its outcome, takes a draw from a ballot, or hands a ballot that has been read to another board. Only a ballot's board changes its reading, and only in its open round. | Checked as a round closes: every ballot has a reading. |
 | 7. An audit is private | No route lets a stranger change an audit. Only its official changes its people, boxes and records, nobody becomes its official but by starting it, and only an observer sets their own seal. The check at an audit's door lets in just its people, each to do what the table of roles allows. | Tested: that table, and that every route makes the check. So it's only tested that a stranger can read nothing, and that the official alone locks, closes a round or orders a full count. |
 | 8. No known piece is used | No route locks an audit while any audit holds a revealed piece that matches one of its seals, and none changes or removes a piece that was revealed after a lock. | Tested: that a known piece's seal is refused, whom a refused lock names, and that neither refusal tells of the other audit. |
+| 9. Only its owner changes a password | Nothing. | Checked by the compiler: no code uses the library's ways to reset one. Tested: a change needs the old password and ends every old token, even with a racing login, a second change, a crash or a restart. |
 
 A server that refused everything would keep these rules too. That a valid request is accepted is only tested, as are crashes, failing disks, simultaneous requests and the largest inputs. Nothing checks whether the time that a reply takes gives a record away. The service can't stop an official, or whoever runs its machine, from showing a board the records by other means, or an official from appointing their own accounts as boards. Nor can it stop a board from guessing them from the reported votes, as in a contest that was unanimous.

@@ -10,5 +10,8 @@ limits src/main.stet
   only src/boxes may use src/scans.Scans.box_records
   only src/ceremony may use src/scans.Scans.totals
   only src/blindness may use src/scans.Scans.alter
+  // Only its owner changes a password, by giving the old one. Whoever could reset one could act as
+  // any board or observer.
+  nobody may use members.set_password, server/password_reset
   // A change that called this wouldn't be held to the proofs of `State.rules`.
   nobody may use saved_state.Tx.skip_proof

@@ -1,6 +1,8 @@
-// Signing up, logging in, and saying who may start audits. Accounts can't be deleted, since an
-// audit's record names the people who took part.
+// Signing up, logging in, changing a password, and saying who may start audits. Accounts can't be
+// deleted, since an audit's record names the people who took part.
 import error
+import unicode
+import server/account
 import server/http { Anyone, NoLimit, Request, Response, SignedIn, Staff }
 import server/members
 import server/verbs { Verbs }
@@ -22,6 +24,7 @@ pub fn add_routes(edit router: http.Router<Text>) {
   router.with(members.slow, group => {
     group.write("POST /join", join)
     group.write("POST /login", log_in)
+    group.write("POST /password", change_password)
   })
 }
 
@@ -44,6 +47,40 @@ fn log_in(_: Anyone<NoLimit>, request: Request) -> Response {
 
 fn log_out(caller: SignedIn<Text>, request: Request) -> Response {
   members.log_out(request, caller, database)
+}
+
+// This ends all of the caller's sessions, and adds a new one's token to the reply.
+fn change_password(caller: SignedIn<Text>, request: Request) -> Response {
+  current = account.password_in(request)
+  wanted = account.password_in(request, "new_password")
+  check_differs_from_name(caller, request)
+  members.new_password(
+    request,
+    caller,
+    current,
+    wanted,
+    database,
+    (_, member) => member.to_response(),
+  )
+}
+
+// server/members makes this check as someone joins, but not as they change their password.
+fn check_differs_from_name(caller: SignedIn<Text>, request: Request) {
+  member = database.members().get(caller.id) else panic("accounts can't be deleted")
+
+  // A Password can't be compared. As text it's refused only for a NUL, which no name has.
+  wanted = account.text_in(request, "new_password") catch _ { return }
+  error.check(
+    folded(wanted) != folded(member.name),
+    "the password can't be the name that you sign in with",
+    code: "bad_password",
+  )
+}
+
+// This is how joining compares the two, which isn't quite by `unicode.name_key`.
+fn folded(text: Str) -> Text {
+  simple = unicode.fold_simple(unicode.nfc(unicode.trim(text)))
+  simple.replace("İ", "i").replace("ı", "i").replace("ß", "ss")
 }
 
 fn add_official(admin: Staff<Text>, request: Request, name: Str) -> Response {

@@ -113,6 +113,7 @@ fn compare_worlds(scene: concurrent fn(edit Worlds)) {
     "POST /join",
     "POST /login",
     "POST /logout",
+    "POST /password",
     "PUT /officials/:name",
     "DELETE /officials/:name",
     "POST /audits",

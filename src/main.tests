@@ -1,7 +1,8 @@
 // Tests of the whole server. The first two find every route by themselves.
+import json
 import server/access_test { Customer }
 import server/request_search
-import server/scenarios
+import server/scenarios { TestClient, as_user }
 import ./scenes { Team, drawn, first_is_missing, with_server }
 
 with scenarios
@@ -12,6 +13,13 @@ const landslide = `{"name":"Spring election","risk_limit_percent":50,"max_draws"
 // The searches need both customers to send the same requests, so these draw the same first round.
 fn pieces_of(name: Str) -> List<Text> {
   if name == access_test.names[0] { ["apple", "pear"] } else { ["fig498", "lime"] }
+}
+
+// The password stays the same, so that a search can send this request again.
+fn with_password_renewed(client: TestClient) -> TestClient {
+  password = "{client.name} password"
+  body = json.object().put("password", password).put("new_password", password).finish()
+  as_user(client.name).with_login(client.post("/password", body))
 }
 
 fn load_twelve(team: Team) {
@@ -37,7 +45,6 @@ fn spare_of(team: Team) -> Team {
   spare
 }
 
-// Takes an audit to its second round, by way of every route that a search couldn't use by chance.
 fn set_up_customer(name: Str) -> Customer {
   set_up(name, _ => {})
 }
@@ -57,9 +64,10 @@ fn set_up_with_spares(name: Str) -> Customer {
   })
 }
 
+// Takes an audit to its second round, by way of every route that a search couldn't use by chance.
 fn set_up(name: Str, before_reveal: fn(Team)) -> Customer {
   // A role can only try the requests that work once if the set-up has no later use for its client.
-  idle_board = scenes.sign_up("{name}_board3")
+  idle_board = with_password_renewed(scenes.sign_up("{name}_board3"))
 
   terms = landslide.replace("Spring", name)
   team = Team { ..scenes.appointed(name, terms), pieces: pieces_of(name) }
@@ -102,6 +110,8 @@ test "each route keeps audits apart" {
   access_test.run(with_server, set_up_customer, [:shared_input("POST /audits/:id/people", "name")])
 }
 
+// With its few seeds, a plain `stet test` may note a route that never saved. `--thorough` notes
+// none.
 test "no sequence of requests breaks a rule" (seed: request_search.Seed) {
   set_time_limit(10m)
   request_search.run(with_server, seed, set_up_with_spares)

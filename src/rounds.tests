@@ -139,7 +139,7 @@ test "nothing that a board reads or does in an open round depends on the records
         )
       )
     },
-    except: ["PUT /audits/:id/readings/:box/:position"],
+    except: ["PUT /audits/:id/readings/:box/:position", "POST /password"],
   )
 }
 
