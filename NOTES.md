@@ -1,18 +1,19 @@
 # Notes
 
 ## Open questions
-1. **What if a thief keeps a password from being changed?** After a few wrong passwords, `POST /password` allows one try every 30 s for that account, and others wait or get 429. Whoever holds one of its tokens can keep using those tries up, and nothing else ends their session before it expires. A route that ends all of the caller's other sessions would let the owner through.
+None.
 
 ## Rules that must always hold
 1. A board never sees the scanner's record of a ballot before the round that drew it has closed.
-2. A ballot that can't be found counts as the worst case for every reported winner.
-3. The same seed and box list always give the same pull list.
+2. A ballot that can't be found counts as the worst case for every reported winner whose contest's sample drew it.
+3. No contest's boxes change after the lock, and the same seed and box list always give each sample the same draws.
 4. Nobody can steer the sample, as long as one observer's piece is secret and can't be guessed: the boxes, the records and the seals are fixed before any piece is revealed, and the seed takes every piece, exactly as it was sealed.
-5. An election is confirmed only when every winner passes the stated test. Otherwise the sample grows, or a full count is ordered.
+5. A contest is confirmed only when all its winners pass the stated test at one close, on draws from all of its boxes and no others. Otherwise its sample grows, or it goes to a full count. An audit is confirmed only when every contest is.
 6. Only the board that was given a ballot can enter its reading, and nothing that a closed round found ever changes.
 7. Only the people of an audit can see it or act in it.
 8. No audit is locked with the seal of a piece that has already been revealed on this service.
 9. Nobody changes a password but its owner, and afterwards neither the old password nor an old token works.
+10. A contest goes to a full count only by its own test, its own stray or the official's order. After a contest ends, its status and results never change.
 
 ## Other rules
 - The test is Kaplan-Markov on a ballot-by-ballot comparison, run once for each winner.
@@ -22,17 +23,19 @@
 - The service doesn't detect a second audit of one election. A locked audit can't be deleted, and its observers keep their view of it.
 - The official alone appoints and dismisses an audit's observers and boards, and nobody has to approve them.
 - Write-ins are listed in the terms as a candidate.
-- One contest can send the whole audit to a full count, even a tie with no votes. If that happens before round 1, no reply says which it was.
+- A contest that's too close for any sample, even a tie with no votes, ends at the last reveal. If they all are, there's no round 1.
+- Any mark outside a contest's boxes is a stray, even an overvote. A missing ballot has none, and a ballot's stray counts once, in the round that pulled it.
+- `local_contests` has to spell a contest or a box exactly as it's listed. A contest that's local to every box shares the sample of those that aren't local.
 - The names of two boxes or candidates may differ only by invisible characters, which some scripts need.
 - A ballot with more marks than seats is an overvote, and counts for nobody in that contest. A contest that's left out of a record or a reading is blank.
 - By the lock, a box has one record for each of its ballots, and `has_records` is false until it does. Load a blank record for a ballot that wasn't scanned.
-- A new box list drops the records of any box that's gone or has changed its size.
+- A new box list drops the records of any box that's gone, has changed its size or has lost a contest, even if they had no mark in it.
 - Names have 1 to 100 printable characters, and two in one list can't differ only in case. A box's name has no slash or backslash, doesn't begin with a dot, and has no `.` or `..` as a part between semicolons or after the last.
 - The lock needs records for every box that add up to the reported votes, a board, and at least two observers, each with a seal.
 - Until the lock, an observer may replace their seal. Two observers can't have the same one.
 - A known piece is the last thing that a seal or a lock is refused for. The refusal says nothing of the other audit or its people, though it does tell the caller that the piece was revealed somewhere.
 - Nobody has two roles in one audit, and its only official is the one who started it.
-- Within a round, a box goes to one board. Boards may be appointed until the audit ends.
+- Within a round, a box goes to one board, whichever samples drew from it. Boards may be appointed until the audit ends.
 - A dismissed board's readings stand, and its unread ballots go to the others. A locked audit's last board can't be dismissed.
 - Until its round closes, a reading is shown only to its board, which may correct it.
 - A round can't close while a ballot has no reading. A ballot that was entered as missing stays so once its round has closed.

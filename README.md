@@ -47,6 +47,8 @@ Anyone may `POST /join` or `/login` with `{name, password}`, which returns a bea
 
 Anyone who's signed in may `POST /password` with `{password, new_password}`. That changes their own password, ends all their sessions, and replies as `/login` does. A wrong `password` gets 403 `bad_password`. `ADMIN_PASSWORD` is only the admin's first password, and a restart doesn't bring it back.
 
+After a few wrong passwords, `POST /password` allows one try every 30 s for that account, and others wait or get 429. So a thief who holds one of its tokens can keep using those tries up, and keep the owner from changing the password. No other route ends the thief's session before it expires.
+
 `POST /audits` takes `{name, contests: [{name, seats?, candidates: [{name, votes}]}], risk_limit_percent?, max_draws?}`. The defaults are 1 seat, 5% and 10,000 draws. `GET /audits` lists your own. The rest are under `/audits/ID`, where "all" means all of that audit's people:
 
 | Route | Who | What it does |
