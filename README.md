@@ -57,7 +57,7 @@ After a few wrong passwords, `POST /password` allows one try every 30 s for that
 | `DELETE` | official | Removes an audit that isn't locked. |
 | `GET /people`, `/boxes`, `/seed` | all | Show what has been set up. |
 | `POST /people`, `DELETE /people/NAME` | official | Appoint or dismiss an observer or a board. |
-| `PUT /boxes` | official | Loads the list of boxes. |
+| `PUT /boxes` | official | Loads the list of boxes, and any local contests. |
 | `PUT`, `GET /boxes/BOX/records` | official | Load or show one box's records, in the order of its ballots. |
 | `PUT /seal` | observer | Takes the SHA-256 of a secret piece, which has to be text, of well under 64 KB, or it can't be revealed. Make a new random one for each audit. |
 | `POST /lock` | official | Fixes the boxes, records, observers and seals. |
@@ -74,6 +74,17 @@ Audits, pulls and comparisons come in pages: pass a reply's `next` as `?from=`, 
 One request holds up to 32 MiB of records. Send a larger box in parts, in order, each with `?from=` and the position of its first ballot. A part replaces all of the box's records from there on. Such a box also comes back in parts, by `next` and `?from=`.
 
 List write-ins in the terms as a candidate, such as "Write-in". A board can't enter them otherwise, and leaving one out may turn an overvote into a vote.
+
+## Local contests
+
+A contest is in every box, unless `PUT /boxes` names the boxes that hold its ballots:
+
+    {"boxes": [{"name": "east", "ballots": 140}, {"name": "town", "ballots": 60}],
+     "local_contests": [{"name": "Mayor", "boxes": ["town"]}]}
+
+`GET /boxes` shows `local_contests` as it was sent, or `[]`. An unknown or repeated contest or box, or an empty `boxes`, gets 400 `bad_local_contests`. It's part of the box list, so a new list replaces it, and drops the records of any box that loses a contest.
+
+A mark in a contest that isn't in the ballot's box is a **stray**. In a record it gets 400 `bad_marks`.
 
 ## A lost password
 

@@ -5,7 +5,9 @@ import server/http { Later, Request, Response, SignedIn }
 import server/verbs { Verbs }
 import ./access
 import ./ballots { Marks }
-import ./contests { Contest, max_ballots }
+import ./box_lists { BoxList }
+import ./contests { Contest, Contests, max_ballots }
+import ./named_locals { NamedLocal }
 import ./named_marks { NamedMarks }
 import ./names
 import ./sampling { BoxSize, Boxes, max_box_size }
@@ -27,7 +29,12 @@ pub fn add_routes(edit router: http.Router<Text>) {
 }
 
 pub data BoxView { name: Text, ballots: Int, has_records: Bool }
-pub data BoxListView is Json { ballots: Int, boxes: List<BoxView> }
+
+pub data BoxListView is Json {
+  ballots: Int,
+  boxes: List<BoxView>,
+  local_contests: List<NamedLocal>,
+}
 
 fn list(caller: SignedIn<Text>, request: Request, id: Str) -> BoxListView {
   database.read(request, state => list_for(state, caller.id, id))
@@ -36,44 +43,59 @@ fn list(caller: SignedIn<Text>, request: Request, id: Str) -> BoxListView {
 pub fn list_for(state: State, member_id: Str, id: Str) -> BoxListView {
   viewer = access.admit(state, member_id, id, :see)
   listed = state.box_list(viewer.audit_id)
-  views = listed.map(box => {
+  views = listed.boxes.map(box => {
     has_records = state.scans.has_whole_box(viewer.audit_id, box)
     BoxView { name: box.name, ballots: box.ballots, has_records }
   })
 
-  BoxListView { ballots: sampling.ballot_count(listed), boxes: views }
+  BoxListView {
+    ballots: sampling.ballot_count(listed.boxes),
+    boxes: views,
+    local_contests: named_locals.describe(listed, viewer.audit(state).terms.contests),
+  }
 }
 
-data BoxList is Json { boxes: Boxes }
+// An audit's contests never change, so it's safe to read them ahead of a write.
+fn contests_to_load(caller: SignedIn<Text>, request: Request, id: Str) -> Contests {
+  database.read(request, state => {
+    access.admit(state, caller.id, id, :manage).audit(state).terms.contests
+  })
+}
+
+data NewBoxList is Json { boxes: Boxes, local_contests: List<NamedLocal> = [] }
 
 // This and `load_records` check the caller before they parse the body, which may be large.
-fn load_list(caller: SignedIn<Text>, request: Request, id: Str, body: Later<BoxList>) -> Response {
-  _ = access.admit(database.state(), caller.id, id, :manage)
+fn load_list(
+  caller: SignedIn<Text>,
+  request: Request,
+  id: Str,
+  body: Later<NewBoxList>,
+) -> Response {
+  on_ballot = contests_to_load(caller, request, id)
 
   // allow(mass-assignment): the official gives all that there is to a box.
-  listed = body.read().boxes
+  NewBoxList { boxes, local_contests } = body.read()
   error.check(
-    names.are_distinct(listed.map(box => box.name)),
+    names.are_distinct(boxes.map(box => box.name)),
     "two boxes have the same name",
     code: "duplicate_name",
   )
   error.check(
-    listed.all(box => sampling.fits_in_a_path(box.name)),
+    boxes.all(box => sampling.fits_in_a_path(box.name)),
     "a box's name can't have only a dot or two after a semicolon",
     code: "bad_name",
   )
   error.check(
-    sampling.ballot_count(listed) <= max_ballots,
+    sampling.ballot_count(boxes) <= max_ballots,
     "an audit has at most {max_ballots} ballots",
     code: "too_many_ballots",
   )
 
+  listed = BoxList { boxes, local_contests: named_locals.parse(local_contests, boxes, on_ballot) }
   database.write(request, caller, (state, tx) => {
     viewer = access.admit(state, tx.user_id, id, :manage)
     _ = viewer.audit_in(state, :setup)
-    old_sizes = Map.of(state.box_list(viewer.audit_id), box => (box.name, box.ballots))
-    unchanged = listed.filter(box => old_sizes.get(box.name) == box.ballots)
-    state.scans.keep_only(viewer.audit_id, unchanged)
+    state.scans.keep_only(viewer.audit_id, listed.boxes_kept_from(state.box_list(viewer.audit_id)))
     state.box_lists.put(viewer.audit_id, listed)
     http.empty(204)
   })
@@ -125,11 +147,7 @@ fn load_records(
   part_of_box: Part,
   body: Later<Records>,
 ) -> Response {
-  // An audit's contests never change, so it's safe to read them ahead of the write.
-  on_ballot = database.read(request, state => {
-    access.admit(state, caller.id, id, :manage).audit(state).terms.contests
-  })
-
+  on_ballot = contests_to_load(caller, request, id)
   sent = body.read().ballots
   records = List.filled_by(sent.size, at => named_marks.parse(sent[at], on_ballot, "ballots[{at}]"))
 
@@ -137,15 +155,27 @@ fn load_records(
     viewer = access.admit(state, tx.user_id, id, :manage)
     _ = viewer.audit_in(state, :setup)
     listed = state.box_list(viewer.audit_id)
-    at = error.found(listed.find_where(each => each.name == box))
-    if part_of_box.from is none and records.size != listed[at].ballots {
+    at = error.found(listed.boxes.find_where(each => each.name == box))
+    check_no_strays(records, listed, at)
+    ballots = listed.boxes[at].ballots
+    if part_of_box.from is none and records.size != ballots {
       fail error.conflict(
-        "the box has {listed[at].ballots} ballots, but there are {records.size} records",
+        "the box has {ballots} ballots, but there are {records.size} records",
         code: "wrong_count",
       )
     }
 
-    state.scans.put(viewer.audit_id, listed[at], part_of_box.from else 1, records, on_ballot)
+    state.scans.put(viewer.audit_id, listed.boxes[at], part_of_box.from else 1, records, on_ballot)
     http.empty(204)
   })
+}
+
+// A vote that was recorded outside a contest's boxes would add to its margin, and never be drawn.
+fn check_no_strays(records: [Marks], listed: BoxList, box: Int) {
+  for local in listed.local_contests {
+    if listed.holds(box, local.contest) { continue }
+    if records.find_where(marks => marks[local.contest] != 0) is some(at) {
+      fail named_marks.refusal("ballots[{at}]", "has a mark in a contest that isn't in this box")
+    }
+  }
 }

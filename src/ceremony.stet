@@ -78,10 +78,10 @@ fn lock(caller: SignedIn<Text>, request: Request, id: Str) -> Response {
 fn check_records(state: State, viewer: Viewer) {
   proved require viewer.role == :official
   claim if succeeds {
-    state.scans.has_whole_boxes(viewer.audit_id, state.box_list(viewer.audit_id))
+    state.scans.has_whole_boxes(viewer.audit_id, state.box_list(viewer.audit_id).boxes)
   }
 
-  listed = state.box_list(viewer.audit_id)
+  listed = state.box_list(viewer.audit_id).boxes
   if listed.is_empty() {
     fail error.conflict("there's no list of boxes yet", code: "no_boxes")
   }

@@ -26,7 +26,7 @@ pub fn parse(named: NamedMarks, on_ballot: [Contest], field: Str) -> Marks {
   marks
 }
 
-fn refusal(field: Str, take reason: error.Sentence) -> error.Error {
+pub fn refusal(field: Str, take reason: error.Sentence) -> error.Error {
   error.with_field(error.bad_request(reason, code: "bad_marks"), field)
 }
 

@@ -7,7 +7,7 @@ import ./weighing { weigh }
 
 // Opens the first round once the seed is known, unless a contest is too close for any sample.
 pub fn begin(edit state: State, audit_id: Str, terms: Terms, now: Moment) {
-  outcome = weigh(terms, sampling.ballot_count(state.box_list(audit_id)), [])
+  outcome = weigh(terms, sampling.ballot_count(state.box_list(audit_id).boxes), [])
   carry_out(edit state, audit_id, outcome.decision, now)
 }
 
@@ -24,7 +24,7 @@ pub fn close_round(edit state: State, audit_id: Str, round: Int, now: Moment) {
     panic("the pull list has each draw once")
   }
 
-  outcome = weigh(audit.terms, sampling.ballot_count(state.box_list(audit_id)), sample)
+  outcome = weigh(audit.terms, sampling.ballot_count(state.box_list(audit_id).boxes), sample)
   state.add_outcome(audit_id, round, outcome)
   carry_out(edit state, audit_id, outcome.decision, now)
 }
@@ -52,7 +52,7 @@ fn open_round(edit state: State, audit_id: Str, sample_size: Draws, now: Moment)
   round = state.rounds.count_under(audit_id) + 1
   drawn = state.rounds.get((audit_id, round - 1))?.sample_size else 0
   seed = state.seed(audit_id) else panic("no round opens until every piece is revealed")
-  sampler = Sampler(seed, state.box_list(audit_id))
+  sampler = Sampler(seed, state.box_list(audit_id).boxes)
   boards = state.board_names(audit_id)
   add_draws(edit state.pulls, audit_id, round, sampler, drawn, sample_size, boards)
   state.rounds.insert((audit_id, round), Round { sample_size, opened_at: now })

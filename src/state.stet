@@ -3,10 +3,11 @@ import json { Json }
 import server/saved_state { Tx }
 import server/store
 import ./ballots { Reading }
+import ./box_lists { BoxList }
 import ./contests { Contests }
 import ./names { Name }
 import ./risk { BallotCount, Decision, DrawLimit, Draws, Finding, RiskLimit, Test }
-import ./sampling { BallotBox, Boxes, Location, Sampler }
+import ./sampling { Boxes, Location, Sampler }
 import ./scans { Scans }
 import ./seeds { Contribution }
 import ./weighing { Comparison }
@@ -52,7 +53,7 @@ pub data Pull { round: Int, draws: List<Int>, board: Text, reading: Reading? = n
 // Every key begins with an audit's id.
 pub type State {
   pub audits: store.Table<Text, Audit> = store.Table(),
-  pub box_lists: store.Table<Text, List<BallotBox>> = store.Table(),
+  pub box_lists: store.Table<Text, BoxList> = store.Table(),
   pub scans: Scans = Scans(),
 
   // By member id.
@@ -73,7 +74,7 @@ pub State is store.Tables
 pub const database = saved_state.Database<State>.new()
 
 // It's empty until the official has loaded one.
-pub fn State.box_list(self, audit_id: Str) -> List<BallotBox> { @box_lists.get(audit_id) else [] }
+pub fn State.box_list(self, audit_id: Str) -> BoxList { @box_lists.get(audit_id) else BoxList {} }
 
 // The people who have a role, with their member ids, in the order of their names.
 pub fn State.people_in(self, audit_id: Str, role: Role) -> List<(Text, Person)> {
@@ -137,7 +138,7 @@ pub fn State.sample(self, audit_id: Str) -> List<Comparison> {
 // from the stored terms, boxes, records and readings, since checking would take as long again.
 pub fn State.add_outcome(edit self, audit_id: Str, round: Int, take outcome: Outcome) {
   proved require @audits.row(audit_id) is some(audit)
-    and BallotCount.of(sampling.ballot_count(@box_list(audit_id))) is some(ballot_count)
+    and BallotCount.of(sampling.ballot_count(@box_list(audit_id).boxes)) is some(ballot_count)
     and weighing.follows_from(outcome, audit.terms, ballot_count, @sample(audit_id))
 
   @outcomes.insert((audit_id, round), outcome)
@@ -175,7 +176,7 @@ pub fn State.sample_size(self, audit_id: Str) -> Draws {
 
 // It's none until the seed is known.
 pub fn State.sampler(self, audit_id: Str) -> Sampler? {
-  Sampler(try @seed(audit_id), try Boxes.of(@box_list(audit_id)))
+  Sampler(try @seed(audit_id), try Boxes.of(@box_list(audit_id).boxes))
 }
 
 fn State.lists_each_draw_once(self, audit_id: Str) -> Bool {
@@ -272,7 +273,7 @@ pub State is saved_state.Stored {
     proved require kept_locked_with_new_pieces
 
     locked_with_every_record = audits.all_changes(before.audits, (id, _, now) => {
-      now?.phase != :revealing or scans.has_whole_boxes(id, after.box_list(id))
+      now?.phase != :revealing or scans.has_whole_boxes(id, after.box_list(id).boxes)
     })
 
     kept_locked_with_every_record =

@@ -1,7 +1,9 @@
 // These tests break each of `State.rules` on purpose. The routes never do, so nothing else would
 // notice if a rule were weakened.
+import ./box_lists { LocalContest }
 import ./contests { Candidate, Contest }
 import ./progress
+import ./sampling { BallotBox }
 
 const east = BallotBox { name: "east", ballots: 20 }
 
@@ -30,7 +32,7 @@ fn scan_as(edit state: State, choices: u64) {
 fn audit_in(phase: Phase) -> State {
   var state = State {}
   state.audits.put("a", Audit { terms: terms(), phase })
-  state.box_lists.put("a", [east])
+  state.box_lists.put("a", BoxList { boxes: [east] })
   scan_as(edit state, 0b01)
   state.people.put(("a", "ann"), Person { name: "ann", role: :official })
   state.people.put(("a", "oz"), Person { name: "oz", role: :observer })
@@ -99,7 +101,12 @@ test "an audit keeps its terms, and never goes back" {
 
 test "nothing that could steer the sample changes after the lock" {
   expect only_before_the_lock(state => state.audits.remove("a"))
-  expect only_before_the_lock(state => state.box_lists.put("a", []))
+  expect only_before_the_lock(state => state.box_lists.put("a", BoxList {}))
+  expect only_before_the_lock(state => state.box_lists.put("a", BoxList {
+    boxes: [east],
+    local_contests: [LocalContest { contest: 0, boxes: [0] }],
+  }))
+
   expect only_before_the_lock(state => scan_as(edit state, 0b10))
   expect only_before_the_lock(state => state.people.remove(("a", "oz")))
   expect only_before_the_lock(state => state.people.put(("a", "di"), Person {
@@ -349,7 +356,7 @@ test "the official alone sets an audit up, and an observer alone seals their pie
   eve = Person { name: "eve", role: :board }
   expect only_by("ann", state => state.people.put(("a", "eve"), eve))
   expect only_by("ann", state => state.people.remove(("a", "bo")))
-  expect only_by("ann", state => state.box_lists.put("a", []))
+  expect only_by("ann", state => state.box_lists.put("a", BoxList {}))
   expect only_by("ann", state => scan_as(edit state, 0b10))
   expect only_by("ann", state => state.contributions.remove(("a", "oz")))
   expect only_by("oz", state => state.contributions.put(("a", "oz"), sealed("pear")))

@@ -1,0 +1,64 @@
+// An audit's list of boxes, and which of them hold each contest's ballots. A contest is given by
+// its position in the audit's terms, and a box by its position in the list.
+import server/store
+import ./sampling { BallotBox }
+
+// Its boxes are in the order in which they were sent.
+pub data LocalContest { contest: Int, boxes: List<Int> }
+
+// A contest that isn't local is in every box.
+pub data BoxList { boxes: List<BallotBox> = [], local_contests: List<LocalContest> = [] }
+
+pub BoxList is store.Row {
+  version = 2
+  fn upgrade(take old: List<BallotBox>) -> BoxList { BoxList { boxes: old } }
+}
+
+// For each box, whether it holds the contest's ballots.
+pub fn BoxList.coverage(self, contest: Int) -> List<Bool> {
+  claim result.size == @boxes.size
+  claim every box, is_held in result { is_held == @holds(box, contest) }
+
+  local = @local_contests.first_where(each => each.contest == contest)
+    else return List.filled(@boxes.size, true)
+  var held = List.filled(@boxes.size, false)
+  for box in local.boxes { held[box] = true }
+  held
+}
+
+pub fn BoxList.holds(self, box: Int, contest: Int) -> Bool {
+  local = @local_contests.first_where(each => each.contest == contest) else return true
+  local.boxes.has(box)
+}
+
+// The ballots in a contest's boxes, which is its N.
+pub fn BoxList.ballot_count(self, contest: Int) -> Int {
+  var total = 0
+  for box, is_held in @coverage(contest) {
+    if is_held { total += @boxes[box].ballots }
+  }
+
+  total
+}
+
+// The boxes whose records still fit: the earlier list had them at the same size, and they've lost
+// none of their contests.
+pub fn BoxList.boxes_kept_from(self, earlier: BoxList) -> List<BallotBox> {
+  earlier_places = places_by_name(earlier.boxes)
+  changes =
+    @local_contests.map(local => (earlier.coverage(local.contest), @coverage(local.contest)))
+  var kept = List<BallotBox>()
+  for place, box in @boxes {
+    was_at = earlier_places.get(box.name) else continue
+    has_lost_one = changes.any(((held, holds)) => held[was_at] and not holds[place])
+    if earlier.boxes[was_at].ballots == box.ballots and not has_lost_one { kept.push(box) }
+  }
+
+  kept
+}
+
+pub fn places_by_name(boxes: [BallotBox]) -> Map<Text, Int> {
+  var places = Map<Text, Int>()
+  for place, box in boxes { places[box.name] = place }
+  places
+}
