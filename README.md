@@ -53,7 +53,7 @@ After a few wrong passwords, `POST /password` allows one try every 30 s for that
 
 | Route | Who | What it does |
 |-|-|-|
-| `GET` | all | Shows the terms and the phase: `setup`, `revealing`, `reading`, `confirmed` or `full_count`. |
+| `GET` | all | Shows the terms, each contest's status, and the phase: `setup`, `revealing`, `reading`, `confirmed` or `full_count`. |
 | `DELETE` | official | Removes an audit that isn't locked. |
 | `GET /people`, `/boxes`, `/seed` | all | Show what has been set up. |
 | `POST /people`, `DELETE /people/NAME` | official | Appoint or dismiss an observer or a board. |
@@ -67,7 +67,7 @@ After a few wrong passwords, `POST /password` allows one try every 30 s for that
 | `POST /rounds/N/close` | official | Compares and decides, and opens the next round if one is needed. |
 | `GET /rounds/N` | all | Shows progress and, once it's closed, each winner's errors and risk. |
 | `GET /rounds/N/comparisons` | all | Shows a closed round's records beside its readings. |
-| `POST /full-count` | official | Ends a locked audit by ordering a full count. |
+| `POST /full-count` | official | Ends a locked audit by ordering a full count of its open contests. |
 
 Audits, pulls and comparisons come in pages: pass a reply's `next` as `?from=`, and up to 1,000 as `limit`. A refusal is `{error, message}`. An audit may have 50 contests of 50 candidates, 10,000 boxes of up to 10,000 ballots, five million ballots in all, 10,000 draws and 500 people.
 
@@ -113,7 +113,11 @@ There's no reset, even by the admin, who could then act as any board or observer
 
 Here e, from -2 to 2, is the most by which the ballot's record overstated the winner's lead over any loser. It's 2 for a missing ballot. A winner passes when the risk is at or under the limit, and rounding goes against the winner.
 
-**The decision.** If every winner passes, the result is confirmed. If one couldn't pass within `max_draws` or N draws, whichever is less, even with no more errors, a full count is ordered. That's always so for a tie. Otherwise the sample grows to the size at which all would pass with no more errors, and by at least a quarter (rounded down) as far as that limit allows. Round 1 is sized in the same way.
+**The decision** is made for each open contest, on its own winners, at the last reveal and at each close. If they all pass, it's `confirmed`. If one couldn't pass within `max_draws` or N draws, whichever is less, even with no more errors, it's a `full_count`, with the `reason` `too_close`. That's always so for a tie. Otherwise it stays `open`, and its sample grows to the size at which all would pass with no more errors, and by at least a quarter (rounded down) as far as that limit allows. `POST /full-count` ends all open contests as `ordered`. A contest that has ended stays as it is.
+
+While any contest is open, rounds go on, and a round's `decision` is `enlarge`. Then the audit is confirmed if every contest is, and otherwise its phase and the `decision` are `full_count`. Only the contests whose `status` is `full_count` have to be counted. A closed round's `winners` covers just the contests that were open in it.
+
+In `GET /audits/ID`, each contest has its `status`, its `ballots` (its N, or 0 with no box list) and its `sample_size` (the draws made while it was open). In an audit that ended before contests had their own ends, each `status` is the audit's phase, with no `reason`.
 
 test/recheck.py does all of this a second time, in Python with exact fractions.
 

@@ -69,7 +69,9 @@ test "a new audit with several seats and candidates can't reach another by namin
     terms = `{"name":"ID","contests":[{"name":"Mayor","seats":2,"candidates":[{"name":"ID","votes":3},{"name":"Ada","votes":2},{"name":"Ben","votes":1}]}]}`
     created = rival.official.post("/audits", terms.replace("ID", id))
     expect created.status() == 201 and created.text_at("id") != id
-    expect created.json_at("contests") == json.parse(terms.replace("ID", id)).at("contests").json()
+    sent = json.parse(terms.replace("ID", id)).at("contests").json()
+    expect created.json_at("contests")
+      == sent.replace(`]}]`, `],"ballots":0,"sample_size":0,"status":"open"}]`)
 
     expect everything_about(team) == before
     expect rival.official.get(team.path).status() == 404

@@ -5,9 +5,11 @@ import server/http { Created, Reply, Request, Response, SignedIn }
 import server/verbs { Verbs }
 import ./access
 import ./accounts { Official }
-import ./contests { Contests }
+import ./contests { Candidate, Contests }
 import ./names { Name }
+import ./outcomes { Verdict }
 import ./paging { Page }
+import ./progress
 import ./risk { DrawLimit, RiskLimit }
 import ./state { Audit, Person, Phase, Role, State, Terms, database }
 
@@ -39,6 +41,45 @@ pub fn list_for(state: State, member_id: Str, wanted: Page) -> AuditList {
   AuditList { audits: page.items, next: page.next }
 }
 
+pub type Status = open | confirmed | full_count
+
+// `sample_size` counts the draws that were made while it was open.
+pub data ContestView {
+  name: Text,
+  seats: Int,
+  candidates: List<Candidate>,
+  ballots: Int,
+  sample_size: Int,
+  status: Status,
+  reason: Verdict?,
+}
+
+// The phase only matters in an audit that ended before each contest had its own verdict.
+table status_of(verdict: Verdict?, phase: Phase) -> Status {
+  some(:confirmed) | _           => :confirmed
+  some(_)          | _           => :full_count
+  none             | :confirmed  => :confirmed
+  none             | :full_count => :full_count
+  none             | _           => :open
+}
+
+fn describe_contests(state: State, audit_id: Str, audit: Audit) -> List<ContestView> {
+  (listed, verdicts) = (state.box_list(audit_id), state.verdicts(audit_id))
+  List.filled_by(audit.terms.contests.size, at => {
+    contest = audit.terms.contests[at]
+    last_round = state.rounds.get((audit_id, state.last_round_of(audit_id, at)))
+    ContestView {
+      name: contest.name,
+      seats: contest.seats,
+      candidates: contest.candidates,
+      ballots: listed.ballot_count(at),
+      sample_size: last_round?.sample_size else 0,
+      status: status_of(verdicts[at], audit.phase),
+      reason: if verdicts[at] == :confirmed { none } else { verdicts[at] },
+    }
+  })
+}
+
 pub data AuditView is Json {
   id: Text,
   name: Text,
@@ -46,11 +87,12 @@ pub data AuditView is Json {
   rounds: Int,  // how many have been opened
   risk_limit_percent: Int,
   max_draws: Int,
-  contests: Contests,
+  contests: List<ContestView>,
 }
 
 pub fn describe(state: State, viewer: access.Viewer) -> AuditView {
-  Audit { terms, phase } = viewer.audit(state)
+  audit = viewer.audit(state)
+  Audit { terms, phase } = audit
   AuditView {
     id: viewer.audit_id,
     name: terms.name,
@@ -58,7 +100,7 @@ pub fn describe(state: State, viewer: access.Viewer) -> AuditView {
     rounds: state.rounds.count_under(viewer.audit_id),
     risk_limit_percent: terms.risk_limit,
     max_draws: terms.draw_limit,
-    contests: terms.contests,
+    contests: describe_contests(state, viewer.audit_id, audit),
   }
 }
 
@@ -117,7 +159,7 @@ fn order_full_count(caller: SignedIn<Text>, request: Request, id: Str) -> Respon
     viewer = access.admit(state, tx.user_id, id, :manage)
     phase = viewer.audit(state).phase
     if phase is not :revealing | :reading { fail access.wrong_phase(phase) }
-    state.set_phase(viewer.audit_id, :full_count)
+    progress.order_full_count(edit state, viewer.audit_id)
     http.empty(204)
   })
 }

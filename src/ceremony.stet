@@ -136,7 +136,7 @@ data Revelation is Json { piece: Text }
 fn reveal_piece(caller: SignedIn<Text>, request: Request, id: Str, sent: Revelation) -> Response {
   database.write(request, caller, (state, tx) => {
     viewer = access.admit(state, tx.user_id, id, :contribute)
-    audit = viewer.audit_in(state, :revealing)
+    _ = viewer.audit_in(state, :revealing)
     Contribution { seal, piece } = state.contributions.get((viewer.audit_id, viewer.id))
       else panic("a locked audit has every observer's seal")
     if seeds.hash(sent.piece) != seal {
@@ -146,7 +146,7 @@ fn reveal_piece(caller: SignedIn<Text>, request: Request, id: Str, sent: Revelat
     if piece is not none { return http.empty(204) }
     state.contributions.put((viewer.audit_id, viewer.id), Contribution { seal, piece: sent.piece })
     if state.seed(viewer.audit_id) is not none {
-      progress.begin(edit state, viewer.audit_id, audit.terms, tx.now)
+      progress.begin(edit state, viewer.audit_id, tx.now)
     }
 
     http.empty(204)

@@ -1,7 +1,10 @@
 // Helpers for an audit of two contests. Governor is on all 200 ballots, and Mayor only on the 60 in
 // the box "town".
+import json { Json }
 import server/scenarios { Reply }
-import ./scenes { Team, log_in, records_by, sign_up }
+import ./pulls { PullView }
+import ./risk { Errors }
+import ./scenes { Team, log_in, missing, records_by, seen, sign_up }
 
 // In town, the scanner recorded the first `for_eve` ballots for Eve, and the rest for Fay.
 pub data County { team: Team, for_eve: Int }
@@ -49,3 +52,64 @@ pub fn County.load(self, local_contests: Str? = mayor_in_town) {
 }
 
 pub fn County.get(self, rest: Str = "") -> Reply { @team.observers[0].get("{@team.path}{rest}") }
+
+// An audit whose pieces have been revealed.
+pub fn drawn(
+  local_contests: Str? = mayor_in_town,
+  for_eve: Int = 45,
+  max_draws: Int = 10_000,
+) -> County {
+  audit = appointed(for_eve, max_draws)
+  audit.load(local_contests)
+  audit.team.seal_and_lock()
+  audit.team.reveal_all()
+  audit
+}
+
+fn place_of(pull: PullView) -> Text { "{pull.box} {pull.position}" }
+
+// A round's ballots, as in "east 25, town 4".
+pub fn County.pulled(self, round: Int) -> Text {
+  @team.pulls(@team.official, round).map(pull => place_of(pull)).join(", ")
+}
+
+// Reads every ballot as it was recorded, but for the one at `odd_place`, and closes the round.
+pub fn County.finish(self, round: Int, odd_place: Str = "", odd_reading: Str = missing) -> Reply {
+  @team.read_round(round, pull => {
+    if place_of(pull) == odd_place { odd_reading } else { seen(@record(pull.box, pull.position)) }
+  })
+
+  @team.close(round)
+}
+
+data Shown { ballots: Int, sample_size: Int, status: Text, reason: Text? }
+data ShownAudit is Json { contests: List<Shown> }
+
+// Governor's and Mayor's, as in "open at 5 of 200" or "full_count (ordered) at 11 of 60".
+pub fn County.statuses(self) -> List<Text> {
+  shown = json.try_decode<ShownAudit>(@get().body) else panic("that isn't an audit")
+  shown.contests.map(contest => {
+    reason = if contest.reason is some(given) { " ({given})" } else { "" }
+    "{contest.status}{reason} at {contest.sample_size} of {contest.ballots}"
+  })
+}
+
+data ShownWinner { name: Text, errors: Errors, risk_percent: F64 }
+data ClosedRound is Json { winners: List<ShownWinner> }
+
+fn winners_in(closed: Reply) -> List<ShownWinner> {
+  (json.try_decode<ClosedRound>(closed.body) else panic("that isn't a closed round")).winners
+}
+
+// Each winner's risk in percent, as in "Ada 3.758".
+pub fn risks(closed: Reply) -> List<Text> {
+  winners_in(closed).map(winner => "{winner.name} {winner.risk_percent.to_fixed(3)}")
+}
+
+// Each winner's two-vote overstatements, as in "Eve 3". They have no other errors.
+pub fn two_overs(closed: Reply) -> List<Text> {
+  winners_in(closed).map(winner => {
+    expect winner.errors == Errors { two_over: winner.errors.two_over }
+    "{winner.name} {winner.errors.two_over}"
+  })
+}

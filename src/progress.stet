@@ -1,14 +1,16 @@
 // How an audit moves from its seed, through its rounds, to its end.
 import server/store
-import ./risk { Decision, Draws }
+import ./outcomes { Ending, Verdict }
+import ./risk { Draws }
 import ./sampling { Location, Sampler }
-import ./state { Pull, Round, State, Terms }
+import ./state { Pull, Round, State }
 import ./weighing { weigh }
 
-// Opens the first round once the seed is known, unless a contest is too close for any sample.
-pub fn begin(edit state: State, audit_id: Str, terms: Terms, now: Moment) {
-  outcome = weigh(terms, sampling.ballot_count(state.box_list(audit_id).boxes), [])
-  carry_out(edit state, audit_id, outcome.decision, now)
+// Once the seed is known, ends each contest that's too close for any sample, and opens the first
+// round for the rest.
+pub fn begin(edit state: State, audit_id: Str, now: Moment) {
+  if state.rounds.count_under(audit_id) != 0 { panic("no round opens before the seed is known") }
+  decide(edit state, audit_id, 0, now)
 }
 
 // Closes an open round whose ballots have all been read, and opens the next if there's to be one.
@@ -18,24 +20,46 @@ pub fn close_round(edit state: State, audit_id: Str, round: Int, now: Moment) {
     panic("there's no such round")
   }
 
+  decide(edit state, audit_id, round, now)
+}
+
+// Weighs all that was drawn up to `round`, and carries out the decision.
+fn decide(edit state: State, audit_id: Str, round: Int, now: Moment) {
   audit = state.audits.get(audit_id) else panic("there's no such audit")
   sample = state.sample(audit_id)
   if sample.sum(ballot => ballot.draws) != state.sample_size(audit_id) {
     panic("the pull list has each draw once")
   }
 
-  outcome = weigh(audit.terms, sampling.ballot_count(state.box_list(audit_id).boxes), sample)
+  ballot_count = sampling.ballot_count(state.box_list(audit_id).boxes)
+  outcome = weigh(audit.terms, ballot_count, state.verdicts(audit_id), sample)
   state.add_outcome(audit_id, round, outcome)
-  carry_out(edit state, audit_id, outcome.decision, now)
-}
-
-fn carry_out(edit state: State, audit_id: Str, decision: Decision, now: Moment) {
-  match decision {
+  end_contests(edit state.endings, audit_id, round, outcome.contests.map(found => found.verdict()))
+  match outcome.decision {
     :confirm => state.set_phase(audit_id, :confirmed)
     :full_count => state.set_phase(audit_id, :full_count)
     :enlarge(sample_size) => {
       state.set_phase(audit_id, :reading)
       open_round(edit state, audit_id, sample_size, now)
+    }
+  }
+}
+
+// Ends the audit, and each contest that's still open.
+pub fn order_full_count(edit state: State, audit_id: Str) {
+  orders =
+    state.verdicts(audit_id).map(ended => if ended is none { some(Verdict.ordered) } else { none })
+  end_contests(edit state.endings, audit_id, state.rounds.count_under(audit_id), orders)
+  state.set_phase(audit_id, :full_count)
+}
+
+type Endings = store.Table<(Text, Int), Ending>
+
+// Ends each contest that has a verdict in the list.
+fn end_contests(edit endings: Endings, audit_id: Str, round: Int, verdicts: [Verdict?]) {
+  for contest, reached in verdicts {
+    if reached is some(verdict) {
+      endings.insert((audit_id, contest), Ending { verdict, round })
     }
   }
 }

@@ -5,11 +5,12 @@ import server/http { Request, Response, SignedIn }
 import server/verbs { Verbs }
 import ./access { Viewer }
 import ./named_marks { NamedMarks, NamedReading }
+import ./outcomes { Outcome }
 import ./paging { Page }
 import ./progress
 import ./risk { Decision, Draws, Errors }
 import ./scans
-import ./state { Outcome, Round, State, database }
+import ./state { Round, State, database }
 
 pub fn add_routes(edit router: http.Router<Text>) {
   router.read("GET /audits/:id/rounds/:round", show)
@@ -64,13 +65,15 @@ pub fn describe(state: State, viewer: Viewer, round: Int) -> RoundView {
 }
 
 fn describe_winners(outcome: Outcome, sample_size: Draws) -> List<WinnerView> {
-  outcome.findings.map(finding => WinnerView {
-    contest: finding.contest,
-    name: finding.winner,
-    margin: finding.margin,
-    errors: finding.errors,
-    risk_percent: finding.risk_percent(sample_size),
-    passes: outcome.risk_test.passes(finding, sample_size),
+  outcome.contests.filter_map(found => found.weighing).flat_map(weighed => {
+    weighed.findings.map(finding => WinnerView {
+      contest: finding.contest,
+      name: finding.winner,
+      margin: finding.margin,
+      errors: finding.errors,
+      risk_percent: finding.risk_percent(sample_size),
+      passes: weighed.risk_test.passes(finding, sample_size),
+    })
   })
 }
 

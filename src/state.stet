@@ -6,7 +6,8 @@ import ./ballots { Reading }
 import ./box_lists { BoxList }
 import ./contests { Contests }
 import ./names { Name }
-import ./risk { BallotCount, Decision, DrawLimit, Draws, Finding, RiskLimit, Test }
+import ./outcomes { Ending, Outcome, Verdict, Weighing }
+import ./risk { BallotCount, DrawLimit, Draws, RiskLimit }
 import ./sampling { Boxes, Location, Sampler }
 import ./scans { Scans }
 import ./seeds { Contribution }
@@ -44,9 +45,6 @@ pub ContributionIndexes is store.Indexes<(Text, Text), Contribution> {
 // `sample_size` counts the draws of this round and all the earlier ones.
 pub data Round { sample_size: Draws, opened_at: Moment, closed_at: Moment? = none }
 
-// What the whole sample showed when a round closed.
-pub data Outcome { risk_test: Test, findings: List<Finding>, decision: Decision }
-
 // A ballot in the sample. `round` is the first that drew it, and `board` is a Person's name.
 pub data Pull { round: Int, draws: List<Int>, board: Text, reading: Reading? = none }
 
@@ -61,9 +59,12 @@ pub type State {
   pub contributions: store.Table<(Text, Text), Contribution, store.InMemory, ContributionIndexes> =
     store.Table(),
 
-  // By the round's number, from 1.
+  // By the round's number, from 1. Outcome 0 is from before any draws, and sizes round 1.
   pub rounds: store.Table<(Text, Int), Round> = store.Table(),
   pub readonly outcomes: store.Table<(Text, Int), Outcome> = store.Table(),  // see `add_outcome`
+
+  // By the contest's position in the terms. An audit that ended before these were kept has none.
+  pub endings: store.Table<(Text, Int), Ending> = store.Table(),
 
   // By box and position.
   pub pulls: store.Table<(Text, Text, Int), Pull> = store.Table(),
@@ -114,6 +115,20 @@ pub fn State.set_phase(edit self, audit_id: Str, phase: Phase) {
   }
 }
 
+fn State.contest_count(self, audit_id: Str) -> Int {
+  @audits.read(audit_id, audit => audit.terms.contests.size) else 0
+}
+
+// Each contest's verdict, or none if it has none.
+pub fn State.verdicts(self, audit_id: Str) -> List<Verdict?> {
+  List.filled_by(@contest_count(audit_id), at => @endings.get((audit_id, at))?.verdict)
+}
+
+// The last round so far in which a contest was open, or 0 if there's none.
+pub fn State.last_round_of(self, audit_id: Str, contest: Int) -> Int {
+  @endings.get((audit_id, contest))?.round else @rounds.count_under(audit_id)
+}
+
 // The whole sample, once every round has closed.
 pub fn State.sample(self, audit_id: Str) -> List<Comparison> {
   claim result.size == @pulls.count_under(audit_id)
@@ -139,7 +154,13 @@ pub fn State.sample(self, audit_id: Str) -> List<Comparison> {
 pub fn State.add_outcome(edit self, audit_id: Str, round: Int, take outcome: Outcome) {
   proved require @audits.row(audit_id) is some(audit)
     and BallotCount.of(sampling.ballot_count(@box_list(audit_id).boxes)) is some(ballot_count)
-    and weighing.follows_from(outcome, audit.terms, ballot_count, @sample(audit_id))
+    and weighing.follows_from(
+      outcome,
+      audit.terms,
+      ballot_count,
+      @verdicts(audit_id),
+      @sample(audit_id),
+    )
 
   @outcomes.insert((audit_id, round), outcome)
 }
@@ -190,21 +211,36 @@ fn State.lists_each_draw_once(self, audit_id: Str) -> Bool {
   @pulls.all().under(audit_id).values().sum(pull => pull.draws.size) == size
 }
 
-fn State.every_winner_passed(self, audit_id: Str) -> Bool {
-  last = @rounds.count_under(audit_id)
-  audit = @audits.get(audit_id) else return false
-  round = @rounds.get((audit_id, last)) else return false
-  outcome = @outcomes.get((audit_id, last)) else return false
-  outcome.findings.size == audit.terms.contests.sum(contest => contest.seats)
-    and outcome.findings.all(finding => outcome.risk_test.passes(finding, round.sample_size))
+// Whether the outcome of the round that a contest ended in shows what its verdict says.
+fn State.bears_out(self, audit_id: Str, contest: Int, ending: Ending) -> Bool {
+  key = (audit_id, ending.round)
+  found = @outcomes.read(key, outcome => outcome.contests.get(contest)?.weighing) else return false
+  Weighing { risk_test, findings, .. } = found else return false
+  match ending.verdict {
+    :confirmed => @rounds.get(key) is some(round)
+      and @seats_in(audit_id, contest) == findings.size
+      and findings.all(finding => risk_test.passes(finding, round.sample_size))
+    :too_close => findings.any(finding => not risk_test.passes(finding, risk_test.largest_sample))
+    :ordered => false
+  }
+}
+
+fn State.seats_in(self, audit_id: Str, contest: Int) -> Int? {
+  try @audits.read(audit_id, audit => audit.terms.contests.get(contest)?.seats)
 }
 
 fn State.has_carried_out(self, audit_id: Str, round: Int) -> Bool {
-  match @outcomes.read((audit_id, round), outcome => outcome.decision) {
-    none => false
-    some(:confirm) => @is_in(audit_id, :confirmed)
-    some(:full_count) => @is_in(audit_id, :full_count)
-    some(:enlarge(size)) => @is_open(audit_id, round + 1) and @sample_size(audit_id) == size
+  outcome = @outcomes.get((audit_id, round)) else return false
+  for at, found in outcome.contests {
+    if found.weighing is not none and @endings.get((audit_id, at))?.verdict != found.verdict() {
+      return false
+    }
+  }
+
+  match outcome.decision {
+    :confirm => @is_in(audit_id, :confirmed)
+    :full_count => @is_in(audit_id, :full_count)
+    :enlarge(size) => @is_open(audit_id, round + 1) and @sample_size(audit_id) == size
   }
 }
 
@@ -213,7 +249,8 @@ pub State is saved_state.Stored {
 
   fn rules(before: State, after: State, edit tx: Tx) {
     // A new table won't compile until it's listed here.
-    State { audits, box_lists, scans, people, contributions, rounds, outcomes, pulls } = after
+    State { audits, box_lists, scans, people, contributions, rounds, outcomes, endings, pulls } =
+      after
     user = tx.user_id
 
     terms_are_fixed = audits.all_changes(before.audits, (_, old_audit, new_audit) => {
@@ -286,17 +323,21 @@ pub State is saved_state.Stored {
     proved require kept_results_are_final
 
     confirmed_by_test = audits.all_changes(before.audits, (id, _, now) => {
-      now?.phase != :confirmed or after.every_winner_passed(id)
+      now?.phase != :confirmed or after.verdicts(id).all(verdict => verdict == :confirmed)
     })
 
     kept_confirmed_by_test =
-      tx.keeps_rule("an audit is confirmed only if every winner passed", confirmed_by_test)
+      tx.keeps_rule("an audit is confirmed only if every contest is", confirmed_by_test)
     proved require kept_confirmed_by_test
 
     closes_with_a_decision = rounds.all_changes(before.rounds, ((id, number), _, now) => {
       now?.closed_at is none or (before.is_open(id, number) and after.has_carried_out(id, number))
     })
       and outcomes.all_changes(before.outcomes, ((id, number), _, _) => {
+        if number == 0 {
+          return before.is_in(id, :revealing) and after.has_carried_out(id, 0)
+        }
+
         before.is_open(id, number) and rounds.get((id, number))?.closed_at is not none
       })
 
@@ -305,6 +346,37 @@ pub State is saved_state.Stored {
       closes_with_a_decision,
     )
     proved require kept_closes_with_a_decision
+
+    endings_are_final = endings.all_old_rows(before.endings, _ => false)
+    kept_endings_are_final =
+      tx.keeps_rule("a contest that has ended stays as it is", endings_are_final)
+    proved require kept_endings_are_final
+
+    ends_for_cause = endings.all_changes(before.endings, ((id, contest), _, new_ending) => {
+      ending = new_ending else return false
+      is_under_way = before.is_in(id, :revealing) or before.is_in(id, :reading)
+      is_under_way and ending.round == before.rounds.count_under(id) and match ending.verdict {
+        :ordered => before.has_role(id, user, :official) and after.is_in(id, :full_count)
+        else => after.bears_out(id, contest, ending)
+      }
+    })
+
+    kept_ends_for_cause = tx.keeps_rule(
+      "a contest ends only by its own outcome or the official's order",
+      ends_for_cause,
+    )
+    proved require kept_ends_for_cause
+
+    counted_for_cause = audits.all_changes(before.audits, (id, _, now) => {
+      if now?.phase != :full_count { return true }
+      after.verdicts(id).all(verdict => verdict is not none)
+    })
+
+    kept_counted_for_cause = tx.keeps_rule(
+      "an audit goes to a full count only once every contest has ended",
+      counted_for_cause,
+    )
+    proved require kept_counted_for_cause
 
     read_by_own_board = pulls.all_changes(before.pulls, ((id, _, _), old_pull, new_pull) => {
       now = new_pull else return false
@@ -372,6 +444,7 @@ pub State is saved_state.Stored {
     })
       and rounds.all_changes(before.rounds, ((id, _), _, _) => before.people.has((id, user)))
       and outcomes.all_changes(before.outcomes, ((id, _), _, _) => before.people.has((id, user)))
+      and endings.all_changes(before.endings, ((id, _), _, _) => before.people.has((id, user)))
       and pulls.all_changes(before.pulls, ((id, _, _), _, _) => before.people.has((id, user)))
     kept_changed_by_its_people =
       tx.keeps_rule("only an audit's people move it on", changed_by_its_people)

@@ -50,7 +50,7 @@ fn drawn() -> State {
 
 fn reveal_and_begin(edit state: State) {
   state.contributions.put(("a", "oz"), revealed("apple"))
-  progress.begin(edit state, "a", terms(), Moment.epoch())
+  progress.begin(edit state, "a", Moment.epoch())
 }
 
 fn read_all(edit state: State, reading: Reading) {
@@ -300,7 +300,36 @@ test "an audit is confirmed only by a round in which every winner passed" {
     close(edit state)
     expect state.is_in("a", :full_count)
     state.set_phase("a", :confirmed)
-  }) == "an audit is confirmed only if every winner passed"
+  }) == "an audit is confirmed only if every contest is"
+}
+
+const for_cause = "a contest ends only by its own outcome or the official's order"
+
+test "a contest ends only by its own outcome or the official's order" {
+  expect allows(drawn(), "ann", state => progress.order_full_count(edit state, "a"))
+  expect broken_rule(drawn(), each("oz", "bo"), state => progress.order_full_count(edit state, "a"))
+    == for_cause
+
+  // Neither the open round nor an earlier outcome gives any of these verdicts.
+  ending = Ending { verdict: each(Verdict.all), round: each(0, 1, 2) }
+  for before in [drawn(), enlarged()] {
+    expect broken_rule(before, "ann", state => state.endings.put(("a", 0), ending)) == for_cause
+  }
+}
+
+test "an audit goes to a full count only once every contest has ended" {
+  expect broken_rule(drawn(), "ann", state => state.set_phase("a", :full_count))
+    == "an audit goes to a full count only once every contest has ended"
+}
+
+test "a contest that has ended stays as it is" {
+  var confirmed = read_as(:found([0b01]))
+  close(edit confirmed)
+  stays = "a contest that has ended stays as it is"
+  expect broken_rule(confirmed, "ann", state => state.endings.remove(("a", 0))) == stays
+  expect broken_rule(confirmed, "ann", state => {
+    state.endings.put(("a", 0), Ending { verdict: :ordered, round: 1 })
+  }) == stays
 }
 
 test "a round closes only with a decision, which is carried out" {
@@ -325,6 +354,18 @@ test "a round closes only with a decision, which is carried out" {
     close(edit state)
     _ = state.rounds.update(("a", 2), round => { round.sample_size -= 1 })
   }) == carried_out
+
+  // The outcome leaves the contest open.
+  expect broken_rule(read_as(:missing), "ann", state => {
+    close(edit state)
+    state.endings.put(("a", 0), Ending { verdict: :too_close, round: 1 })
+  }) == carried_out
+
+  // Round 1 has the size that was decided, too.
+  expect broken_rule(audit_in(:revealing), "oz", state => {
+    reveal_and_begin(edit state)
+    _ = state.rounds.update(("a", 1), round => { round.sample_size -= 1 })
+  }) == carried_out
 }
 
 test "a round that a full count cut short can't be closed" {
@@ -338,7 +379,8 @@ test "a round that a full count cut short can't be closed" {
 test "a stranger can't move an audit on" {
   its_people = "only an audit's people move it on"
   stranger = each("eve", "")
-  expect broken_rule(drawn(), stranger, state => state.set_phase("a", :full_count)) == its_people
+  expect broken_rule(drawn(), stranger, state => progress.order_full_count(edit state, "a"))
+    == for_cause
   expect broken_rule(audit_in(:setup), stranger, state => state.audits.remove("a")) == its_people
   expect broken_rule(read_as(:missing), stranger, state => close(edit state)) == its_people
   expect broken_rule(drawn(), stranger, state => {

@@ -1,54 +1,54 @@
 // What a sample shows about each reported winner.
 import ./ballots { Marks, Race, Reading }
 import ./contests { Contest, Standings, Votes }
-import ./risk { BallotCount, Draws, Errors, Finding, Gain, Test }
-import ./state { Outcome, Terms }
+import ./outcomes { ContestOutcome, Outcome, Verdict, Weighing }
+import ./risk { BallotCount, Decision, Draws, Errors, Finding, Gain, Test }
+import ./state { Terms }
 
 // A ballot of the sample. It counts once for each time that it was drawn.
 pub data Comparison { draws: Draws, record: Marks, reading: Reading }
 
-// Puts every reported winner of every contest to the test.
-pub fn weigh(terms: Terms, ballot_count: BallotCount, sample: [Comparison]) -> Outcome {
-  claim result.findings.size == terms.contests.sum(contest => contest.seats)
-  claim every finding in result.findings { finding.errors.two_over >= missing_draws(sample) }
-  claim if sample.is_empty() { result.decision is not :confirm }
-  claim follows_from(result, terms, ballot_count, sample)
+// Puts each open contest to the test. `ended` has each contest's verdict, or none if it's open.
+pub fn weigh(
+  terms: Terms,
+  ballot_count: BallotCount,
+  ended: [Verdict?],
+  sample: [Comparison],
+) -> Outcome {
+  require ended.size == terms.contests.size
+  claim follows_from(result, terms, ballot_count, ended, sample)
 
-  var findings = List<Finding>()
-  for at, contest in terms.contests {
-    invariant findings.size == terms.contests[..at].sum(done => done.seats)
-    invariant findings.size >= at
-    invariant every finding in findings { finding.errors.two_over >= missing_draws(sample) }
-    invariant if sample.is_empty() {
-      every finding in findings { finding.errors == Errors {} }
-    }
+  contests = List.filled_by(ended.size, at => ContestOutcome {
+    weighing: if ended[at] is none { weigh_contest(terms, at, ballot_count, sample) } else { none },
+  })
 
-    invariant cover(findings, terms.contests[..at], ballot_count, sample)
+  Outcome { contests, decision: decide(contests, ended) }
+}
 
-    findings += weigh_contest(contest, at, ballot_count, sample)
+// Rounds go on while any contest is open, with the largest sample that one of those asks for.
+fn decide(contests: [ContestOutcome], ended: [Verdict?]) -> Decision {
+  if contests.filter_map(found => found.draws_wanted()).max() is some(size) {
+    return :enlarge(size)
   }
 
-  risk_test = Test(terms.risk_limit, terms.draw_limit, ballot_count)
-  decision = risk_test.decide(findings, sample.sum(ballot => ballot.draws))
-  Outcome { risk_test, findings, decision }
+  verdicts = List.filled_by(ended.size, at => ended[at] else contests[at].verdict())
+  if verdicts.all(verdict => verdict == :confirmed) { :confirm } else { :full_count }
 }
 
 fn weigh_contest(
-  contest: Contest,
+  terms: Terms,
   at: Int,
   ballot_count: BallotCount,
   sample: [Comparison],
-) -> List<Finding> {
-  claim result.size == contest.seats
-  claim every finding in result { finding.errors.two_over >= missing_draws(sample) }
-  claim if sample.is_empty() {
-    every finding in result { finding.errors == Errors {} }
-  }
+) -> Weighing {
+  claim result.findings.size == terms.contests[at].seats
+  claim every finding in result.findings { finding.errors.two_over >= missing_draws(sample) }
+  claim if sample.is_empty() { result.decision is not :confirm }
+  claim is_weighing_of(result, terms, at, ballot_count, sample)
 
-  claim are_findings_of(result, contest, at, ballot_count, sample)
-
+  contest = terms.contests[at]
   standings = contest.standings()
-  standings.winners.map(winner => {
+  findings = standings.winners.map(winner => {
     race = Race { winner: winner.candidate, losers: copy standings.losers, seats: contest.seats }
     Finding {
       contest: contest.name,
@@ -58,6 +58,10 @@ fn weigh_contest(
       errors: count_errors(race, at, sample),
     }
   })
+
+  risk_test = Test(terms.risk_limit, terms.draw_limit, ballot_count)
+  decision = risk_test.decide(findings, sample.sum(ballot => ballot.draws))
+  Weighing { risk_test, findings, decision }
 }
 
 fn count_errors(race: Race, contest: Int, sample: [Comparison]) -> Errors {
@@ -81,34 +85,41 @@ fn count_errors(race: Race, contest: Int, sample: [Comparison]) -> Errors {
 
 // ## What the claims mean
 
-// The outcome has the audit's own test, a finding for each winner, and the test's decision on them.
+// Just the open contests are weighed, and the audit's decision follows from theirs.
 pub spec fn follows_from(
   outcome: Outcome,
   terms: Terms,
   ballot_count: BallotCount,
+  ended: [Verdict?],
   sample: [Comparison],
 ) -> Bool {
-  Outcome { risk_test, findings, decision } = outcome
-  draws = sample.sum(ballot => ballot.draws)
-  risk_test == stated_test(terms, ballot_count)
-    and cover(findings, terms.contests, ballot_count, sample)
-    and draws <= risk_test.largest_sample
-    and decision == risk_test.decide(findings, draws)
+  outcome.contests.size == terms.contests.size
+    and ended.size == terms.contests.size
+    and outcome.decision == decide(outcome.contests, ended)
+    and every at, found in outcome.contests {
+      match found.weighing {
+        some(weighed) =>
+          ended[at] is none and is_weighing_of(weighed, terms, at, ballot_count, sample)
+        none => ended[at] is not none
+      }
+    }
 }
 
-// The findings are those of each contest in turn, and no others.
-spec fn cover(
-  findings: [Finding],
-  on_ballot: [Contest],
+// It has the stated test, a finding for each of the contest's winners, and the test's decision.
+spec fn is_weighing_of(
+  weighed: Weighing,
+  terms: Terms,
+  at: Int,
   ballot_count: BallotCount,
   sample: [Comparison],
 ) -> Bool {
-  contest = on_ballot.last() else return findings.is_empty()
-  at = on_ballot.size - 1
-  first = findings.size - contest.seats
-  first >= 0
-    and cover(findings[..first], on_ballot[..at], ballot_count, sample)
-    and are_findings_of(findings[first..], contest, at, ballot_count, sample)
+  Weighing { risk_test, findings, decision } = weighed
+  draws = sample.sum(ballot => ballot.draws)
+  risk_test == stated_test(terms, ballot_count)
+    and terms.contests.get(at) is some(contest)
+    and are_findings_of(findings, contest, at, ballot_count, sample)
+    and draws <= risk_test.largest_sample
+    and decision == risk_test.decide(findings, draws)
 }
 
 spec fn are_findings_of(

@@ -15,20 +15,27 @@ fn winners_ballot(draws: Draws, reading: Reading = :found([0b10, 0b101])) -> Com
   Comparison { draws, record: [0b10, 0b101], reading }
 }
 
-test "one winner in doubt keeps the whole audit going" {
-  expect weigh(two_contests(), 1_000, [winners_ballot(15)]).decision == :confirm
+fn weigh_both(sample: [Comparison]) -> Outcome {
+  weigh(two_contests(), 1_000, [none, none], sample)
+}
 
-  outcome =
-    weigh(two_contests(), 1_000, [winners_ballot(14), winners_ballot(1, :found([0b10, 0b001]))])
-  expect outcome.findings.map(
-    finding => "{finding.winner}: {finding.margin}, {finding.errors.one_over}"
-  ) == ["Mayor 1: 400, 0", "Council 0: 700, 0", "Council 2: 400, 1"]
+fn Outcome.findings(self) -> List<Finding> {
+  @contests.filter_map(found => found.weighing).flat_map(weighed => weighed.findings)
+}
+
+test "one winner in doubt keeps their own contest going" {
+  expect weigh_both([winners_ballot(15)]).decision == :confirm
+
+  outcome = weigh_both([winners_ballot(14), winners_ballot(1, :found([0b10, 0b001]))])
+  expect outcome.findings()
+      .map(finding => "{finding.winner}: {finding.margin}, {finding.errors.one_over}")
+    == ["Mayor 1: 400, 0", "Council 0: 700, 0", "Council 2: 400, 1"]
   expect outcome.decision == :enlarge(18)
+  expect outcome.contests.map(found => found.verdict()) == [some(Verdict.confirmed), none]
 }
 
 test "a missing ballot counts against every winner, each time that it's drawn" {
-  findings =
-    weigh(two_contests(), 1_000, [winners_ballot(13), winners_ballot(2, :missing)]).findings
+  findings = weigh_both([winners_ballot(13), winners_ballot(2, :missing)]).findings()
   expect findings.map(finding => finding.errors) == List.filled(3, Errors { two_over: 2 })
 }
 
@@ -43,6 +50,6 @@ test "each kind of error is counted once for each draw of its ballot" {
     Comparison { draws: 5, record: for_loser, reading: :found(for_loser) },
   ]
 
-  expect weigh(two_contests(), 1_000, sample).findings.map(finding => finding.errors)
+  expect weigh_both(sample).findings().map(finding => finding.errors)
     == [Errors { two_over: 1, one_over: 2, one_under: 3, two_under: 4 }, Errors {}, Errors {}]
 }

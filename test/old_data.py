@@ -14,7 +14,8 @@ with running():
     ann, olga, omar = (Client(name, "/login") for name in ["ann", "olga", "omar"])
     paths = {audit["name"]: f"/audits/{audit['id']}" for audit in ann.all_pages("/audits", "audits")}
 
-    contests = ann.call("GET", paths["Rehearsal"])["contests"]
+    shown = ann.call("GET", paths["Rehearsal"])["contests"]
+    contests = [{"name": each["name"], "candidates": each["candidates"]} for each in shown]
     new = "/audits/" + ann.call("POST", "/audits", {"name": "New", "contests": contests})["id"]
     ann.call("POST", f"{new}/people", {"name": "olga", "role": "observer"})
 

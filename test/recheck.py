@@ -9,7 +9,6 @@ from service import Team, running, sha256
 
 GAMMA = Fraction("1.03905")
 RISK_LIMIT = Fraction(5, 100)
-MAX_DRAWS = 250
 ERROR_NAMES = {2: "two_over", 1: "one_over", -1: "one_under", -2: "two_under"}
 BOXES = {"west": 150, "East": 90, "north-10": 1, "north-2": 159}
 CONTESTS = {"Mayor": (1, ["Ada", "Ben", "Cy"]), "Council": (2, ["Di", "Ed", "Flo", "Gus"])}
@@ -29,10 +28,10 @@ def vote(marks, contest, name):
 
 
 class Audit:
-    def __init__(self, team, number, misread, lost):
+    def __init__(self, team, number, misread, lost, max_draws=250):
         """`misread` and `lost` are the shares of ballots that were scanned wrongly, or are gone."""
         rng = random.Random(number)
-        self.team, self.round, self.decision = team, 0, None
+        self.team, self.max_draws, self.round, self.decision = team, max_draws, 0, None
         self.ballots = [(box, at + 1) for box in sorted(BOXES) for at in range(BOXES[box])]
         self.records = {ballot: random_marks(rng) for ballot in self.ballots}
         self.paper = {
@@ -41,6 +40,7 @@ class Audit:
             if rng.random() >= lost
         }
         self.sample = []
+        self.ended = {}  # each contest's status, reason and sample size
 
         contests = [
             {
@@ -50,7 +50,7 @@ class Audit:
             }
             for contest, (seats, names) in CONTESTS.items()
         ]
-        self.path = team.start_audit({"name": "Town", "max_draws": MAX_DRAWS, "contests": contests})
+        self.path = team.start_audit({"name": "Town", "max_draws": max_draws, "contests": contests})
         boxes = [{"name": box, "ballots": size} for box, size in BOXES.items()]
         team.official.call("PUT", f"{self.path}/boxes", {"boxes": boxes})
         for box, size in BOXES.items():
@@ -76,15 +76,15 @@ class Audit:
         record, paper = self.records[ballot], self.paper[ballot]
         return max(lead(record, loser) - lead(paper, loser) for loser in losers)
 
-    def winners(self):
+    def winners(self, contest):
         """Each winner's name, margin, and how many draws had each overstatement."""
-        for contest, (seats, names) in CONTESTS.items():
-            ranked = sorted(names, key=lambda name: -self.total(contest, name))
-            losers = ranked[seats:]
-            for winner in ranked[:seats]:
-                margin = self.total(contest, winner) - self.total(contest, losers[0])
-                errors = [self.overstatement(each, contest, winner, losers) for each in self.sample]
-                yield winner, margin, Counter(errors)
+        seats, names = CONTESTS[contest]
+        ranked = sorted(names, key=lambda name: -self.total(contest, name))
+        losers = ranked[seats:]
+        for winner in ranked[:seats]:
+            margin = self.total(contest, winner) - self.total(contest, losers[0])
+            errors = [self.overstatement(each, contest, winner, losers) for each in self.sample]
+            yield winner, margin, Counter(errors)
 
     def risk(self, margin, errors, draws):
         risk = (1 - margin / (2 * GAMMA * len(self.ballots))) ** draws
@@ -92,26 +92,47 @@ class Audit:
             risk /= (1 - overstatement / (2 * GAMMA)) ** count
         return risk
 
-    def decide(self):
-        drawn, winners = len(self.sample), list(self.winners())
+    def open_contests(self):
+        return [contest for contest in CONTESTS if contest not in self.ended]
+
+    def decide_contest(self, contest):
+        """Ends the contest, or returns the size that it needs its sample to have."""
+        drawn, winners = len(self.sample), list(self.winners(contest))
         needed = drawn
-        while needed <= MAX_DRAWS and any(
+        while needed <= self.max_draws and any(
             self.risk(margin, errors, needed) > RISK_LIMIT for _, margin, errors in winners
         ):
             needed += 1
 
         if needed == drawn:
-            self.decision, phase = "confirm", "confirmed"
-        elif needed > MAX_DRAWS:
-            self.decision, phase = "full_count", "full_count"
+            self.ended[contest] = "confirmed", None, drawn
+        elif needed > self.max_draws:
+            self.ended[contest] = "full_count", "too_close", drawn
         else:
-            self.decision, phase = "enlarge", "reading"
-            self.round += 1
-            for number in range(drawn + 1, min(max(needed, drawn + drawn // 4), MAX_DRAWS) + 1):
+            return min(max(needed, drawn + drawn // 4), self.max_draws)
+
+    def decide(self):
+        pulled = set(self.sample)
+        wanted = {contest: self.decide_contest(contest) for contest in self.open_contests()}
+        for contest in self.open_contests():
+            for number in range(len(self.sample) + 1, wanted[contest] + 1):
                 index = int(sha256(f"{self.seed},{number}"), 16) % len(self.ballots)
                 self.sample.append(self.ballots[index])
-            self.new_ballots = sorted(set(self.sample) - set(self.sample[:drawn]))
-        assert self.team.official.call("GET", self.path)["phase"] == phase
+
+        if self.open_contests():
+            self.decision, phase = "enlarge", "reading"
+            self.round += 1
+            self.new_ballots = sorted(set(self.sample) - pulled)
+        elif all(status == "confirmed" for status, _, _ in self.ended.values()):
+            self.decision, phase = "confirm", "confirmed"
+        else:
+            self.decision, phase = "full_count", "full_count"
+
+        shown = self.team.official.call("GET", self.path)
+        assert shown["phase"] == phase
+        for view, contest in zip(shown["contests"], CONTESTS, strict=True):
+            expected = self.ended.get(contest, ("open", None, len(self.sample)))
+            assert (view["status"], view.get("reason"), view["sample_size"]) == expected
 
     def read_round(self):
         pulled = []
@@ -129,7 +150,8 @@ class Audit:
     def close_round(self):
         closed = self.team.official.call("POST", f"{self.path}/rounds/{self.round}/close")
         assert closed["sample_size"] == len(self.sample)
-        for shown, (name, margin, errors) in zip(closed["winners"], self.winners(), strict=True):
+        winners = [winner for contest in self.open_contests() for winner in self.winners(contest)]
+        for shown, (name, margin, errors) in zip(closed["winners"], winners, strict=True):
             risk = self.risk(margin, errors, len(self.sample))
             assert (shown["name"], shown["margin"]) == (name, margin)
             assert shown["errors"] == {field: errors[size] for size, field in ERROR_NAMES.items()}
@@ -141,7 +163,7 @@ class Audit:
 
 with running():
     team = Team()
-    flaws = [(0, 0), (0.1, 0), (0, 0.03), (0.15, 0.02), (0.3, 0), (0, 0.5), (0, 1)] * 3
+    flaws = [(0, 0), (0.1, 0), (0, 0.03), (0.15, 0.02), (0.3, 0), (0, 0.5), (0, 1), (0, 1, 60)] * 3
     audits = [Audit(team, number, *flaw) for number, flaw in enumerate(flaws)]
 
 while unfinished := [audit for audit in audits if audit.decision == "enlarge"]:

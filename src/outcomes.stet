@@ -1,0 +1,50 @@
+// What a round's close finds for each contest, and how a contest ends.
+import server/store
+import ./risk { Decision, Draws, Finding, Test }
+
+// All but the first are the reasons for a full count.
+pub type Verdict = confirmed | too_close | ordered
+
+// `round` is the last in which the contest was open, or 0 if it ended before there was one.
+pub data Ending { verdict: Verdict, round: Int }
+
+// One contest's test, its winners' findings, and what the test makes of them.
+pub data Weighing { risk_test: Test, findings: List<Finding>, decision: Decision }
+
+// `weighing` is none if the contest had already ended.
+pub data ContestOutcome { weighing: Weighing? }
+
+// It's none unless the contest ends here.
+pub fn ContestOutcome.verdict(self) -> Verdict? {
+  match (try @weighing).decision {
+    :confirm => :confirmed
+    :full_count => :too_close
+    :enlarge(_) => none
+  }
+}
+
+// The size that its sample has to grow to. It's none unless the contest stays open.
+pub fn ContestOutcome.draws_wanted(self) -> Draws? {
+  if @weighing?.decision is some(:enlarge(size)) { size } else { none }
+}
+
+// What the whole sample showed when a round closed. `contests` is in the order of the terms.
+pub data Outcome { contests: List<ContestOutcome>, decision: Decision }
+
+// An earlier outcome had the findings of every contest in turn, and one decision for them all.
+pub Outcome is store.Row {
+  version = 2
+
+  fn upgrade(take old: OutcomeV1) -> Outcome {
+    OutcomeV1 { risk_test, findings, decision } = old
+    var contests = List<ContestOutcome>()
+    for own in findings.chunks_by(finding => finding.contest[..]) {
+      contests.push(ContestOutcome { weighing: Weighing { risk_test, findings: own, decision } })
+    }
+
+    Outcome { contests, decision }
+  }
+}
+
+data OutcomeV1 { risk_test: Test, findings: List<Finding>, decision: Decision }
+pub OutcomeV1 is store.Row
