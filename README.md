@@ -105,9 +105,13 @@ There's no reset, even by the admin, who could then act as any board or observer
 
 **A piece is used once.** It's *known* as soon as any audit on this service accepts a reveal of it. Its seal then gets 409 `piece_known`. If it was sealed earlier, the lock gets that instead, and names the observers who have to seal again. An audit that's already locked goes on. The service adds no randomness of its own, and can't tell whether a piece is guessable or was used elsewhere. An official who knows every piece before the lock can steer the sample.
 
-**The draw** is Rivest's sampler, with replacement. Number the N ballots from 0, with the boxes sorted by the bytes of their names. Draw k, from 1, picks ballot `SHA-256("SEED,k") mod N`. Positions in a box count from 1.
+**The samples.** Contests with exactly the same boxes share one sample. Each sample is drawn, sized and tested by itself: N is the ballots in its boxes, and `max_draws` applies to each. It takes the largest size that one of its open contests needs, and with none open it stops growing.
 
-**The test** is Kaplan-Markov, with γ = 1.03905 (Lindeman and Stark, "A Gentle Introduction to Risk-limiting Audits", 2012). For a winner who leads the strongest loser by V votes, the risk is the product over all draws of
+**The draw** is Rivest's sampler, with replacement. Number a sample's N ballots from 0, with its boxes sorted by the bytes of their names. Its draw k, from 1, picks ballot `SHA-256("SEED,k") mod N`. Positions in a box count from 1.
+
+**The rounds** are shared by all samples, and a round's `sample_size` adds up all their draws so far. A ballot is pulled once and read whole. Found or missing, it counts only in the samples that drew it, once for each draw. A pull's `draws_by_contest` maps each contest that was open in that round and drew it to those draws, and `draws` has all those numbers, ascending, each once.
+
+**The test** is Kaplan-Markov, with γ = 1.03905 (Lindeman and Stark, "A Gentle Introduction to Risk-limiting Audits", 2012). For a winner who leads the strongest loser by V votes, the risk is the product over all their sample's draws of
 
     (1 - V / (2γN)) / (1 - e / (2γ))
 

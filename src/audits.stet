@@ -64,16 +64,16 @@ table status_of(verdict: Verdict?, phase: Phase) -> Status {
 }
 
 fn describe_contests(state: State, audit_id: Str, audit: Audit) -> List<ContestView> {
-  (listed, verdicts) = (state.box_list(audit_id), state.verdicts(audit_id))
+  listed = state.box_list(audit_id)
+  (verdicts, sample_of) = (state.verdicts(audit_id), state.samples(audit_id))
   List.filled_by(audit.terms.contests.size, at => {
     contest = audit.terms.contests[at]
-    last_round = state.rounds.get((audit_id, state.last_round_of(audit_id, at)))
     ContestView {
       name: contest.name,
       seats: contest.seats,
       candidates: contest.candidates,
       ballots: listed.ballot_count(at),
-      sample_size: last_round?.sample_size else 0,
+      sample_size: state.sizes_in(audit_id, state.last_round_of(audit_id, at)).of(sample_of[at]),
       status: status_of(verdicts[at], audit.phase),
       reason: if verdicts[at] == :confirmed { none } else { verdicts[at] },
     }

@@ -31,6 +31,15 @@ pub fn BoxList.holds(self, box: Int, contest: Int) -> Bool {
   local.boxes.has(box)
 }
 
+pub fn BoxList.boxes_of(self, contest: Int) -> List<BallotBox> {
+  var own = List<BallotBox>()
+  for box, is_held in @coverage(contest) {
+    if is_held { own.push(@boxes[box]) }
+  }
+
+  own
+}
+
 // The ballots in a contest's boxes, which is its N.
 pub fn BoxList.ballot_count(self, contest: Int) -> Int {
   var total = 0

@@ -73,6 +73,13 @@ pub fn County.pulled(self, round: Int) -> Text {
   @team.pulls(@team.official, round).map(pull => place_of(pull)).join(", ")
 }
 
+// A pull's `draws`, and then its `draws_by_contest`.
+pub fn County.draws_of(self, round: Int, place: Str) -> Text {
+  listed = @team.pulls(@team.official, round)
+  pull = listed.first_where(each => place_of(each) == place) else panic("it wasn't pulled")
+  "{json.encode(pull.draws)} {json.encode(pull.draws_by_contest)}"
+}
+
 // Reads every ballot as it was recorded, but for the one at `odd_place`, and closes the round.
 pub fn County.finish(self, round: Int, odd_place: Str = "", odd_reading: Str = missing) -> Reply {
   @team.read_round(round, pull => {

@@ -1,6 +1,7 @@
 // What a round's close finds for each contest, and how a contest ends.
 import server/store
 import ./risk { Decision, Draws, Finding, Test }
+import ./samples { Sizes }
 
 // All but the first are the reasons for a full count.
 pub type Verdict = confirmed | too_close | ordered
@@ -28,8 +29,11 @@ pub fn ContestOutcome.draws_wanted(self) -> Draws? {
   if @weighing?.decision is some(:enlarge(size)) { size } else { none }
 }
 
-// What the whole sample showed when a round closed. `contests` is in the order of the terms.
-pub data Outcome { contests: List<ContestOutcome>, decision: Decision }
+// What becomes of the audit as a whole. `enlarge` holds the size of every sample in the next round.
+pub type RoundDecision = confirm | enlarge(Sizes) | full_count
+
+// What the samples showed when a round closed. `contests` is in the order of the terms.
+pub data Outcome { contests: List<ContestOutcome>, decision: RoundDecision }
 
 // An earlier outcome had the findings of every contest in turn, and one decision for them all.
 pub Outcome is store.Row {
@@ -42,7 +46,14 @@ pub Outcome is store.Row {
       contests.push(ContestOutcome { weighing: Weighing { risk_test, findings: own, decision } })
     }
 
-    Outcome { contests, decision }
+    Outcome {
+      contests,
+      decision: match decision {
+        :confirm => :confirm
+        :enlarge(size) => :enlarge(Sizes { by_sample: [size] })
+        :full_count => :full_count
+      },
+    }
   }
 }
 

@@ -2,6 +2,7 @@
 import server/store
 import ./outcomes { Ending, Verdict }
 import ./risk { Draws }
+import ./samples { Draw, Sizes }
 import ./sampling { Location, Sampler }
 import ./state { Pull, Round, State }
 import ./weighing { weigh }
@@ -25,22 +26,15 @@ pub fn close_round(edit state: State, audit_id: Str, round: Int, now: Moment) {
 
 // Weighs all that was drawn up to `round`, and carries out the decision.
 fn decide(edit state: State, audit_id: Str, round: Int, now: Moment) {
-  audit = state.audits.get(audit_id) else panic("there's no such audit")
-  sample = state.sample(audit_id)
-  if sample.sum(ballot => ballot.draws) != state.sample_size(audit_id) {
-    panic("the pull list has each draw once")
-  }
-
-  ballot_count = sampling.ballot_count(state.box_list(audit_id).boxes)
-  outcome = weigh(audit.terms, ballot_count, state.verdicts(audit_id), sample)
+  outcome = weigh(state.facts(audit_id))
   state.add_outcome(audit_id, round, outcome)
   end_contests(edit state.endings, audit_id, round, outcome.contests.map(found => found.verdict()))
   match outcome.decision {
     :confirm => state.set_phase(audit_id, :confirmed)
     :full_count => state.set_phase(audit_id, :full_count)
-    :enlarge(sample_size) => {
+    :enlarge(sizes) => {
       state.set_phase(audit_id, :reading)
-      open_round(edit state, audit_id, sample_size, now)
+      open_round(edit state, audit_id, sizes, now)
     }
   }
 }
@@ -64,51 +58,57 @@ fn end_contests(edit endings: Endings, audit_id: Str, round: Int, verdicts: [Ver
   }
 }
 
-fn open_round(edit state: State, audit_id: Str, sample_size: Draws, now: Moment) {
-  claim state.sample_size(audit_id) == sample_size
+fn open_round(edit state: State, audit_id: Str, sizes: Sizes, now: Moment) {
+  claim state.sizes(audit_id) == sizes
 
-  // If the pull list was the sampler's, as an empty one is before round 1, then it still is.
-  claim state.sampler(audit_id) is some(stated)
-    and if lists_draws(old state.pulls, audit_id, stated, (old state).sample_size(audit_id)) {
-      lists_draws(state.pulls, audit_id, stated, sample_size)
+  // If a sample's draws were its sampler's, as they are before round 1, then they still are.
+  claim every sample in 0..sizes.by_sample.size {
+    if state.sampler(audit_id, sample) is some(stated)
+        and lists_draws(
+          old state.pulls,
+          audit_id,
+          sample,
+          stated,
+          (old state).sizes(audit_id).of(sample),
+        ) {
+      lists_draws(state.pulls, audit_id, sample, stated, sizes.of(sample))
     }
+  }
 
   round = state.rounds.count_under(audit_id) + 1
-  drawn = state.rounds.get((audit_id, round - 1))?.sample_size else 0
-  seed = state.seed(audit_id) else panic("no round opens until every piece is revealed")
-  sampler = Sampler(seed, state.box_list(audit_id).boxes)
-  boards = state.board_names(audit_id)
-  add_draws(edit state.pulls, audit_id, round, sampler, drawn, sample_size, boards)
-  state.rounds.insert((audit_id, round), Round { sample_size, opened_at: now })
+  drawn = state.sizes(audit_id)
+  if not sizes.exceeds(drawn) { panic("a round adds draws, and takes none away") }
+
+  // There's one dealer for all the samples, so that a box still goes to one board.
+  var dealer = Dealer(state.board_names(audit_id))
+  for sample, size in sizes.by_sample {
+    if size == drawn.of(sample) { continue }
+    sampler = state.sampler(audit_id, sample) else panic("every piece has been revealed")
+    add_draws(edit state.pulls, audit_id, round, sample, sampler, drawn, sizes, edit dealer)
+  }
+
+  state.rounds.insert((audit_id, round), Round { sizes, opened_at: now })
 }
 
 type Pulls = store.Table<(Text, Text, Int), Pull>
 
-// Adds the draws after `drawn`, up to `sample_size`, and shares their new ballots among the boards.
+// Adds a sample's draws after those in `drawn`, up to those in `sizes`, and shares their new
+// ballots among the boards.
 fn add_draws(
   edit pulls: Pulls,
   audit_id: Str,
   round: Int,
+  sample: Int,
   sampler: Sampler,
-  drawn: Draws,
-  sample_size: Draws,
-  boards: [Text],
+  drawn: Sizes,
+  sizes: Sizes,
+  edit dealer: Dealer,
 ) {
-  require drawn < sample_size
-  claim only_gains_draws(old pulls, pulls, audit_id, round, drawn, sample_size)
-  claim if lists_draws(old pulls, audit_id, sampler, drawn) {
-    lists_draws(pulls, audit_id, sampler, sample_size)
-  }
+  claim only_gains_draws(old pulls, pulls, audit_id, round, drawn, sizes)
 
-  var dealer = Dealer(boards)
-  for done in drawn..sample_size {
-    invariant only_gains_draws(old pulls, pulls, audit_id, round, drawn, done)
-    invariant if lists_draws(old pulls, audit_id, sampler, drawn) {
-      lists_draws(pulls, audit_id, sampler, done)
-    }
-
-    draw = done + 1
-    Location { box, position } = sampler.draw(draw)
+  for done in drawn.of(sample)..sizes.of(sample) {
+    draw = Draw { sample, number: done + 1 }
+    Location { box, position } = sampler.draw(draw.number)
 
     // A ballot that's drawn again isn't read again, since its record may have been shown by now.
     if not pulls.update((audit_id, box, position), pull => pull.draws.push(draw)) {
@@ -118,17 +118,24 @@ fn add_draws(
   }
 }
 
-// Each of the draws 1 to `size` is listed once, on the ballot that it picks, and no other is.
-spec fn lists_draws(pulls: Pulls, audit_id: Str, sampler: Sampler, size: Draws) -> Bool {
+// Each of a sample's draws 1 to `size` is listed once, on the ballot that it picks, and no other
+// is.
+spec fn lists_draws(
+  pulls: Pulls,
+  audit_id: Str,
+  sample: Int,
+  sampler: Sampler,
+  size: Draws,
+) -> Bool {
   every entry: (Text, Int, Int) {
-    (box, position, draw) = entry
+    (box, position, number) = entry
     listed = if pulls.row((audit_id, box, position)) is some(pull) {
-      pull.draws.count(each => each == draw)
+      pull.draws.count(each => each.sample == sample and each.number == number)
     } else {
       0
     }
 
-    listed == if 1 <= draw <= size and sampler.picks(draw, box, position) { 1 } else { 0 }
+    listed == if 1 <= number <= size and sampler.picks(number, box, position) { 1 } else { 0 }
   }
 }
 
@@ -138,18 +145,20 @@ spec fn only_gains_draws(
   after: Pulls,
   audit_id: Str,
   round: Int,
-  drawn: Draws,
-  size: Draws,
+  drawn: Sizes,
+  sizes: Sizes,
 ) -> Bool {
   every key: (Text, Text, Int) {
     match (before.row(key), after.row(key)) {
       (some(was), some(now)) => was.draws.is_prefix_of(now.draws)
         and (key.0 == audit_id or now.draws == was.draws)
-        and every draw in now.draws[was.draws.size..] { drawn < draw <= size }
+        and every draw in now.draws[was.draws.size..] {
+          sizes.includes(draw) and not drawn.includes(draw)
+        }
         and (now.round, now.board, now.reading) == (was.round, was.board, was.reading)
       (none, some(now)) => key.0 == audit_id
         and not now.draws.is_empty()
-        and every draw in now.draws { drawn < draw <= size }
+        and every draw in now.draws { sizes.includes(draw) and not drawn.includes(draw) }
         and now.round == round
         and now.reading is none
       (was, none) => was is none

@@ -4,9 +4,10 @@ import json { Json }
 import server/http { Request, Response, SignedIn }
 import server/verbs { Verbs }
 import ./access
-import ./contests
+import ./contests { Contest }
 import ./named_marks { NamedReading }
 import ./paging { Page }
+import ./samples { Draw }
 import ./state { State, database }
 
 pub fn add_routes(edit router: http.Router<Text>) {
@@ -22,6 +23,7 @@ pub data PullView {
   box: Text,
   position: Int,
   draws: List<Int>,
+  draws_by_contest: Map<Text, List<Int>>,
   board: Text,
   is_read: Bool,
   reading: NamedReading?,
@@ -37,16 +39,21 @@ fn list(caller: SignedIn<Text>, request: Request, id: Str, round: Int, wanted: P
 
 pub fn list_for(state: State, member_id: Str, id: Str, round: Int, wanted: Page) -> PullList {
   viewer = access.admit(state, member_id, id, :see)
-  sample_size = error.found(state.rounds.get((viewer.audit_id, round))).sample_size
+  sizes = error.found(state.rounds.get((viewer.audit_id, round))).sizes
   on_ballot = viewer.audit(state).terms.contests
+  open = open_in(state, viewer.audit_id, round, on_ballot)
   rows = state.pulls.all().under(viewer.audit_id)
   page = rows.page(wanted.from, wanted.limit, ((_, box, position), pull) => {
     if pull.round != round or not viewer.may_list(pull) { return none }
     own_reading = if viewer.was_given(pull) { pull.reading } else { none }
+
+    // Later rounds may have drawn this ballot again.
+    draws = pull.draws.filter(draw => sizes.includes(draw))
     PullView {
       box,
       position,
-      draws: pull.draws.filter(draw => draw <= sample_size),
+      draws: Set.of(draws.map(draw => draw.number)).keys().sorted(),
+      draws_by_contest: by_contest(draws, open),
       board: pull.board,
       is_read: pull.reading is not none,
       reading: own_reading.map(reading => named_marks.describe_reading(reading, on_ballot)),
@@ -54,6 +61,30 @@ pub fn list_for(state: State, member_id: Str, id: Str, round: Int, wanted: Page)
   })
 
   PullList { pulls: page.items, next: page.next }
+}
+
+data OpenContest { name: Text, sample: Int }
+
+fn open_in(state: State, audit_id: Str, round: Int, on_ballot: [Contest]) -> List<OpenContest> {
+  var open = List<OpenContest>()
+  for at, sample in state.samples(audit_id) {
+    if state.last_round_of(audit_id, at) >= round {
+      open.push(OpenContest { name: on_ballot[at].name, sample })
+    }
+  }
+
+  open
+}
+
+fn by_contest(draws: [Draw], open: [OpenContest]) -> Map<Text, List<Int>> {
+  var named = Map<Text, List<Int>>()
+  for contest in open {
+    for draw in draws {
+      if draw.sample == contest.sample { named.get_or_insert(contest.name, []).push(draw.number) }
+    }
+  }
+
+  named
 }
 
 // A board may correct a reading until its round closes.

@@ -5,10 +5,11 @@ import server/http { Request, Response, SignedIn }
 import server/verbs { Verbs }
 import ./access { Viewer }
 import ./named_marks { NamedMarks, NamedReading }
-import ./outcomes { Outcome }
+import ./outcomes { Outcome, RoundDecision }
 import ./paging { Page }
 import ./progress
-import ./risk { Decision, Draws, Errors }
+import ./risk { Errors }
+import ./samples { Sizes }
 import ./scans
 import ./state { Round, State, database }
 
@@ -41,40 +42,44 @@ pub data RoundView is Json {
   winners: List<WinnerView>?,
 }
 
-table name_of(decision: Decision) -> Str {
+table name_of(decision: RoundDecision) -> Str {
   :confirm    => "confirm"
   :enlarge(_) => "enlarge"
   :full_count => "full_count"
 }
 
 pub fn describe(state: State, viewer: Viewer, round: Int) -> RoundView {
-  Round { sample_size, opened_at, closed_at } =
-    error.found(state.rounds.get((viewer.audit_id, round)))
+  Round { sizes, opened_at, closed_at } = error.found(state.rounds.get((viewer.audit_id, round)))
   pulled = state.pulls.all().under(viewer.audit_id).values().filter(pull => pull.round == round)
   outcome = state.outcomes.get((viewer.audit_id, round))
   RoundView {
     round,
-    sample_size,
+    sample_size: sizes.total(),
     ballots: pulled.size,
     unread: pulled.count(pull => pull.reading is none),
     opened_at,
     closed_at,
     decision: outcome.map(found => "{name_of(found.decision)}"),
-    winners: outcome.map(found => describe_winners(found, sample_size)),
+    winners: outcome.map(found => describe_winners(found, state.samples(viewer.audit_id), sizes)),
   }
 }
 
-fn describe_winners(outcome: Outcome, sample_size: Draws) -> List<WinnerView> {
-  outcome.contests.filter_map(found => found.weighing).flat_map(weighed => {
-    weighed.findings.map(finding => WinnerView {
+fn describe_winners(outcome: Outcome, sample_of: [Int], sizes: Sizes) -> List<WinnerView> {
+  var winners = List<WinnerView>()
+  for at, found in outcome.contests {
+    weighed = found.weighing else continue
+    draws = sizes.of(sample_of[at])
+    winners += weighed.findings.map(finding => WinnerView {
       contest: finding.contest,
       name: finding.winner,
       margin: finding.margin,
       errors: finding.errors,
-      risk_percent: finding.risk_percent(sample_size),
-      passes: weighed.risk_test.passes(finding, sample_size),
+      risk_percent: finding.risk_percent(draws),
+      passes: weighed.risk_test.passes(finding, draws),
     })
-  })
+  }
+
+  winners
 }
 
 fn show(caller: SignedIn<Text>, request: Request, id: Str, round: Int) -> RoundView {

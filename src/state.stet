@@ -7,11 +7,12 @@ import ./box_lists { BoxList }
 import ./contests { Contests }
 import ./names { Name }
 import ./outcomes { Ending, Outcome, Verdict, Weighing }
-import ./risk { BallotCount, DrawLimit, Draws, RiskLimit }
+import ./risk { DrawLimit, Draws, RiskLimit }
+import ./samples { Draw, Sizes }
 import ./sampling { Boxes, Location, Sampler }
 import ./scans { Scans }
 import ./seeds { Contribution }
-import ./weighing { Comparison }
+import ./weighing { Comparison, Facts }
 
 // An audit goes through these in order, and ends in one of the last two.
 pub type Phase = setup | revealing | reading | confirmed | full_count
@@ -42,11 +43,35 @@ pub ContributionIndexes is store.Indexes<(Text, Text), Contribution> {
   }
 }
 
-// `sample_size` counts the draws of this round and all the earlier ones.
-pub data Round { sample_size: Draws, opened_at: Moment, closed_at: Moment? = none }
+// `sizes` counts the draws of this round and all the earlier ones.
+pub data Round { sizes: Sizes, opened_at: Moment, closed_at: Moment? = none }
 
-// A ballot in the sample. `round` is the first that drew it, and `board` is a Person's name.
-pub data Pull { round: Int, draws: List<Int>, board: Text, reading: Reading? = none }
+// A ballot that was drawn. `round` is the first that drew it, and `board` is a Person's name.
+pub data Pull { round: Int, draws: List<Draw>, board: Text, reading: Reading? = none }
+
+// These two are from when an audit had one sample.
+data RoundV1 { sample_size: Draws, opened_at: Moment, closed_at: Moment? = none }
+data PullV1 { round: Int, draws: List<Int>, board: Text, reading: Reading? = none }
+pub RoundV1 is store.Row
+pub PullV1 is store.Row
+
+pub Round is store.Row {
+  version = 2
+
+  fn upgrade(take old: RoundV1) -> Round {
+    sizes = Sizes { by_sample: [old.sample_size] }
+    Round { sizes, opened_at: old.opened_at, closed_at: old.closed_at }
+  }
+}
+
+pub Pull is store.Row {
+  version = 2
+
+  fn upgrade(take old: PullV1) -> Pull {
+    draws = old.draws.map(number => Draw { sample: 0, number })
+    Pull { round: old.round, draws, board: old.board, reading: old.reading }
+  }
+}
 
 // Every key begins with an audit's id.
 pub type State {
@@ -129,12 +154,17 @@ pub fn State.last_round_of(self, audit_id: Str, contest: Int) -> Int {
   @endings.get((audit_id, contest))?.round else @rounds.count_under(audit_id)
 }
 
-// The whole sample, once every round has closed.
-pub fn State.sample(self, audit_id: Str) -> List<Comparison> {
+// Each contest's sample.
+pub fn State.samples(self, audit_id: Str) -> List<Int> {
+  samples.by_contest(@box_list(audit_id), @contest_count(audit_id))
+}
+
+// Every ballot that was pulled, once every round has closed.
+fn State.comparisons(self, audit_id: Str) -> List<Comparison> {
   claim result.size == @pulls.count_under(audit_id)
   claim every at, key in @pulls.keys_in(:under(audit_id)) {
     @pulls.row(key) is some(drawn)
-      and result[at].draws == drawn.draws.size
+      and result[at].draws == drawn.draws
       and result[at].reading == drawn.reading
       and result[at].record == scans.disclose(self, audit_id, key.1, key.2)
   }
@@ -142,25 +172,27 @@ pub fn State.sample(self, audit_id: Str) -> List<Comparison> {
   @pulls.keys_in(:under(audit_id)).map(key => {
     pull = @pulls.get(key) else panic("its key was just listed")
     Comparison {
-      draws: pull.draws.size,
+      draws: pull.draws,
       record: scans.disclose(self, audit_id, key.1, key.2) else panic("every round is closed"),
       reading: pull.reading else panic("every ballot has been read"),
     }
   })
 }
 
+pub fn State.facts(self, audit_id: Str) -> Facts {
+  Facts {
+    terms: @audits.get(audit_id)?.terms else panic("there's no such audit"),
+    listed: @box_list(audit_id),
+    ended: @verdicts(audit_id),
+    sizes: @sizes(audit_id),
+    pulled: @comparisons(audit_id),
+  }
+}
+
 // This is the only way to store an outcome. Whoever calls it has to prove that the outcome follows
 // from the stored terms, boxes, records and readings, since checking would take as long again.
 pub fn State.add_outcome(edit self, audit_id: Str, round: Int, take outcome: Outcome) {
-  proved require @audits.row(audit_id) is some(audit)
-    and BallotCount.of(sampling.ballot_count(@box_list(audit_id).boxes)) is some(ballot_count)
-    and weighing.follows_from(
-      outcome,
-      audit.terms,
-      ballot_count,
-      @verdicts(audit_id),
-      @sample(audit_id),
-    )
+  proved require weighing.follows_from(outcome, @facts(audit_id))
 
   @outcomes.insert((audit_id, round), outcome)
 }
@@ -190,25 +222,36 @@ fn State.has_every_seal(self, audit_id: Str) -> Bool {
     and observers.all(((member_id, _)) => @contributions.has((audit_id, member_id)))
 }
 
-// The number of draws in all of an audit's rounds so far.
-pub fn State.sample_size(self, audit_id: Str) -> Draws {
-  @rounds.get((audit_id, @rounds.count_under(audit_id)))?.sample_size else 0
+// The draws of each sample in all of an audit's rounds so far.
+pub fn State.sizes(self, audit_id: Str) -> Sizes {
+  @sizes_in(audit_id, @rounds.count_under(audit_id))
+}
+
+// There are no draws before round 1.
+pub fn State.sizes_in(self, audit_id: Str, round: Int) -> Sizes {
+  @rounds.get((audit_id, round))?.sizes else Sizes {}
 }
 
 // It's none until the seed is known.
-pub fn State.sampler(self, audit_id: Str) -> Sampler? {
-  Sampler(try @seed(audit_id), try Boxes.of(@box_list(audit_id).boxes))
+pub fn State.sampler(self, audit_id: Str, sample: Int) -> Sampler? {
+  Sampler(try @seed(audit_id), try Boxes.of(@box_list(audit_id).boxes_of(sample)))
 }
 
 fn State.lists_each_draw_once(self, audit_id: Str) -> Bool {
-  sampler = @sampler(audit_id) else return false
-  size = @sample_size(audit_id)
-  for draw in 1..=size {
-    Location { box, position } = sampler.draw(draw)
-    if @pulls.read((audit_id, box, position), pull => pull.draws.has(draw)) != true { return false }
+  sizes = @sizes(audit_id)
+  for sample, size in sizes.by_sample {
+    if size == 0 { continue }
+    sampler = @sampler(audit_id, sample) else return false
+    for number in 1..=size {
+      Location { box, position } = sampler.draw(number)
+      draw = Draw { sample, number }
+      if @pulls.read((audit_id, box, position), pull => pull.draws.has(draw)) != true {
+        return false
+      }
+    }
   }
 
-  @pulls.all().under(audit_id).values().sum(pull => pull.draws.size) == size
+  @pulls.all().under(audit_id).values().sum(pull => pull.draws.size) == sizes.total()
 }
 
 // Whether the outcome of the round that a contest ended in shows what its verdict says.
@@ -217,9 +260,11 @@ fn State.bears_out(self, audit_id: Str, contest: Int, ending: Ending) -> Bool {
   found = @outcomes.read(key, outcome => outcome.contests.get(contest)?.weighing) else return false
   Weighing { risk_test, findings, .. } = found else return false
   match ending.verdict {
-    :confirmed => @rounds.get(key) is some(round)
+    :confirmed => @samples(audit_id).get(contest) is some(sample)
       and @seats_in(audit_id, contest) == findings.size
-      and findings.all(finding => risk_test.passes(finding, round.sample_size))
+      and findings.all(
+        finding => risk_test.passes(finding, @sizes_in(audit_id, ending.round).of(sample))
+      )
     :too_close => findings.any(finding => not risk_test.passes(finding, risk_test.largest_sample))
     :ordered => false
   }
@@ -240,7 +285,7 @@ fn State.has_carried_out(self, audit_id: Str, round: Int) -> Bool {
   match outcome.decision {
     :confirm => @is_in(audit_id, :confirmed)
     :full_count => @is_in(audit_id, :full_count)
-    :enlarge(size) => @is_open(audit_id, round + 1) and @sample_size(audit_id) == size
+    :enlarge(sizes) => @is_open(audit_id, round + 1) and @sizes(audit_id) == sizes
   }
 }
 
@@ -404,8 +449,8 @@ pub State is saved_state.Stored {
       before.rounds,
       ((id, number), old_round, new_round) => {
         now = new_round else return false
-        if old_round is some(was) { return now.sample_size == was.sample_size }
-        number == before.rounds.count_under(id) + 1 and now.sample_size > before.sample_size(id)
+        if old_round is some(was) { return now.sizes == was.sizes }
+        number == before.rounds.count_under(id) + 1 and now.sizes.exceeds(before.sizes(id))
       },
     )
 
@@ -413,14 +458,16 @@ pub State is saved_state.Stored {
       tx.keeps_rule("a round comes next in order, and keeps its larger sample", rounds_are_in_order)
     proved require kept_rounds_are_in_order
 
-    // A closed round's list is its ballots' draws up to its sample size, so this keeps it as it
+    // A closed round's list is its ballots' draws up to its sizes, so this keeps it as it
     // was.
     draws_are_only_added = pulls.all_changes(before.pulls, ((id, _, _), was, new_pull) => {
       now = new_pull else return false
       earlier = was?.draws else []
-      (drawn, to_draw) = (before.sample_size(id), after.sample_size(id))
+      (drawn, to_draw) = (before.sizes(id), after.sizes(id))
       now.draws.first_items(earlier.size) == earlier
-        and now.draws[earlier.size..].all(draw => drawn < draw <= to_draw)
+        and now.draws[earlier.size..].all(
+          draw => to_draw.includes(draw) and not drawn.includes(draw)
+        )
         and (was is not none
           or (not now.draws.is_empty() and now.round == before.rounds.count_under(id) + 1))
     })

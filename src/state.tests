@@ -213,10 +213,10 @@ test "only an unread ballot can be handed to another board" {
 
 test "a round keeps its size, and the next is the next in number and larger" {
   in_order = "a round comes next in order, and keeps its larger sample"
-  size = drawn().sample_size("a")
+  size = drawn().sizes("a").total()
   expect broken_rule(drawn(), "ann", state => state.rounds.remove(("a", 1))) == in_order
   for (number, sample_size) in [(1, size - 1), (1, size + 1), (2, size), (3, size + 1)] {
-    round = Round { sample_size, opened_at: Moment.epoch() }
+    round = Round { sizes: Sizes { by_sample: [sample_size] }, opened_at: Moment.epoch() }
     expect broken_rule(drawn(), "ann", state => state.rounds.put(("a", number), round)) == in_order
   }
 }
@@ -224,13 +224,15 @@ test "a round keeps its size, and the next is the next in number and larger" {
 // Where no draw of these tests lands.
 const undrawn: (Text, Text, Int) = ("a", "east", 20)
 
+fn draw_of(number: Int) -> Draw { Draw { sample: 0, number } }
+
 const only_added = "a ballot keeps its draws, and only a new round adds a ballot or a draw"
 
 test "no ballot or draw comes or goes between the openings of rounds" {
   (before, round) = (enlarged(), each(1, 2))
-  next = before.sample_size("a") + 1
+  next = before.sizes("a").total() + 1
   expect not before.pulls.has(undrawn)
-  for draws in [List<Int>(), [1], [next]] {
+  for draws in [List<Draw>(), [draw_of(1)], [draw_of(next)], [Draw { sample: 1, number: 1 }]] {
     expect broken_rule(before, "ann", state => {
       state.pulls.put(undrawn, Pull { round, draws, board: "bo" })
     }) == only_added
@@ -241,16 +243,16 @@ test "no ballot or draw comes or goes between the openings of rounds" {
   }) == only_added
 
   expect broken_rule(before, "ann", state => {
-    edit_pull(edit state, round, pull => pull.draws.push(each(1, next)))
+    edit_pull(edit state, round, pull => pull.draws.push(draw_of(each(1, next))))
   }) == only_added
 }
 
 test "a new round can't take over a closed round's draw, or add a ballot to that round" {
   expect allows(read_as(:missing), "ann", state => close(edit state))
-  for (round, draw) in [(2, 1), (1, enlarged().sample_size("a"))] {
+  for (round, draw) in [(2, 1), (1, enlarged().sizes("a").total())] {
     expect broken_rule(read_as(:missing), "ann", state => {
       close(edit state)
-      state.pulls.put(undrawn, Pull { round, draws: [draw], board: "bo" })
+      state.pulls.put(undrawn, Pull { round, draws: [draw_of(draw)], board: "bo" })
     }) == only_added
   }
 }
@@ -352,7 +354,7 @@ test "a round closes only with a decision, which is carried out" {
 
   expect broken_rule(read_as(:missing), "ann", state => {
     close(edit state)
-    _ = state.rounds.update(("a", 2), round => { round.sample_size -= 1 })
+    _ = state.rounds.update(("a", 2), round => { round.sizes.by_sample[0] -= 1 })
   }) == carried_out
 
   // The outcome leaves the contest open.
@@ -364,7 +366,7 @@ test "a round closes only with a decision, which is carried out" {
   // Round 1 has the size that was decided, too.
   expect broken_rule(audit_in(:revealing), "oz", state => {
     reveal_and_begin(edit state)
-    _ = state.rounds.update(("a", 1), round => { round.sample_size -= 1 })
+    _ = state.rounds.update(("a", 1), round => { round.sizes.by_sample[0] -= 1 })
   }) == carried_out
 }
 

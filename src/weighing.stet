@@ -1,52 +1,76 @@
-// What a sample shows about each reported winner.
+// What the samples show about each reported winner.
 import ./ballots { Marks, Race, Reading }
+import ./box_lists { BoxList }
 import ./contests { Contest, Standings, Votes }
-import ./outcomes { ContestOutcome, Outcome, Verdict, Weighing }
-import ./risk { BallotCount, Decision, Draws, Errors, Finding, Gain, Test }
+import ./outcomes { ContestOutcome, Outcome, RoundDecision, Verdict, Weighing }
+import ./risk { BallotCount, Draws, Errors, Finding, Gain, Test }
+import ./samples { Draw, Sizes }
 import ./state { Terms }
 
-// A ballot of the sample. It counts once for each time that it was drawn.
-pub data Comparison { draws: Draws, record: Marks, reading: Reading }
+// A ballot that was pulled. It counts in a sample once for each time that the sample drew it.
+pub data Comparison { draws: List<Draw>, record: Marks, reading: Reading }
 
-// Puts each open contest to the test. `ended` has each contest's verdict, or none if it's open.
-pub fn weigh(
+fn Comparison.times_in(self, sample: Int) -> Int { @draws.count(draw => draw.sample == sample) }
+
+// All that an outcome depends on. `ended` has each contest's verdict, or none if it's open.
+pub data Facts {
   terms: Terms,
-  ballot_count: BallotCount,
-  ended: [Verdict?],
-  sample: [Comparison],
-) -> Outcome {
-  require ended.size == terms.contests.size
-  claim follows_from(result, terms, ballot_count, ended, sample)
+  listed: BoxList,
+  ended: List<Verdict?>,
+  sizes: Sizes,
+  pulled: List<Comparison>,
+}
 
-  contests = List.filled_by(ended.size, at => ContestOutcome {
-    weighing: if ended[at] is none { weigh_contest(terms, at, ballot_count, sample) } else { none },
+// Puts each open contest to the test.
+pub fn weigh(facts: Facts) -> Outcome {
+  require facts.ended.size == facts.terms.contests.size
+  claim follows_from(result, facts)
+
+  sample_of = samples.by_contest(facts.listed, facts.ended.size)
+  contests = List.filled_by(facts.ended.size, at => ContestOutcome {
+    weighing: if facts.ended[at] is none { weigh_contest(facts, at, sample_of[at]) } else { none },
   })
 
-  Outcome { contests, decision: decide(contests, ended) }
+  Outcome { contests, decision: decide(contests, facts.ended, sample_of, facts.sizes) }
 }
 
-// Rounds go on while any contest is open, with the largest sample that one of those asks for.
-fn decide(contests: [ContestOutcome], ended: [Verdict?]) -> Decision {
-  if contests.filter_map(found => found.draws_wanted()).max() is some(size) {
-    return :enlarge(size)
+// Rounds go on while any contest is open. Each sample grows to the most that one of its own wants.
+fn decide(
+  contests: [ContestOutcome],
+  ended: [Verdict?],
+  sample_of: [Int],
+  sizes: Sizes,
+) -> RoundDecision {
+  verdicts = List.filled_by(ended.size, at => ended[at] else contests[at].verdict())
+  if verdicts.all(verdict => verdict == :confirmed) { return :confirm }
+  if verdicts.all(verdict => verdict is not none) { return :full_count }
+
+  var by_sample = List.filled_by(contests.size, sample => sizes.of(sample))
+  for at, found in contests {
+    sample = sample_of[at]
+    if found.draws_wanted() is some(size) { by_sample[sample] = max(by_sample[sample], size) }
   }
 
-  verdicts = List.filled_by(ended.size, at => ended[at] else contests[at].verdict())
-  if verdicts.all(verdict => verdict == :confirmed) { :confirm } else { :full_count }
+  :enlarge(Sizes { by_sample })
 }
 
-fn weigh_contest(
-  terms: Terms,
-  at: Int,
-  ballot_count: BallotCount,
-  sample: [Comparison],
-) -> Weighing {
-  claim result.findings.size == terms.contests[at].seats
-  claim every finding in result.findings { finding.errors.two_over >= missing_draws(sample) }
-  claim if sample.is_empty() { result.decision is not :confirm }
-  claim is_weighing_of(result, terms, at, ballot_count, sample)
+fn weigh_contest(facts: Facts, at: Int, sample: Int) -> Weighing {
+  claim result.findings.size == facts.terms.contests[at].seats
+  claim every finding in result.findings {
+    finding.errors.two_over >= missing_draws(sample, facts.pulled)
+  }
 
-  contest = terms.contests[at]
+  claim if facts.pulled.is_empty() { result.decision is not :confirm }
+  claim is_weighing_of(result, facts, at, sample)
+
+  drawn = facts.pulled.filter(ballot => ballot.times_in(sample) > 0)
+  draws = facts.sizes.of(sample)
+  if drawn.sum(ballot => ballot.times_in(sample)) != draws {
+    panic("the pull list has each draw once")
+  }
+
+  contest = facts.terms.contests[at]
+  ballot_count: BallotCount = facts.listed.ballot_count(at)
   standings = contest.standings()
   findings = standings.winners.map(winner => {
     race = Race { winner: winner.candidate, losers: copy standings.losers, seats: contest.seats }
@@ -55,28 +79,27 @@ fn weigh_contest(
       winner: contest.candidates[winner.candidate].name,
       margin: winner.margin,
       gain: risk.gain_for(winner.margin, ballot_count),
-      errors: count_errors(race, at, sample),
+      errors: count_errors(race, at, sample, drawn),
     }
   })
 
-  risk_test = Test(terms.risk_limit, terms.draw_limit, ballot_count)
-  decision = risk_test.decide(findings, sample.sum(ballot => ballot.draws))
-  Weighing { risk_test, findings, decision }
+  risk_test = Test(facts.terms.risk_limit, facts.terms.draw_limit, ballot_count)
+  Weighing { risk_test, findings, decision: risk_test.decide(findings, draws) }
 }
 
-fn count_errors(race: Race, contest: Int, sample: [Comparison]) -> Errors {
-  claim are_errors_in(result, race, contest, sample)
-  claim result.two_over >= missing_draws(sample)
-  claim if sample.is_empty() { result == Errors {} }
+fn count_errors(race: Race, contest: Int, sample: Int, pulled: [Comparison]) -> Errors {
+  claim are_errors_in(result, race, contest, sample, pulled)
+  claim result.two_over >= missing_draws(sample, pulled)
+  claim if pulled.is_empty() { result == Errors {} }
 
   var errors = Errors {}
-  for at, ballot in sample {
-    invariant errors.two_over >= missing_draws(sample[..at])
-    invariant are_errors_in(errors, race, contest, sample[..at])
+  for at, ballot in pulled {
+    invariant errors.two_over >= missing_draws(sample, pulled[..at])
+    invariant are_errors_in(errors, race, contest, sample, pulled[..at])
 
     errors.add(
       race.overstatement(ballot.record[contest], ballot.reading.choices(contest)),
-      ballot.draws,
+      ballot.times_in(sample),
     )
   }
 
@@ -86,38 +109,30 @@ fn count_errors(race: Race, contest: Int, sample: [Comparison]) -> Errors {
 // ## What the claims mean
 
 // Just the open contests are weighed, and the audit's decision follows from theirs.
-pub spec fn follows_from(
-  outcome: Outcome,
-  terms: Terms,
-  ballot_count: BallotCount,
-  ended: [Verdict?],
-  sample: [Comparison],
-) -> Bool {
-  outcome.contests.size == terms.contests.size
-    and ended.size == terms.contests.size
-    and outcome.decision == decide(outcome.contests, ended)
+pub spec fn follows_from(outcome: Outcome, facts: Facts) -> Bool {
+  sample_of = samples.by_contest(facts.listed, facts.ended.size)
+  outcome.contests.size == facts.terms.contests.size
+    and facts.ended.size == facts.terms.contests.size
+    and outcome.decision == decide(outcome.contests, facts.ended, sample_of, facts.sizes)
     and every at, found in outcome.contests {
       match found.weighing {
         some(weighed) =>
-          ended[at] is none and is_weighing_of(weighed, terms, at, ballot_count, sample)
-        none => ended[at] is not none
+          facts.ended[at] is none and is_weighing_of(weighed, facts, at, sample_of[at])
+        none => facts.ended[at] is not none
       }
     }
 }
 
-// It has the stated test, a finding for each of the contest's winners, and the test's decision.
-spec fn is_weighing_of(
-  weighed: Weighing,
-  terms: Terms,
-  at: Int,
-  ballot_count: BallotCount,
-  sample: [Comparison],
-) -> Bool {
+// It has the stated test for the contest's own ballots, a finding for each of its winners, and the
+// test's decision on them.
+spec fn is_weighing_of(weighed: Weighing, facts: Facts, at: Int, sample: Int) -> Bool {
   Weighing { risk_test, findings, decision } = weighed
-  draws = sample.sum(ballot => ballot.draws)
-  risk_test == stated_test(terms, ballot_count)
-    and terms.contests.get(at) is some(contest)
-    and are_findings_of(findings, contest, at, ballot_count, sample)
+  draws = facts.sizes.of(sample)
+  draws == facts.pulled.sum(ballot => ballot.times_in(sample))
+    and BallotCount.of(facts.listed.ballot_count(at)) is some(ballot_count)
+    and risk_test == stated_test(facts.terms, ballot_count)
+    and facts.terms.contests.get(at) is some(contest)
+    and are_findings_of(findings, contest, at, ballot_count, sample, facts.pulled)
     and draws <= risk_test.largest_sample
     and decision == risk_test.decide(findings, draws)
 }
@@ -127,7 +142,8 @@ spec fn are_findings_of(
   contest: Contest,
   at: Int,
   ballot_count: BallotCount,
-  sample: [Comparison],
+  sample: Int,
+  pulled: [Comparison],
 ) -> Bool {
   Standings { winners, losers } = contest.standings()
   findings.size == winners.size and not losers.is_empty() and every place, winner in winners {
@@ -137,20 +153,37 @@ spec fn are_findings_of(
       and finding.winner == contest.candidates.get(winner.candidate)?.name
       and finding.margin == winner.margin
       and finding.gain == stated_gain(winner.margin, ballot_count)
-      and are_errors_in(finding.errors, race, at, sample)
+      and are_errors_in(finding.errors, race, at, sample, pulled)
   }
 }
 
-// Each draw is counted under the error that its ballot shows, so none is dropped or made up.
-spec fn are_errors_in(errors: Errors, race: Race, contest: Int, sample: [Comparison]) -> Bool {
-  errors.two_over == draws_off_by(2, race, contest, sample)
-    and errors.one_over == draws_off_by(1, race, contest, sample)
-    and errors.one_under == draws_off_by(-1, race, contest, sample)
-    and errors.two_under == draws_off_by(-2, race, contest, sample)
+// Each of the sample's draws is counted under the error that its ballot shows, so none is dropped
+// or made up.
+spec fn are_errors_in(
+  errors: Errors,
+  race: Race,
+  contest: Int,
+  sample: Int,
+  pulled: [Comparison],
+) -> Bool {
+  errors.two_over == draws_off_by(2, race, contest, sample, pulled)
+    and errors.one_over == draws_off_by(1, race, contest, sample, pulled)
+    and errors.one_under == draws_off_by(-1, race, contest, sample, pulled)
+    and errors.two_under == draws_off_by(-2, race, contest, sample, pulled)
 }
 
-spec fn draws_off_by(votes: Int, race: Race, contest: Int, sample: [Comparison]) -> Int {
-  sample.sum(ballot => if ballot.error(race, contest) == votes { ballot.draws } else { 0 })
+spec fn draws_off_by(
+  votes: Int,
+  race: Race,
+  contest: Int,
+  sample: Int,
+  pulled: [Comparison],
+) -> Int {
+  pulled.sum(ballot => if ballot.error(race, contest) == votes {
+    ballot.times_in(sample)
+  } else {
+    0
+  })
 }
 
 spec fn Comparison.error(self, race: Race, contest: Int) -> Int {
@@ -158,8 +191,8 @@ spec fn Comparison.error(self, race: Race, contest: Int) -> Int {
   race.error_on(@record.get(contest) else 0, paper)
 }
 
-spec fn missing_draws(sample: [Comparison]) -> Int {
-  sample.sum(ballot => if ballot.reading is :missing { ballot.draws } else { 0 })
+spec fn missing_draws(sample: Int, pulled: [Comparison]) -> Int {
+  pulled.sum(ballot => if ballot.reading is :missing { ballot.times_in(sample) } else { 0 })
 }
 
 // A proof can't see that the logarithms in these two never panic. It reads such a call as none.

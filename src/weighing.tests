@@ -1,4 +1,5 @@
 import ./contests { Candidate, Contest }
+import ./sampling { BallotBox }
 
 fn contest_of(name: Str, seats: Int, votes: [Int]) -> Contest {
   candidates = List.filled_by(votes.size, at => Candidate { name: "{name} {at}", votes: votes[at] })
@@ -10,13 +11,27 @@ fn two_contests() -> Terms {
   Terms { name: "Spring", risk_limit: 5, draw_limit: 100, contests: copy on_ballot[..] }
 }
 
+// A ballot, and how many times it was drawn.
+data Drawn { draws: Draws, record: Marks, reading: Reading }
+
 // A ballot for every winner, read as `reading`.
-fn winners_ballot(draws: Draws, reading: Reading = :found([0b10, 0b101])) -> Comparison {
-  Comparison { draws, record: [0b10, 0b101], reading }
+fn winners_ballot(draws: Draws, reading: Reading = :found([0b10, 0b101])) -> Drawn {
+  Drawn { draws, record: [0b10, 0b101], reading }
 }
 
-fn weigh_both(sample: [Comparison]) -> Outcome {
-  weigh(two_contests(), 1_000, [none, none], sample)
+// Both contests are on all of 1,000 ballots.
+fn weigh_both(sample: [Drawn]) -> Outcome {
+  weigh(Facts {
+    terms: two_contests(),
+    listed: BoxList { boxes: [BallotBox { name: "east", ballots: 1_000 }] },
+    ended: [none, none],
+    sizes: Sizes { by_sample: [sample.sum(ballot => ballot.draws)] },
+    pulled: sample.map(ballot => Comparison {
+      draws: List.filled_by(ballot.draws, at => Draw { sample: 0, number: at + 1 }),
+      record: ballot.record,
+      reading: ballot.reading,
+    }),
+  })
 }
 
 fn Outcome.findings(self) -> List<Finding> {
@@ -30,7 +45,7 @@ test "one winner in doubt keeps their own contest going" {
   expect outcome.findings()
       .map(finding => "{finding.winner}: {finding.margin}, {finding.errors.one_over}")
     == ["Mayor 1: 400, 0", "Council 0: 700, 0", "Council 2: 400, 1"]
-  expect outcome.decision == :enlarge(18)
+  expect outcome.decision == :enlarge(Sizes { by_sample: [18, 0] })
   expect outcome.contests.map(found => found.verdict()) == [some(Verdict.confirmed), none]
 }
 
@@ -43,11 +58,11 @@ test "each kind of error is counted once for each draw of its ballot" {
   (for_winner, for_loser): (Marks, Marks) = ([0b10, 0b101], [0b01, 0b101])
   blank: Marks = [0, 0b101]
   sample = [
-    Comparison { draws: 1, record: for_winner, reading: :found(for_loser) },
-    Comparison { draws: 2, record: for_winner, reading: :found(blank) },
-    Comparison { draws: 3, record: blank, reading: :found(for_winner) },
-    Comparison { draws: 4, record: for_loser, reading: :found(for_winner) },
-    Comparison { draws: 5, record: for_loser, reading: :found(for_loser) },
+    Drawn { draws: 1, record: for_winner, reading: :found(for_loser) },
+    Drawn { draws: 2, record: for_winner, reading: :found(blank) },
+    Drawn { draws: 3, record: blank, reading: :found(for_winner) },
+    Drawn { draws: 4, record: for_loser, reading: :found(for_winner) },
+    Drawn { draws: 5, record: for_loser, reading: :found(for_loser) },
   ]
 
   expect weigh_both(sample).findings().map(finding => finding.errors)

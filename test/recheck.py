@@ -11,35 +11,49 @@ GAMMA = Fraction("1.03905")
 RISK_LIMIT = Fraction(5, 100)
 ERROR_NAMES = {2: "two_over", 1: "one_over", -1: "one_under", -2: "two_under"}
 BOXES = {"west": 150, "East": 90, "north-10": 1, "north-2": 159}
-CONTESTS = {"Mayor": (1, ["Ada", "Ben", "Cy"]), "Council": (2, ["Di", "Ed", "Flo", "Gus"])}
+CONTESTS = {
+    "Mayor": (1, ["Ada", "Ben", "Cy"]),
+    "Council": (2, ["Di", "Ed", "Flo", "Gus"]),
+    "Levy": (1, ["Yes", "No"]),
+}
 
-
-def random_marks(rng):
-    """Ada, Ed and Flo are popular. Some ballots are blank, and some are overvotes."""
-    chance = {"Ada": 0.7, "Ed": 0.8, "Flo": 0.6}
-    return {
-        contest: [name for name in names if rng.random() < chance.get(name, 0.15)]
-        for contest, (_, names) in CONTESTS.items()
-    }
+# The boxes of each local contest.
+LAYOUTS = [
+    {},
+    {"Mayor": ["East"]},
+    {"Levy": ["west", "East"], "Mayor": ["East", "west"]},
+    {"Mayor": ["north-2", "north-10"], "Council": ["west", "north-2"], "Levy": list(BOXES)},
+    {"Council": ["west"], "Levy": ["north-10"]},
+]
 
 
 def vote(marks, contest, name):
     return int(name in marks[contest] and len(marks[contest]) <= CONTESTS[contest][0])
 
 
+class Sample:
+    def __init__(self, boxes):
+        self.ballots = [(box, at + 1) for box in sorted(boxes) for at in range(BOXES[box])]
+        self.drawn = []
+
+    def grow_to(self, size, seed):
+        for number in range(len(self.drawn) + 1, size + 1):
+            self.drawn.append(self.ballots[int(sha256(f"{seed},{number}"), 16) % len(self.ballots)])
+
+
 class Audit:
-    def __init__(self, team, number, misread, lost, max_draws=250):
+    def __init__(self, team, number, layout, misread, lost, max_draws=250):
         """`misread` and `lost` are the shares of ballots that were scanned wrongly, or are gone."""
         rng = random.Random(number)
         self.team, self.max_draws, self.round, self.decision = team, max_draws, 0, None
-        self.ballots = [(box, at + 1) for box in sorted(BOXES) for at in range(BOXES[box])]
-        self.records = {ballot: random_marks(rng) for ballot in self.ballots}
+        self.boxes = {contest: frozenset(layout.get(contest, BOXES)) for contest in CONTESTS}
+        self.samples = {boxes: Sample(boxes) for boxes in self.boxes.values()}
+        self.records = {ballot: self.random_marks(rng, ballot) for ballot in Sample(BOXES).ballots}
         self.paper = {
-            ballot: random_marks(rng) if rng.random() < misread else record
+            ballot: self.random_marks(rng, ballot) if rng.random() < misread else record
             for ballot, record in self.records.items()
             if rng.random() >= lost
         }
-        self.sample = []
         self.ended = {}  # each contest's status, reason and sample size
 
         contests = [
@@ -51,8 +65,11 @@ class Audit:
             for contest, (seats, names) in CONTESTS.items()
         ]
         self.path = team.start_audit({"name": "Town", "max_draws": max_draws, "contests": contests})
-        boxes = [{"name": box, "ballots": size} for box, size in BOXES.items()]
-        team.official.call("PUT", f"{self.path}/boxes", {"boxes": boxes})
+        listed = {
+            "boxes": [{"name": box, "ballots": size} for box, size in BOXES.items()],
+            "local_contests": [{"name": name, "boxes": boxes} for name, boxes in layout.items()],
+        }
+        team.official.call("PUT", f"{self.path}/boxes", listed)
         for box, size in BOXES.items():
             records = [self.records[box, at + 1] for at in range(size)]
             team.official.call("PUT", f"{self.path}/boxes/{box}/records", {"ballots": records})
@@ -62,6 +79,21 @@ class Audit:
         self.seed = sha256("\n".join(sorted(pieces)))
         assert team.observers[0].call("GET", f"{self.path}/seed")["seed"] == self.seed
         self.decide()
+
+    def random_marks(self, rng, ballot):
+        """Ada, Ed, Flo and Yes are popular. Some ballots are blank, and some are overvotes."""
+        chance = {"Ada": 0.7, "Ed": 0.8, "Flo": 0.6, "Yes": 0.9}
+        marks = {contest: [] for contest in CONTESTS}
+        for contest, (_, names) in CONTESTS.items():
+            if ballot[0] in self.boxes[contest]:
+                marks[contest] = [name for name in names if rng.random() < chance.get(name, 0.15)]
+        return marks
+
+    def sample(self, contest):
+        return self.samples[self.boxes[contest]]
+
+    def pulled(self):
+        return {ballot for sample in self.samples.values() for ballot in sample.drawn}
 
     def total(self, contest, name):
         return sum(vote(marks, contest, name) for marks in self.records.values())
@@ -80,14 +112,14 @@ class Audit:
         """Each winner's name, margin, and how many draws had each overstatement."""
         seats, names = CONTESTS[contest]
         ranked = sorted(names, key=lambda name: -self.total(contest, name))
-        losers = ranked[seats:]
+        losers, drawn = ranked[seats:], self.sample(contest).drawn
         for winner in ranked[:seats]:
             margin = self.total(contest, winner) - self.total(contest, losers[0])
-            errors = [self.overstatement(each, contest, winner, losers) for each in self.sample]
+            errors = [self.overstatement(each, contest, winner, losers) for each in drawn]
             yield winner, margin, Counter(errors)
 
-    def risk(self, margin, errors, draws):
-        risk = (1 - margin / (2 * GAMMA * len(self.ballots))) ** draws
+    def risk(self, contest, margin, errors, draws):
+        risk = (1 - margin / (2 * GAMMA * len(self.sample(contest).ballots))) ** draws
         for overstatement, count in errors.items():
             risk /= (1 - overstatement / (2 * GAMMA)) ** count
         return risk
@@ -97,32 +129,31 @@ class Audit:
 
     def decide_contest(self, contest):
         """Ends the contest, or returns the size that it needs its sample to have."""
-        drawn, winners = len(self.sample), list(self.winners(contest))
+        sample, winners = self.sample(contest), list(self.winners(contest))
+        drawn, largest = len(sample.drawn), min(self.max_draws, len(sample.ballots))
         needed = drawn
-        while needed <= self.max_draws and any(
-            self.risk(margin, errors, needed) > RISK_LIMIT for _, margin, errors in winners
+        while needed <= largest and any(
+            self.risk(contest, margin, errors, needed) > RISK_LIMIT for _, margin, errors in winners
         ):
             needed += 1
 
         if needed == drawn:
             self.ended[contest] = "confirmed", None, drawn
-        elif needed > self.max_draws:
+        elif needed > largest:
             self.ended[contest] = "full_count", "too_close", drawn
         else:
-            return min(max(needed, drawn + drawn // 4), self.max_draws)
+            return min(max(needed, drawn + drawn // 4), largest)
 
     def decide(self):
-        pulled = set(self.sample)
+        pulled = self.pulled()
         wanted = {contest: self.decide_contest(contest) for contest in self.open_contests()}
         for contest in self.open_contests():
-            for number in range(len(self.sample) + 1, wanted[contest] + 1):
-                index = int(sha256(f"{self.seed},{number}"), 16) % len(self.ballots)
-                self.sample.append(self.ballots[index])
+            self.sample(contest).grow_to(wanted[contest], self.seed)
 
         if self.open_contests():
             self.decision, phase = "enlarge", "reading"
             self.round += 1
-            self.new_ballots = sorted(set(self.sample) - pulled)
+            self.new_ballots = sorted(self.pulled() - pulled)
         elif all(status == "confirmed" for status, _, _ in self.ended.values()):
             self.decision, phase = "confirm", "confirmed"
         else:
@@ -131,7 +162,8 @@ class Audit:
         shown = self.team.official.call("GET", self.path)
         assert shown["phase"] == phase
         for view, contest in zip(shown["contests"], CONTESTS, strict=True):
-            expected = self.ended.get(contest, ("open", None, len(self.sample)))
+            assert view["ballots"] == len(self.sample(contest).ballots)
+            expected = self.ended.get(contest, ("open", None, len(self.sample(contest).drawn)))
             assert (view["status"], view.get("reason"), view["sample_size"]) == expected
 
     def read_round(self):
@@ -139,7 +171,13 @@ class Audit:
         for board in self.team.boards:
             for pull in board.all_pages(f"{self.path}/rounds/{self.round}/pulls", "pulls"):
                 ballot = box, position = pull["box"], pull["position"]
-                assert pull["draws"] == [n + 1 for n, each in enumerate(self.sample) if each == ballot]
+                draws = {
+                    contest: [n + 1 for n, each in enumerate(drawn) if each == ballot]
+                    for contest in self.open_contests()
+                    if ballot in (drawn := self.sample(contest).drawn)
+                }
+                assert pull["draws_by_contest"] == draws
+                assert pull["draws"] == sorted(set().union(*draws.values()))
                 pulled.append(ballot)
                 reading = {"status": "missing"}
                 if ballot in self.paper:
@@ -149,10 +187,10 @@ class Audit:
 
     def close_round(self):
         closed = self.team.official.call("POST", f"{self.path}/rounds/{self.round}/close")
-        assert closed["sample_size"] == len(self.sample)
-        winners = [winner for contest in self.open_contests() for winner in self.winners(contest)]
-        for shown, (name, margin, errors) in zip(closed["winners"], winners, strict=True):
-            risk = self.risk(margin, errors, len(self.sample))
+        assert closed["sample_size"] == sum(len(sample.drawn) for sample in self.samples.values())
+        winners = [(each, *winner) for each in self.open_contests() for winner in self.winners(each)]
+        for shown, (contest, name, margin, errors) in zip(closed["winners"], winners, strict=True):
+            risk = self.risk(contest, margin, errors, len(self.sample(contest).drawn))
             assert (shown["name"], shown["margin"]) == (name, margin)
             assert shown["errors"] == {field: errors[size] for size, field in ERROR_NAMES.items()}
             assert shown["passes"] == (risk <= RISK_LIMIT)
@@ -163,8 +201,9 @@ class Audit:
 
 with running():
     team = Team()
-    flaws = [(0, 0), (0.1, 0), (0, 0.03), (0.15, 0.02), (0.3, 0), (0, 0.5), (0, 1), (0, 1, 60)] * 3
-    audits = [Audit(team, number, *flaw) for number, flaw in enumerate(flaws)]
+    flaws = [(0, 0), (0.1, 0), (0, 0.03), (0.15, 0.02), (0.3, 0), (0, 0.5), (0, 1), (0, 1, 60)]
+    kinds = [(layout, *flaw) for layout in LAYOUTS for flaw in flaws] * 2
+    audits = [Audit(team, number, *kind) for number, kind in enumerate(kinds)]
 
 while unfinished := [audit for audit in audits if audit.decision == "enlarge"]:
     with running():
