@@ -65,7 +65,7 @@ After a few wrong passwords, `POST /password` allows one try every 30 s for that
 | `GET /rounds/N/pulls` | all | Lists the ballots to pull. A board gets only its own. |
 | `PUT /readings/BOX/POSITION` | board | Takes `{"status":"found","marks":…}` or `{"status":"missing"}`. |
 | `POST /rounds/N/close` | official | Compares and decides, and opens the next round if one is needed. |
-| `GET /rounds/N` | all | Shows progress and, once it's closed, each winner's errors and risk. |
+| `GET /rounds/N` | all | Shows progress and, once it's closed, each winner's errors and risk, and any strays. |
 | `GET /rounds/N/comparisons` | all | Shows a closed round's records beside its readings. |
 | `POST /full-count` | official | Ends a locked audit by ordering a full count of its open contests. |
 
@@ -84,7 +84,7 @@ A contest is in every box, unless `PUT /boxes` names the boxes that hold its bal
 
 `GET /boxes` shows `local_contests` as it was sent, or `[]`. An unknown or repeated contest or box, or an empty `boxes`, gets 400 `bad_local_contests`. It's part of the box list, so a new list replaces it, and drops the records of any box that loses a contest.
 
-A mark in a contest that isn't in the ballot's box is a **stray**. In a record it gets 400 `bad_marks`.
+A mark in a contest that isn't in the ballot's box is a **stray**. In a record it gets 400 `bad_marks`. In a reading it's accepted, since boards enter what they see, but it shows that the box list was wrong. So when that round closes, the contest goes to a full count as `stray_ballot`, whatever the test says, unless it had already ended. A closed round's `strays` maps each contest, open or not, to how many of that round's ballots had one, leaving out zeros.
 
 ## A lost password
 
@@ -98,6 +98,8 @@ There's no reset, even by the admin, who could then act as any board or observer
 
 - **A second audit of one election.** The service doesn't detect one, so an official could start over to get another sample. Make sure that the result that's announced is from the audit that you sealed a piece for, and that it's the only one that was locked.
 - **Who is appointed.** The official alone appoints people, and anyone may make an account, even with a name that looks like someone else's. So an official could fill the roles themselves, or hand the unread ballots to their own account in the middle of a round. Check `GET /people` against the people you know, before the lock and during each round.
+- **Which boxes hold a local contest.** The service trusts `local_contests`. If a box is left out, its votes in that contest are never audited, and only come to light if another sample happens to pull one. Check `GET /boxes` against the county's own list of ballot styles before the lock.
+- **Strays.** Check `strays` after each close. A stray can turn up after its contest was confirmed, and the contest then stays confirmed, though its box list was wrong.
 
 ## The draw and the test
 

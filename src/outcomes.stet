@@ -4,7 +4,7 @@ import ./risk { Decision, Draws, Finding, Test }
 import ./samples { Sizes }
 
 // All but the first are the reasons for a full count.
-pub type Verdict = confirmed | too_close | ordered
+pub type Verdict = confirmed | too_close | stray_ballot | ordered
 
 // `round` is the last in which the contest was open, or 0 if it ended before there was one.
 pub data Ending { verdict: Verdict, round: Int }
@@ -12,12 +12,17 @@ pub data Ending { verdict: Verdict, round: Int }
 // One contest's test, its winners' findings, and what the test makes of them.
 pub data Weighing { risk_test: Test, findings: List<Finding>, decision: Decision }
 
-// `weighing` is none if the contest had already ended.
-pub data ContestOutcome { weighing: Weighing? }
+// `weighing` is none if the contest had already ended. `strays` counts the round's ballots that
+// were marked in the contest, though they weren't in its boxes.
+pub data ContestOutcome { weighing: Weighing?, strays: Size = 0 }
 
 // It's none unless the contest ends here.
 pub fn ContestOutcome.verdict(self) -> Verdict? {
-  match (try @weighing).decision {
+  decision = try @weighing?.decision
+
+  // The box list was wrong, so the test didn't cover all of the contest's ballots.
+  if @strays > 0 { return :stray_ballot }
+  match decision {
     :confirm => :confirmed
     :full_count => :too_close
     :enlarge(_) => none
@@ -26,7 +31,7 @@ pub fn ContestOutcome.verdict(self) -> Verdict? {
 
 // The size that its sample has to grow to. It's none unless the contest stays open.
 pub fn ContestOutcome.draws_wanted(self) -> Draws? {
-  if @weighing?.decision is some(:enlarge(size)) { size } else { none }
+  if @strays == 0 and @weighing?.decision is some(:enlarge(size)) { size } else { none }
 }
 
 // What becomes of the audit as a whole. `enlarge` holds the size of every sample in the next round.

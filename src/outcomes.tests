@@ -1,7 +1,7 @@
 // Each contest comes to its own end.
 import server/scenarios
 import ./county { mayor_in_town, two_overs }
-import ./scenes { with_server }
+import ./scenes { seen, with_server }
 
 with scenarios
 
@@ -66,5 +66,65 @@ test "an order before the seed is known ends every contest" {
     expect audit.team.official.post("{audit.team.path}/full-count", "").status() == 204
     expect audit.statuses()
       == ["full_count (ordered) at 0 of 200", "full_count (ordered) at 0 of 60"]
+  })
+}
+
+const ada_and_eve = `{"Governor":["Ada"],"Mayor":["Eve"]}`
+
+test "a stray sends its contest to a full count at the close, though its winner passes" {
+  with_server(() => {
+    audit = county.drawn()
+    path = "{audit.team.path}/readings/east/25"
+    expect audit.team.boards[0].put(path, seen(ada_and_eve)).status() == 204
+    expect audit.statuses() == ["open at 5 of 200", "open at 11 of 60"]
+    expect not audit.get("/rounds/1").contains("strays")
+
+    closed = audit.finish(1, "east 25", seen(ada_and_eve))
+    expect closed.json_at("strays") == `{"Mayor":1}` and closed.text_at("decision") == "full_count"
+    expect closed.text_at("winners.1.name") == "Eve"
+      and closed.json_at("winners.1.passes") == "true"
+    expect audit.statuses() == ["confirmed at 5 of 200", "full_count (stray_ballot) at 11 of 60"]
+    expect audit.get("/rounds/1/comparisons").json_at("comparisons.0.reading.marks") == ada_and_eve
+  })
+}
+
+test "a stray that's corrected before the close, or a blank contest, is none" {
+  with_server(() => {
+    audit = county.drawn()
+    path = "{audit.team.path}/readings/east/25"
+    expect audit.team.boards[0].put(path, seen(ada_and_eve)).status() == 204
+    closed = audit.finish(1, "east 25", seen(`{"Governor":["Ada"],"Mayor":[]}`))
+    expect closed.json_at("strays") == `{}` and closed.text_at("decision") == "confirm"
+  })
+}
+
+test "a stray in a contest that has ended is shown, and changes nothing" {
+  with_server(() => {
+    audit = county.drawn()
+    expect audit.finish(1, "east 25").json_at("strays") == `{}`
+    expect audit.statuses() == ["open at 10 of 200", "confirmed at 11 of 60"]
+    expect audit.pulled(2) == "east 38, east 64, east 91, east 128, town 54"
+
+    closed = audit.finish(2, "east 38", seen(`{"Governor":["Ada"],"Mayor":["Fay"]}`))
+    expect closed.json_at("strays") == `{"Mayor":1}` and closed.text_at("decision") == "confirm"
+    expect audit.statuses() == ["confirmed at 10 of 200", "confirmed at 11 of 60"]
+  })
+}
+
+test "a stray stops its sample from growing, and counts only in its own round" {
+  with_server(() => {
+    audit = county.drawn()
+    audit.team.read_round(1, pull => {
+      if pull.box == "east" { return seen(`{"Governor":["Ada"],"Mayor":["Eve","Fay"]}`) }
+      if pull.position == 11 { scenes.missing } else { seen(audit.record("town", pull.position)) }
+    })
+
+    first = audit.team.close(1)
+    expect first.json_at("strays") == `{"Mayor":4}` and first.text_at("decision") == "enlarge"
+    expect audit.statuses() == ["open at 10 of 200", "full_count (stray_ballot) at 11 of 60"]
+
+    second = audit.finish(2)
+    expect second.int_at("sample_size") == 21 and second.json_at("strays") == `{}`
+    expect second.text_at("decision") == "full_count"
   })
 }

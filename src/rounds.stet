@@ -4,6 +4,7 @@ import json { Json }
 import server/http { Request, Response, SignedIn }
 import server/verbs { Verbs }
 import ./access { Viewer }
+import ./contests { Contest }
 import ./named_marks { NamedMarks, NamedReading }
 import ./outcomes { Outcome, RoundDecision }
 import ./paging { Page }
@@ -30,7 +31,7 @@ pub data WinnerView {
   passes: Bool,
 }
 
-// The last three are left out until the round has closed.
+// The last four are left out until the round has closed.
 pub data RoundView is Json {
   round: Int,
   sample_size: Int,
@@ -40,6 +41,7 @@ pub data RoundView is Json {
   closed_at: Moment?,
   decision: Text?,
   winners: List<WinnerView>?,
+  strays: Map<Text, Int>?,
 }
 
 table name_of(decision: RoundDecision) -> Str {
@@ -61,6 +63,7 @@ pub fn describe(state: State, viewer: Viewer, round: Int) -> RoundView {
     closed_at,
     decision: outcome.map(found => "{name_of(found.decision)}"),
     winners: outcome.map(found => describe_winners(found, state.samples(viewer.audit_id), sizes)),
+    strays: outcome.map(found => describe_strays(found, viewer.audit(state).terms.contests)),
   }
 }
 
@@ -80,6 +83,15 @@ fn describe_winners(outcome: Outcome, sample_of: [Int], sizes: Sizes) -> List<Wi
   }
 
   winners
+}
+
+fn describe_strays(outcome: Outcome, on_ballot: [Contest]) -> Map<Text, Int> {
+  var strays = Map<Text, Int>()
+  for at, found in outcome.contests {
+    if found.strays > 0 { strays[on_ballot[at].name] = found.strays }
+  }
+
+  strays
 }
 
 fn show(caller: SignedIn<Text>, request: Request, id: Str, round: Int) -> RoundView {

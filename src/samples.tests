@@ -31,6 +31,7 @@ test "each sample is drawn from its own boxes, and has its own limit" {
     closed = audit.finish(1)
     expect (closed.int_at("sample_size"), closed.int_at("ballots")) == (16, 13)
     expect closed.text_at("decision") == "confirm" and risks(closed) == ["Ada 3.758", "Eve 4.843"]
+    expect closed.json_at("strays") == `{}`
   })
 }
 

@@ -6,7 +6,7 @@ import ./ballots { Reading }
 import ./box_lists { BoxList }
 import ./contests { Contests }
 import ./names { Name }
-import ./outcomes { Ending, Outcome, Verdict, Weighing }
+import ./outcomes { ContestOutcome, Ending, Outcome, Verdict, Weighing }
 import ./risk { DrawLimit, Draws, RiskLimit }
 import ./samples { Draw, Sizes }
 import ./sampling { Boxes, Location, Sampler }
@@ -164,6 +164,8 @@ fn State.comparisons(self, audit_id: Str) -> List<Comparison> {
   claim result.size == @pulls.count_under(audit_id)
   claim every at, key in @pulls.keys_in(:under(audit_id)) {
     @pulls.row(key) is some(drawn)
+      and result[at].box == key.1
+      and result[at].round == drawn.round
       and result[at].draws == drawn.draws
       and result[at].reading == drawn.reading
       and result[at].record == scans.disclose(self, audit_id, key.1, key.2)
@@ -172,6 +174,8 @@ fn State.comparisons(self, audit_id: Str) -> List<Comparison> {
   @pulls.keys_in(:under(audit_id)).map(key => {
     pull = @pulls.get(key) else panic("its key was just listed")
     Comparison {
+      box: key.1,
+      round: pull.round,
       draws: pull.draws,
       record: scans.disclose(self, audit_id, key.1, key.2) else panic("every round is closed"),
       reading: pull.reading else panic("every ballot has been read"),
@@ -184,6 +188,7 @@ pub fn State.facts(self, audit_id: Str) -> Facts {
     terms: @audits.get(audit_id)?.terms else panic("there's no such audit"),
     listed: @box_list(audit_id),
     ended: @verdicts(audit_id),
+    round: @rounds.count_under(audit_id),
     sizes: @sizes(audit_id),
     pulled: @comparisons(audit_id),
   }
@@ -256,16 +261,18 @@ fn State.lists_each_draw_once(self, audit_id: Str) -> Bool {
 
 // Whether the outcome of the round that a contest ended in shows what its verdict says.
 fn State.bears_out(self, audit_id: Str, contest: Int, ending: Ending) -> Bool {
-  key = (audit_id, ending.round)
-  found = @outcomes.read(key, outcome => outcome.contests.get(contest)?.weighing) else return false
-  Weighing { risk_test, findings, .. } = found else return false
+  outcome = @outcomes.get((audit_id, ending.round)) else return false
+  ContestOutcome { weighing, strays } = outcome.contests.get(contest) else return false
+  Weighing { risk_test, findings, .. } = weighing else return false
   match ending.verdict {
-    :confirmed => @samples(audit_id).get(contest) is some(sample)
+    :confirmed => strays == 0
+      and @samples(audit_id).get(contest) is some(sample)
       and @seats_in(audit_id, contest) == findings.size
       and findings.all(
         finding => risk_test.passes(finding, @sizes_in(audit_id, ending.round).of(sample))
       )
     :too_close => findings.any(finding => not risk_test.passes(finding, risk_test.largest_sample))
+    :stray_ballot => strays > 0
     :ordered => false
   }
 }

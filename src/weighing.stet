@@ -8,15 +8,16 @@ import ./samples { Draw, Sizes }
 import ./state { Terms }
 
 // A ballot that was pulled. It counts in a sample once for each time that the sample drew it.
-pub data Comparison { draws: List<Draw>, record: Marks, reading: Reading }
+pub data Comparison { box: Text, round: Int, draws: List<Draw>, record: Marks, reading: Reading }
 
 fn Comparison.times_in(self, sample: Int) -> Int { @draws.count(draw => draw.sample == sample) }
 
-// All that an outcome depends on. `ended` has each contest's verdict, or none if it's open.
+// All that a round's outcome depends on. `ended` has each contest's verdict, or none if it's open.
 pub data Facts {
   terms: Terms,
   listed: BoxList,
   ended: List<Verdict?>,
+  round: Int,
   sizes: Sizes,
   pulled: List<Comparison>,
 }
@@ -29,9 +30,25 @@ pub fn weigh(facts: Facts) -> Outcome {
   sample_of = samples.by_contest(facts.listed, facts.ended.size)
   contests = List.filled_by(facts.ended.size, at => ContestOutcome {
     weighing: if facts.ended[at] is none { weigh_contest(facts, at, sample_of[at]) } else { none },
+    strays: count_strays(facts, at),
   })
 
   Outcome { contests, decision: decide(contests, facts.ended, sample_of, facts.sizes) }
+}
+
+// How many of the round's ballots have a mark in a contest that isn't in their box.
+fn count_strays(facts: Facts, contest: Int) -> Size {
+  var other_boxes = Set<Text>()
+  for box, is_held in facts.listed.coverage(contest) {
+    if not is_held { other_boxes.add(facts.listed.boxes[box].name) }
+  }
+
+  facts.pulled.count(ballot => {
+    ballot.round == facts.round
+      and ballot.reading.choices(contest) is some(marked)
+      and marked != 0
+      and other_boxes.has(ballot.box)
+  })
 }
 
 // Rounds go on while any contest is open. Each sample grows to the most that one of its own wants.

@@ -25,8 +25,11 @@ fn weigh_both(sample: [Drawn]) -> Outcome {
     terms: two_contests(),
     listed: BoxList { boxes: [BallotBox { name: "east", ballots: 1_000 }] },
     ended: [none, none],
+    round: 1,
     sizes: Sizes { by_sample: [sample.sum(ballot => ballot.draws)] },
     pulled: sample.map(ballot => Comparison {
+      box: "east",
+      round: 1,
       draws: List.filled_by(ballot.draws, at => Draw { sample: 0, number: at + 1 }),
       record: ballot.record,
       reading: ballot.reading,

@@ -42,8 +42,9 @@ class Sample:
 
 
 class Audit:
-    def __init__(self, team, number, layout, misread, lost, max_draws=250):
-        """`misread` and `lost` are the shares of ballots that were scanned wrongly, or are gone."""
+    def __init__(self, team, number, layout, misread, lost, max_draws=250, misplaced=0):
+        """`misread`, `lost` and `misplaced` are the shares of ballots that were scanned wrongly,
+        are gone, or belong in another box."""
         rng = random.Random(number)
         self.team, self.max_draws, self.round, self.decision = team, max_draws, 0, None
         self.boxes = {contest: frozenset(layout.get(contest, BOXES)) for contest in CONTESTS}
@@ -54,6 +55,10 @@ class Audit:
             for ballot, record in self.records.items()
             if rng.random() >= lost
         }
+        for ballot in self.paper:
+            if rng.random() < misplaced:
+                self.paper[ballot] = self.random_marks(rng, (rng.choice(list(BOXES)), 1))
+        self.new_ballots = []
         self.ended = {}  # each contest's status, reason and sample size
 
         contests = [
@@ -127,6 +132,15 @@ class Audit:
     def open_contests(self):
         return [contest for contest in CONTESTS if contest not in self.ended]
 
+    def strays(self):
+        """How many of this round's ballots have a stray in each contest."""
+        return Counter(
+            contest
+            for ballot in self.new_ballots
+            for contest, marked in self.paper.get(ballot, {}).items()
+            if marked and ballot[0] not in self.boxes[contest]
+        )
+
     def decide_contest(self, contest):
         """Ends the contest, or returns the size that it needs its sample to have."""
         sample, winners = self.sample(contest), list(self.winners(contest))
@@ -137,7 +151,9 @@ class Audit:
         ):
             needed += 1
 
-        if needed == drawn:
+        if contest in self.strays():
+            self.ended[contest] = "full_count", "stray_ballot", drawn
+        elif needed == drawn:
             self.ended[contest] = "confirmed", None, drawn
         elif needed > largest:
             self.ended[contest] = "full_count", "too_close", drawn
@@ -188,6 +204,7 @@ class Audit:
     def close_round(self):
         closed = self.team.official.call("POST", f"{self.path}/rounds/{self.round}/close")
         assert closed["sample_size"] == sum(len(sample.drawn) for sample in self.samples.values())
+        assert closed["strays"] == self.strays()
         winners = [(each, *winner) for each in self.open_contests() for winner in self.winners(each)]
         for shown, (contest, name, margin, errors) in zip(closed["winners"], winners, strict=True):
             risk = self.risk(contest, margin, errors, len(self.sample(contest).drawn))
@@ -202,6 +219,7 @@ class Audit:
 with running():
     team = Team()
     flaws = [(0, 0), (0.1, 0), (0, 0.03), (0.15, 0.02), (0.3, 0), (0, 0.5), (0, 1), (0, 1, 60)]
+    flaws += [(0, 0, 250, 0.05), (0.1, 0.05, 250, 0.1)]
     kinds = [(layout, *flaw) for layout in LAYOUTS for flaw in flaws] * 2
     audits = [Audit(team, number, *kind) for number, kind in enumerate(kinds)]
 
@@ -215,3 +233,5 @@ while unfinished := [audit for audit in audits if audit.decision == "enlarge"]:
 
 endings = Counter((audit.decision, audit.round > 1) for audit in audits)
 assert len(endings) == 4, f"each ending should come both in the first round and later: {endings}"
+reasons = Counter(reason for audit in audits for _, reason, _ in audit.ended.values())
+assert len(reasons) == 3, f"contests should end in each way but by an order: {reasons}"
