@@ -69,7 +69,9 @@ After a few wrong passwords, `POST /password` allows one try every 30 s for that
 | `GET /rounds/N/comparisons` | all | Shows a closed round's records beside its readings. |
 | `POST /full-count` | official | Ends a locked audit by ordering a full count of its open contests. |
 
-Audits, pulls and comparisons come in pages: pass a reply's `next` as `?from=`, and up to 1,000 as `limit`. A refusal is `{error, message}`. An audit may have 50 contests of 50 candidates, 10,000 boxes of up to 10,000 ballots, five million ballots in all, 10,000 draws and 500 people.
+Audits, pulls and comparisons come in pages: pass a reply's `next` as `?from=`, and up to 1,000 as `limit`. A refusal is `{error, message}`. An audit may have 50 contests of 50 candidates, 10,000 boxes of up to 10,000 ballots, five million ballots in all, 10,000 draws in each sample and 500 people. The largest round, of 50 samples and nearly half a million ballots, takes about 10 s to open and 5 s to close, and other writes wait meanwhile.
+
+A box list may take 200 MiB, which holds any list whose names are sent as UTF-8, without `\u` escapes.
 
 One request holds up to 32 MiB of records. Send a larger box in parts, in order, each with `?from=` and the position of its first ballot. A part replaces all of the box's records from there on. Such a box also comes back in parts, by `next` and `?from=`.
 

@@ -13,15 +13,19 @@ import ./names
 import ./sampling { BoxSize, Boxes, max_box_size }
 import ./state { State, database }
 
-const box_list_limits = http.Options { max_body: 16 << 20, cpu: 5s }
+// Every contest may name every box, in 400 bytes of UTF-8.
+const box_list_limits = http.Options { max_body: 200 << 20, cpu: 10s, memory: 1 << 30 }
 
 // A box whose records take more than this is loaded and shown in parts.
 const max_part_bytes = 32 << 20
 const record_limits = http.Options { max_body: max_part_bytes, cpu: 5s, memory: 1 << 30 }
 
 pub fn add_routes(edit router: http.Router<Text>) {
-  router.read("GET /audits/:id/boxes", list)
-  router.with(box_list_limits, group => group.write("PUT /audits/:id/boxes", load_list))
+  router.with(box_list_limits, group => {
+    group.read("GET /audits/:id/boxes", list)
+    group.write("PUT /audits/:id/boxes", load_list)
+  })
+
   router.with(record_limits, group => {
     group.read("GET /audits/:id/boxes/:box/records", show_records)
     group.write("PUT /audits/:id/boxes/:box/records", load_records)

@@ -15,10 +15,8 @@ const min_observers = 2
 pub fn add_routes(edit router: http.Router<Text>) {
   router.read("GET /audits/:id/seed", show)
   router.write("PUT /audits/:id/seal", seal_piece)
-  router.with(http.Options { cpu: 5s }, group => {
-    group.write("POST /audits/:id/lock", lock)
-    group.write("POST /audits/:id/reveal", reveal_piece)
-  })
+  router.with(http.Options { cpu: 5s }, group => group.write("POST /audits/:id/lock", lock))
+  router.with(progress.round_limits, group => group.write("POST /audits/:id/reveal", reveal_piece))
 }
 
 pub data ObserverView { name: Text, seal: Text?, piece: Text? }

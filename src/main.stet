@@ -15,6 +15,7 @@ import ./blindness
 import ./boxes
 import ./ceremony
 import ./people
+import ./progress
 import ./pulls
 import ./rounds
 import ./state { database }
@@ -42,7 +43,8 @@ fn main() {
 
   // Check the settings first, since opening the data may upgrade it, and that can't be undone.
   http_config.validate(host)
-  with saved_state.Store = database.open() {
+  with saved_state.Store =
+      database.open(saved_state.Options { max_change_bytes: progress.max_change_bytes }) {
     members.add_admin_from_env("ADMIN_NAME", "ADMIN_PASSWORD", database, accounts.admin_role)
     cores.each(config.core_count(port), _ => {
       http.serve(

@@ -12,7 +12,7 @@ const max_people = 500
 pub fn add_routes(edit router: http.Router<Text>) {
   router.read("GET /audits/:id/people", list)
   router.write("POST /audits/:id/people", appoint)
-  router.with(http.Options { cpu: 5s }, group => {
+  router.with(progress.round_limits, group => {
     group.write("DELETE /audits/:id/people/:name", dismiss)
   })
 }

@@ -1,4 +1,5 @@
 // How an audit moves from its seed, through its rounds, to its end.
+import server/http
 import server/store
 import ./outcomes { Ending, Verdict }
 import ./risk { Draws }
@@ -6,6 +7,11 @@ import ./samples { Draw, Sizes }
 import ./sampling { Location, Sampler }
 import ./state { Pull, Round, State }
 import ./weighing { weigh }
+
+// A round may pull half a million ballots, which is 10,000 for each contest. These are the limits
+// for a request that goes through them all, and for the change that saves them.
+pub const round_limits = http.Options { cpu: 60s, memory: 4 << 30 }
+pub const max_change_bytes = 512 << 20
 
 // Once the seed is known, ends each contest that's too close for any sample, and opens the first
 // round for the rest.

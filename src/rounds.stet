@@ -17,7 +17,7 @@ import ./state { Round, State, database }
 pub fn add_routes(edit router: http.Router<Text>) {
   router.read("GET /audits/:id/rounds/:round", show)
   router.read("GET /audits/:id/rounds/:round/comparisons", list_comparisons)
-  router.with(http.Options { cpu: 10s }, group => {
+  router.with(progress.round_limits, group => {
     group.write("POST /audits/:id/rounds/:round/close", close)
   })
 }
@@ -52,13 +52,20 @@ table name_of(decision: RoundDecision) -> Str {
 
 pub fn describe(state: State, viewer: Viewer, round: Int) -> RoundView {
   Round { sizes, opened_at, closed_at } = error.found(state.rounds.get((viewer.audit_id, round)))
-  pulled = state.pulls.all().under(viewer.audit_id).values().filter(pull => pull.round == round)
+  var ballots = 0, unread = 0
+  for row in state.pulls.all().under(viewer.audit_id) {
+    pull = row.value()
+    if pull.round != round { continue }
+    ballots += 1
+    if pull.reading is none { unread += 1 }
+  }
+
   outcome = state.outcomes.get((viewer.audit_id, round))
   RoundView {
     round,
     sample_size: sizes.total(),
-    ballots: pulled.size,
-    unread: pulled.count(pull => pull.reading is none),
+    ballots,
+    unread,
     opened_at,
     closed_at,
     decision: outcome.map(found => "{name_of(found.decision)}"),

@@ -15,6 +15,11 @@ def sha256(text):
     return hashlib.sha256(text.encode()).hexdigest()
 
 
+def widest_name(number):
+    """It has 100 characters of four bytes each."""
+    return chr(0x20000) * 99 + chr(0x20000 + number)
+
+
 @contextlib.contextmanager
 def running():
     """Runs the server, and then kills it, so that only what it had saved is left."""
@@ -40,11 +45,14 @@ class Client:
         token = self.call("POST", route, {"name": name, "password": PASSWORD})["token"]
         self.headers["Authorization"] = f"Bearer {token}"
 
-    def call(self, method, path, body=None, status=None):
-        """Returns the reply's JSON. It has to have `status`, or else be a success."""
+    def call(self, method, path, body=None, status=None, escapes=True):
+        """Returns the reply's JSON. It has to have `status`, or else be a success. With `escapes`,
+        the body is sent in ASCII."""
         connection = http.client.HTTPConnection("127.0.0.1", int(os.environ["PORT"]), timeout=120)
         with contextlib.closing(connection):
-            sent = None if body is None else json.dumps(body, separators=(",", ":"))
+            sent = None
+            if body is not None:
+                sent = json.dumps(body, separators=(",", ":"), ensure_ascii=escapes).encode()
             connection.request(method, path, sent, self.headers)
             reply = connection.getresponse()
             text = reply.read()
