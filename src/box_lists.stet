@@ -8,6 +8,7 @@ pub data LocalContest { contest: Int, boxes: List<Int> }
 
 // A contest that isn't local is in every box.
 pub data BoxList { boxes: List<BallotBox> = [], local_contests: List<LocalContest> = [] }
+  where local_contests.all(local => local.boxes.all(box => 0 <= box < boxes.size))
 
 pub BoxList is store.Row {
   version = 2
@@ -22,18 +23,28 @@ pub fn BoxList.coverage(self, contest: Int) -> List<Bool> {
   local = @local_contests.first_where(each => each.contest == contest)
     else return List.filled(@boxes.size, true)
   var held = List.filled(@boxes.size, false)
-  for box in local.boxes { held[box] = true }
+  for done, box in local.boxes {
+    invariant held.size == @boxes.size
+    invariant every place, is_held in held { is_held == local.boxes[..done].has(place) }
+
+    held[box] = true
+  }
+
   held
 }
 
-pub fn BoxList.holds(self, box: Int, contest: Int) -> Bool {
+pub spec fn BoxList.holds(self, box: Int, contest: Int) -> Bool {
   local = @local_contests.first_where(each => each.contest == contest) else return true
   local.boxes.has(box)
 }
 
 pub fn BoxList.boxes_of(self, contest: Int) -> List<BallotBox> {
+  claim result == @own_boxes(contest, @boxes.size)
+
   var own = List<BallotBox>()
   for box, is_held in @coverage(contest) {
+    invariant own == @own_boxes(contest, box)
+
     if is_held { own.push(@boxes[box]) }
   }
 
@@ -42,12 +53,34 @@ pub fn BoxList.boxes_of(self, contest: Int) -> List<BallotBox> {
 
 // The ballots in a contest's boxes, which is its N.
 pub fn BoxList.ballot_count(self, contest: Int) -> Int {
+  claim result == @own_boxes(contest, @boxes.size).sum(box => box.ballots)
+
   var total = 0
   for box, is_held in @coverage(contest) {
+    invariant total == @own_boxes(contest, box).sum(own => own.ballots)
+
     if is_held { total += @boxes[box].ballots }
   }
 
   total
+}
+
+// Of the list's first `count` boxes, those that hold the contest.
+pub spec fn BoxList.own_boxes(self, contest: Int, count: Int) -> [BallotBox] {
+  if count <= 0 or count > @boxes.size { return [] }
+  earlier = @own_boxes(contest, count - 1)
+  if @holds(count - 1, contest) { earlier + [@boxes[count - 1]] } else { earlier }
+}
+
+pub spec fn BoxList.have_same_boxes(self, one: Int, other: Int) -> Bool {
+  every box in 0..@boxes.size { @holds(box, one) == @holds(box, other) }
+}
+
+// So a sample that's drawn from one contest's boxes is drawn from just those of the other.
+pub proof fn same_boxes_give_one_list(listed: BoxList, one: Int, other: Int, count: Int) {
+  require listed.have_same_boxes(one, other)
+
+  claim listed.own_boxes(one, count) == listed.own_boxes(other, count)
 }
 
 // The boxes whose records still fit: the earlier list had them at the same size, and they've lost

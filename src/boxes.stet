@@ -177,7 +177,7 @@ fn load_records(
 // A vote that was recorded outside a contest's boxes would add to its margin, and never be drawn.
 fn check_no_strays(records: [Marks], listed: BoxList, box: Int) {
   for local in listed.local_contests {
-    if listed.holds(box, local.contest) { continue }
+    if local.boxes.has(box) { continue }
     if records.find_where(marks => marks[local.contest] != 0) is some(at) {
       fail named_marks.refusal("ballots[{at}]", "has a mark in a contest that isn't in this box")
     }

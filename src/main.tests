@@ -23,8 +23,9 @@ fn with_password_renewed(client: TestClient) -> TestClient {
 }
 
 fn load_twelve(team: Team) {
-  expect team.official.put("{team.path}/boxes", `{"boxes":[{"name":"east","ballots":12}]}`).status()
-    == 204
+  listed =
+    `{"boxes":[{"name":"east","ballots":12}],"local_contests":[{"name":"Mayor","boxes":["east"]}]}`
+  expect team.official.put("{team.path}/boxes", listed).status() == 204
   expect team.load("east", scenes.records_by(_ => scenes.for_ada, 12)).status() == 204
 }
 

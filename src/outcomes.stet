@@ -29,6 +29,20 @@ pub fn ContestOutcome.verdict(self) -> Verdict? {
   }
 }
 
+// This is what `State.rules` asks of a verdict. It doesn't go by the decision, or a slip there
+// would change the rule too.
+pub fn ContestOutcome.shows(self, verdict: Verdict, seats: Int, draws: Draws) -> Bool {
+  Weighing { risk_test, findings, .. } = @weighing else return false
+  match verdict {
+    :confirmed => @strays == 0
+      and findings.size == seats
+      and findings.all(finding => risk_test.passes(finding, draws))
+    :too_close => findings.any(finding => not risk_test.passes(finding, risk_test.largest_sample))
+    :stray_ballot => @strays > 0
+    :ordered => false
+  }
+}
+
 // The size that its sample has to grow to. It's none unless the contest stays open.
 pub fn ContestOutcome.draws_wanted(self) -> Draws? {
   if @strays == 0 and @weighing?.decision is some(:enlarge(size)) { size } else { none }

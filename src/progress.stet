@@ -16,13 +16,12 @@ pub const max_change_bytes = 512 << 20
 // Once the seed is known, ends each contest that's too close for any sample, and opens the first
 // round for the rest.
 pub fn begin(edit state: State, audit_id: Str, now: Moment) {
-  if state.rounds.count_under(audit_id) != 0 { panic("no round opens before the seed is known") }
+  if state.endings.has((audit_id, 0)) { panic("no contest ends before the seed is known") }
   decide(edit state, audit_id, 0, now)
 }
 
 // Closes an open round whose ballots have all been read, and opens the next if there's to be one.
 pub fn close_round(edit state: State, audit_id: Str, round: Int, now: Moment) {
-  if round != state.rounds.count_under(audit_id) { panic("only the last round can be open") }
   if not state.rounds.update((audit_id, round), open => { open.closed_at = now }) {
     panic("there's no such round")
   }
@@ -32,15 +31,31 @@ pub fn close_round(edit state: State, audit_id: Str, round: Int, now: Moment) {
 
 // Weighs all that was drawn up to `round`, and carries out the decision.
 fn decide(edit state: State, audit_id: Str, round: Int, now: Moment) {
+  require round == state.rounds.count_under(audit_id)
+  claim state.has_carried_out(audit_id, round)
+  claim state.outcomes.row((audit_id, round)) is some(stored) and every key: (Text, Int) {
+    state.endings.row(key) == (old state).endings.row(key)
+      or (key.0 == audit_id
+        and (old state).endings.row(key) is none
+        and state.endings.row(key) is some(ending)
+        and ending.round == round
+        and (old state).bears_out(audit_id, stored, key.1, ending.verdict))
+  }
+
   outcome = weigh(state.facts(audit_id))
   state.add_outcome(audit_id, round, outcome)
   end_contests(edit state.endings, audit_id, round, outcome.contests.map(found => found.verdict()))
+  prove every at, found in outcome.contests {
+    found.weighing is none or state.endings.row((audit_id, at))?.verdict == found.verdict()
+  }
+
   match outcome.decision {
     :confirm => state.set_phase(audit_id, :confirmed)
     :full_count => state.set_phase(audit_id, :full_count)
     :enlarge(sizes) => {
       state.set_phase(audit_id, :reading)
       open_round(edit state, audit_id, sizes, now)
+      prove state.is_open(audit_id, round + 1)
     }
   }
 }
@@ -57,46 +72,108 @@ type Endings = store.Table<(Text, Int), Ending>
 
 // Ends each contest that has a verdict in the list.
 fn end_contests(edit endings: Endings, audit_id: Str, round: Int, verdicts: [Verdict?]) {
+  claim has_ended(old endings, endings, audit_id, round, verdicts)
+
   for contest, reached in verdicts {
+    invariant has_ended(old endings, endings, audit_id, round, verdicts[..contest])
+
     if reached is some(verdict) {
       endings.insert((audit_id, contest), Ending { verdict, round })
     }
   }
 }
 
+// Those contests had no ending and now have theirs, and no other row has changed.
+spec fn has_ended(
+  before: Endings,
+  after: Endings,
+  audit_id: Str,
+  round: Int,
+  verdicts: [Verdict?],
+) -> Bool {
+  every key: (Text, Int) {
+    if key.0 == audit_id and verdicts.get(key.1) is some(some(verdict)) {
+      before.row(key) is none and after.row(key) == Ending { verdict, round }
+    } else {
+      after.row(key) == before.row(key)
+    }
+  }
+}
+
 fn open_round(edit state: State, audit_id: Str, sizes: Sizes, now: Moment) {
-  claim state.sizes(audit_id) == sizes
+  claim has_opened(old state, state, audit_id, sizes)
 
   // If a sample's draws were its sampler's, as they are before round 1, then they still are.
   claim every sample in 0..sizes.by_sample.size {
-    if state.sampler(audit_id, sample) is some(stated)
-        and lists_draws(
-          old state.pulls,
-          audit_id,
-          sample,
-          stated,
-          (old state).sizes(audit_id).of(sample),
-        ) {
-      lists_draws(state.pulls, audit_id, sample, stated, sizes.of(sample))
+    (drawn, size) = ((old state).sizes(audit_id).of(sample), sizes.of(sample))
+    if size == drawn {
+      keeps_sample(old state.pulls, state.pulls, audit_id, sample)
+    } else {
+      (old state).sampler(audit_id, sample) is some(stated)
+        and has_grown(old state.pulls, state.pulls, audit_id, sample, stated, drawn, size)
     }
   }
 
   round = state.rounds.count_under(audit_id) + 1
-  drawn = state.sizes(audit_id)
+  drawn = state.sizes_in(audit_id, round - 1)
   if not sizes.exceeds(drawn) { panic("a round adds draws, and takes none away") }
-
-  // There's one dealer for all the samples, so that a box still goes to one board.
-  var dealer = Dealer(state.board_names(audit_id))
-  for sample, size in sizes.by_sample {
-    if size == drawn.of(sample) { continue }
-    sampler = state.sampler(audit_id, sample) else panic("every piece has been revealed")
-    add_draws(edit state.pulls, audit_id, round, sample, sampler, drawn, sizes, edit dealer)
-  }
+  samplers = List.filled_by(sizes.by_sample.size, sample => {
+    if sizes.of(sample) == drawn.of(sample) { return none }
+    some(state.sampler(audit_id, sample) else panic("no round opens until every piece is revealed"))
+  })
 
   state.rounds.insert((audit_id, round), Round { sizes, opened_at: now })
+  prove state.rounds.count_in(:under(audit_id)) == round
+  grow_samples(
+    edit state.pulls,
+    audit_id,
+    round,
+    samplers,
+    drawn,
+    sizes,
+    state.board_names(audit_id),
+  )
+}
+
+// There's one more round, which is larger than the last, and the pulls have only gained its draws.
+spec fn has_opened(before: State, after: State, audit_id: Str, sizes: Sizes) -> Bool {
+  round = before.rounds.count_under(audit_id) + 1
+  drawn = before.sizes(audit_id)
+  after.rounds.differs_only_at(before.rounds, (audit_id, round))
+    and before.rounds.row((audit_id, round)) is none
+    and after.rounds.row((audit_id, round)) is some(opened)
+    and opened.sizes == sizes
+    and opened.closed_at is none
+    and after.rounds.count_in(:under(audit_id)) == round
+    and sizes.exceeds(drawn)
+    and only_gains_draws(before.pulls, after.pulls, audit_id, round, drawn, sizes)
 }
 
 type Pulls = store.Table<(Text, Text, Int), Pull>
+
+// Takes each sample that has a sampler from its size in `drawn` to its size in `sizes`.
+fn grow_samples(
+  edit pulls: Pulls,
+  audit_id: Str,
+  round: Int,
+  samplers: [Sampler?],
+  drawn: Sizes,
+  sizes: Sizes,
+  boards: [Text],
+) {
+  claim only_gains_draws(old pulls, pulls, audit_id, round, drawn, sizes)
+  claim have_grown(old pulls, pulls, audit_id, samplers, drawn, sizes)
+
+  // There's one dealer for all the samples, so that a box still goes to one board.
+  var dealer = Dealer(boards)
+  for sample, growing in samplers {
+    invariant only_gains_draws(old pulls, pulls, audit_id, round, drawn, sizes)
+    invariant have_grown(old pulls, pulls, audit_id, samplers[..sample], drawn, sizes)
+
+    sampler = growing else continue
+    add_draws(edit pulls, audit_id, round, sample, sampler, drawn, sizes, edit dealer)
+  }
+}
 
 // Adds a sample's draws after those in `drawn`, up to those in `sizes`, and shares their new
 // ballots among the boards.
@@ -110,9 +187,26 @@ fn add_draws(
   sizes: Sizes,
   edit dealer: Dealer,
 ) {
+  require drawn.of(sample) < sizes.of(sample)
   claim only_gains_draws(old pulls, pulls, audit_id, round, drawn, sizes)
+  claim every other: Int {
+    other == sample or keeps_sample(old pulls, pulls, audit_id, other)
+  }
+
+  claim if lists_draws(old pulls, audit_id, sample, sampler, drawn.of(sample)) {
+    lists_draws(pulls, audit_id, sample, sampler, sizes.of(sample))
+  }
 
   for done in drawn.of(sample)..sizes.of(sample) {
+    invariant only_gains_draws(old pulls, pulls, audit_id, round, drawn, sizes)
+    invariant every other: Int {
+      other == sample or keeps_sample(old pulls, pulls, audit_id, other)
+    }
+
+    invariant if lists_draws(old pulls, audit_id, sample, sampler, drawn.of(sample)) {
+      lists_draws(pulls, audit_id, sample, sampler, done)
+    }
+
     draw = Draw { sample, number: done + 1 }
     Location { box, position } = sampler.draw(draw.number)
 
@@ -135,14 +229,54 @@ spec fn lists_draws(
 ) -> Bool {
   every entry: (Text, Int, Int) {
     (box, position, number) = entry
-    listed = if pulls.row((audit_id, box, position)) is some(pull) {
-      pull.draws.count(each => each.sample == sample and each.number == number)
-    } else {
-      0
-    }
-
-    listed == if 1 <= number <= size and sampler.picks(number, box, position) { 1 } else { 0 }
+    times_listed(pulls, audit_id, sample, entry)
+      == if 1 <= number <= size and sampler.picks(number, box, position) { 1 } else { 0 }
   }
+}
+
+// Just the samples that have a sampler have changed.
+spec fn have_grown(
+  before: Pulls,
+  after: Pulls,
+  audit_id: Str,
+  samplers: [Sampler?],
+  drawn: Sizes,
+  sizes: Sizes,
+) -> Bool {
+  every sample: Size {
+    if samplers.get(sample) is some(some(sampler)) {
+      has_grown(before, after, audit_id, sample, sampler, drawn.of(sample), sizes.of(sample))
+    } else {
+      keeps_sample(before, after, audit_id, sample)
+    }
+  }
+}
+
+// If the sample's draws were its sampler's, they still are at its new size.
+spec fn has_grown(
+  before: Pulls,
+  after: Pulls,
+  audit_id: Str,
+  sample: Int,
+  sampler: Sampler,
+  drawn: Draws,
+  size: Draws,
+) -> Bool {
+  not lists_draws(before, audit_id, sample, sampler, drawn)
+    or lists_draws(after, audit_id, sample, sampler, size)
+}
+
+spec fn keeps_sample(before: Pulls, after: Pulls, audit_id: Str, sample: Int) -> Bool {
+  every entry: (Text, Int, Int) {
+    times_listed(after, audit_id, sample, entry) == times_listed(before, audit_id, sample, entry)
+  }
+}
+
+// `entry` is a box, a position in it and a draw's number.
+spec fn times_listed(pulls: Pulls, audit_id: Str, sample: Int, entry: (Text, Int, Int)) -> Int {
+  (box, position, number) = entry
+  pull = pulls.row((audit_id, box, position)) else return 0
+  pull.draws.count(each => each.sample == sample and each.number == number)
 }
 
 // This is what `State.rules` needs to know of a new round's edits.

@@ -74,7 +74,7 @@ pub fn describe(state: State, viewer: Viewer, round: Int) -> RoundView {
   }
 }
 
-fn describe_winners(outcome: Outcome, sample_of: [Int], sizes: Sizes) -> List<WinnerView> {
+fn describe_winners(outcome: Outcome, sample_of: [Size], sizes: Sizes) -> List<WinnerView> {
   var winners = List<WinnerView>()
   for at, found in outcome.contests {
     weighed = found.weighing else continue

@@ -4,10 +4,12 @@ import ./box_lists { BoxList }
 import ./risk { Draws }
 
 // Each contest's sample.
-pub fn by_contest(listed: BoxList, contest_count: Int) -> List<Int> {
+pub fn by_contest(listed: BoxList, contest_count: Int) -> List<Size> {
   claim result.size == contest_count
   claim every at, sample in result {
-    0 <= sample <= at and listed.coverage(sample) == listed.coverage(at)
+    sample <= at
+      and listed.have_same_boxes(sample, at)
+      and every earlier in 0..sample { not listed.have_same_boxes(earlier, at) }
   }
 
   coverages = List.filled_by(contest_count, at => listed.coverage(at))
@@ -28,6 +30,10 @@ pub fn Sizes.includes(self, draw: Draw) -> Bool { draw.number <= @of(draw.sample
 
 // No sample has shrunk, and one has grown.
 pub fn Sizes.exceeds(self, earlier: Sizes) -> Bool {
+  claim if result {
+    every sample: Int { @of(sample) >= earlier.of(sample) }
+  }
+
   var has_grown = false
   for sample in 0..max(@by_sample.size, earlier.by_sample.size) {
     if @of(sample) < earlier.of(sample) { return false }

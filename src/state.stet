@@ -6,7 +6,7 @@ import ./ballots { Reading }
 import ./box_lists { BoxList }
 import ./contests { Contests }
 import ./names { Name }
-import ./outcomes { ContestOutcome, Ending, Outcome, Verdict, Weighing }
+import ./outcomes { Ending, Outcome, Verdict }
 import ./risk { DrawLimit, Draws, RiskLimit }
 import ./samples { Draw, Sizes }
 import ./sampling { Boxes, Location, Sampler }
@@ -155,7 +155,7 @@ pub fn State.last_round_of(self, audit_id: Str, contest: Int) -> Int {
 }
 
 // Each contest's sample.
-pub fn State.samples(self, audit_id: Str) -> List<Int> {
+pub fn State.samples(self, audit_id: Str) -> List<Size> {
   samples.by_contest(@box_list(audit_id), @contest_count(audit_id))
 }
 
@@ -187,6 +187,7 @@ pub fn State.facts(self, audit_id: Str) -> Facts {
   Facts {
     terms: @audits.get(audit_id)?.terms else panic("there's no such audit"),
     listed: @box_list(audit_id),
+    sample_of: @samples(audit_id),
     ended: @verdicts(audit_id),
     round: @rounds.count_under(audit_id),
     sizes: @sizes(audit_id),
@@ -239,6 +240,12 @@ pub fn State.sizes_in(self, audit_id: Str, round: Int) -> Sizes {
 
 // It's none until the seed is known.
 pub fn State.sampler(self, audit_id: Str, sample: Int) -> Sampler? {
+  claim if result is some(found) {
+    listed = @box_list(audit_id)
+    found.seed == @seed(audit_id)
+      and is_permutation(found.boxes, listed.own_boxes(sample, listed.boxes.size))
+  }
+
   Sampler(try @seed(audit_id), try Boxes.of(@box_list(audit_id).boxes_of(sample)))
 }
 
@@ -259,40 +266,32 @@ fn State.lists_each_draw_once(self, audit_id: Str) -> Bool {
   @pulls.all().under(audit_id).values().sum(pull => pull.draws.size) == sizes.total()
 }
 
-// Whether the outcome of the round that a contest ended in shows what its verdict says.
-fn State.bears_out(self, audit_id: Str, contest: Int, ending: Ending) -> Bool {
-  outcome = @outcomes.get((audit_id, ending.round)) else return false
-  ContestOutcome { weighing, strays } = outcome.contests.get(contest) else return false
-  Weighing { risk_test, findings, .. } = weighing else return false
-  match ending.verdict {
-    :confirmed => strays == 0
-      and @samples(audit_id).get(contest) is some(sample)
-      and @seats_in(audit_id, contest) == findings.size
-      and findings.all(
-        finding => risk_test.passes(finding, @sizes_in(audit_id, ending.round).of(sample))
-      )
-    :too_close => findings.any(finding => not risk_test.passes(finding, risk_test.largest_sample))
-    :stray_ballot => strays > 0
-    :ordered => false
-  }
+// Whether an outcome of the draws so far shows what a contest's verdict says.
+pub fn State.bears_out(
+  self,
+  audit_id: Str,
+  outcome: Outcome,
+  contest: Int,
+  verdict: Verdict,
+) -> Bool {
+  terms = @audits.get(audit_id)?.terms else return false
+  seats = terms.contests.get(contest)?.seats else return false
+  sample = @samples(audit_id).get(contest) else return false
+  outcome.contests.get(contest) is some(found)
+    and found.shows(verdict, seats, @sizes(audit_id).of(sample))
 }
 
-fn State.seats_in(self, audit_id: Str, contest: Int) -> Int? {
-  try @audits.read(audit_id, audit => audit.terms.contests.get(contest)?.seats)
-}
-
-fn State.has_carried_out(self, audit_id: Str, round: Int) -> Bool {
+pub fn State.has_carried_out(self, audit_id: Str, round: Int) -> Bool {
   outcome = @outcomes.get((audit_id, round)) else return false
-  for at, found in outcome.contests {
-    if found.weighing is not none and @endings.get((audit_id, at))?.verdict != found.verdict() {
-      return false
-    }
+  has_verdicts = every at, found in outcome.contests {
+    found.weighing is none or @endings.get((audit_id, at))?.verdict == found.verdict()
   }
 
+  if not has_verdicts { return false }
   match outcome.decision {
     :confirm => @is_in(audit_id, :confirmed)
     :full_count => @is_in(audit_id, :full_count)
-    :enlarge(sizes) => @is_open(audit_id, round + 1) and @sizes(audit_id) == sizes
+    :enlarge(sizes) => @is_open(audit_id, round + 1) and @sizes_in(audit_id, round + 1) == sizes
   }
 }
 
@@ -409,7 +408,8 @@ pub State is saved_state.Stored {
       is_under_way = before.is_in(id, :revealing) or before.is_in(id, :reading)
       is_under_way and ending.round == before.rounds.count_under(id) and match ending.verdict {
         :ordered => before.has_role(id, user, :official) and after.is_in(id, :full_count)
-        else => after.bears_out(id, contest, ending)
+        else => outcomes.get((id, ending.round)) is some(outcome)
+          and before.bears_out(id, outcome, contest, ending.verdict)
       }
     })
 
@@ -469,6 +469,7 @@ pub State is saved_state.Stored {
     // was.
     draws_are_only_added = pulls.all_changes(before.pulls, ((id, _, _), was, new_pull) => {
       now = new_pull else return false
+      if was?.draws == now.draws { return true }
       earlier = was?.draws else []
       (drawn, to_draw) = (before.sizes(id), after.sizes(id))
       now.draws.first_items(earlier.size) == earlier

@@ -16,6 +16,7 @@ fn Comparison.times_in(self, sample: Int) -> Int { @draws.count(draw => draw.sam
 pub data Facts {
   terms: Terms,
   listed: BoxList,
+  sample_of: List<Size>,
   ended: List<Verdict?>,
   round: Int,
   sizes: Sizes,
@@ -24,10 +25,20 @@ pub data Facts {
 
 // Puts each open contest to the test.
 pub fn weigh(facts: Facts) -> Outcome {
-  require facts.ended.size == facts.terms.contests.size
+  require facts.ended.size == facts.terms.contests.size, facts.sample_of.size == facts.ended.size
   claim follows_from(result, facts)
+  claim every at, found in result.contests {
+    if found.verdict() is some(verdict) {
+      found.shows(verdict, facts.terms.contests[at].seats, facts.sizes.of(facts.sample_of[at]))
+    }
+  }
 
-  sample_of = samples.by_contest(facts.listed, facts.ended.size)
+  // Nothing is confirmed before a ballot has been looked at.
+  claim if facts.sizes.by_sample.is_empty() and facts.ended[0] is none {
+    result.decision is not :confirm
+  }
+
+  sample_of = facts.sample_of
   contests = List.filled_by(facts.ended.size, at => ContestOutcome {
     weighing: if facts.ended[at] is none { weigh_contest(facts, at, sample_of[at]) } else { none },
     strays: count_strays(facts, at),
@@ -38,8 +49,14 @@ pub fn weigh(facts: Facts) -> Outcome {
 
 // How many of the round's ballots have a mark in a contest that isn't in their box.
 fn count_strays(facts: Facts, contest: Int) -> Size {
+  claim result == strays_in(facts, contest)
+
   var other_boxes = Set<Text>()
   for box, is_held in facts.listed.coverage(contest) {
+    invariant every name: Text {
+      other_boxes.has(name) == lacks(facts.listed, name, contest, box)
+    }
+
     if not is_held { other_boxes.add(facts.listed.boxes[box].name) }
   }
 
@@ -55,15 +72,21 @@ fn count_strays(facts: Facts, contest: Int) -> Size {
 fn decide(
   contests: [ContestOutcome],
   ended: [Verdict?],
-  sample_of: [Int],
+  sample_of: [Size],
   sizes: Sizes,
 ) -> RoundDecision {
+  require ended.size == contests.size, sample_of.size == contests.size
+  claim is_decision_on(result, contests, ended, sample_of, sizes)
+
   verdicts = List.filled_by(ended.size, at => ended[at] else contests[at].verdict())
   if verdicts.all(verdict => verdict == :confirmed) { return :confirm }
   if verdicts.all(verdict => verdict is not none) { return :full_count }
 
   var by_sample = List.filled_by(contests.size, sample => sizes.of(sample))
   for at, found in contests {
+    invariant by_sample.size == contests.size
+    invariant are_sizes_for(by_sample, contests[..at], sample_of, sizes)
+
     sample = sample_of[at]
     if found.draws_wanted() is some(size) { by_sample[sample] = max(by_sample[sample], size) }
   }
@@ -71,26 +94,48 @@ fn decide(
   :enlarge(Sizes { by_sample })
 }
 
-fn weigh_contest(facts: Facts, at: Int, sample: Int) -> Weighing {
+fn weigh_contest(facts: Facts, at: Int, sample: Size) -> Weighing {
   claim result.findings.size == facts.terms.contests[at].seats
   claim every finding in result.findings {
     finding.errors.two_over >= missing_draws(sample, facts.pulled)
   }
 
-  claim if facts.pulled.is_empty() { result.decision is not :confirm }
+  claim if facts.sizes.of(sample) == 0 { result.decision is not :confirm }
   claim is_weighing_of(result, facts, at, sample)
 
-  drawn = facts.pulled.filter(ballot => ballot.times_in(sample) > 0)
   draws = facts.sizes.of(sample)
-  if drawn.sum(ballot => ballot.times_in(sample)) != draws {
+  if facts.pulled.sum(ballot => ballot.times_in(sample)) != draws {
     panic("the pull list has each draw once")
   }
 
-  contest = facts.terms.contests[at]
   ballot_count: BallotCount = facts.listed.ballot_count(at)
+  findings = find_for_winners(facts.terms.contests[at], at, ballot_count, sample, facts.pulled)
+  risk_test = Test(facts.terms.risk_limit, facts.terms.draw_limit, ballot_count)
+  Weighing { risk_test, findings, decision: risk_test.decide(findings, draws) }
+}
+
+fn find_for_winners(
+  contest: Contest,
+  at: Int,
+  ballot_count: BallotCount,
+  sample: Int,
+  pulled: [Comparison],
+) -> List<Finding> {
+  claim result.size == contest.seats
+  claim every finding in result { finding.errors.two_over >= missing_draws(sample, pulled) }
+  claim if pulled.sum(ballot => ballot.times_in(sample)) == 0 {
+    every finding in result { finding.errors == Errors {} }
+  }
+
+  claim are_findings_of(result, contest, at, ballot_count, sample, pulled)
+
+  // Most of the ballots may be other samples', and there may be many winners.
+  drawn = pulled.filter(ballot => ballot.times_in(sample) > 0)
+  proof only_its_draws_count(pulled, sample)
   standings = contest.standings()
-  findings = standings.winners.map(winner => {
+  standings.winners.map(winner => {
     race = Race { winner: winner.candidate, losers: copy standings.losers, seats: contest.seats }
+    proof only_its_errors_count(pulled, sample, race, at)
     Finding {
       contest: contest.name,
       winner: contest.candidates[winner.candidate].name,
@@ -99,9 +144,6 @@ fn weigh_contest(facts: Facts, at: Int, sample: Int) -> Weighing {
       errors: count_errors(race, at, sample, drawn),
     }
   })
-
-  risk_test = Test(facts.terms.risk_limit, facts.terms.draw_limit, ballot_count)
-  Weighing { risk_test, findings, decision: risk_test.decide(findings, draws) }
 }
 
 fn count_errors(race: Race, contest: Int, sample: Int, pulled: [Comparison]) -> Errors {
@@ -127,12 +169,13 @@ fn count_errors(race: Race, contest: Int, sample: Int, pulled: [Comparison]) -> 
 
 // Just the open contests are weighed, and the audit's decision follows from theirs.
 pub spec fn follows_from(outcome: Outcome, facts: Facts) -> Bool {
-  sample_of = samples.by_contest(facts.listed, facts.ended.size)
+  sample_of = facts.sample_of
   outcome.contests.size == facts.terms.contests.size
     and facts.ended.size == facts.terms.contests.size
-    and outcome.decision == decide(outcome.contests, facts.ended, sample_of, facts.sizes)
+    and sample_of.size == facts.terms.contests.size
+    and is_decision_on(outcome.decision, outcome.contests, facts.ended, sample_of, facts.sizes)
     and every at, found in outcome.contests {
-      match found.weighing {
+      found.strays == strays_in(facts, at) and match found.weighing {
         some(weighed) =>
           facts.ended[at] is none and is_weighing_of(weighed, facts, at, sample_of[at])
         none => facts.ended[at] is not none
@@ -140,9 +183,62 @@ pub spec fn follows_from(outcome: Outcome, facts: Facts) -> Bool {
     }
 }
 
+// The audit goes on just while a contest is open, and is confirmed just when every contest is.
+spec fn is_decision_on(
+  decision: RoundDecision,
+  contests: [ContestOutcome],
+  ended: [Verdict?],
+  sample_of: [Size],
+  sizes: Sizes,
+) -> Bool {
+  ended.size == contests.size
+    and (decision is :confirm)
+      == (every at, found in contests { (ended[at] else found.verdict()) == :confirmed })
+    and (decision is :enlarge(_))
+      == (any at, found in contests { ended[at] is none and found.verdict() is none })
+    and if decision is :enlarge(next) {
+      next.by_sample.size == contests.size
+        and are_sizes_for(next.by_sample, contests, sample_of, sizes)
+    }
+}
+
+// Each sample is as large as its open contests want, and no larger unless it already was.
+spec fn are_sizes_for(
+  next: [Draws],
+  contests: [ContestOutcome],
+  sample_of: [Size],
+  sizes: Sizes,
+) -> Bool {
+  every sample, size in next {
+    size >= sizes.of(sample)
+      and every at, found in contests {
+        if sample_of.get(at) == sample and found.draws_wanted() is some(wanted) { wanted <= size }
+      }
+      and (size == sizes.of(sample) or any at, found in contests {
+        sample_of.get(at) == sample and found.draws_wanted() == size
+      })
+  }
+}
+
+spec fn strays_in(facts: Facts, contest: Int) -> Int {
+  facts.pulled.count(ballot => {
+    ballot.round == facts.round
+      and ballot.reading is :found(marks)
+      and (marks.get(contest) else 0) != 0
+      and lacks(facts.listed, ballot.box, contest, facts.listed.boxes.size)
+  })
+}
+
+// One of the list's first `count` boxes has this name, and doesn't hold the contest.
+spec fn lacks(listed: BoxList, name: Str, contest: Int, count: Int) -> Bool {
+  any box in 0..count {
+    listed.boxes.get(box)?.name == name and not listed.holds(box, contest)
+  }
+}
+
 // It has the stated test for the contest's own ballots, a finding for each of its winners, and the
 // test's decision on them.
-spec fn is_weighing_of(weighed: Weighing, facts: Facts, at: Int, sample: Int) -> Bool {
+spec fn is_weighing_of(weighed: Weighing, facts: Facts, at: Int, sample: Size) -> Bool {
   Weighing { risk_test, findings, decision } = weighed
   draws = facts.sizes.of(sample)
   draws == facts.pulled.sum(ballot => ballot.times_in(sample))
@@ -210,6 +306,23 @@ spec fn Comparison.error(self, race: Race, contest: Int) -> Int {
 
 spec fn missing_draws(sample: Int, pulled: [Comparison]) -> Int {
   pulled.sum(ballot => if ballot.reading is :missing { ballot.times_in(sample) } else { 0 })
+}
+
+// Leaving out the ballots that a sample didn't draw changes none of its counts.
+proof fn only_its_draws_count(pulled: [Comparison], sample: Int) {
+  claim if pulled.sum(ballot => ballot.times_in(sample)) == 0 {
+    pulled.filter(ballot => ballot.times_in(sample) > 0).is_empty()
+  }
+
+  claim missing_draws(sample, pulled.filter(ballot => ballot.times_in(sample) > 0))
+    == missing_draws(sample, pulled)
+}
+
+proof fn only_its_errors_count(pulled: [Comparison], sample: Int, race: Race, contest: Int) {
+  claim every votes in -2..=2 {
+    draws_off_by(votes, race, contest, sample, pulled.filter(ballot => ballot.times_in(sample) > 0))
+      == draws_off_by(votes, race, contest, sample, pulled)
+  }
 }
 
 // A proof can't see that the logarithms in these two never panic. It reads such a call as none.

@@ -24,6 +24,7 @@ fn weigh_both(sample: [Drawn]) -> Outcome {
   weigh(Facts {
     terms: two_contests(),
     listed: BoxList { boxes: [BallotBox { name: "east", ballots: 1_000 }] },
+    sample_of: [0, 0],
     ended: [none, none],
     round: 1,
     sizes: Sizes { by_sample: [sample.sum(ballot => ballot.draws)] },
