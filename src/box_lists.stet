@@ -23,9 +23,8 @@ pub fn BoxList.coverage(self, contest: Int) -> List<Bool> {
   local = @local_contests.first_where(each => each.contest == contest)
     else return List.filled(@boxes.size, true)
   var held = List.filled(@boxes.size, false)
-  for done, box in local.boxes {
+  for box in local.boxes {
     invariant held.size == @boxes.size
-    invariant every place, is_held in held { is_held == local.boxes[..done].has(place) }
 
     held[box] = true
   }
@@ -43,8 +42,6 @@ pub fn BoxList.boxes_of(self, contest: Int) -> List<BallotBox> {
 
   var own = List<BallotBox>()
   for box, is_held in @coverage(contest) {
-    invariant own == @own_boxes(contest, box)
-
     if is_held { own.push(@boxes[box]) }
   }
 

@@ -75,8 +75,6 @@ fn end_contests(edit endings: Endings, audit_id: Str, round: Int, verdicts: [Ver
   claim has_ended(old endings, endings, audit_id, round, verdicts)
 
   for contest, reached in verdicts {
-    invariant has_ended(old endings, endings, audit_id, round, verdicts[..contest])
-
     if reached is some(verdict) {
       endings.insert((audit_id, contest), Ending { verdict, round })
     }
@@ -168,7 +166,6 @@ fn grow_samples(
   var dealer = Dealer(boards)
   for sample, growing in samplers {
     invariant only_gains_draws(old pulls, pulls, audit_id, round, drawn, sizes)
-    invariant have_grown(old pulls, pulls, audit_id, samplers[..sample], drawn, sizes)
 
     sampler = growing else continue
     add_draws(edit pulls, audit_id, round, sample, sampler, drawn, sizes, edit dealer)

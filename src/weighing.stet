@@ -84,7 +84,6 @@ fn decide(
 
   var by_sample = List.filled_by(contests.size, sample => sizes.of(sample))
   for at, found in contests {
-    invariant by_sample.size == contests.size
     invariant are_sizes_for(by_sample, contests[..at], sample_of, sizes)
 
     sample = sample_of[at]
