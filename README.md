@@ -7,7 +7,7 @@ An HTTP service that checks an election's scanners against the paper. An officia
     stet build
     ADMIN_NAME=ann ADMIN_PASSWORD='a long password' tmp/main
 
-It listens on `HOST` and `PORT` (127.0.0.1:8080), and saves to the folder `DATA` (data/). It speaks plain HTTP, so put a TLS proxy in front of it, and set `STET_BEHIND_PROXY=https`. Records are also held in memory: the largest audit, of five million ballots with 50 contests, takes about 2 GB.
+It listens on `HOST` and `PORT` (127.0.0.1:8080), and saves to the folder `DATA` (data/). It speaks plain HTTP, so put a TLS proxy in front of it, and set `STET_BEHIND_PROXY=https`. Records are also held in memory: the largest audit, of five million ballots with 50 contests, takes about 2 GB, and up to 4 GB if each has its own large sample. Take a backup before you start this build on older data, since a build from before local contests can't open what it saves.
 
 This runs a whole audit of six ballots, with curl and jq:
 
@@ -136,13 +136,14 @@ The numbers are those of the rules in NOTES.md. "No route" covers any that's add
 | Rule | Proved | Checked at run time, or only tested |
 |-|-|-|
 | 1. Boards are blind | Until a closed round has drawn a ballot, its record and its box's totals make no difference to what anyone but the official gets from today's `GET` routes, or from entering a reading. That includes refusals. For the comparisons, it's proved only of the lookup that they use, which gives a ballot's own record or nothing. | Tested: boards and an observer are sent the same bytes by each of an audit's routes, whatever the secret records are, in rounds 1 and 2, after a full count cuts a round short, and after a confirmation. Only those tests cover the other writes, and that a handler passes on the real caller. |
-| 2. A missing ballot is the worst case | In a stored outcome, each draw of one is a two-vote overstatement for every winner. No reading overstates by more, and a larger error always costs more. | Tested: that `{"status":"missing"}` is stored as missing. |
-| 3. The pull list repeats | A draw is the ballot that the formula above gives, which is a ballot of the box list. The order of the list doesn't matter, given that its names differ. Opening a round leaves each of the draws 1 to its sample size listed exactly once, on its ballot, if the earlier draws were. No route adds a ballot or a draw at any other time, or removes one. The seed and the draw use no clock, randomness or other outside input. | Checked whenever a round opens, by any route: the whole stored list is the sampler's. Tested: the draws match Rivest's published example, two boxes can't share a name, and the pages that boards get make up the stored list. |
+| 2. A missing ballot is the worst case | In a stored outcome, each draw of one is a two-vote overstatement for every winner of that sample's open contests. No reading overstates by more, and a larger error always costs more. | Tested: that `{"status":"missing"}` is stored as missing. |
+| 3. The draws repeat | No route changes a contest's boxes after the lock. A draw is the ballot that the formula above gives, which is a ballot of its sample's boxes. The order of the list doesn't matter, given that its names differ. Opening a round leaves each of a sample's draws, from 1 to its size, listed exactly once, on its ballot, if the earlier draws were. No route adds a ballot or a draw at any other time, or removes one. The seed and the draw use no clock, randomness or other outside input. | Checked whenever a round opens, by any route: the whole stored list is the samplers'. Tested: the draws match Rivest's published example, two boxes can't share a name, `local_contests` is stored as it was sent, and the pages that boards get make up the stored list, with the right `draws_by_contest`. |
 | 4. Nobody steers the sample | No route changes an audit's terms or moves it back, locks it without two observers, a seal from each and a record for every ballot, changes its boxes, records, observers or seals after the lock, or stores a piece before the lock. There's no seed until every sealed piece is revealed. | Checked whenever one is stored: a piece matches its seal. Tested: the seed is the stated hash, and each piece changes it. Not checked at all: that a piece can't be guessed and wasn't used outside this service, or that the observers are independent. |
-| 5. Only the test confirms | The winners have the most votes, the losers are all the others, and a margin is the lead over the strongest loser. A stored outcome follows from the stored terms, boxes, records and readings: it has a finding for every winner, which counts each draw under its ballot's error. Given the evidence per draw and per error, the decision is to confirm just when all pass, and a full count just when one can't pass at the largest sample. Otherwise the sample grows, by enough. No route closes a round without carrying out its decision, or confirms an audit unless every winner passed its last round. | Checked as a round closes: its sample has as many draws as it should. Tested: that the logarithms and the largest sample are those stated above, that records and readings are stored as they were sent, which marks count as votes, that the records add up to the reported votes at the lock, and the size of round 1. |
+| 5. Only the test confirms | The winners have the most votes, the losers are all the others, and a margin is the lead over the strongest loser. Contests share a sample just when they have the same boxes, and a contest's N is the ballots in its own. A stored outcome follows from the stored terms, boxes, records and readings: it has a finding for every winner of each open contest, which counts each of its sample's draws, and no other, under its ballot's error. Given the evidence per draw and per error, a contest's test confirms it just when all pass, and calls for a full count just when one can't pass at the largest sample. Each sample grows by enough for its open contests, and for no others. No route stores an outcome without carrying out its decision, closes a round without one, confirms a contest unless all its winners passed at that close with no stray, or confirms an audit unless every contest is. | Checked as a round closes: each open contest's sample has as many draws as it should. Tested: that the logarithms and the largest sample are those stated above, that records and readings are stored as they were sent, which marks count as votes, that the records add up to the reported votes at the lock, and that no record has a stray, even after a new box list. |
 | 6. Readings and results stand | No route changes a closed round or its outcome, takes a draw from a ballot, or hands a ballot that has been read to another board. Only a ballot's board changes its reading, and only in its open round. | Checked as a round closes: every ballot has a reading. |
 | 7. An audit is private | No route lets a stranger change an audit. Only its official changes its people, boxes and records, nobody becomes its official but by starting it, and only an observer sets their own seal. The check at an audit's door lets in just its people, each to do what the table of roles allows. | Tested: that table, and that every route makes the check. So it's only tested that a stranger can read nothing, and that the official alone locks, closes a round or orders a full count. |
 | 8. No known piece is used | No route locks an audit while any audit holds a revealed piece that matches one of its seals, and none changes or removes a piece that was revealed after a lock. | Tested: that a known piece's seal is refused, whom a refused lock names, and that neither refusal tells of the other audit. |
 | 9. Only its owner changes a password | Nothing. | Checked by the compiler: no code uses the library's ways to reset one. Tested: a change needs the old password and ends every old token, even with a racing login, a second change, a crash or a restart. |
+| 10. A contest ends for its own reason, and once | No route sends a contest to a full count unless one of its winners can't pass at its largest sample, its outcome has a stray, or the official orders it. An outcome's strays are just that round's ballots that were read with a mark outside the contest's boxes. No route changes or removes a contest's end, and no later outcome weighs it. An audit goes to a full count only once every contest has ended. | Tested: that a stray comes before `too_close` as the reason, and that `status`, `reason`, `sample_size`, `winners` and `strays` show what's stored, also for audits that an earlier build saved. |
 
 A server that refused everything would keep these rules too. That a valid request is accepted is only tested, as are crashes, failing disks, simultaneous requests and the largest inputs. Nothing checks whether the time that a reply takes gives a record away. The service can't stop an official, or whoever runs its machine, from showing a board the records by other means, or an official from appointing their own accounts as boards. Nor can it stop a board from guessing them from the reported votes, as in a contest that was unanimous.

@@ -276,6 +276,36 @@ test "a round opens with just the sampler's draws" {
   }) == "a round opens with each of the sampler's draws listed once"
 }
 
+test "a local contest's draws can't come from other boxes" {
+  boxes: List<BallotBox> = [east, BallotBox { name: "west", ballots: 20 }]
+  listed = BoxList { boxes, local_contests: [LocalContest { contest: 0, boxes: [0] }] }
+  var before = audit_in(:revealing)
+  before.box_lists.put("a", listed)
+  expect allows(before, "oz", state => reveal_and_begin(edit state))
+  expect broken_rule(before, "oz", state => {
+    state.box_lists.put("a", BoxList { boxes })
+    reveal_and_begin(edit state)
+    state.box_lists = copy before.box_lists
+  }) == "a round opens with each of the sampler's draws listed once"
+}
+
+test "a verdict needs an outcome that shows it" {
+  for (reading, strays, shown) in [
+    (Reading.found([0b01]), 0, some(Verdict.confirmed)),
+    (:found([0b01]), 1, :stray_ballot),
+    (:missing, 0, none),
+  ] {
+    before = read_as(reading)
+    var after = copy before
+    close(edit after)
+    var outcome = after.outcomes.get(("a", 1)) else panic("round 1 has closed")
+    outcome.contests[0].strays = strays
+    for verdict in Verdict.all {
+      expect before.bears_out("a", outcome, 0, verdict) == (shown == verdict)
+    }
+  }
+}
+
 test "nothing that a closed round found can change" {
   closed = enlarged()
   expect not allows(closed, "bo", state => {
