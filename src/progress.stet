@@ -31,7 +31,6 @@ pub fn close_round(edit state: State, audit_id: Str, round: Int, now: Moment) {
 
 // Weighs all that was drawn up to `round`, and carries out the decision.
 fn decide(edit state: State, audit_id: Str, round: Int, now: Moment) {
-  require round == state.rounds.count_under(audit_id)
   claim state.has_carried_out(audit_id, round)
   claim state.outcomes.row((audit_id, round)) is some(stored) and every key: (Text, Int) {
     state.endings.row(key) == (old state).endings.row(key)
@@ -42,6 +41,7 @@ fn decide(edit state: State, audit_id: Str, round: Int, now: Moment) {
         and (old state).bears_out(audit_id, stored, key.1, ending.verdict))
   }
 
+  if round != state.rounds.count_under(audit_id) { panic("only the last round is decided") }
   outcome = weigh(state.facts(audit_id))
   state.add_outcome(audit_id, round, outcome)
   end_contests(edit state.endings, audit_id, round, outcome.contests.map(found => found.verdict()))

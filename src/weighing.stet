@@ -128,8 +128,10 @@ fn find_for_winners(
 
   claim are_findings_of(result, contest, at, ballot_count, sample, pulled)
 
-  // Most of the ballots may be other samples', and there may be many winners.
-  drawn = pulled.filter(ballot => ballot.times_in(sample) > 0)
+  // Leave out other samples' ballots once, and not for each winner. That copies the rest.
+  has_others = pulled.any(ballot => ballot.times_in(sample) == 0)
+  own = if has_others { pulled.filter(ballot => ballot.times_in(sample) > 0) } else { [] }
+  drawn = if has_others { own[..] } else { pulled }
   proof only_its_draws_count(pulled, sample)
   standings = contest.standings()
   standings.winners.map(winner => {
@@ -155,10 +157,8 @@ fn count_errors(race: Race, contest: Int, sample: Int, pulled: [Comparison]) -> 
     invariant errors.two_over >= missing_draws(sample, pulled[..at])
     invariant are_errors_in(errors, race, contest, sample, pulled[..at])
 
-    errors.add(
-      race.overstatement(ballot.record[contest], ballot.reading.choices(contest)),
-      ballot.times_in(sample),
-    )
+    error = race.overstatement(ballot.record[contest], ballot.reading.choices(contest))
+    if error != 0 { errors.add(error, ballot.times_in(sample)) }
   }
 
   errors
