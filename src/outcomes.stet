@@ -45,6 +45,9 @@ pub fn ContestOutcome.shows(self, verdict: Verdict, seats: Int, draws: Draws) ->
 
 // The size that its sample has to grow to. It's none unless the contest stays open.
 pub fn ContestOutcome.draws_wanted(self) -> Draws? {
+  claim (result is not none) == (@weighing is not none and @verdict() is none)
+  claim if result is some(size) { @weighing?.decision == :enlarge(size) }
+
   if @strays == 0 and @weighing?.decision is some(:enlarge(size)) { size } else { none }
 }
 

@@ -32,6 +32,7 @@ pub fn Sizes.includes(self, draw: Draw) -> Bool { draw.number <= @of(draw.sample
 pub fn Sizes.exceeds(self, earlier: Sizes) -> Bool {
   claim if result {
     every sample: Int { @of(sample) >= earlier.of(sample) }
+      and any sample: Int { @of(sample) > earlier.of(sample) }
   }
 
   var has_grown = false
