@@ -1,10 +1,10 @@
 # Notes
 
 ## Open questions
-None.
+- **May observers see every look-alike?** A look-alike gives away a neighbor's record, and a later round may pull that neighbor. So by rule 1, a board is shown only the look-alikes that a closed round has pulled. Observers get the same shorter list, since they've never been shown any other record, and could pass one on to a board. Only the official gets the whole list, so observers have to ask them about a miscount.
 
 ## Rules that must always hold
-1. A board never sees the scanner's record of a ballot before the round that drew it has closed.
+1. A board never sees the scanner's record of a ballot before the round that drew it has closed, even as another ballot's look-alike.
 2. A ballot that can't be found counts as the worst case for every reported winner whose contest's sample drew it.
 3. No contest's boxes change after the lock, and the same seed and box list always give each sample the same draws.
 4. Nobody can steer the sample, as long as one observer's piece is secret and can't be guessed: the boxes, the records and the seals are fixed before any piece is revealed, and the seed takes every piece, exactly as it was sealed.
@@ -14,6 +14,8 @@ None.
 8. No audit is locked with the seal of a piece that has already been revealed on this service.
 9. Nobody changes a password but its owner, and afterwards neither the old password nor an old token works.
 10. A contest goes to a full count only by its own test, its own stray or the official's order. After a contest ends, its status and results never change.
+11. A ballot is left out of its round's discrepancies only if it was found, and its marks are its record's in every contest.
+12. No error, risk, decision or pull list changes because of `differs` or `look_alikes`.
 
 ## Other rules
 - The test is Kaplan-Markov on a ballot-by-ballot comparison, run once for each winner.
@@ -40,6 +42,7 @@ None.
 - Until its round closes, a reading is shown only to its board, which may correct it.
 - A round can't close while a ballot has no reading. A ballot that was entered as missing stays so once its round has closed.
 - A ballot that's drawn again isn't read again, and its reading counts once for each draw. So a round may have no new ballots, and the official just closes it.
+- An empty `only=` gets 400, as any other value but `discrepancies` does.
 - If the official orders a full count during a round, that round's records are never shown to boards or observers. The count itself is done outside the service.
 - Nobody can join under an email address, or any name with an @ after its first character, since the service can't check whose it is.
 - A password has 8 characters to 4,096 bytes, and can't be a common one or the account's own name, in any case. `POST /password` checks the new one first, and it may be the same as the old.
