@@ -66,7 +66,7 @@ After a few wrong passwords, `POST /password` allows one try every 30 s for that
 | `PUT /readings/BOX/POSITION` | board | Takes `{"status":"found","marks":…}` or `{"status":"missing"}`. |
 | `POST /rounds/N/close` | official | Compares and decides, and opens the next round if one is needed. |
 | `GET /rounds/N` | all | Shows progress and, once it's closed, each winner's errors and risk, and any strays. |
-| `GET /rounds/N/comparisons` | all | Shows a closed round's records beside its readings. |
+| `GET /rounds/N/comparisons` | all | Shows a closed round's records beside its readings, and where they differ. |
 | `POST /full-count` | official | Ends a locked audit by ordering a full count of its open contests. |
 
 Audits, pulls and comparisons come in pages: pass a reply's `next` as `?from=`, and up to 1,000 as `limit`. A refusal is `{error, message}`. An audit may have 50 contests of 50 candidates, 10,000 boxes of up to 10,000 ballots, five million ballots in all, 10,000 draws in each sample and 500 people. The largest round, of 50 samples and nearly half a million ballots, takes about 10 s to open and 5 s to close, and other writes wait meanwhile.
@@ -87,6 +87,10 @@ A contest is in every box, unless `PUT /boxes` names the boxes that hold its bal
 `GET /boxes` shows `local_contests` as it was sent, or `[]`. An unknown or repeated contest or box, or an empty `boxes`, gets 400 `bad_local_contests`. It's part of the box list, so a new list replaces it, and drops the records of any box that loses a contest.
 
 A mark in a contest that isn't in the ballot's box is a **stray**. In a record it gets 400 `bad_marks`. In a reading it's accepted, since boards enter what they see, but it shows that the box list was wrong. So when that round closes, the contest goes to a full count as `stray_ballot`, whatever the test says, unless it had already ended. A closed round's `strays` maps each contest, open or not, to how many of that round's ballots had one, leaving out zeros.
+
+## Explaining discrepancies
+
+In each entry of `GET /rounds/N/comparisons`, `differs` names the contests in which the reading's marks aren't the record's, in the order of the terms. It compares marks and not votes, so an overvote differs from a blank and from another overvote, though neither is an error. The order of marks doesn't matter, and a contest that's left out is blank. Every contest counts, open or not and whichever sample drew the ballot, and so does a stray. For a missing ballot it's `[]`.
 
 ## A lost password
 

@@ -12,9 +12,10 @@ pub data County { team: Team, for_eve: Int }
 pub const mayor_in_town = `[{"name":"Mayor","boxes":["town"]}]`
 
 // It has the observers olga and omar and one board, but no boxes yet.
-pub fn appointed(for_eve: Int = 45, max_draws: Int = 10_000) -> County {
-  terms = `{"name":"County","max_draws":MAX,"contests":[{"name":"Governor","candidates":[{"name":"Ada","votes":200},{"name":"Ben","votes":0}]},{"name":"Mayor","candidates":[{"name":"Eve","votes":EVE},{"name":"Fay","votes":FAY}]}]}`
+pub fn appointed(for_eve: Int = 45, max_draws: Int = 10_000, for_ada: Int = 200) -> County {
+  terms = `{"name":"County","max_draws":MAX,"contests":[{"name":"Governor","candidates":[{"name":"Ada","votes":ADA},{"name":"Ben","votes":0}]},{"name":"Mayor","candidates":[{"name":"Eve","votes":EVE},{"name":"Fay","votes":FAY}]}]}`
     .replace("MAX", "{max_draws}")
+    .replace("ADA", "{for_ada}")
     .replace("EVE", "{for_eve}")
     .replace("FAY", "{60 - for_eve}")
   official = log_in("root")

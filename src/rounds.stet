@@ -5,6 +5,7 @@ import server/http { Request, Response, SignedIn }
 import server/verbs { Verbs }
 import ./access { Viewer }
 import ./contests { Contest }
+import ./discrepancies
 import ./named_marks { NamedMarks, NamedReading }
 import ./outcomes { Outcome, RoundDecision }
 import ./paging { Page }
@@ -129,6 +130,7 @@ data ComparisonView {
   board: Text,
   record: NamedMarks,
   reading: NamedReading,
+  differs: List<Text>,
 }
 
 data ComparisonList is Json { comparisons: List<ComparisonView>, next: Text? }
@@ -159,6 +161,7 @@ fn list_comparisons(
         board: pull.board,
         record: named_marks.describe(record, on_ballot),
         reading: named_marks.describe_reading(reading, on_ballot),
+        differs: discrepancies.differs(record, reading, on_ballot),
       }
     })
 

@@ -1,0 +1,146 @@
+import json { Json }
+import server/scenarios { Reply }
+import ./county { County }
+import ./scenes { missing, records_by, seen, with_server }
+
+with scenarios
+
+const ada = `{"Governor":["Ada"]}`
+const ada_and_ben = `{"Governor":["Ada","Ben"]}`
+const ada_and_eve = `{"Governor":["Ada"],"Mayor":["Eve"]}`
+const ada_and_fay = `{"Governor":["Ada"],"Mayor":["Fay"]}`
+
+// The county's usual records, but for three overvotes and a blank.
+fn record_at(box: Str, position: Int) -> Text {
+  match (box, position) {
+    ("east", 23 | 28 | 57) => ada_and_ben
+    ("east", 26) => `{}`
+    ("east", _) => ada
+    else => if position <= 45 { ada_and_eve } else { ada_and_fay }
+  }
+}
+
+fn drawn() -> County {
+  audit = county.appointed(for_ada: 196)
+  expect audit.list_boxes(county.mayor_in_town).status() == 204
+  for (box, size) in [("east", 140), ("town", 60)] {
+    expect audit.team.load(box, records_by(at => record_at(box, at), size)).status() == 204
+  }
+
+  audit.team.seal_and_lock()
+  audit.team.reveal_all()
+  expect audit.pulled(1)
+    == "east 25, east 57, east 71, east 127, town 4, town 7, town 11, "
+      + "town 28, town 34, town 45, town 52, town 57, town 58"
+  audit
+}
+
+// Reads every ballot as it was recorded, but for those that `odd` gives a place and a reading for.
+fn County.read(self, round: Int, odd: [(Text, Text)]) {
+  readings = Map.of(odd, each => each)
+  @team.read_round(round, pull => {
+    readings.get("{pull.box} {pull.position}") else seen(record_at(pull.box, pull.position))
+  })
+}
+
+fn closed_with(odd: [(Text, Text)]) -> County {
+  audit = drawn()
+  audit.read(1, odd)
+  expect audit.team.close(1).status() == 200
+  audit
+}
+
+fn County.comparisons(self, query: Str = "", round: Int = 1) -> Reply {
+  @team.official.get("{@team.path}/rounds/{round}/comparisons?{query}")
+}
+
+data Entry { box: Text, position: Int, differs: List<Text> }
+data Listed is Json { comparisons: List<Entry>, next: Text? }
+
+fn listed_in(reply: Reply) -> Listed {
+  json.try_decode<Listed>(reply.body) else panic("that isn't a list of comparisons")
+}
+
+// Each entry's place and `differs`, as in "town 45 [Mayor]".
+fn entries(reply: Reply) -> List<Text> {
+  listed_in(reply).comparisons
+    .map(each => { "{each.box} {each.position} [{each.differs.join(", ")}]" })
+}
+
+// The entries that have anything in a list.
+fn flagged(reply: Reply) -> List<Text> { entries(reply).filter(each => not each.ends_with(" []")) }
+
+test "neither the order of marks nor a contest that's left out makes a difference" {
+  with_server(() => {
+    audit = closed_with([("east 57", seen(`{"Governor":["Ben","Ada"],"Mayor":[]}`))])
+    expect entries(audit.comparisons()).size == 13 and flagged(audit.comparisons()).is_empty()
+  })
+}
+
+fn two_misread_and_one_missing() -> County {
+  closed_with([
+    ("town 45", seen(ada_and_fay)),
+    ("town 52", seen(ada_and_eve)),
+    ("town 57", missing),
+  ])
+}
+
+test "misread ballots differ, a missing one doesn't, and all count as they were entered" {
+  with_server(() => {
+    audit = two_misread_and_one_missing()
+    expect flagged(audit.comparisons()) == ["town 45 [Mayor]", "town 52 [Mayor]"]
+    expect entries(audit.comparisons()).has("town 57 []")
+
+    closed = audit.get("/rounds/1")
+    expect closed.text_at("winners.1.name") == "Eve" and closed.text_at("decision") == "enlarge"
+    expect closed.json_at("winners.1.errors")
+      == `{"two_over":2,"one_over":0,"one_under":0,"two_under":1}`
+  })
+}
+
+test "a contest whose sample didn't draw the ballot can differ, and so can a stray" {
+  with_server(() => {
+    audit = closed_with([
+      ("town 45", seen(`{"Mayor":["Fay"],"Governor":["Ben"]}`)),
+      ("east 71", seen(ada_and_eve)),
+    ])
+    expect flagged(audit.comparisons()) == ["east 71 [Mayor]", "town 45 [Governor, Mayor]"]
+  })
+}
+
+test "a vote differs from an overvote and from a blank" {
+  with_server(() => {
+    audit = closed_with([("east 25", seen(each(ada_and_ben, `{"Governor":[]}`)))])
+    expect flagged(audit.comparisons()) == ["east 25 [Governor]"]
+  })
+}
+
+test "an overvote differs from a blank, though that's no error" {
+  with_server(() => {
+    audit = closed_with([("east 57", seen(`{}`))])
+    expect flagged(audit.comparisons()) == ["east 57 [Governor]"]
+    expect county.two_overs(audit.get("/rounds/1")) == ["Ada 0", "Eve 0"]
+  })
+}
+
+test "an overvote differs from a vote" {
+  with_server(() => {
+    audit = closed_with([("east 57", seen(ada))])
+    expect flagged(audit.comparisons()) == ["east 57 [Governor]"]
+  })
+}
+
+test "a contest that has ended can differ" {
+  with_server(() => {
+    audit = closed_with([("town 57", missing)])
+    expect audit.statuses()[0].starts_with("confirmed")
+    audit.read(2, [("town 15", seen(`{"Governor":["Ben"],"Mayor":["Eve"]}`))])
+    expect audit.team.close(2).status() == 200
+    expect flagged(audit.comparisons(round: 2)) == ["town 15 [Governor]"]
+  })
+}
+
+test "an overvote differs from another overvote" {
+  candidates = ["Ada", "Ben", "Cy"].map(name => contests.Candidate { name, votes: 0 })
+  expect differs([0b011], :found([0b110]), [Contest { name: "Mayor", candidates }]) == ["Mayor"]
+}
