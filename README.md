@@ -92,6 +92,8 @@ A mark in a contest that isn't in the ballot's box is a **stray**. In a record i
 
 In each entry of `GET /rounds/N/comparisons`, `differs` names the contests in which the reading's marks aren't the record's, in the order of the terms. It compares marks and not votes, so an overvote differs from a blank and from another overvote, though neither is an error. The order of marks doesn't matter, and a contest that's left out is blank. Every contest counts, open or not and whichever sample drew the ballot, and so does a stray. For a missing ballot it's `[]`.
 
+With `?only=discrepancies`, the route lists just the ballots that are missing or that differ, in the same order and in pages as usual. Any other value of `only` gets 400.
+
 ## A lost password
 
 There's no reset, even by the admin, who could then act as any board or observer. A password is also lost if a thief changes it first. The person has to join under a new name, and:

@@ -68,11 +68,9 @@ fn drawn_in(edit worlds: Worlds, shown: [Location]) -> Team {
   }
 
   for round in 1..=2 {
-    worlds.also_get(
-      ["", "/pulls", "/pulls?limit=1", "/comparisons", "/comparisons?limit=1"].map(
-        rest => "{team.path}/rounds/{round}{rest}"
-      )
-    )
+    lists = ["/pulls", "/comparisons"].flat_map(list => ["{list}", "{list}?limit=1"])
+    rests = lists + ["", "/comparisons?only=discrepancies"]
+    worlds.also_get(rests.map(rest => "{team.path}/rounds/{round}{rest}"))
   }
 
   team

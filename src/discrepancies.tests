@@ -1,7 +1,7 @@
 import json { Json }
 import server/scenarios { Reply }
 import ./county { County }
-import ./scenes { missing, records_by, seen, with_server }
+import ./scenes { missing, records_by, refusal, seen, with_server }
 
 with scenarios
 
@@ -9,6 +9,7 @@ const ada = `{"Governor":["Ada"]}`
 const ada_and_ben = `{"Governor":["Ada","Ben"]}`
 const ada_and_eve = `{"Governor":["Ada"],"Mayor":["Eve"]}`
 const ada_and_fay = `{"Governor":["Ada"],"Mayor":["Fay"]}`
+const only = "only=discrepancies"
 
 // The county's usual records, but for three overvotes and a blank.
 fn record_at(box: Str, position: Int) -> Text {
@@ -119,6 +120,7 @@ test "an overvote differs from a blank, though that's no error" {
   with_server(() => {
     audit = closed_with([("east 57", seen(`{}`))])
     expect flagged(audit.comparisons()) == ["east 57 [Governor]"]
+    expect entries(audit.comparisons(only)) == ["east 57 [Governor]"]
     expect county.two_overs(audit.get("/rounds/1")) == ["Ada 0", "Eve 0"]
   })
 }
@@ -143,4 +145,50 @@ test "a contest that has ended can differ" {
 test "an overvote differs from another overvote" {
   candidates = ["Ada", "Ben", "Cy"].map(name => contests.Candidate { name, votes: 0 })
   expect differs([0b011], :found([0b110]), [Contest { name: "Mayor", candidates }]) == ["Mayor"]
+}
+
+test "a round that was read as recorded has no discrepancies, and no next page" {
+  with_server(() => {
+    audit = closed_with([("east 57", seen(`{"Governor":["Ben","Ada"],"Mayor":[]}`))])
+    expect audit.comparisons(only).body == `{"comparisons":[]}`
+  })
+}
+
+test "any other value of `only` is refused" {
+  with_server(() => {
+    audit = closed_with([])
+    for value in ["all", "", "Discrepancies", "discrepancies,all", "discrepancies&only=all"] {
+      expect audit.comparisons("only={value}").status() == 400
+    }
+  })
+}
+
+test "the discrepancies are the ballots that differ or are missing, in pages" {
+  with_server(() => {
+    audit = two_misread_and_one_missing()
+    expected: List<Text> = ["town 45 [Mayor]", "town 52 [Mayor]", "town 57 []"]
+    expect entries(audit.comparisons(only)) == expected
+
+    first = audit.comparisons("{only}&limit=2")
+    second = audit.comparisons("{only}&limit=2&from={first.text_at("next")}")
+    expect entries(first) == expected[..2] and entries(second) == expected[2..]
+    expect listed_in(second).next is none
+    expect listed_in(audit.comparisons("{only}&limit=3")).next is none
+  })
+}
+
+test "each round has its own discrepancies once it has closed, even after a restart" {
+  with_server(() => {
+    audit = closed_with([("town 57", missing)])
+    expect audit.pulled(2)
+      == [2, 15, 16, 22, 33, 36, 38, 42, 47, 50, 59].map(position => "town {position}").join(", ")
+    audit.read(2, [("town 2", seen(ada))])
+    expect refusal(audit.comparisons(only, round: 2)) == "409 round_not_closed"
+    expect audit.team.close(2).status() == 200
+
+    scenarios.kill()
+    scenarios.start([])
+    expect entries(audit.comparisons(only, round: 2)) == ["town 2 [Mayor]"]
+    expect entries(audit.comparisons(only)) == ["town 57 []"]
+  })
 }

@@ -13,7 +13,7 @@ import ./progress
 import ./risk { Errors }
 import ./samples { Sizes }
 import ./scans
-import ./state { Round, State, database }
+import ./state { Pull, Round, State, database }
 
 pub fn add_routes(edit router: http.Router<Text>) {
   router.read("GET /audits/:id/rounds/:round", show)
@@ -135,12 +135,19 @@ data ComparisonView {
 
 data ComparisonList is Json { comparisons: List<ComparisonView>, next: Text? }
 
+type Only = discrepancies
+
+// An empty `only` is refused too.
+data Filter { only: Only? }
+Filter is http.Query { null_is_none = false }
+
 fn list_comparisons(
   caller: SignedIn<Text>,
   request: Request,
   id: Str,
   round: Int,
   wanted: Page,
+  filter: Filter,
 ) -> ComparisonList {
   database.read(request, state => {
     viewer = access.admit(state, caller.id, id, :see)
@@ -152,19 +159,34 @@ fn list_comparisons(
     rows = state.pulls.all().under(viewer.audit_id)
     page = rows.page(wanted.from, wanted.limit, ((_, box, position), pull) => {
       if pull.round != round { return none }
-      record =
-        scans.disclose(state, viewer.audit_id, box, position) else panic("its round is closed")
-      reading = pull.reading else panic("a closed round has every reading")
-      ComparisonView {
-        box,
-        position,
-        board: pull.board,
-        record: named_marks.describe(record, on_ballot),
-        reading: named_marks.describe_reading(reading, on_ballot),
-        differs: discrepancies.differs(record, reading, on_ballot),
-      }
+      compare(state, viewer, box, position, pull, on_ballot, filter.only)
     })
 
     ComparisonList { comparisons: page.items, next: page.next }
   })
+}
+
+// The entry for a ballot of a closed round, or none if `only` leaves it out.
+fn compare(
+  state: State,
+  viewer: Viewer,
+  box: Str,
+  position: Int,
+  pull: Pull,
+  on_ballot: [Contest],
+  only: Only?,
+) -> ComparisonView? {
+  record = scans.disclose(state, viewer.audit_id, box, position) else panic("its round is closed")
+  reading = pull.reading else panic("a closed round has every reading")
+  differs = discrepancies.differs(record, reading, on_ballot)
+  if only is some(:discrepancies) and reading is :found(_) and differs.is_empty() { return none }
+
+  ComparisonView {
+    box,
+    position,
+    board: pull.board,
+    record: named_marks.describe(record, on_ballot),
+    reading: named_marks.describe_reading(reading, on_ballot),
+    differs,
+  }
 }
