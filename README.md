@@ -92,6 +92,10 @@ A mark in a contest that isn't in the ballot's box is a **stray**. In a record i
 
 In each entry of `GET /rounds/N/comparisons`, `differs` names the contests in which the reading's marks aren't the record's, in the order of the terms. It compares marks and not votes, so an overvote differs from a blank and from another overvote, though neither is an error. The order of marks doesn't matter, and a contest that's left out is blank. Every contest counts, open or not and whichever sample drew the ballot, and so does a stray. For a missing ballot it's `[]`.
 
+`look_alikes` helps to find a board that miscounted down the stack. It has the positions in the same box, up to two before or after the ballot, whose records have just the reading's marks in every contest, in ascending order. It's `[]` whenever `differs` is. A look-alike is only a hint, since neighbors are often marked alike by chance, and the reading still counts as it was entered.
+
+**Only the official gets every look-alike.** Naming one gives its record away, and a later round may pull it. So boards and observers get just those that a closed round has pulled, even after the audit ends, and for them `[]` doesn't rule out a miscount.
+
 With `?only=discrepancies`, the route lists just the ballots that are missing or that differ, in the same order and in pages as usual. Any other value of `only` gets 400.
 
 ## A lost password

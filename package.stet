@@ -9,6 +9,7 @@ limits src/main.stet
   // These read or change records that are still secret.
   only src/boxes may use src/scans.Scans.box_records
   only src/ceremony may use src/scans.Scans.totals
+  only src/discrepancies may use src/scans.disclose_to
   only src/blindness may use src/scans.Scans.alter
   // Only its owner changes a password, by giving the old one. Whoever could reset one could act as
   // any board or observer.

@@ -55,21 +55,24 @@ fn County.comparisons(self, query: Str = "", round: Int = 1) -> Reply {
   @team.official.get("{@team.path}/rounds/{round}/comparisons?{query}")
 }
 
-data Entry { box: Text, position: Int, differs: List<Text> }
+data Entry { box: Text, position: Int, differs: List<Text>, look_alikes: List<Int> }
 data Listed is Json { comparisons: List<Entry>, next: Text? }
 
 fn listed_in(reply: Reply) -> Listed {
   json.try_decode<Listed>(reply.body) else panic("that isn't a list of comparisons")
 }
 
-// Each entry's place and `differs`, as in "town 45 [Mayor]".
+// Each entry's place, `differs` and `look_alikes`, as in "town 45 [Mayor] [46, 47]".
 fn entries(reply: Reply) -> List<Text> {
-  listed_in(reply).comparisons
-    .map(each => { "{each.box} {each.position} [{each.differs.join(", ")}]" })
+  listed_in(reply).comparisons.map(each => {
+    "{each.box} {each.position} [{each.differs.join(", ")}] {each.look_alikes}"
+  })
 }
 
 // The entries that have anything in a list.
-fn flagged(reply: Reply) -> List<Text> { entries(reply).filter(each => not each.ends_with(" []")) }
+fn flagged(reply: Reply) -> List<Text> {
+  entries(reply).filter(each => not each.ends_with(" [] []"))
+}
 
 test "neither the order of marks nor a contest that's left out makes a difference" {
   with_server(() => {
@@ -89,8 +92,8 @@ fn two_misread_and_one_missing() -> County {
 test "misread ballots differ, a missing one doesn't, and all count as they were entered" {
   with_server(() => {
     audit = two_misread_and_one_missing()
-    expect flagged(audit.comparisons()) == ["town 45 [Mayor]", "town 52 [Mayor]"]
-    expect entries(audit.comparisons()).has("town 57 []")
+    expect flagged(audit.comparisons()) == ["town 45 [Mayor] [46, 47]", "town 52 [Mayor] []"]
+    expect entries(audit.comparisons()).has("town 57 [] []")
 
     closed = audit.get("/rounds/1")
     expect closed.text_at("winners.1.name") == "Eve" and closed.text_at("decision") == "enlarge"
@@ -105,30 +108,32 @@ test "a contest whose sample didn't draw the ballot can differ, and so can a str
       ("town 45", seen(`{"Mayor":["Fay"],"Governor":["Ben"]}`)),
       ("east 71", seen(ada_and_eve)),
     ])
-    expect flagged(audit.comparisons()) == ["east 71 [Mayor]", "town 45 [Governor, Mayor]"]
+    expect flagged(audit.comparisons()) == ["east 71 [Mayor] []", "town 45 [Governor, Mayor] []"]
   })
 }
 
-test "a vote differs from an overvote and from a blank" {
+test "a vote differs from an overvote and from a blank, which each have their look-alike" {
   with_server(() => {
-    audit = closed_with([("east 25", seen(each(ada_and_ben, `{"Governor":[]}`)))])
-    expect flagged(audit.comparisons()) == ["east 25 [Governor]"]
+    // East 28 is an overvote too, but it's too far away.
+    (marks, look_alike) = each((ada_and_ben, 23), (`{"Governor":[]}`, 26))
+    audit = closed_with([("east 25", seen(marks))])
+    expect flagged(audit.comparisons()) == ["east 25 [Governor] [{look_alike}]"]
   })
 }
 
 test "an overvote differs from a blank, though that's no error" {
   with_server(() => {
     audit = closed_with([("east 57", seen(`{}`))])
-    expect flagged(audit.comparisons()) == ["east 57 [Governor]"]
-    expect entries(audit.comparisons(only)) == ["east 57 [Governor]"]
+    expect flagged(audit.comparisons()) == ["east 57 [Governor] []"]
+    expect entries(audit.comparisons(only)) == ["east 57 [Governor] []"]
     expect county.two_overs(audit.get("/rounds/1")) == ["Ada 0", "Eve 0"]
   })
 }
 
-test "an overvote differs from a vote" {
+test "an overvote differs from a vote, which all four neighbors have" {
   with_server(() => {
     audit = closed_with([("east 57", seen(ada))])
-    expect flagged(audit.comparisons()) == ["east 57 [Governor]"]
+    expect flagged(audit.comparisons()) == ["east 57 [Governor] [55, 56, 58, 59]"]
   })
 }
 
@@ -138,7 +143,7 @@ test "a contest that has ended can differ" {
     expect audit.statuses()[0].starts_with("confirmed")
     audit.read(2, [("town 15", seen(`{"Governor":["Ben"],"Mayor":["Eve"]}`))])
     expect audit.team.close(2).status() == 200
-    expect flagged(audit.comparisons(round: 2)) == ["town 15 [Governor]"]
+    expect flagged(audit.comparisons(round: 2)) == ["town 15 [Governor] []"]
   })
 }
 
@@ -166,7 +171,7 @@ test "any other value of `only` is refused" {
 test "the discrepancies are the ballots that differ or are missing, in pages" {
   with_server(() => {
     audit = two_misread_and_one_missing()
-    expected: List<Text> = ["town 45 [Mayor]", "town 52 [Mayor]", "town 57 []"]
+    expected: List<Text> = ["town 45 [Mayor] [46, 47]", "town 52 [Mayor] []", "town 57 [] []"]
     expect entries(audit.comparisons(only)) == expected
 
     first = audit.comparisons("{only}&limit=2")
@@ -188,7 +193,40 @@ test "each round has its own discrepancies once it has closed, even after a rest
 
     scenarios.kill()
     scenarios.start([])
-    expect entries(audit.comparisons(only, round: 2)) == ["town 2 [Mayor]"]
-    expect entries(audit.comparisons(only)) == ["town 57 []"]
+
+    // East 140 is recorded as town 2 was read, but it's in another box.
+    expect entries(audit.comparisons(only, round: 2)) == ["town 2 [Mayor] []"]
+    expect entries(audit.comparisons(only)) == ["town 57 [] []"]
+  })
+}
+
+// Round 2 pulls town 47, and no round pulls town 46.
+test "boards and observers are shown a look-alike only once a closed round has pulled it" {
+  with_server(() => {
+    audit = closed_with([("town 45", seen(ada_and_fay))])
+    outsider = each(audit.team.boards[0], audit.team.observers[0])
+    path = "{audit.team.path}/rounds/1/comparisons?{each("", only)}"
+    expect audit.pulled(2).contains("town 47")
+    audit.read(2, [])
+    expect flagged(outsider.get(path)) == ["town 45 [Mayor] []"]
+
+    expect audit.team.close(2).status() == 200
+    expect flagged(outsider.get(path)) == ["town 45 [Mayor] [47]"]
+    expect flagged(audit.team.official.get(path)) == ["town 45 [Mayor] [46, 47]"]
+  })
+}
+
+test "look-alikes reach the ends of the box, and stop there" {
+  with_server(() => {
+    terms = `{"name":"Tiny","risk_limit_percent":80,"contests":[{"name":"Mayor","candidates":[{"name":"Ada","votes":2},{"name":"Ben","votes":0}]}]}`
+    team = scenes.appointed("ann", terms)
+    _ = team.official.put("{team.path}/boxes", `{"boxes":[{"name":"east","ballots":4}]}`)
+    _ = team.load("east", `{"ballots":[{},{"Mayor":["Ada"]},{"Mayor":["Ada"]},{}]}`)
+    team.seal_and_lock()
+    team.reveal_all()
+    team.read_round(1, _ => seen(`{}`))
+    expect team.close(1).status() == 200
+    expect entries(team.official.get("{team.path}/rounds/1/comparisons"))
+      == ["east 3 [Mayor] [1, 4]"]
   })
 }

@@ -131,6 +131,7 @@ data ComparisonView {
   record: NamedMarks,
   reading: NamedReading,
   differs: List<Text>,
+  look_alikes: List<Int>,
 }
 
 data ComparisonList is Json { comparisons: List<ComparisonView>, next: Text? }
@@ -188,5 +189,10 @@ fn compare(
     record: named_marks.describe(record, on_ballot),
     reading: named_marks.describe_reading(reading, on_ballot),
     differs,
+    look_alikes: if differs.is_empty() {
+      []
+    } else {
+      discrepancies.look_alikes(state, viewer, box, position, reading)
+    },
   }
 }

@@ -123,6 +123,12 @@ pub fn disclose(state: State, audit_id: Str, box: Str, position: Int) -> Marks? 
   state.scans.boxes.read((audit_id, box), scan => scan.records[position - 1])
 }
 
+// One ballot's record, if this person may know it. The official may know any that the box has.
+pub fn disclose_to(state: State, viewer: Viewer, box: Str, position: Int) -> Marks? {
+  if viewer.role != :official { return disclose(state, viewer.audit_id, box, position) }
+  try state.scans.boxes.read((viewer.audit_id, box), scan => scan.records.get(position - 1))
+}
+
 // Only the official, who loaded them, may read a whole box's records.
 pub fn Scans.box_records(self, viewer: Viewer, box: Str) -> List<Marks>? {
   claim if result is not none { viewer.role == :official }
