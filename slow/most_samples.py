@@ -72,6 +72,9 @@ with running(), ThreadPoolExecutor(8) as pool:
     assert closed["decision"] == "confirm" and len(closed["winners"]) == 50
     with timed("all the comparisons"):
         assert len(board.all_pages(f"{path}/rounds/1/comparisons", "comparisons")) == len(pulls)
+    with timed("eight searches at once of the whole round, which has no discrepancies"):
+        search = f"{path}/rounds/1/comparisons?only=discrepancies"
+        assert list(pool.map(board.call, ["GET"] * 8, [search] * 8)) == [{"comparisons": []}] * 8
 
 with timed("a restart"), running():
     assert board.call("GET", f"{path}/rounds/1") == closed

@@ -59,6 +59,7 @@ def confirm(team, path, records, overvote):
     team.official.call("DELETE", f"{path}/people/{team.boards[1].name}")
     board = team.boards[0]
     pulls = board.all_pages(f"{path}/rounds/1/pulls", "pulls")
+    misread = [pull["position"] for pull in pulls[:1000] if not records[pull["position"] - 1]]
     for at, pull in enumerate(pulls):
         marks = records[pull["position"] - 1] or (overvote if at < 1000 else {})
         reading = {"status": "found", "marks": marks}
@@ -68,6 +69,9 @@ def confirm(team, path, records, overvote):
     closed = team.official.call("POST", f"{path}/rounds/1/close")
     assert closed["decision"] == "confirm" and closed == board.call("GET", f"{path}/rounds/1")
     assert len(board.all_pages(f"{path}/rounds/1/comparisons", "comparisons")) == len(pulls)
+    odd = team.official.all_pages(f"{path}/rounds/1/comparisons", "comparisons", only="discrepancies")
+    assert [entry["position"] for entry in odd] == misread
+    assert all(entry["differs"] == list(overvote) for entry in odd)
     return closed["sample_size"]
 
 

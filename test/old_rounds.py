@@ -40,6 +40,11 @@ def check_closed_rounds():
         first = ann.call("GET", f"{paths[name]}/rounds/1")
         assert (first["decision"], first["sample_size"]) == ("enlarge", 40)
         assert first["winners"] == FIRST_WINNERS
+        path = f"{paths[name]}/rounds/1/comparisons"
+        entries = ann.all_pages(path, "comparisons")
+        assert all(entry["differs"] == entry["look_alikes"] == [] for entry in entries)
+        odd = ann.all_pages(path, "comparisons", only="discrepancies")
+        assert [(entry["box"], entry["position"]) for entry in odd] == [("east", 25)]
     assert ann.call("GET", f"{paths['Confirmed']}/rounds/1")["decision"] == "confirm"
     assert statuses("Confirmed") == [("confirmed", None, 40)] * 2
     assert statuses("Ordered") == [("full_count", None, 84)] * 2

@@ -59,6 +59,7 @@ class Audit:
             if rng.random() < misplaced:
                 self.paper[ballot] = self.random_marks(rng, (rng.choice(list(BOXES)), 1))
         self.new_ballots = []
+        self.closed_rounds = []  # the ballots that each pulled
         self.ended = {}  # each contest's status, reason and sample size
 
         contests = [
@@ -212,9 +213,38 @@ class Audit:
             assert shown["errors"] == {field: errors[size] for size, field in ERROR_NAMES.items()}
             assert shown["passes"] == (risk <= RISK_LIMIT)
             assert abs(shown["risk_percent"] / (100 * min(risk, 1)) - 1) < 1e-8
+        self.closed_rounds.append(self.new_ballots)
         self.decide()
         assert closed["decision"] == self.decision
 
+    def compare(self, ballot, known):
+        """A ballot's `differs` and `look_alikes`, for someone who may see the `known` records."""
+        if ballot not in self.paper:
+            return [], []
+        (box, position), paper = ballot, self.paper[ballot]
+        differs = [each for each in CONTESTS if set(paper[each]) != set(self.records[ballot][each])]
+        near = [at for at in range(1, BOXES[box] + 1) if differs and abs(at - position) in (1, 2)]
+        return differs, [at for at in near if (box, at) in known and self.records[box, at] == paper]
+
+    def check_comparisons(self):
+        disclosed = set().union(*self.closed_rounds)
+        readers = [(self.team.official, self.records)]
+        readers += [(self.team.observers[0], disclosed), (self.team.boards[0], disclosed)]
+        for number, ballots in enumerate(self.closed_rounds, 1):
+            path = f"{self.path}/rounds/{number}/comparisons"
+            for reader, known in readers:
+                entries = reader.all_pages(path, "comparisons")
+                odd = []
+                for entry, ballot in zip(entries, ballots, strict=True):
+                    assert (entry["box"], entry["position"]) == ballot
+                    assert (entry["differs"], entry["look_alikes"]) == self.compare(ballot, known)
+                    look_alikes[reader.name] += len(entry["look_alikes"])
+                    if self.paper.get(ballot) != self.records[ballot]:
+                        odd.append(entry)
+                assert reader.all_pages(path, "comparisons", limit=7, only="discrepancies") == odd
+
+
+look_alikes = Counter()  # how many each reader was shown
 
 with running():
     team = Team()
@@ -230,8 +260,10 @@ while unfinished := [audit for audit in audits if audit.decision == "enlarge"]:
     with running():
         for audit in unfinished:
             audit.close_round()
+            audit.check_comparisons()
 
 endings = Counter((audit.decision, audit.round > 1) for audit in audits)
 assert len(endings) == 4, f"each ending should come both in the first round and later: {endings}"
 reasons = Counter(reason for audit in audits for _, reason, _ in audit.ended.values())
 assert len(reasons) == 3, f"contests should end in each way but by an order: {reasons}"
+assert look_alikes["ann"] > look_alikes["board1"] > 0, f"some should be hidden: {look_alikes}"

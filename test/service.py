@@ -60,8 +60,8 @@ class Client:
         assert is_expected, f"{method} {path}: {reply.status} {text[:300]}"
         return json.loads(text) if text else None
 
-    def all_pages(self, path, field):
-        items, query = [], {"limit": 1000}
+    def all_pages(self, path, field, limit=1000, **filters):
+        items, query = [], {"limit": limit, **filters}
         while True:
             page = self.call("GET", f"{path}?{urllib.parse.urlencode(query)}")
             items += page[field]
