@@ -145,7 +145,7 @@ The numbers are those of the rules in NOTES.md. "No route" covers any that's add
 
 | Rule | Proved | Checked at run time, or only tested |
 |-|-|-|
-| 1. Boards are blind | Until a closed round has drawn a ballot, its record and its box's totals make no difference to what anyone but the official gets from today's `GET` routes, or from entering a reading. That includes refusals. For the comparisons, it's proved only of the lookup that they use, which gives a ballot's own record or nothing. | Tested: boards and an observer are sent the same bytes by each of an audit's routes, whatever the secret records are, in rounds 1 and 2, after a full count cuts a round short, and after a confirmation. Only those tests cover the other writes, and that a handler passes on the real caller. |
+| 1. Boards are blind | Until a closed round has drawn a ballot, its record and its box's totals make no difference to what anyone but the official gets from today's `GET` routes, or from entering a reading. That includes refusals. For the comparisons, it's proved of each entry, with its look-alikes and whether `only` leaves it out, but not of putting them in pages. | Tested: boards and an observer are sent the same bytes by each of an audit's routes, whatever the secret records are, in rounds 1 and 2, after a full count cuts a round short, and after a confirmation. Only those tests cover the other writes, and that a handler passes on the real caller. |
 | 2. A missing ballot is the worst case | In a stored outcome, each draw of one is a two-vote overstatement for every winner of that sample's open contests. No reading overstates by more, and a larger error always costs more. | Tested: that `{"status":"missing"}` is stored as missing. |
 | 3. The draws repeat | No route changes a contest's boxes after the lock. A draw is the ballot that the formula above gives, which is a ballot of its sample's boxes. The order of the list doesn't matter, given that its names differ. Opening a round leaves each of a sample's draws, from 1 to its size, listed exactly once, on its ballot, if the earlier draws were. No route adds a ballot or a draw at any other time, or removes one. The seed and the draw use no clock, randomness or other outside input. | Checked whenever a round opens, by any route: the whole stored list is the samplers'. Tested: the draws match Rivest's published example, two boxes can't share a name, `local_contests` is stored as it was sent, and the pages that boards get make up the stored list, with the right `draws_by_contest`. |
 | 4. Nobody steers the sample | No route changes an audit's terms or moves it back, locks it without two observers, a seal from each and a record for every ballot, changes its boxes, records, observers or seals after the lock, or stores a piece before the lock. There's no seed until every sealed piece is revealed. | Checked whenever one is stored: a piece matches its seal. Tested: the seed is the stated hash, and each piece changes it. Not checked at all: that a piece can't be guessed and wasn't used outside this service, or that the observers are independent. |
@@ -155,5 +155,7 @@ The numbers are those of the rules in NOTES.md. "No route" covers any that's add
 | 8. No known piece is used | No route locks an audit while any audit holds a revealed piece that matches one of its seals, and none changes or removes a piece that was revealed after a lock. | Tested: that a known piece's seal is refused, whom a refused lock names, and that neither refusal tells of the other audit. |
 | 9. Only its owner changes a password | Nothing. | Checked by the compiler: no code uses the library's ways to reset one. Tested: a change needs the old password and ends every old token, even with a racing login, a second change, a crash or a restart. |
 | 10. A contest ends for its own reason, and once | No route sends a contest to a full count unless one of its winners can't pass at its largest sample, its outcome has a stray, or the official orders it. An outcome's strays are just that round's ballots that were read with a mark outside the contest's boxes. No route changes or removes a contest's end, and no later outcome weighs it. An audit goes to a full count only once every contest has ended. | Tested: that a stray comes before `too_close` as the reason, and that `status`, `reason`, `sample_size`, `winners` and `strays` show what's stored, also for audits that an earlier build saved. |
+| 11. No discrepancy is left out | `only=discrepancies` drops a ballot's entry just when it was found, and its marks are its record's in every contest. The function that makes `differs` names just the contests whose marks differ, in order. The one that makes `look_alikes` gives, in order, just the positions within two whose records match the reading and may be shown to the caller. | Tested: that an entry shows those two lists, with no look-alikes unless it differs, that the route passes on the audit's contests and the caller's `only`, and that its pages hold every entry of the round, also for rounds that an earlier build saved. |
+| 12. The lists change nothing | Nothing more than for rules 3 and 5: a stored outcome follows from the terms, boxes, records and readings, and the pull list from the seed and the sizes. | Checked by the compiler: the route saves nothing, and only the module of the round's routes can make the lists. Tested: the errors, risks, decisions and pulls of audits with look-alikes are those stated above. |
 
 A server that refused everything would keep these rules too. That a valid request is accepted is only tested, as are crashes, failing disks, simultaneous requests and the largest inputs. Nothing checks whether the time that a reply takes gives a record away. The service can't stop an official, or whoever runs its machine, from showing a board the records by other means, or an official from appointing their own accounts as boards. Nor can it stop a board from guessing them from the reported votes, as in a contest that was unanimous.

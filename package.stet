@@ -11,6 +11,8 @@ limits src/main.stet
   only src/ceremony may use src/scans.Scans.totals
   only src/discrepancies may use src/scans.disclose_to
   only src/blindness may use src/scans.Scans.alter
+  // These lists are only shown, and no error, risk, decision or pull list may depend on them.
+  only src/rounds may use src/discrepancies.stet
   // Only its owner changes a password, by giving the old one. Whoever could reset one could act as
   // any board or observer.
   nobody may use members.set_password, server/password_reset

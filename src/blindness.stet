@@ -7,13 +7,14 @@ import ./audits
 import ./ballots { Marks }
 import ./boxes
 import ./ceremony
+import ./contests { Contest }
 import ./named_marks { NamedReading }
 import ./paging { Page }
 import ./people
 import ./pulls
 import ./rounds
 import ./scans { Totals }
-import ./state { State }
+import ./state { Pull, State }
 
 // One ballot, with any other record that it might have had, and any other totals for its box.
 pub data Secret { audit_id: Text, box: Text, position: Int, marks: Marks, totals: Totals }
@@ -140,8 +141,36 @@ pub fn list_pulls_is_blind(edit state: State, secret: Secret, ask: Ask) -> Proof
   )
 }
 
-// The prover can't follow a record through a page of comparisons. But this is the only way that
-// package.stet lets that route, or the closing of a round, read one.
+// The prover can't follow a record through a page of comparisons, so this is about each entry,
+// with its look-alikes, and whether it's listed.
+pub fn compare_is_blind(
+  edit state: State,
+  secret: Secret,
+  ask: Ask,
+  pull: Pull,
+  on_ballot: [Contest],
+  only: rounds.Only?,
+) -> ProofOnly<Bool> fails nothing {
+  claim result
+
+  if secret.may_be_known(state, ask.member_id) { return proof_only(true) }
+  Ask { member_id, id, box, position, .. } = ask
+
+  // The proofs above cover a refusal at the door.
+  viewer = access.admit(state, member_id, id, :see) catch _ { return proof_only(true) }
+  before = rounds.compare(state, viewer, box, position, pull, on_ballot, only)
+  spec unaltered = state
+  secret.swap_into(edit state)
+  prove scans.disclose(state, id, box, position) == scans.disclose(unaltered, id, box, position)
+  prove every other: Int {
+    scans.disclose(state, id, box, other) == scans.disclose(unaltered, id, box, other)
+  }
+
+  after = rounds.compare(state, viewer, box, position, pull, on_ballot, only)
+  proof_only(identical(before, after))
+}
+
+// This is the only way that package.stet lets the closing of a round read a record.
 pub fn disclose_is_blind(edit state: State, secret: Secret, ask: Ask) -> ProofOnly<Bool>
     fails nothing {
   claim result

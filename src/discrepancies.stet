@@ -8,6 +8,13 @@ import ./state { State }
 // The contests in which other marks were read than were recorded. It compares marks and not votes,
 // so it also finds differences that are no error.
 pub fn differs(record: Marks, reading: Reading, on_ballot: [Contest]) -> List<Text> {
+  claim result == match reading {
+    :found(marks) => range_list(0, on_ballot.size)
+      .filter(at => marks[at] != record[at])
+      .map(at => on_ballot[at].name)
+    :missing => []
+  }
+
   :found(seen) = reading else return []
   var named = List<Text>()
   for at, contest in on_ballot {
@@ -16,9 +23,6 @@ pub fn differs(record: Marks, reading: Reading, on_ballot: [Contest]) -> List<Te
 
   named
 }
-
-// How far a board is likely to miscount.
-const reach = 2
 
 // The positions near a ballot whose records have just the marks that were read. Naming one gives
 // its record away, and a later round may pull it, so this looks only at those that the viewer may
@@ -30,13 +34,15 @@ pub fn look_alikes(
   position: Int,
   reading: Reading,
 ) -> List<Int> {
-  :found(seen) = reading else return []
-  var found = List<Int>()
-  for nearby in position - reach..=position + reach {
-    if nearby != position and scans.disclose_to(state, viewer, box, nearby) == seen {
-      found.push(nearby)
-    }
+  claim every at in 1..result.size { result[at - 1] < result[at] }
+  claim every listed in result { 1 <= (listed - position).abs() <= 2 }
+  claim every offset in [-2, -1, 1, 2] {
+    result.has(position + offset)
+      == (reading is :found(marks)
+        and scans.disclose_to(state, viewer, box, position + offset) == marks)
   }
 
-  found
+  :found(seen) = reading else return []
+  nearby = [position - 2, position - 1, position + 1, position + 2]
+  nearby.filter(other => scans.disclose_to(state, viewer, box, other) == seen)
 }

@@ -124,7 +124,7 @@ fn close(caller: SignedIn<Text>, request: Request, id: Str, round: Int) -> Respo
   })
 }
 
-data ComparisonView {
+pub data ComparisonView {
   box: Text,
   position: Int,
   board: Text,
@@ -136,7 +136,7 @@ data ComparisonView {
 
 data ComparisonList is Json { comparisons: List<ComparisonView>, next: Text? }
 
-type Only = discrepancies
+pub type Only = discrepancies
 
 // An empty `only` is refused too.
 data Filter { only: Only? }
@@ -168,7 +168,7 @@ fn list_comparisons(
 }
 
 // The entry for a ballot of a closed round, or none if `only` leaves it out.
-fn compare(
+pub fn compare(
   state: State,
   viewer: Viewer,
   box: Str,
@@ -177,6 +177,12 @@ fn compare(
   on_ballot: [Contest],
   only: Only?,
 ) -> ComparisonView? {
+  claim (result is none)
+    == (only is not none
+      and pull.reading is some(:found(seen))
+      and scans.disclose(state, viewer.audit_id, box, position) is some(scanned)
+      and every at in 0..on_ballot.size { seen[at] == scanned[at] })
+
   record = scans.disclose(state, viewer.audit_id, box, position) else panic("its round is closed")
   reading = pull.reading else panic("a closed round has every reading")
   differs = discrepancies.differs(record, reading, on_ballot)

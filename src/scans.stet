@@ -125,6 +125,12 @@ pub fn disclose(state: State, audit_id: Str, box: Str, position: Int) -> Marks? 
 
 // One ballot's record, if this person may know it. The official may know any that the box has.
 pub fn disclose_to(state: State, viewer: Viewer, box: Str, position: Int) -> Marks? {
+  claim if viewer.role != :official { result == disclose(state, viewer.audit_id, box, position) }
+  claim if viewer.role == :official
+      and state.scans.boxes.row((viewer.audit_id, box)) is some(scan) {
+    result == scan.records.get(position - 1)
+  }
+
   if viewer.role != :official { return disclose(state, viewer.audit_id, box, position) }
   try state.scans.boxes.read((viewer.audit_id, box), scan => scan.records.get(position - 1))
 }
