@@ -154,6 +154,7 @@ fn count_errors(race: Race, contest: Int, sample: Int, pulled: [Comparison]) -> 
 
   var errors = Errors {}
   for at, ballot in pulled {
+    // Each draw of a missing ballot so far has been counted as the worst case.
     invariant errors.two_over >= missing_draws(sample, pulled[..at])
     invariant are_errors_in(errors, race, contest, sample, pulled[..at])
 
