@@ -141,21 +141,56 @@ test/recheck.py does all of this a second time, in Python with exact fractions.
 
 ## What's proved, and what isn't
 
-The numbers are those of the rules in NOTES.md. "No route" covers any that's added later, and the same is checked again on every write. The proofs trust the library's store, sign-in and SHA-256, and say nothing of a request that panics, which saves nothing.
+The numbers are those of the rules in NOTES.md. What's **proved** holds for every input. What's **checked** is tried each time it happens, and the request fails if it doesn't hold. What's **tested** was only tried on examples. A proof that says "no route" covers any that's added later, and is checked on every write too.
 
-| Rule | Proved | Checked at run time, or only tested |
-|-|-|-|
-| 1. Boards are blind | Until a closed round has drawn a ballot, its record and its box's totals make no difference to what anyone but the official gets from today's `GET` routes, or from entering a reading. That includes refusals. For the comparisons, it's proved of each entry, with its look-alikes and whether `only` leaves it out, but not of putting them in pages. | Tested: boards and an observer are sent the same bytes by each of an audit's routes, whatever the secret records are, in rounds 1 and 2, after a full count cuts a round short, and after a confirmation. Only those tests cover the other writes, and that a handler passes on the real caller. |
-| 2. A missing ballot is the worst case | In a stored outcome, each draw of one is a two-vote overstatement for every winner of that sample's open contests. No reading overstates by more, and a larger error always costs more. | Tested: that `{"status":"missing"}` is stored as missing. |
-| 3. The draws repeat | No route changes a contest's boxes after the lock. A draw is the ballot that the formula above gives, which is a ballot of its sample's boxes. The order of the list doesn't matter, given that its names differ. Opening a round leaves each of a sample's draws, from 1 to its size, listed exactly once, on its ballot, if the earlier draws were. No route adds a ballot or a draw at any other time, or removes one. The seed and the draw use no clock, randomness or other outside input. | Checked whenever a round opens, by any route: the whole stored list is the samplers'. Tested: the draws match Rivest's published example, two boxes can't share a name, `local_contests` is stored as it was sent, and the pages that boards get make up the stored list, with the right `draws_by_contest`. |
-| 4. Nobody steers the sample | No route changes an audit's terms or moves it back, locks it without two observers, a seal from each and a record for every ballot, changes its boxes, records, observers or seals after the lock, or stores a piece before the lock. There's no seed until every sealed piece is revealed. | Checked whenever one is stored: a piece matches its seal. Tested: the seed is the stated hash, and each piece changes it. Not checked at all: that a piece can't be guessed and wasn't used outside this service, or that the observers are independent. |
-| 5. Only the test confirms | The winners have the most votes, the losers are all the others, and a margin is the lead over the strongest loser. Contests share a sample just when they have the same boxes, and a contest's N is the ballots in its own. A stored outcome follows from the stored terms, boxes, records and readings: it has a finding for every winner of each open contest, which counts each of its sample's draws, and no other, under its ballot's error. Given the evidence per draw and per error, a contest's test confirms it just when all pass, and calls for a full count just when one can't pass at the largest sample. Each sample grows by enough for its open contests, and for no others. No route stores an outcome without carrying out its decision, closes a round without one, confirms a contest unless all its winners passed at that close with no stray, or confirms an audit unless every contest is. | Checked as a round closes: each open contest's sample has as many draws as it should. Tested: that the logarithms and the largest sample are those stated above, that records and readings are stored as they were sent, which marks count as votes, that the records add up to the reported votes at the lock, and that no record has a stray, even after a new box list. |
-| 6. Readings and results stand | No route changes a closed round or its outcome, takes a draw from a ballot, or hands a ballot that has been read to another board. Only a ballot's board changes its reading, and only in its open round. | Checked as a round closes: every ballot has a reading. |
-| 7. An audit is private | No route lets a stranger change an audit. Only its official changes its people, boxes and records, nobody becomes its official but by starting it, and only an observer sets their own seal. The check at an audit's door lets in just its people, each to do what the table of roles allows. | Tested: that table, and that every route makes the check. So it's only tested that a stranger can read nothing, and that the official alone locks, closes a round or orders a full count. |
-| 8. No known piece is used | No route locks an audit while any audit holds a revealed piece that matches one of its seals, and none changes or removes a piece that was revealed after a lock. | Tested: that a known piece's seal is refused, whom a refused lock names, and that neither refusal tells of the other audit. |
-| 9. Only its owner changes a password | Nothing. | Checked by the compiler: no code uses the library's ways to reset one. Tested: a change needs the old password and ends every old token, even with a racing login, a second change, a crash or a restart. |
-| 10. A contest ends for its own reason, and once | No route sends a contest to a full count unless one of its winners can't pass at its largest sample, its outcome has a stray, or the official orders it. An outcome's strays are just that round's ballots that were read with a mark outside the contest's boxes. No route changes or removes a contest's end, and no later outcome weighs it. An audit goes to a full count only once every contest has ended. | Tested: that a stray comes before `too_close` as the reason, and that `status`, `reason`, `sample_size`, `winners` and `strays` show what's stored, also for audits that an earlier build saved. |
-| 11. No discrepancy is left out | `only=discrepancies` drops a ballot's entry just when it was found, and its marks are its record's in every contest. The function that makes `differs` names just the contests whose marks differ, in order. The one that makes `look_alikes` gives, in order, just the positions within two whose records match the reading and may be shown to the caller. | Tested: that an entry shows those two lists, with no look-alikes unless it differs, that the route passes on the audit's contests and the caller's `only`, and that its pages hold every entry of the round, also for rounds that an earlier build saved. |
-| 12. The lists change nothing | Nothing more than for rules 3 and 5: a stored outcome follows from the terms, boxes, records and readings, and the pull list from the seed and the sizes. | Checked by the compiler: the route saves nothing, and only the module of the round's routes can make the lists. Tested: the errors, risks, decisions and pulls of audits with look-alikes are those stated above. |
+1. **Boards are blind.**
+   - Proved: until a round that drew a ballot has closed, its record and its box's totals make no difference to what anyone but the official gets from today's `GET` routes, or from entering a reading. That includes refusals and look-alikes.
+   - Tested: the same for the other writes and for putting comparisons into pages, and that each route answers for the real caller.
+2. **A missing ballot is the worst case.**
+   - Proved: each draw of one is a two-vote overstatement for every winner of that sample's open contests. No reading overstates by more, and a larger error always counts more against the winner.
+3. **The draws repeat.**
+   - Proved: no route changes a contest's boxes after the lock. A draw is the ballot that the formula above gives, in whatever order the boxes were listed. The seed and the draws use no clock or randomness. Opening a round leaves each draw listed once, on its ballot, if the earlier ones were. No route adds a ballot or a draw at any other time, or removes one.
+   - Checked as a round opens: the whole stored list is what the formula gives.
+   - Tested: the draws match Rivest's published example, two boxes can't share a name, and the boards' pages make up the stored list, with the right `draws_by_contest`.
+4. **Nobody steers the sample.**
+   - Proved: no route changes an audit's terms or moves it back a phase. None stores a piece before the lock, or changes the boxes, records, observers or seals after it. None locks an audit unless it has two observers, a seal from each, and every box marked `has_records`. There's no seed until every sealed piece is revealed.
+   - Checked: a stored piece matches its seal.
+   - Tested: `has_records` means a record for every ballot, the lock finds all the observers, and the seed is the stated hash of every piece.
+5. **Only the test confirms.**
+   - Proved: the winners have the most votes, and a margin is the lead over the strongest loser. Contests share a sample just when they have the same boxes, and a contest's N is the ballots in those boxes.
+   - Proved: at a close, each winner of an open contest gets the error of every draw of its sample, and of no other. The test confirms a contest just when all its winners pass, and calls for a full count just when one can't pass at the largest sample. Otherwise the sample grows by at least enough. A sample with no open contest doesn't grow.
+   - Proved: no route closes a round without carrying out its decision. None confirms a contest unless all its winners passed at that close with no stray, or an audit unless every contest is confirmed.
+   - Checked at a close: each open contest's sample has as many draws as it should.
+   - Tested: that "pass" means what's stated above, which takes in the risk's formula, its limit and which marks count as votes. Also that the largest sample and each round's size are the stated ones, that the records add up to the reported votes at the lock, and that no record has a stray.
+6. **Readings and results stand.**
+   - Proved: no route changes a closed round or its results, or hands a ballot that has been read to another board. Only a ballot's board changes its reading, and only while its round is open.
+   - Checked at a close: every ballot has a reading.
+7. **An audit is private.**
+   - Proved: no route lets a stranger change an audit. Only its official changes its people, boxes and records, and nobody becomes its official but by starting it. Only an observer sets their own seal. The access check lets in none but the audit's people.
+   - Tested: every route makes that check, and allows just the roles under "Routes". So it's only tested that a stranger can read nothing, and that the official alone locks an audit or closes a round.
+8. **No known piece is used.**
+   - Proved: no route locks an audit with the seal of a piece that any audit has revealed, and none changes or removes a revealed piece.
+   - Tested: a known piece's seal is refused, a refused lock names the right observers, and neither refusal tells of the other audit.
+9. **Only its owner changes a password.** None of this is proved.
+   - The compiler makes sure that no code uses the library's ways to reset one.
+   - Tested: a change needs the old password and ends every old token, even with a login or a second change at the same time, a crash or a restart.
+10. **A contest ends for its own reason, and once.**
+    - Proved: no route sends a contest to a full count unless one of its winners can't pass at the largest sample, the close found a stray in it, or the official orders it. A close counts just the round's ballots that were read with a mark outside the contest's boxes as its strays. Once a contest has ended, no route changes that, and no later close tests it. An audit goes to a full count only once every contest has ended.
+    - Tested: a stray comes before `too_close` as the reason.
+11. **No discrepancy is left out.**
+    - Proved: `only=discrepancies` drops a ballot just when it was found, and its marks are its record's in every contest. `differs` names just the contests whose marks differ. `look_alikes` has just the matching positions within two, among the records that the caller is allowed.
+    - Tested: the route passes on the audit's contests and the caller's `only`, its pages hold every ballot of the round, and `look_alikes` is `[]` whenever `differs` is.
+12. **The lists change nothing.** This has no proof beyond those of rules 3 and 5.
+    - The compiler makes sure that their route saves nothing, and that only the code of the rounds' routes can make them.
+    - Tested: audits with look-alikes get the stated errors, risks, decisions and pulls.
 
-A server that refused everything would keep these rules too. That a valid request is accepted is only tested, as are crashes, failing disks, simultaneous requests and the largest inputs. Nothing checks whether the time that a reply takes gives a record away. The service can't stop an official, or whoever runs its machine, from showing a board the records by other means, or an official from appointing their own accounts as boards. Nor can it stop a board from guessing them from the reported votes, as in a contest that was unanimous.
+**Only tested, for all the rules:**
+- Box lists, records and readings, including `missing`, are stored as they were sent.
+- A close hands the test the right stored data: this audit's terms, boxes and ballots, this round's number and sizes, and which contests are open. The proofs of rules 2, 5 and 10 start from what it's handed.
+- Replies show what was stored or worked out, also for audits that an earlier build saved.
+- A valid request is accepted. A server that refused everything would meet most of the proofs.
+- The rules survive crashes, failing disks, simultaneous requests and the largest inputs.
+
+The proofs trust the library's store, sign-in and SHA-256. They say nothing of a request that panics, which saves nothing.
+
+**Nothing makes sure** that a piece can't be guessed, that the observers are independent, or that the time a reply takes gives no record away. An official can appoint their own accounts as boards. They, or whoever runs the machine, can show a board the records by other means. And a board may guess them from the reported votes, as in a contest that was unanimous.
