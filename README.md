@@ -88,6 +88,8 @@ A contest is in every box, unless `PUT /boxes` names the boxes that hold its bal
 
 A mark in a contest that isn't in the ballot's box is a **stray**. In a record it gets 400 `bad_marks`. In a reading it's accepted, since boards enter what they see, but it shows that the box list was wrong. So when that round closes, the contest goes to a full count as `stray_ballot`, whatever the test says, unless it had already ended. A closed round's `strays` maps each contest, open or not, to how many of that round's ballots had one, leaving out zeros.
 
+A missing ballot doesn't count against a contest that isn't in its box, though it might have had a stray. Otherwise one lost ballot would force many full counts.
+
 ## Explaining discrepancies
 
 In each entry of `GET /rounds/N/comparisons`, `differs` names the contests in which the reading's marks aren't the record's, in the order of the terms. It compares marks and not votes, so an overvote differs from a blank and from another overvote, though neither is an error. The order of marks doesn't matter, and a contest that's left out is blank. Every contest counts, open or not and whichever sample drew the ballot, and so does a stray. For a missing ballot it's `[]`.
@@ -111,6 +113,7 @@ There's no reset, even by the admin, who could then act as any board or observer
 - **A second audit of one election.** The service doesn't detect one, so an official could start over to get another sample. Make sure that the result that's announced is from the audit that you sealed a piece for, and that it's the only one that was locked.
 - **Who is appointed.** The official alone appoints people, and anyone may make an account, even with a name that looks like someone else's. So an official could fill the roles themselves, or hand the unread ballots to their own account in the middle of a round. Check `GET /people` against the people you know, before the lock and during each round.
 - **Which boxes hold a local contest.** The service trusts `local_contests`. If a box is left out, its votes in that contest are never audited, and only come to light if another sample happens to pull one. Check `GET /boxes` against the county's own list of ballot styles before the lock.
+- **A box that's in no contest.** If every contest is local, a box may be in none of them. The service accepts that, and never draws from it, whatever its paper holds. Check `GET /boxes` for one before the lock.
 - **Strays.** Check `strays` after each close. A stray can turn up after its contest was confirmed, and the contest then stays confirmed, though its box list was wrong.
 
 ## The draw and the test
