@@ -36,6 +36,7 @@ None.
 - A new box list drops the records of any box that's gone, has changed its size or has lost a contest, even if they had no mark in it.
 - Names have 1 to 100 printable characters, and two in one list can't differ only in case. A box's name has no slash or backslash, doesn't begin with a dot, and has no `.` or `..` as a part between semicolons or after the last.
 - The lock needs records for every box that add up to the reported votes, a board, and at least two observers, each with a seal.
+- Restoring a backup undoes all that came after it, even a lock or a reveal, and the service can't tell. Every unlocked audit then needs new pieces.
 - Until the lock, an observer may replace their seal. Two observers can't have the same one. A piece that's too long for a request can be sealed, but never revealed.
 - A known piece is the last thing that a seal or a lock is refused for. The refusal says nothing of the other audit or its people, though it does tell the caller that the piece was revealed somewhere.
 - Nobody has two roles in one audit, and its only official is the one who started it.

@@ -9,6 +9,8 @@ An HTTP service that checks an election's scanners against the paper. An officia
 
 It listens on `HOST` and `PORT` (127.0.0.1:8080), and saves to the folder `DATA` (data/). It speaks plain HTTP, so put a TLS proxy in front of it, and set `STET_BEHIND_PROXY=https`. Records are also held in memory: the largest audit, of five million ballots with 50 contests, takes about 2 GB, and up to 4 GB if each has its own large sample. Take a backup before you start this build on older data, since a build from before local contests can't open what it saves.
 
+**Restoring a backup can undo a lock,** and the service can't detect it. An audit that was locked after the backup comes back unlocked with its old seals, and pieces that were revealed since are no longer refused. Whoever saw the draws could then change the records to suit them, and lock again. So after a restore, every unlocked audit needs new pieces: tell its observers, and have each seal a new one before the lock.
+
 This runs a whole audit of six ballots, with curl and jq:
 
 ```sh
@@ -111,6 +113,7 @@ There's no reset, even by the admin, who could then act as any board or observer
 ## What observers should watch for
 
 - **A second audit of one election.** The service doesn't detect one, so an official could start over to get another sample. Make sure that the result that's announced is from the audit that you sealed a piece for, and that it's the only one that was locked.
+- **Being asked to reveal twice.** That's a danger sign. A restored backup may have undone the lock, and the records may since have been changed to suit the draws, though all that you can see is as it was. Don't reveal the piece again. After a restore, every unlocked audit needs new pieces, so seal a new one. If the audit has already been locked again, ask for a new audit or a full count.
 - **Who is appointed.** The official alone appoints people, and anyone may make an account, even with a name that looks like someone else's. So an official could fill the roles themselves, or hand the unread ballots to their own account in the middle of a round. Check `GET /people` against the people you know, before the lock and during each round.
 - **Which boxes hold a local contest.** The service trusts `local_contests`. If a box is left out, its votes in that contest are never audited, and only come to light if another sample happens to pull one. Check `GET /boxes` against the county's own list of ballot styles before the lock.
 - **A box that's in no contest.** If every contest is local, a box may be in none of them. The service accepts that, and never draws from it, whatever its paper holds. Check `GET /boxes` for one before the lock.
@@ -194,6 +197,6 @@ The numbers are those of the rules in NOTES.md. What's **proved** holds for ever
 - A valid request is accepted. A server that refused everything would meet most of the proofs.
 - The rules survive crashes, failing disks, simultaneous requests and the largest inputs.
 
-The proofs trust the library's store, sign-in and SHA-256. They say nothing of a request that panics, which saves nothing.
+The proofs trust the library's store, sign-in and SHA-256. They say nothing of a request that panics, which saves nothing, or of restoring a backup, which undoes all that came after it.
 
 **Nothing makes sure** that a piece can't be guessed, that the observers are independent, or that the time a reply takes gives no record away. An official can appoint their own accounts as boards. They, or whoever runs the machine, can show a board the records by other means. And a board may guess them from the reported votes, as in a contest that was unanimous.
