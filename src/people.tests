@@ -1,5 +1,7 @@
-import server/scenarios
-import ./scenes { appointed, drawn, refusal, sign_up, with_server }
+import json { Json }
+import server/scenarios { start }
+import ./county
+import ./scenes { Team, appointed, drawn, refusal, sign_up, with_server }
 
 with scenarios
 
@@ -39,5 +41,52 @@ test "a dismissed board's readings stand, and the rest of its list goes to the o
     expect refusal(team.enter(staying, given[0], scenes.as_scanned(given[0]))) == "403 other_board"
     for pull in team.pulls(staying, 1) { _ = team.enter(staying, pull, scenes.as_scanned(pull)) }
     expect team.close(1).int_at("winners.0.errors.two_over") == given[0].draws.size
+  })
+}
+
+data ShownChange { name: Text, change: Text, at: Moment }
+data ShownPeople is Json { board_changes: List<ShownChange> }
+
+fn board_changes(team: Team) -> List<ShownChange> {
+  shown = json.try_decode<ShownPeople>(team.observers[0].get("{team.path}/people").body)
+  (shown else panic("it has no board_changes")).board_changes
+}
+
+// What an observer is shown, as in "helper appointed".
+fn history(team: Team) -> List<Text> {
+  board_changes(team).map(entry => "{entry.name} {entry.change}")
+}
+
+test "a swap of boards stays on view after it's swapped back" {
+  with_server(() => {
+    (audit, helper) = (county.appointed(), sign_up("helper"))
+    team = audit.team
+    expect team.appoint("helper", "board").status() == 201
+    expect team.dismiss("helper").status() == 204
+    audit.load()
+    team.seal_and_lock()
+    people_at_lock = audit.get("/people").json_at("people")
+    team.reveal_all()
+    expect history(team).is_empty()
+    expect refusal(team.dismiss("board1")) == "409 needs_board"
+    expect history(team).is_empty()
+
+    expect team.appoint("helper", "board").status() == 201
+    expect team.dismiss("board1").status() == 204
+    given = team.pulls(helper, 1)
+    expect given.size == 13
+    for pull in given {
+      reading = scenes.seen(audit.record(pull.box, pull.position))
+      expect team.enter(helper, pull, reading).status() == 204
+    }
+
+    expect team.appoint("board1", "board").status() == 201
+    expect team.dismiss("helper").status() == 204
+    expect team.close(1).text_at("decision") == "confirm"
+
+    start([])
+    expect audit.get("/people").json_at("people") == people_at_lock
+    expect history(team)
+      == ["helper appointed", "board1 dismissed", "board1 appointed", "helper dismissed"]
   })
 }
