@@ -35,6 +35,20 @@ pub PersonIndexes is store.Indexes<(Text, Text), Person> {
   fn add_keys(edit self, key: (Text, Text), _person: Person) { @member.add(key.1) }
 }
 
+pub type Change = appointed | dismissed
+
+// `name` is the board's.
+pub data BoardChange { name: Text, change: Change, at: Moment }
+
+// Whether it says what became of one member's place in an audit.
+fn BoardChange.tells_of(self, was: Person?, now: Person?) -> Bool {
+  board = Person { name: @name, role: :board }
+  match @change {
+    :appointed => was is none and now == board
+    :dismissed => was == board and now is none
+  }
+}
+
 pub data ContributionIndexes { revealed: store.Index<Text> }  // by seal
 
 pub ContributionIndexes is store.Indexes<(Text, Text), Contribution> {
@@ -83,6 +97,9 @@ pub type State {
   pub people: store.Table<(Text, Text), Person, store.InMemory, PersonIndexes> = store.Table(),
   pub contributions: store.Table<(Text, Text), Contribution, store.InMemory, ContributionIndexes> =
     store.Table(),
+
+  // Those after the lock, numbered from 1 in the order that they were made.
+  pub board_changes: store.Table<(Text, Int), BoardChange> = store.Table(),
 
   // By the round's number, from 1. Outcome 0 is from before any draws, and sizes round 1.
   pub rounds: store.Table<(Text, Int), Round> = store.Table(),
@@ -214,6 +231,10 @@ fn State.is_in(self, audit_id: Str, phase: Phase) -> Bool {
   @audits.read(audit_id, audit => audit.phase) == phase
 }
 
+fn State.is_locked(self, audit_id: Str) -> Bool {
+  @audits.has(audit_id) and not @is_in(audit_id, :setup)
+}
+
 fn State.has_role(self, audit_id: Str, member_id: Str, role: Role) -> Bool {
   @people.get((audit_id, member_id))?.role == role
 }
@@ -300,9 +321,21 @@ pub State is saved_state.Stored {
 
   fn rules(before: State, after: State, edit tx: Tx) {
     // A new table won't compile until it's listed here.
-    State { audits, box_lists, scans, people, contributions, rounds, outcomes, endings, pulls } =
-      after
+    State {
+      audits,
+      box_lists,
+      scans,
+      people,
+      contributions,
+      rounds,
+      outcomes,
+      endings,
+      pulls,
+      board_changes,
+    } = after
+
     user = tx.user_id
+    time: Moment = tx.now
 
     terms_are_fixed = audits.all_changes(before.audits, (_, old_audit, new_audit) => {
       match (old_audit, new_audit) {
@@ -532,6 +565,32 @@ pub State is saved_state.Stored {
       seals_are_own,
     )
     proved require kept_seals_are_own
+
+    boards_are_on_record = people.all_changes(before.people, ((id, _), was, now) => {
+      if (was?.role != :board and now?.role != :board) or not after.is_locked(id) { return true }
+      entry = board_changes.get((id, before.board_changes.count_under(id) + 1)) else return false
+      entry.tells_of(was, now) and entry.at == time
+    })
+
+    kept_boards_are_on_record =
+      tx.keeps_rule("after the lock, no board comes or goes without an entry", boards_are_on_record)
+    proved require kept_boards_are_on_record
+
+    entries_are_only_added = board_changes.all_changes(
+      before.board_changes,
+      ((id, number), was, _) => {
+        was is none
+          and number == before.board_changes.count_under(id) + 1
+          and before.is_locked(id)
+          and before.has_role(id, user, :official)
+      },
+    )
+
+    kept_entries_are_only_added = tx.keeps_rule(
+      "a locked audit's official adds its board changes in order, and none changes or goes",
+      entries_are_only_added,
+    )
+    proved require kept_entries_are_only_added
   }
 }
 

@@ -445,3 +445,52 @@ test "nobody is made the official of an audit that has started" {
   expect broken_rule(drawn(), "ann", state => state.people.put(("a", name), official))
     == "nobody becomes an audit's official but by starting it"
 }
+
+fn enter(edit state: State, number: Int, name: Str, change: Change, at: Moment = Moment.epoch()) {
+  state.board_changes.put(("a", number), BoardChange { name, change, at })
+}
+
+// Di is appointed, or else Cy is dismissed.
+fn change_board(edit state: State, change: Change) {
+  match change {
+    :appointed => state.people.put(("a", "di"), Person { name: "di", role: :board })
+    :dismissed => state.people.remove(("a", "cy"))
+  }
+}
+
+test "after the lock, a board comes or goes only with an entry that says so" {
+  on_record = "after the lock, no board comes or goes without an entry"
+  (made, board) = each((Change.appointed, "di"), (Change.dismissed, "cy"))
+  expect only_before_the_lock(state => change_board(edit state, made))
+
+  (name, change, delay) = (each("di", "cy"), each(Change.all), each(0s, 1s))
+  broken = broken_rule(audit_in(each(Phase.revealing, :reading, :confirmed)), "ann", state => {
+    change_board(edit state, made)
+    enter(edit state, 1, name, change, Moment.epoch() + delay)
+  })
+
+  expect broken == if (name, change, delay) == (board, made, 0s) { none } else { some(on_record) }
+}
+
+test "one entry can't stand for two board changes, or for an earlier one" {
+  expect not allows(drawn(), "ann", state => {
+    for change in Change.all { change_board(edit state, change) }
+    enter(edit state, 1, "di", :appointed)
+  })
+
+  var before = drawn()
+  enter(edit before, 1, "di", :appointed)
+  expect not allows(before, "ann", state => change_board(edit state, :appointed))
+}
+
+test "an entry is only added after the others, and never changes or goes" {
+  var before = drawn()
+  enter(edit before, 1, "cy", :appointed)
+  for user in ["ann", "oz", "bo", "eve"] {
+    expect allows(before, user, state => enter(edit state, 2, "cy", :dismissed)) == (user == "ann")
+  }
+
+  expect not allows(before, "ann", state => enter(edit state, each(0, 1, 3), "cy", :dismissed))
+  expect not allows(before, "ann", state => state.board_changes.remove(("a", 1)))
+  expect not allows(audit_in(:setup), "ann", state => enter(edit state, 1, "cy", :appointed))
+}
