@@ -16,6 +16,7 @@ None.
 10. A contest goes to a full count only by its own test, its own stray or the official's order. After a contest ends, its status and results never change.
 11. A ballot is left out of its round's discrepancies only if it was found, and its marks are its record's in every contest.
 12. No error, risk, decision or pull list changes because of `differs` or `look_alikes`.
+13. After the lock, no board is appointed or dismissed without an entry in `board_changes`, and no entry ever changes or goes.
 
 ## Other rules
 - The test is Kaplan-Markov on a ballot-by-ballot comparison, run once for each winner.
@@ -40,7 +41,7 @@ None.
 - Until the lock, an observer may replace their seal. Two observers can't have the same one. A piece that's too long for a request can be sealed, but never revealed.
 - A known piece is the last thing that a seal or a lock is refused for. The refusal says nothing of the other audit or its people, though it does tell the caller that the piece was revealed somewhere.
 - Nobody has two roles in one audit, and its only official is the one who started it.
-- Within a round, a box goes to one board, whichever samples drew from it. Boards may be appointed until the audit ends.
+- Within a round, a box goes to one board, whichever samples drew from it. Boards may be appointed until the audit ends, or has had 1,000 board changes.
 - A dismissed board's readings stand, and its unread ballots go to the others. A locked audit's last board can't be dismissed.
 - Until its round closes, a reading is shown only to its board, which may correct it.
 - A round can't close while a ballot has no reading. A ballot that was entered as missing stays so once its round has closed.

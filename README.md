@@ -7,7 +7,7 @@ An HTTP service that checks an election's scanners against the paper. An officia
     stet build
     ADMIN_NAME=ann ADMIN_PASSWORD='a long password' tmp/main
 
-It listens on `HOST` and `PORT` (127.0.0.1:8080), and saves to the folder `DATA` (data/). It speaks plain HTTP, so put a TLS proxy in front of it, and set `STET_BEHIND_PROXY=https`. Records are also held in memory: the largest audit, of five million ballots with 50 contests, takes about 2 GB, and up to 4 GB if each has its own large sample. Take a backup before you start this build on older data, since a build from before local contests can't open what it saves.
+It listens on `HOST` and `PORT` (127.0.0.1:8080), and saves to the folder `DATA` (data/). It speaks plain HTTP, so put a TLS proxy in front of it, and set `STET_BEHIND_PROXY=https`. Records are also held in memory: the largest audit, of five million ballots with 50 contests, takes about 2 GB, and up to 4 GB if each has its own large sample. Take a backup before you start this build on older data, since earlier builds can't open what it saves.
 
 **Restoring a backup can undo a lock,** and the service can't detect it. An audit that was locked after the backup comes back unlocked with its old seals, and pieces that were revealed since are no longer refused. Whoever saw the draws could then change the records to suit them, and lock again. So after a restore, every unlocked audit needs new pieces: tell its observers, and have each seal a new one before the lock.
 
@@ -57,7 +57,7 @@ After a few wrong passwords, `POST /password` allows one try every 30 s for that
 |-|-|-|
 | `GET` | all | Shows the terms, each contest's status, and the phase: `setup`, `revealing`, `reading`, `confirmed` or `full_count`. |
 | `DELETE` | official | Removes an audit that isn't locked. |
-| `GET /people`, `/boxes`, `/seed` | all | Show what has been set up. |
+| `GET /people`, `/boxes`, `/seed` | all | Show what has been set up, and each change of board since the lock. |
 | `POST /people`, `DELETE /people/NAME` | official | Appoint or dismiss an observer or a board. |
 | `PUT /boxes` | official | Loads the list of boxes, and any local contests. |
 | `PUT`, `GET /boxes/BOX/records` | official | Load or show one box's records, in the order of its ballots. |
@@ -78,6 +78,12 @@ A box list may take 200 MiB, which holds any list whose names are sent as UTF-8,
 One request holds up to 32 MiB of records. Send a larger box in parts, in order, each with `?from=` and the position of its first ballot. A part replaces all of the box's records from there on. Such a box also comes back in parts, by `next` and `?from=`.
 
 List write-ins in the terms as a candidate, such as "Write-in". A board can't enter them otherwise, and leaving one out may turn an overvote into a vote.
+
+## Changes of board
+
+`GET /people` has `people`, who are in the audit now, and `board_changes`. That lists every appointment and dismissal after the lock, oldest first, as `{name, change, at}`, where `change` is `appointed` or `dismissed`. A refused request adds nothing. In an audit that an earlier build saved, the list starts empty, whatever changed before.
+
+Once there are 1,000, another gets 409 `too_many_changes`, unless it's refused for something else. The audit then goes on with the boards that it has.
 
 ## Local contests
 
@@ -108,13 +114,13 @@ There's no reset, even by the admin, who could then act as any board or observer
 
 - **An official's** audits can't be finished, since nobody else can lock one, close a round or order a full count. The admin makes the new account an official, and it starts over, with new pieces.
 - **An observer** can be dismissed before the lock, and appointed again to seal a piece. After the lock they can't be replaced, so if they haven't revealed their piece, the audit can only end in a full count. If they have, it goes on, but they can't see it.
-- **A board** can be replaced until the audit ends: the official appoints the new account and dismisses the old. Its readings stand, and can no longer be corrected. Its unread ballots go to the other boards.
+- **A board** can be replaced until the audit ends, within its 1,000 changes: the official appoints the new account and dismisses the old. Its readings stand, and can no longer be corrected. Its unread ballots go to the other boards.
 
 ## What observers should watch for
 
 - **A second audit of one election.** The service doesn't detect one, so an official could start over to get another sample. Make sure that the result that's announced is from the audit that you sealed a piece for, and that it's the only one that was locked.
 - **Being asked to reveal twice.** That's a danger sign. A restored backup may have undone the lock, and the records may since have been changed to suit the draws, though all that you can see is as it was. Don't reveal the piece again. After a restore, every unlocked audit needs new pieces, so seal a new one. If the audit has already been locked again, ask for a new audit or a full count.
-- **Who is appointed.** The official alone appoints people, and anyone may make an account, even with a name that looks like someone else's. So an official could fill the roles themselves, or hand the unread ballots to their own account in the middle of a round. Check `GET /people` against the people you know, before the lock and during each round.
+- **Who is appointed.** The official alone appoints people, and anyone may make an account, even with a name that looks like someone else's. So an official could fill the roles themselves, or hand the unread ballots to their own account in the middle of a round. Check `GET /people` against the people you know before the lock, and its `board_changes` after each close. A swap stays there even if it's swapped back, so ask about every entry, however familiar its name looks.
 - **Which boxes hold a local contest.** The service trusts `local_contests`. If a box is left out, its votes in that contest are never audited, and only come to light if another sample happens to pull one. Check `GET /boxes` against the county's own list of ballot styles before the lock.
 - **A box that's in no contest.** If every contest is local, a box may be in none of them. The service accepts that, and never draws from it, whatever its paper holds. Check `GET /boxes` for one before the lock.
 - **Strays.** Check `strays` after each close. A stray can turn up after its contest was confirmed, and the contest then stays confirmed, though its box list was wrong.
@@ -189,6 +195,9 @@ The numbers are those of the rules in NOTES.md. What's **proved** holds for ever
 12. **The lists change nothing.** This has no proof beyond those of rules 3 and 5.
     - The compiler makes sure that their route saves nothing, and that only the code of the rounds' routes can make them.
     - Tested: audits with look-alikes get the stated errors, risks, decisions and pulls.
+13. **Board changes stay on view.**
+    - Proved: after the lock, no route appoints or dismisses a board without adding an entry that has its name, the change and the time. Only a locked audit's official adds one, after the others, and no route changes or removes one.
+    - Tested: nothing else adds an entry, `GET /people` shows them all in order, and the limit is 1,000.
 
 **Only tested, for all the rules:**
 - Box lists, records and readings, including `missing`, are stored as they were sent.

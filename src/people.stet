@@ -5,9 +5,10 @@ import server/http { Created, Reply, Request, Response, SignedIn }
 import server/verbs { Verbs }
 import ./access
 import ./progress
-import ./state { Person, Phase, Role, State, database }
+import ./state { BoardChange, Person, Phase, Role, State, database }
 
 const max_people = 500
+const max_board_changes = 1_000
 
 pub fn add_routes(edit router: http.Router<Text>) {
   router.read("GET /audits/:id/people", list)
@@ -18,7 +19,7 @@ pub fn add_routes(edit router: http.Router<Text>) {
 }
 
 pub data Appointment is Json { name: Text, role: Role }
-pub data PeopleView is Json { people: List<Appointment> }
+pub data PeopleView is Json { people: List<Appointment>, board_changes: List<BoardChange> }
 
 fn list(caller: SignedIn<Text>, request: Request, id: Str) -> PeopleView {
   database.read(request, state => list_for(state, caller.id, id))
@@ -27,7 +28,10 @@ fn list(caller: SignedIn<Text>, request: Request, id: Str) -> PeopleView {
 pub fn list_for(state: State, member_id: Str, id: Str) -> PeopleView {
   viewer = access.admit(state, member_id, id, :see)
   people = state.people.all().under(viewer.audit_id).values()
-  PeopleView { people: people.map(person => Appointment { name: person.name, role: person.role }) }
+  PeopleView {
+    people: people.map(person => Appointment { name: person.name, role: person.role }),
+    board_changes: state.board_changes.all().under(viewer.audit_id).values(),
+  }
 }
 
 // Boards may join while the ballots are being read, but the observers are fixed by the lock.
@@ -44,10 +48,23 @@ fn check_can_change(role: Role, phase: Phase) {
   if not is_allowed { fail access.wrong_phase(phase) }
 }
 
+fn add_board_change(edit state: State, audit_id: Str, take entry: BoardChange) {
+  count = state.board_changes.count_under(audit_id)
+  if count >= max_board_changes {
+    fail error.conflict(
+      "an audit's boards can change at most {max_board_changes} times after the lock",
+      code: "too_many_changes",
+    )
+  }
+
+  state.board_changes.insert((audit_id, count + 1), entry)
+}
+
 fn appoint(caller: SignedIn<Text>, request: Request, id: Str, new: Appointment) -> Response {
   database.write(request, caller, (state, tx) => {
     viewer = access.admit(state, tx.user_id, id, :manage)
-    check_can_change(new.role, viewer.audit(state).phase)
+    phase = viewer.audit(state).phase
+    check_can_change(new.role, phase)
     member = error.check_field("name", tx.members.by_name(new.name), "isn't anyone's name")
     if state.people.has((viewer.audit_id, member.id)) {
       fail error.conflict("they already have a role in this audit", code: "already_appointed")
@@ -55,6 +72,11 @@ fn appoint(caller: SignedIn<Text>, request: Request, id: Str, new: Appointment) 
 
     if state.people.count_under(viewer.audit_id) >= max_people {
       fail error.conflict("an audit has at most {max_people} people", code: "too_many_people")
+    }
+
+    if phase != :setup {
+      entry = BoardChange { name: member.name, change: :appointed, at: tx.now }
+      add_board_change(edit state, viewer.audit_id, entry)
     }
 
     state.people.insert((viewer.audit_id, member.id), Person { name: member.name, role: new.role })
@@ -75,6 +97,8 @@ fn dismiss(caller: SignedIn<Text>, request: Request, id: Str, name: Str) -> Resp
     } else if state.people_in(viewer.audit_id, :board).is_empty() {
       fail error.conflict("appoint another board before dismissing the last", code: "needs_board")
     } else {
+      entry = BoardChange { name: person.name, change: :dismissed, at: tx.now }
+      add_board_change(edit state, viewer.audit_id, entry)
       progress.hand_over(edit state, viewer.audit_id, person.name)
     }
 

@@ -1,5 +1,6 @@
 import json { Json }
-import server/scenarios { start }
+import tasks
+import server/scenarios { start, wait }
 import ./county
 import ./scenes { Team, appointed, drawn, refusal, sign_up, with_server }
 
@@ -88,5 +89,92 @@ test "a swap of boards stays on view after it's swapped back" {
     expect audit.get("/people").json_at("people") == people_at_lock
     expect history(team)
       == ["helper appointed", "board1 dismissed", "board1 appointed", "helper dismissed"]
+  })
+}
+
+test "each board change has its time, and the account's own name, for all the audit's people" {
+  with_server(() => {
+    (team, other) = (scenes.locked(), scenes.locked("bo"))
+    expect team.dismiss("ANN_BOARD1").status() == 204
+    wait(1h)
+    expect team.appoint("ANN_BOARD1", "board").status() == 201
+
+    expect history(team) == ["ann_board1 dismissed", "ann_board1 appointed"]
+    shown = team.boards[0].get("{team.path}/people")
+    expect shown.is_time_near("board_changes.0.at", -1h)
+    expect shown.is_time_near("board_changes.1.at", 0s)
+    expect shown.body == team.official.get("{team.path}/people").body
+    expect history(other).is_empty()
+  })
+}
+
+// It takes the boards through `count` changes, an even number, and leaves them as they were.
+fn swap_helper(team: Team, count: Int) {
+  for _ in 0..count by 2 {
+    expect team.appoint("helper", "board").status() == 201
+    expect team.dismiss("helper").status() == 204
+  }
+}
+
+test "after 1,000 board changes another is refused, and the audit goes on" {
+  set_time_limit(5m)
+  with_server(() => {
+    audit = county.appointed()
+    team = audit.team
+    _ = sign_up("helper")
+    audit.load()
+    team.seal_and_lock()
+    swap_helper(team, 1_000)
+    expect history(team)
+      == List.filled(500, "helper").flat_map(name => { ["{name} appointed", "{name} dismissed"] })
+
+    before = audit.get("/people").body
+    expect refusal(team.appoint("helper", "board")) == "409 too_many_changes"
+    expect refusal(team.appoint("board1", "board")) == "409 already_appointed"
+    expect refusal(team.appoint("helper", "observer")) == "409 wrong_phase"
+    expect refusal(team.dismiss("board1")) == "409 needs_board"
+    expect team.appoint("nobody", "board").status() == 400
+    expect team.dismiss("helper").status() == 404
+    expect audit.get("/people").body == before
+
+    team.reveal_all()
+    expect audit.finish(1).text_at("decision") == "confirm"
+  })
+}
+
+test "a dismissal that would be one change too many leaves the board its ballots" {
+  set_time_limit(5m)
+  with_server(() => {
+    team = drawn()
+    _ = sign_up("helper")
+    swap_helper(team, 1_000)
+    given = team.pulls(team.boards[0], 1)
+    expect refusal(team.dismiss(team.boards[0].name)) == "409 too_many_changes"
+    expect team.pulls(team.boards[0], 1) == given and history(team).size == 1_000
+  })
+}
+
+test "of board changes at the same time, each one that's made has one entry" {
+  with_server(() => {
+    team = drawn()
+    _ = sign_up("eve")
+    asked: List<Text> = [
+      "eve appointed",
+      "eve appointed",
+      "ann_board1 dismissed",
+      "ann_board2 dismissed",
+    ]
+    replies = simulate(only: [], () => tasks.map_index(4, at => {
+      if at < 2 { team.appoint("eve", "board") } else { team.dismiss("ann_board{at - 1}") }
+    }))
+
+    var made = List<Text>()
+    for at, reply in replies {
+      expect reply.status() is 201 | 204 | 409
+      if reply.status() != 409 { made.push(asked[at]) }
+    }
+
+    expect made.count(each => each == "eve appointed") == 1
+    expect history(team).sorted() == made.sorted()
   })
 }

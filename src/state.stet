@@ -39,6 +39,7 @@ pub type Change = appointed | dismissed
 
 // `name` is the board's.
 pub data BoardChange { name: Text, change: Change, at: Moment }
+pub BoardChange is Json
 
 // Whether it says what became of one member's place in an audit.
 fn BoardChange.tells_of(self, was: Person?, now: Person?) -> Bool {
