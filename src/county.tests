@@ -102,6 +102,18 @@ pub fn County.statuses(self) -> List<Text> {
   })
 }
 
+data ShownStrays { strays: Int, warning: Text?? }
+data StraysInAudit is Json { contests: List<ShownStrays> }
+
+// Governor's and Mayor's, as in "0" or "4 (late_stray)".
+pub fn County.strays(self) -> List<Text> {
+  shown = json.try_decode<StraysInAudit>(@get().body) else panic("its contests have no strays")
+  shown.contests.map(contest => {
+    warning = contest.warning else return "{contest.strays}"
+    "{contest.strays} ({warning else "null"})"
+  })
+}
+
 data ShownWinner { name: Text, errors: Errors, risk_percent: F64 }
 data ClosedRound is Json { winners: List<ShownWinner> }
 

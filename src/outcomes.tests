@@ -1,6 +1,6 @@
 // Each contest comes to its own end.
 import server/scenarios
-import ./county { mayor_in_town, two_overs }
+import ./county { County, mayor_in_town, two_overs }
 import ./scenes { seen, with_server }
 
 with scenarios
@@ -126,5 +126,53 @@ test "a stray stops its sample from growing, and counts only in its own round" {
     second = audit.finish(2)
     expect second.int_at("sample_size") == 21 and second.json_at("strays") == `{}`
     expect second.text_at("decision") == "full_count"
+  })
+}
+
+const ada_and_fay = `{"Governor":["Ada"],"Mayor":["Fay"]}`
+
+// Mayor was confirmed in round 1. Round 2 is open, and its four ballots from east have strays.
+fn with_late_strays() -> County {
+  audit = county.drawn()
+  expect audit.finish(1, "east 25").text_at("decision") == "enlarge"
+  audit.team.read_round(2, pull => {
+    seen(if pull.box == "east" { ada_and_fay } else { audit.record("town", pull.position) })
+  })
+
+  audit
+}
+
+test "a contest with a stray after it was confirmed has a warning, once that round closes" {
+  with_server(() => {
+    audit = with_late_strays()
+    expect audit.strays() == ["0", "0"]
+    expect audit.team.close(2).text_at("decision") == "confirm"
+    expect audit.strays() == ["0", "4 (late_stray)"] and audit.team.phase() == "confirmed"
+    expect audit.statuses() == ["confirmed at 10 of 200", "confirmed at 11 of 60"]
+  })
+}
+
+test "the strays of a round that a full count cuts short aren't counted" {
+  with_server(() => {
+    audit = with_late_strays()
+    expect audit.team.official.post("{audit.team.path}/full-count", "").status() == 204
+    expect audit.strays() == ["0", "0"]
+  })
+}
+
+test "strays add up over the rounds, and a contest that's to be counted has no warning" {
+  with_server(() => {
+    audit = county.drawn()
+    audit.team.read_round(1, pull => match (pull.box[..], pull.position) {
+      ("east", 25) => seen(ada_and_fay)
+      ("east", 57) => scenes.missing
+      else => seen(audit.record(pull.box, pull.position))
+    })
+
+    expect audit.team.close(1).text_at("decision") == "enlarge"
+    expect audit.statuses()[1] == "full_count (stray_ballot) at 11 of 60"
+    expect audit.strays() == ["0", "1"]
+    expect audit.finish(2, "east 38", seen(ada_and_fay)).text_at("decision") == "full_count"
+    expect audit.strays() == ["0", "2"]
   })
 }
