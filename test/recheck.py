@@ -60,6 +60,7 @@ class Audit:
                 self.paper[ballot] = self.random_marks(rng, (rng.choice(list(BOXES)), 1))
         self.new_ballots = []
         self.closed_rounds = []  # the ballots that each pulled
+        self.all_strays = Counter()  # in the closed rounds
         self.ended = {}  # each contest's status, reason and sample size
 
         contests = [
@@ -142,6 +143,10 @@ class Audit:
             if marked and ballot[0] not in self.boxes[contest]
         )
 
+    def warning(self, contest):
+        is_confirmed = contest in self.ended and self.ended[contest][0] == "confirmed"
+        return "late_stray" if is_confirmed and self.all_strays[contest] else None
+
     def decide_contest(self, contest):
         """Ends the contest, or returns the size that it needs its sample to have."""
         sample, winners = self.sample(contest), list(self.winners(contest))
@@ -182,6 +187,8 @@ class Audit:
             assert view["ballots"] == len(self.sample(contest).ballots)
             expected = self.ended.get(contest, ("open", None, len(self.sample(contest).drawn)))
             assert (view["status"], view.get("reason"), view["sample_size"]) == expected
+            assert view.get("strays") == self.all_strays[contest], view
+            assert view.get("warning") == self.warning(contest), view
 
     def read_round(self):
         pulled = []
@@ -214,6 +221,7 @@ class Audit:
             assert shown["passes"] == (risk <= RISK_LIMIT)
             assert abs(shown["risk_percent"] / (100 * min(risk, 1)) - 1) < 1e-8
         self.closed_rounds.append(self.new_ballots)
+        self.all_strays += self.strays()
         self.decide()
         assert closed["decision"] == self.decision
 
@@ -251,6 +259,7 @@ with running():
     flaws = [(0, 0), (0.1, 0), (0, 0.03), (0.15, 0.02), (0.3, 0), (0, 0.5), (0, 1), (0, 1, 60)]
     flaws += [(0, 0, 250, 0.05), (0.1, 0.05, 250, 0.1)]
     kinds = [(layout, *flaw) for layout in LAYOUTS for flaw in flaws] * 2
+    kinds += [({"Levy": ["west"]}, 0.05, 0.05, 250, 0.05)] * 30  # Levy is often confirmed first
     audits = [Audit(team, number, *kind) for number, kind in enumerate(kinds)]
 
 while unfinished := [audit for audit in audits if audit.decision == "enlarge"]:
@@ -267,3 +276,5 @@ assert len(endings) == 4, f"each ending should come both in the first round and 
 reasons = Counter(reason for audit in audits for _, reason, _ in audit.ended.values())
 assert len(reasons) == 3, f"contests should end in each way but by an order: {reasons}"
 assert look_alikes["ann"] > look_alikes["board1"] > 0, f"some should be hidden: {look_alikes}"
+warnings = Counter(audit.warning(contest) for audit in audits for contest in CONTESTS)
+assert warnings["late_stray"], "some strays should come after a confirmation"
