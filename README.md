@@ -55,7 +55,7 @@ After a few wrong passwords, `POST /password` allows one try every 30 s for that
 
 | Route | Who | What it does |
 |-|-|-|
-| `GET` | all | Shows the terms, each contest's status, and the phase: `setup`, `revealing`, `reading`, `confirmed` or `full_count`. |
+| `GET` | all | Shows the terms, each contest's status and strays, and the phase: `setup`, `revealing`, `reading`, `confirmed` or `full_count`. |
 | `DELETE` | official | Removes an audit that isn't locked. |
 | `GET /people`, `/boxes`, `/seed` | all | Show what has been set up, and each change of board since the lock. |
 | `POST /people`, `DELETE /people/NAME` | official | Appoint or dismiss an observer or a board. |
@@ -96,6 +96,8 @@ A contest is in every box, unless `PUT /boxes` names the boxes that hold its bal
 
 A mark in a contest that isn't in the ballot's box is a **stray**. In a record it gets 400 `bad_marks`. In a reading it's accepted, since boards enter what they see, but it shows that the box list was wrong. So when that round closes, the contest goes to a full count as `stray_ballot`, whatever the test says, unless it had already ended. A closed round's `strays` maps each contest, open or not, to how many of that round's ballots had one, leaving out zeros.
 
+In `GET /audits/ID`, each contest's `strays` is its total over the closed rounds. A confirmed contest that has any also has `warning: "late_stray"`, since they turned up after it was confirmed. Its status and the audit's stay as they are, but its test didn't cover all of its ballots. **Count such a contest by hand.**
+
 A missing ballot doesn't count against a contest that isn't in its box, though it might have had a stray. Otherwise one lost ballot would force many full counts.
 
 ## Explaining discrepancies
@@ -123,7 +125,7 @@ There's no reset, even by the admin, who could then act as any board or observer
 - **Who is appointed.** The official alone appoints people, and anyone may make an account, even with a name that looks like someone else's. So an official could fill the roles themselves, or hand the unread ballots to their own account in the middle of a round. Check `GET /people` against the people you know before the lock, and its `board_changes` after each close. A swap stays there even if it's swapped back, so ask about every entry, however familiar its name looks.
 - **Which boxes hold a local contest.** The service trusts `local_contests`. If a box is left out, its votes in that contest are never audited, and only come to light if another sample happens to pull one. Check `GET /boxes` against the county's own list of ballot styles before the lock.
 - **A box that's in no contest.** If every contest is local, a box may be in none of them. The service accepts that, and never draws from it, whatever its paper holds. Check `GET /boxes` for one before the lock.
-- **Strays.** Check `strays` after each close. A stray can turn up after its contest was confirmed, and the contest then stays confirmed, though its box list was wrong.
+- **Strays.** Check `GET /audits/ID` after each close. A stray can turn up after its contest was confirmed, and the contest then stays confirmed, though its box list was wrong. If one has the `warning` `late_stray`, ask for it to be counted by hand.
 
 ## The draw and the test
 
@@ -145,7 +147,7 @@ Here e, from -2 to 2, is the most by which the ballot's record overstated the wi
 
 **The decision** is made for each open contest, on its own winners, at the last reveal and at each close. If they all pass, it's `confirmed`. If one couldn't pass within `max_draws` or N draws, whichever is less, even with no more errors, it's a `full_count`, with the `reason` `too_close`. That's always so for a tie. Otherwise it stays `open`, and its sample grows to the size at which all would pass with no more errors, and by at least a quarter (rounded down) as far as that limit allows. `POST /full-count` ends all open contests as `ordered`. A contest that has ended stays as it is.
 
-While any contest is open, rounds go on, and a round's `decision` is `enlarge`. Then the audit is confirmed if every contest is, and otherwise its phase and the `decision` are `full_count`. Only the contests whose `status` is `full_count` have to be counted. A closed round's `winners` covers just the contests that were open in it.
+While any contest is open, rounds go on, and a round's `decision` is `enlarge`. Then the audit is confirmed if every contest is, and otherwise its phase and the `decision` are `full_count`. Only the contests whose `status` is `full_count` have to be counted, though one with a `warning` should be too. A closed round's `winners` covers just the contests that were open in it.
 
 In `GET /audits/ID`, each contest has its `status`, its `ballots` (its N, or 0 with no box list) and its `sample_size` (the draws made while it was open). In an audit that ended before contests had their own ends, each `status` is the audit's phase, with no `reason`.
 
@@ -188,7 +190,8 @@ The numbers are those of the rules in NOTES.md. What's **proved** holds for ever
    - Tested: a change needs the old password and ends every old token, even with a login or a second change at the same time, a crash or a restart.
 10. **A contest ends for its own reason, and once.**
     - Proved: no route sends a contest to a full count unless one of its winners can't pass at the largest sample, the close found a stray in it, or the official orders it. A close counts just the round's ballots that were read with a mark outside the contest's boxes as its strays. Once a contest has ended, no route changes that, and no later close tests it. An audit goes to a full count only once every contest has ended.
-    - Tested: a stray comes before `too_close` as the reason.
+    - Proved: `GET /audits/ID` gives a contest a warning just when it's confirmed and a closed round found a stray in it.
+    - Tested: a stray comes before `too_close` as the reason, and a contest's `strays` is the right total.
 11. **No discrepancy is left out.**
     - Proved: `only=discrepancies` drops a ballot just when it was found, and its marks are its record's in every contest. `differs` names just the contests whose marks differ. `look_alikes` has just the matching positions within two, among the records that the caller is allowed.
     - Tested: the route passes on the audit's contests and the caller's `only`, its pages hold every ballot of the round, and `look_alikes` is `[]` whenever `differs` is.

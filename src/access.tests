@@ -71,7 +71,7 @@ test "a new audit with several seats and candidates can't reach another by namin
     expect created.status() == 201 and created.text_at("id") != id
     sent = json.parse(terms.replace("ID", id)).at("contests").json()
     expect created.json_at("contests")
-      == sent.replace(`]}]`, `],"ballots":0,"sample_size":0,"status":"open"}]`)
+      == sent.replace(`]}]`, `],"ballots":0,"sample_size":0,"status":"open","strays":0}]`)
 
     expect everything_about(team) == before
     expect rival.official.get(team.path).status() == 404

@@ -42,6 +42,7 @@ pub fn list_for(state: State, member_id: Str, wanted: Page) -> AuditList {
 }
 
 pub type Status = open | confirmed | full_count
+pub type Warning = late_stray
 
 // `sample_size` counts the draws that were made while it was open.
 pub data ContestView {
@@ -52,6 +53,8 @@ pub data ContestView {
   sample_size: Int,
   status: Status,
   reason: Verdict?,
+  strays: Int,
+  warning: Warning?,
 }
 
 // The phase only matters in an audit that ended before each contest had its own verdict.
@@ -64,18 +67,28 @@ table status_of(verdict: Verdict?, phase: Phase) -> Status {
 }
 
 fn describe_contests(state: State, audit_id: Str, audit: Audit) -> List<ContestView> {
+  // No contest passes for confirmed, with no warning, once a closed round has found a stray in it.
+  claim every at, shown in result {
+    (shown.warning is not none)
+      == (shown.status == :confirmed
+        and state.has_stray(audit_id, at, state.rounds.count_under(audit_id)))
+  }
+
   listed = state.box_list(audit_id)
   (verdicts, sample_of) = (state.verdicts(audit_id), state.samples(audit_id))
   List.filled_by(audit.terms.contests.size, at => {
     contest = audit.terms.contests[at]
+    (status, strays) = (status_of(verdicts[at], audit.phase), state.strays(audit_id, at))
     ContestView {
       name: contest.name,
       seats: contest.seats,
       candidates: contest.candidates,
       ballots: listed.ballot_count(at),
       sample_size: state.sizes_in(audit_id, state.last_round_of(audit_id, at)).of(sample_of[at]),
-      status: status_of(verdicts[at], audit.phase),
+      status,
       reason: if verdicts[at] == :confirmed { none } else { verdicts[at] },
+      strays,
+      warning: if status == :confirmed and strays > 0 { :late_stray } else { none },
     }
   })
 }

@@ -172,6 +172,30 @@ pub fn State.last_round_of(self, audit_id: Str, contest: Int) -> Int {
   @endings.get((audit_id, contest))?.round else @rounds.count_under(audit_id)
 }
 
+// A contest's strays in all the closed rounds. Only those have an outcome.
+pub fn State.strays(self, audit_id: Str, contest: Int) -> Int {
+  claim (result > 0) == @has_stray(audit_id, contest, @rounds.count_under(audit_id))
+
+  var total = 0
+  for done in 0..@rounds.count_under(audit_id) {
+    invariant total >= 0 and (total > 0) == @has_stray(audit_id, contest, done)
+
+    total += @outcomes.read((audit_id, done + 1), outcome => outcome.contests[contest].strays)
+      else 0
+  }
+
+  total
+}
+
+// Whether one of an audit's first `count` rounds closed with a stray in the contest.
+pub spec fn State.has_stray(self, audit_id: Str, contest: Int, count: Size) -> Bool {
+  any round in 1..=count {
+    @outcomes.row((audit_id, round)) is some(outcome)
+      and outcome.contests.get(contest) is some(found)
+      and found.strays > 0
+  }
+}
+
 // Each contest's sample.
 pub fn State.samples(self, audit_id: Str) -> List<Size> {
   samples.by_contest(@box_list(audit_id), @contest_count(audit_id))

@@ -32,6 +32,7 @@ SECOND_ROUND = {
 def statuses(name):
     contests = ann.call("GET", paths[name])["contests"]
     assert [contest["ballots"] for contest in contests] == [200, 200]
+    assert all(contest["strays"] == 0 and "warning" not in contest for contest in contests)
     return [(each["status"], each.get("reason"), each["sample_size"]) for each in contests]
 
 
