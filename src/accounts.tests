@@ -1,6 +1,7 @@
 import json
 import tasks
 import server/scenarios { Reply, TestClient, anonymous, as_user, kill, power_loss, start }
+import ./county
 import ./scenes { mayoral_race, refusal, sign_up, with_server }
 
 test "the admin alone says who may start audits" with scenarios {
@@ -261,5 +262,60 @@ test "whatever fails, the old password and the old token end together" with scen
     if reply.end is :status(200) { expect is_changed }
     expect is_signed_in(olga) != is_changed
     expect (log_in_with("olga", "olga password").status() == 200) != is_changed
+  })
+}
+
+// The password is the one that `scenes.log_in` sends. An empty name is the same as none.
+fn restart_with_admin(name: Str) {
+  start(["ADMIN_NAME={name}", "ADMIN_PASSWORD={name} password"])
+}
+
+type Rank = member | official | admin
+
+// What a client is allowed to do. Finding out changes nobody's role.
+fn rank_of(client: TestClient) -> Rank {
+  match (
+    client.post("/audits", mayoral_race).status(),
+    client.put("/officials/nobody", "").status(),
+  ) {
+    (403, 403) => :member
+    (201, 403) => :official
+    (201, 404) => :admin
+    else => panic("those replies fit no role")
+  }
+}
+
+test "a new admin takes the roles from the old one and the officials, and nothing else"
+    with scenarios {
+  with_server(() => {
+    (audit, pal) = (county.drawn(), sign_up("pal"))
+    path = audit.team.path
+    expect audit.team.official.put("/officials/pal", "").status() == 204
+    root = as_user("root").with_login(change(audit.team.official, "root password", another))
+    for name in ["root", "", "olga"] {
+      restart_with_admin(name)
+      expect [root, pal, audit.team.observers[0]].map(client => rank_of(client))
+        == [:admin, :official, :member]
+    }
+
+    people = audit.get("/people").body
+    restart_with_admin("second")
+    expect root.put("/officials/pal", "").status() == 403
+    expect rank_of(root) == :member and rank_of(pal) == :member
+    expect audit.get("/people").body == people
+
+    expect log_in_with("root", "root password").status() == 401
+    official = as_user("root").with_login(log_in_with("root", another))
+    continued = county.County { ..audit, team: scenes.Team { ..audit.team, official } }
+    expect continued.finish(1).text_at("decision") == "confirm"
+
+    second = scenes.log_in("second")
+    expect second.get(path).status() == 404 and second.get("/audits").int_at("audits.size") == 0
+    expect second.put("/officials/pal", "").status() == 204
+    expect rank_of(pal) == :official
+    for name in ["second", "root"] {
+      restart_with_admin(name)
+      expect [root, pal, second].map(client => rank_of(client)) == [:member, :official, :admin]
+    }
   })
 }
