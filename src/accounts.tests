@@ -319,3 +319,57 @@ test "a new admin takes the roles from the old one and the officials, and nothin
     }
   })
 }
+
+type Who = root | ann | bo | cy | di
+type Step = join(Who) | promote(Who) | demote(Who) | restart(Who?)
+type Steps = List<Step> where it.size <= 12
+
+// The client keeps the token of the account's first session.
+data Account { client: TestClient, rank: Rank }
+
+fn take_step(edit accounts: Map<Text, Account>, step: Step) {
+  match step {
+    :join(who) => if not accounts.has(who.name) {
+      accounts[who.name] = Account { client: sign_up(who.name), rank: :member }
+    }
+    :promote(who) | :demote(who) => {
+      admin = accounts.values().first_where(account => account.rank == :admin)
+        else panic("there's always an admin")
+      edit target = accounts.get(who.name) else return
+      (method, rank) = if step is :promote(_) {
+        ("PUT", Rank.official)
+      } else {
+        ("DELETE", Rank.member)
+      }
+
+      _ = admin.client.call(method, "/officials/{who.name}", "")
+      if target.rank != :admin { target.rank = rank }
+    }
+    :restart(who) => {
+      places = accounts.values().map(account => account.client.get("/audits").body)
+      restart_with_admin(who?.name else "")
+      expect accounts.values().map(account => account.client.get("/audits").body) == places
+      if who is some(new) and not accounts.has(new.name) {
+        for _, edit account in accounts { account.rank = :member }
+        client = scenes.log_in(new.name)
+        expect client.get("/audits").int_at("audits.size") == 0
+        accounts[new.name] = Account { client, rank: :admin }
+      }
+    }
+  }
+}
+
+test "only the newest admin, and the officials that they've made, have a role" (steps: Steps)
+    with scenarios {
+  set_time_limit(5m)
+  with_server(() => {
+    var accounts = Map<Text, Account>()
+    accounts["root"] = Account { client: scenes.log_in("root"), rank: :admin }
+    for step in steps {
+      take_step(edit accounts, step)
+      for _, account in accounts { expect rank_of(account.client) == account.rank }
+    }
+
+    for name, _ in accounts { expect log_in_with(name, "{name} password").status() == 200 }
+  })
+}
