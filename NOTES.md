@@ -17,6 +17,7 @@ None.
 11. A ballot is left out of its round's discrepancies only if it was found, and its marks are its record's in every contest.
 12. No error, risk, decision or pull list changes because of `differs` or `look_alikes`.
 13. After the lock, no board is appointed or dismissed without an entry in `board_changes`, and no entry ever changes or goes.
+14. Replacing the admin changes no password, and gives nobody a place in an audit.
 
 ## Other rules
 - The test is Kaplan-Markov on a ballot-by-ballot comparison, run once for each winner.

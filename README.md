@@ -118,6 +118,10 @@ There's no reset, even by the admin, who could then act as any board or observer
 - **An observer** can be dismissed before the lock, and appointed again to seal a piece. After the lock they can't be replaced, so if they haven't revealed their piece, the audit can only end in a full count. If they have, it goes on, but they can't see it.
 - **A board** can be replaced until the audit ends, within its 1,000 changes: the official appoints the new account and dismisses the old. Its readings stand, and can no longer be corrected. Its unread ballots go to the other boards.
 
+**To replace the admin,** restart with an `ADMIN_NAME` that no account has, and a new `ADMIN_PASSWORD`. A start that adds a new admin also makes every other admin and every official an ordinary member, since a thief may have made some. The new admin then makes the real officials again. Any other start changes no role, so check that the new admin can log in: if the name is taken or the password is refused, the server starts with the roles that it had.
+
+Those who lose a role keep their passwords, their sessions and their places in audits, and the new admin gets a place in none. So a thief is still the official of any audit that the stolen account started, and such an audit should be started over.
+
 ## What observers should watch for
 
 - **A second audit of one election.** The service doesn't detect one, so an official could start over to get another sample. Make sure that the result that's announced is from the audit that you sealed a piece for, and that it's the only one that was locked.
@@ -201,6 +205,9 @@ The numbers are those of the rules in NOTES.md. What's **proved** holds for ever
 13. **Board changes stay on view.**
     - Proved: after the lock, no route appoints or dismisses a board without adding an entry that has its name, the change and the time. Only a locked audit's official adds one, after the others, and no route changes or removes one.
     - Tested: nothing else adds an entry, `GET /people` shows them all in order, and the limit is 1,000.
+14. **Replacing the admin takes only roles.** None of this is proved.
+    - The compiler makes sure that no code resets a password, as for rule 9.
+    - Tested: after any run of joins, promotions and restarts, only the newest admin and their officials have a role, and no restart changes a password, a session or a place in an audit. Even with a crash, the new admin comes and the old roles go together.
 
 **Only tested, for all the rules:**
 - Box lists, records and readings, including `missing`, are stored as they were sent.

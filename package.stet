@@ -16,5 +16,7 @@ limits src/main.stet
   // Only its owner changes a password, by giving the old one. Whoever could reset one could act as
   // any board or observer.
   nobody may use members.set_password, server/password_reset
+  // This can edit any account. It's only for the start that adds a new admin.
+  only src/accounts may use members.allowed_by_app
   // A change that called this wouldn't be held to the proofs of `State.rules`.
   nobody may use saved_state.Tx.skip_proof

@@ -5,6 +5,7 @@ import unicode
 import server/account
 import server/http { Anyone, NoLimit, Request, Response, SignedIn, Staff }
 import server/members
+import server/saved_state { Tx }
 import server/verbs { Verbs }
 import ./state { database }
 
@@ -98,4 +99,23 @@ fn set_role(admin: Staff<Text>, request: Request, name: Str, role: Int) -> Respo
     members.set_role(edit tx, member.id, role, members.as_staff(admin), database)
     http.empty(204)
   })
+}
+
+// Adds the admin whom the environment names, unless that name is taken. This is how a stolen admin
+// is replaced, so the same change takes away every other role, which the thief may have given.
+pub fn add_admin() {
+  members.add_admin_from_env_with(
+    "ADMIN_NAME",
+    "ADMIN_PASSWORD",
+    database,
+    admin_role,
+    (draft, admin) => demote_all_but(edit draft.tx, admin.id),
+  )
+}
+
+fn demote_all_but(edit tx: Tx, admin_id: Str) {
+  for member in tx.members.list().items {
+    if member.id == admin_id or member.role == member_role { continue }
+    members.set_role(edit tx, member.id, member_role, members.allowed_by_app(), database)
+  }
 }

@@ -373,3 +373,31 @@ test "only the newest admin, and the officials that they've made, have a role" (
     for name, _ in accounts { expect log_in_with(name, "{name} password").status() == 200 }
   })
 }
+
+test "a start that can't add its admin changes no role" with scenarios {
+  with_server(() => {
+    (root, pal) = (scenes.log_in("root"), sign_up("pal"))
+    expect root.put("/officials/pal", "").status() == 204
+    (name, password) =
+      each(("second", "short"), ("second", ""), ("ROOT", another), ("Pal", another))
+    start(["ADMIN_NAME={name}", "ADMIN_PASSWORD={password}"])
+    expect rank_of(root) == :admin and rank_of(pal) == :official
+    expect log_in_with(name, password).status() != 200
+  })
+}
+
+test "whatever fails, the new admin comes and the old roles go together" with scenarios {
+  set_time_limit(5m)
+  with_server(() => {
+    (root, pal) = (scenes.log_in("root"), sign_up("pal"))
+    expect root.put("/officials/pal", "").status() == 204
+    simulate(() => restart_with_admin("second"))
+    is_added = log_in_with("second", "second password").status() == 200
+    expect (rank_of(root), rank_of(pal))
+      == if is_added { (Rank.member, Rank.member) } else { (Rank.admin, Rank.official) }
+
+    restart_with_admin("second")
+    expect [root, pal, scenes.log_in("second")].map(client => rank_of(client))
+      == [:member, :member, :admin]
+  })
+}

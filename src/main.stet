@@ -45,7 +45,7 @@ fn main() {
   http_config.validate(host)
   with saved_state.Store =
       database.open(saved_state.Options { max_change_bytes: progress.max_change_bytes }) {
-    members.add_admin_from_env("ADMIN_NAME", "ADMIN_PASSWORD", database, accounts.admin_role)
+    accounts.add_admin()
     cores.each(config.core_count(port), _ => {
       http.serve(
         host,
