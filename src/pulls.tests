@@ -1,4 +1,5 @@
 import server/scenarios
+import ./county { County, repeats_in }
 import ./scenes { drawn, for_ada, locked, mayoral_race, missing, refusal, seen, with_server }
 
 with scenarios
@@ -80,5 +81,77 @@ test "a reading that's unclear is refused" {
     ] {
       expect team.enter(team.boards[0], pull, unclear).status() == 400
     }
+  })
+}
+
+// Town 11 was missing in round 1, and round 2 is open.
+fn in_second_round() -> County {
+  audit = county.drawn()
+  expect repeats_in(audit.get("/rounds/1/repeats")).is_empty()
+  expect audit.finish(1, "town 11").text_at("decision") == "enlarge"
+  audit
+}
+
+fn check_second_repeats(audit: County) {
+  team = audit.team
+  for person in [team.official, team.observers[0]] + team.boards {
+    expect repeats_in(person.get("{team.path}/rounds/2/repeats"))
+      == [`town 11 of 1 {"Mayor":[23]}`, `town 52 of 1 {"Mayor":[39,44]}`]
+  }
+
+  expect audit.get("/rounds/1/repeats").body == `{"repeats":[]}`
+}
+
+test "a round lists the earlier ballots that it drew again, whether it's open or closed" {
+  with_server(() => {
+    audit = in_second_round()
+    check_second_repeats(audit)
+    expect audit.get("/rounds/3/repeats").status() == 404
+    expect audit.finish(2).text_at("decision") == "enlarge"
+    check_second_repeats(audit)
+
+    expect repeats_in(audit.get("/rounds/3/repeats")) == [
+      `town 7 of 1 {"Mayor":[49]}`,
+      `town 9 of 2 {"Mayor":[57]}`,
+      `town 15 of 2 {"Mayor":[51,55]}`,
+      `town 16 of 2 {"Mayor":[48]}`,
+      `town 23 of 2 {"Mayor":[52]}`,
+      `town 25 of 2 {"Mayor":[50]}`,
+      `town 33 of 2 {"Mayor":[59]}`,
+      `town 36 of 2 {"Mayor":[58]}`,
+    ]
+
+    expect audit.pulled(3) == "town 40, town 43, town 53"
+    pulled = audit.team.pulls(audit.team.official, 3)
+    expect pulled.flat_map(pull => pull.draws_by_contest.get("Mayor") else []).sorted()
+      == [53, 54, 56]
+  })
+}
+
+test "repeats come in pages, and are refused as pulls are" {
+  with_server(() => {
+    audit = in_second_round()
+    first = audit.get("/rounds/2/repeats?limit=1")
+    expect repeats_in(first) == [`town 11 of 1 {"Mayor":[23]}`]
+    second = audit.get("/rounds/2/repeats?limit=1&from={first.text_at("next")}")
+    expect repeats_in(second) == [`town 52 of 1 {"Mayor":[39,44]}`]
+      and not second.contains(`"next"`)
+
+    expect scenes.sign_up("eve").get("{audit.team.path}/rounds/2/repeats").status() == 404
+    for rest in ["0/LIST", "-1/LIST", "3/LIST", "x/LIST", "2/LIST?limit=0", "2/LIST?limit=1001"] {
+      reply = audit.get("/rounds/{rest.replace("LIST", "repeats")}")
+      expect refusal(reply) == refusal(audit.get("/rounds/{rest.replace("LIST", "pulls")}"))
+    }
+  })
+}
+
+test "a board that was given none of them gets all the repeats, even after a full count" {
+  with_server(() => {
+    var audit = in_second_round()
+    audit.team.boards.push(scenes.sign_up("helper"))
+    expect audit.team.appoint("helper", "board").status() == 201
+    check_second_repeats(audit)
+    expect audit.team.official.post("{audit.team.path}/full-count", "").status() == 204
+    check_second_repeats(audit)
   })
 }
