@@ -60,6 +60,8 @@ class Audit:
                 self.paper[ballot] = self.random_marks(rng, (rng.choice(list(BOXES)), 1))
         self.new_ballots = []
         self.closed_rounds = []  # the ballots that each pulled
+        self.pulled_in = {}  # each ballot's round
+        self.round_draws = []  # each round's own, as (contest, number, ballot)
         self.all_strays = Counter()  # in the closed rounds
         self.ended = {}  # each contest's status, reason and sample size
 
@@ -169,6 +171,7 @@ class Audit:
     def decide(self):
         pulled = self.pulled()
         wanted = {contest: self.decide_contest(contest) for contest in self.open_contests()}
+        earlier = {contest: len(self.sample(contest).drawn) for contest in self.open_contests()}
         for contest in self.open_contests():
             self.sample(contest).grow_to(wanted[contest], self.seed)
 
@@ -176,6 +179,12 @@ class Audit:
             self.decision, phase = "enlarge", "reading"
             self.round += 1
             self.new_ballots = sorted(self.pulled() - pulled)
+            self.pulled_in |= dict.fromkeys(self.new_ballots, self.round)
+            self.round_draws.append([
+                (contest, number, ballot)
+                for contest, size in earlier.items()
+                for number, ballot in enumerate(self.sample(contest).drawn[size:], size + 1)
+            ])
         elif all(status == "confirmed" for status, _, _ in self.ended.values()):
             self.decision, phase = "confirm", "confirmed"
         else:
@@ -189,6 +198,25 @@ class Audit:
             assert (view["status"], view.get("reason"), view["sample_size"]) == expected
             assert view.get("strays") == self.all_strays[contest], view
             assert view.get("warning") == self.warning(contest), view
+        self.check_draws()
+
+    def check_draws(self):
+        """Each round's pulls and repeats show each of its draws for each open contest, once."""
+        for round_number, draws in enumerate(self.round_draws, 1):
+            path = f"{self.path}/rounds/{round_number}"
+            pulls = self.team.observers[0].all_pages(f"{path}/pulls", "pulls")
+            repeats = self.team.boards[1].all_pages(f"{path}/repeats", "repeats", limit=7)
+            shown = [
+                (contest, number, (entry["box"], entry["position"]))
+                for entry in pulls + repeats
+                for contest, numbers in entry["draws_by_contest"].items()
+                for number in numbers
+            ]
+            assert sorted(shown) == sorted(draws)
+            again = {ballot for _, _, ballot in draws if self.pulled_in[ballot] < round_number}
+            assert [(each["box"], each["position"], each["pulled_in"]) for each in repeats] == [
+                (*ballot, self.pulled_in[ballot]) for ballot in sorted(again)
+            ]
 
     def read_round(self):
         pulled = []
