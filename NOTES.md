@@ -18,6 +18,7 @@ None.
 12. No error, risk, decision or pull list changes because of `differs` or `look_alikes`.
 13. After the lock, no board is appointed or dismissed without an entry in `board_changes`, and no entry ever changes or goes.
 14. Replacing the admin changes no password, and gives nobody a place in an audit.
+15. A round's pulls and repeats together show each of its draws for each open contest exactly once.
 
 ## Other rules
 - The test is Kaplan-Markov on a ballot-by-ballot comparison, run once for each winner.

@@ -65,13 +65,14 @@ After a few wrong passwords, `POST /password` allows one try every 30 s for that
 | `POST /lock` | official | Fixes the boxes, records, observers and seals. |
 | `POST /reveal` | observer | Takes the piece. The last one opens round 1. |
 | `GET /rounds/N/pulls` | all | Lists the ballots to pull. A board gets only its own. |
+| `GET /rounds/N/repeats` | all | Lists the earlier rounds' ballots that this one drew again. |
 | `PUT /readings/BOX/POSITION` | board | Takes `{"status":"found","marks":…}` or `{"status":"missing"}`. |
 | `POST /rounds/N/close` | official | Compares and decides, and opens the next round if one is needed. |
 | `GET /rounds/N` | all | Shows progress and, once it's closed, each winner's errors and risk, and any strays. |
 | `GET /rounds/N/comparisons` | all | Shows a closed round's records beside its readings, and where they differ. |
 | `POST /full-count` | official | Ends a locked audit by ordering a full count of its open contests. |
 
-Audits, pulls and comparisons come in pages: pass a reply's `next` as `?from=`, and up to 1,000 as `limit`. A refusal is `{error, message}`. An audit may have 50 contests of 50 candidates, 10,000 boxes of up to 10,000 ballots, five million ballots in all, 10,000 draws in each sample and 500 people. The largest round, of 50 samples and nearly half a million ballots, takes about 10 s to open and 5 s to close, and other writes wait meanwhile.
+Audits, pulls, repeats and comparisons come in pages: pass a reply's `next` as `?from=`, and up to 1,000 as `limit`. A refusal is `{error, message}`. An audit may have 50 contests of 50 candidates, 10,000 boxes of up to 10,000 ballots, five million ballots in all, 10,000 draws in each sample and 500 people. The largest round, of 50 samples and nearly half a million ballots, takes about 10 s to open and 5 s to close, and other writes wait meanwhile.
 
 A box list may take 200 MiB, which holds any list whose names are sent as UTF-8, without `\u` escapes.
 
@@ -109,6 +110,8 @@ In each entry of `GET /rounds/N/comparisons`, `differs` names the contests in wh
 **Only the official gets every look-alike.** Naming one gives its record away, and a later round may pull it. So boards and observers get just those that a closed round has pulled, even after the audit ends, and for them `[]` doesn't rule out a miscount.
 
 With `?only=discrepancies`, the route lists just the ballots that are missing or that differ, in the same order and in pages as usual. Any other value of `only` gets 400.
+
+**An error can also come from an earlier round's ballot,** since one that's drawn again counts again, and isn't read again. `GET /rounds/N/repeats` lists each ballot that an earlier round pulled and this one drew again, as `{box, position, pulled_in, draws_by_contest}`, whether the round is open or closed. `pulled_in` is the round whose comparisons have it, and `draws_by_contest` has only this round's draws. The order, pages and refusals are those of the pulls, but a board gets the whole list.
 
 ## A lost password
 
@@ -208,6 +211,8 @@ The numbers are those of the rules in NOTES.md. What's **proved** holds for ever
 14. **Replacing the admin takes only roles.** None of this is proved.
     - The compiler makes sure that no code resets a password, as for rule 9.
     - Tested: after any run of joins, promotions and restarts, only the newest admin and their officials have a role, and no restart changes a password, a session or a place in an audit. Even with a crash, the new admin comes and the old roles go together.
+15. **Every draw is shown.** This has no proof beyond rule 3's, which is about the stored list.
+    - Tested: in every round of 130 random audits, the pulls and repeats together have just the draws that the formula gives, each once for each open contest.
 
 **Only tested, for all the rules:**
 - Box lists, records and readings, including `missing`, are stored as they were sent.

@@ -141,6 +141,17 @@ pub fn list_pulls_is_blind(edit state: State, secret: Secret, ask: Ask) -> Proof
   )
 }
 
+pub fn list_repeats_is_blind(edit state: State, secret: Secret, ask: Ask) -> ProofOnly<Bool>
+    fails nothing {
+  claim result
+
+  secret.is_kept_by(
+    edit state,
+    ask.member_id,
+    seen => pulls.repeats_for(seen, ask.member_id, ask.id, ask.round, ask.wanted),
+  )
+}
+
 // The prover can't follow a record through a page of comparisons, so this is about each entry,
 // with its look-alikes, and whether it's listed.
 pub fn compare_is_blind(

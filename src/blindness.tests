@@ -68,7 +68,7 @@ fn drawn_in(edit worlds: Worlds, shown: [Location]) -> Team {
   }
 
   for round in 1..=2 {
-    lists = ["/pulls", "/comparisons"].flat_map(list => ["{list}", "{list}?limit=1"])
+    lists = ["/pulls", "/repeats", "/comparisons"].flat_map(list => ["{list}", "{list}?limit=1"])
     rests = lists + ["", "/comparisons?only=discrepancies"]
     worlds.also_get(rests.map(rest => "{team.path}/rounds/{round}{rest}"))
   }

@@ -81,10 +81,17 @@ pub fn County.draws_of(self, round: Int, place: Str) -> Text {
   "{json.encode(pull.draws)} {json.encode(pull.draws_by_contest)}"
 }
 
-data ShownRepeat { box: Text, position: Int, pulled_in: Int, draws_by_contest: Map<Text, List<Int>> }
+data ShownRepeat {
+  box: Text,
+  position: Int,
+  pulled_in: Int,
+  draws_by_contest: Map<Text, List<Int>>,
+}
+
 data ShownRepeats is Json { repeats: List<ShownRepeat>, next: Text? }
 
-// Each entry of a page, as in `town 52 of 1 {"Mayor":[39,44]}`, where 1 is the round that pulled it.
+// Each entry of a page, as in `town 52 of 1 {"Mayor":[39,44]}`, where 1 is the round that pulled
+// it.
 pub fn repeats_in(page: Reply) -> List<Text> {
   expect page.status() == 200
   shown = json.decode_strict<ShownRepeats>(page.body) catch _ { panic("those aren't repeats") }

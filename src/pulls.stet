@@ -1,4 +1,4 @@
-// The routes by which boards get their pull lists and enter what they see.
+// The routes that list a round's draws, and by which boards enter what they see.
 import error
 import json { Json }
 import server/http { Request, Response, SignedIn }
@@ -12,6 +12,7 @@ import ./state { State, database }
 
 pub fn add_routes(edit router: http.Router<Text>) {
   router.read("GET /audits/:id/rounds/:round/pulls", list)
+  router.read("GET /audits/:id/rounds/:round/repeats", list_repeats)
   router.with(http.Options { max_body: contests.max_json_bytes }, group => {
     group.write("PUT /audits/:id/readings/:box/:position", enter_reading)
   })
@@ -61,6 +62,43 @@ pub fn list_for(state: State, member_id: Str, id: Str, round: Int, wanted: Page)
   })
 
   PullList { pulls: page.items, next: page.next }
+}
+
+// A ballot that an earlier round pulled, with the draws that this round added to it.
+pub data RepeatView {
+  box: Text,
+  position: Int,
+  pulled_in: Int,
+  draws_by_contest: Map<Text, List<Int>>,
+}
+
+pub data RepeatList is Json { repeats: List<RepeatView>, next: Text? }
+
+// Nobody reads these again, so a board gets them all.
+fn list_repeats(
+  caller: SignedIn<Text>,
+  request: Request,
+  id: Str,
+  round: Int,
+  wanted: Page,
+) -> RepeatList {
+  database.read(request, state => repeats_for(state, caller.id, id, round, wanted))
+}
+
+pub fn repeats_for(state: State, member_id: Str, id: Str, round: Int, wanted: Page) -> RepeatList {
+  viewer = access.admit(state, member_id, id, :see)
+  sizes = error.found(state.rounds.get((viewer.audit_id, round))).sizes
+  earlier = state.sizes_in(viewer.audit_id, round - 1)
+  open = open_in(state, viewer.audit_id, round, viewer.audit(state).terms.contests)
+  rows = state.pulls.all().under(viewer.audit_id)
+  page = rows.page(wanted.from, wanted.limit, ((_, box, position), pull) => {
+    if pull.round >= round { return none }
+    draws = pull.draws.filter(draw => sizes.includes(draw) and not earlier.includes(draw))
+    if draws.is_empty() { return none }
+    RepeatView { box, position, pulled_in: pull.round, draws_by_contest: by_contest(draws, open) }
+  })
+
+  RepeatList { repeats: page.items, next: page.next }
 }
 
 data OpenContest { name: Text, sample: Int }

@@ -203,6 +203,7 @@ pub fn routes() -> List<Route> {
     Route { method: "GET", rest: "/seed" },
     Route { method: "GET", rest: "/rounds/1" },
     Route { method: "GET", rest: "/rounds/1/pulls" },
+    Route { method: "GET", rest: "/rounds/1/repeats" },
     Route { method: "GET", rest: "/rounds/1/comparisons" },
     Route { method: "GET", rest: "/boxes/east/records", role: :official },
     Route { method: "PUT", rest: "/boxes/east/records", role: :official, body: records() },
