@@ -11,8 +11,9 @@ with scenarios
 const landslide = `{"name":"Spring election","risk_limit_percent":50,"max_draws":12,"contests":[{"name":"Mayor","seats":1,"candidates":[{"name":"Ada","votes":12},{"name":"Ben","votes":0}]}]}`
 
 // The searches need both customers to send the same requests, so these draw the same first round.
+// Both draw its ballot again in the second.
 fn pieces_of(name: Str) -> List<Text> {
-  if name == access_test.names[0] { ["apple", "pear"] } else { ["fig498", "lime"] }
+  if name == access_test.names[0] { ["apple", "pear"] } else { ["fig754", "lime"] }
 }
 
 // The password stays the same, so that a search can send this request again.
@@ -22,11 +23,13 @@ fn with_password_renewed(client: TestClient) -> TestClient {
   as_user(client.name).with_login(client.post("/password", body))
 }
 
+// The box has its customer's name in it, since that's the only text in a list of repeats.
 fn load_twelve(team: Team) {
+  box = "{team.official.name}_east"
   listed =
-    `{"boxes":[{"name":"east","ballots":12}],"local_contests":[{"name":"Mayor","boxes":["east"]}]}`
-  expect team.official.put("{team.path}/boxes", listed).status() == 204
-  expect team.load("east", scenes.records_by(_ => scenes.for_ada, 12)).status() == 204
+    `{"boxes":[{"name":"BOX","ballots":12}],"local_contests":[{"name":"Mayor","boxes":["BOX"]}]}`
+  expect team.official.put("{team.path}/boxes", listed.replace("BOX", box)).status() == 204
+  expect team.load(box, scenes.records_by(_ => scenes.for_ada, 12)).status() == 204
 }
 
 // Another audit with the same people, which lacks only its seals.
@@ -87,6 +90,7 @@ fn set_up(name: Str, before_reveal: fn(Team)) -> Customer {
   expect team.appoint(boards[1].name, "board").status() == 201
   team.read_round(1, first_is_missing)
   expect team.close(1).status() == 200
+  expect official.get("{path}/rounds/2/repeats").int_at("repeats.size") > 0
   Customer {
     people: [official, observers[0], observers[1], boards[0], idle_board],
     refused: [
