@@ -21,9 +21,9 @@ def widest_name(number):
 
 
 @contextlib.contextmanager
-def running():
+def running(admin="root"):
     """Runs the server, and then kills it, so that only what it had saved is left."""
-    env = dict(os.environ, ADMIN_NAME="root", ADMIN_PASSWORD=PASSWORD)
+    env = dict(os.environ, ADMIN_NAME=admin, ADMIN_PASSWORD=PASSWORD)
     with open("server.log", "a") as log:
         server = subprocess.Popen([env["PROGRAM"]], env=env, stdout=subprocess.PIPE, stderr=log)
     try:
