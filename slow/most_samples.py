@@ -65,6 +65,9 @@ with running(), ThreadPoolExecutor(8) as pool:
     with timed("all the pulls"):
         pulls = board.all_pages(f"{path}/rounds/1/pulls", "pulls")
     assert len(pulls) == opened["ballots"] > 450_000
+    with timed("eight searches at once of the whole round, which has no repeats"):
+        search = f"{path}/rounds/1/repeats"
+        assert list(pool.map(board.call, ["GET"] * 8, [search] * 8)) == [{"repeats": []}] * 8
     with timed("all the readings"):
         list(pool.map(read, pulls))
     with timed("the close"):

@@ -92,9 +92,15 @@ class Team:
         return [f"piece {next(self.piece_numbers)}" for _ in self.observers]
 
     def make_seed(self, path, pieces):
+        self.seal_and_lock(path, pieces)
+        self.reveal(path, pieces)
+
+    def seal_and_lock(self, path, pieces):
         for observer, piece in zip(self.observers, pieces):
             observer.call("PUT", f"{path}/seal", {"seal": sha256(piece)})
         self.official.call("POST", f"{path}/lock")
+
+    def reveal(self, path, pieces):
         for observer, piece in zip(self.observers, pieces):
             observer.call("POST", f"{path}/reveal", {"piece": piece})
 
