@@ -1,5 +1,7 @@
 # Reviews
 
+The owner has since settled questions 1 to 13, and README.md and NOTES.md have the answers. Question 14 is still open.
+
 ## 2027-01-08, at 5a697ea: no bug found
 
 ### What I tried, on the built server
