@@ -49,7 +49,7 @@ None.
 - A round can't close while a ballot has no reading. A ballot that was entered as missing stays so once its round has closed.
 - A ballot that's drawn again isn't read again, and its reading counts once for each draw. So a round may have no new ballots, and the official just closes it.
 - An empty `only=` gets 400, as any other value but `discrepancies` does.
-- If the official orders a full count during a round, that round's records are never shown to boards or observers, and each reading stays with its board. The count itself is done outside the service.
+- If the official orders a full count during a round, that round's records are never shown to boards or observers, and a reading is still shown only to its board. The count itself is done outside the service.
 - Nobody can join under an email address, or any name with an @ after its first character, since the service can't check whose it is.
 - A password has 8 characters to 4,096 bytes, and can't be a common one or the account's own name, in any case. `POST /password` checks the new one first, and it may be the same as the old. All of an account's sessions share its tries there, so a thief's wrong ones can hold up the owner.
 - Someone who is no longer an official keeps the audits that they started. Accounts can't be deleted.

@@ -197,7 +197,7 @@ The numbers are those of the rules in NOTES.md. What's **proved** holds for ever
    - Tested: a change needs the old password and ends every old token, even with a login or a second change at the same time, a crash or a restart.
 10. **A contest ends for its own reason, and once.**
     - Proved: no route sends a contest to a full count unless one of its winners can't pass at the largest sample, the close found a stray in it, or the official orders it. A close counts just the round's ballots that were read with a mark outside the contest's boxes as its strays. Once a contest has ended, no route changes that, and no later close tests it. An audit goes to a full count only once every contest has ended.
-    - Proved: `GET /audits/ID` gives a contest a warning just when it's confirmed and a closed round found a stray in it.
+    - Proved: a contest gets a `warning` just when it's shown as confirmed and the close of one of the audit's rounds counted a stray in it.
     - Tested: a stray comes before `too_close` as the reason, and a contest's `strays` is the right total.
 11. **No discrepancy is left out.**
     - Proved: `only=discrepancies` drops a ballot just when it was found, and its marks are its record's in every contest. `differs` names just the contests whose marks differ. `look_alikes` has just the matching positions within two, among the records that the caller is allowed.
@@ -210,7 +210,7 @@ The numbers are those of the rules in NOTES.md. What's **proved** holds for ever
     - Tested: nothing else adds an entry, `GET /people` shows them all in order, and the limit is 1,000.
 14. **Replacing the admin takes only roles.** None of this is proved.
     - The compiler makes sure that no code resets a password, as for rule 9.
-    - Tested: after any run of joins, promotions and restarts, only the newest admin and their officials have a role, and no restart changes a password, a session or a place in an audit. Even with a crash, the new admin comes and the old roles go together.
+    - Tested: after random runs of joins, promotions and restarts, only the newest admin and their officials have a role, and no restart has changed a password, a session or a place in an audit. Even with a crash, the new admin comes and the old roles go together.
 15. **Every draw is shown.** This has no proof beyond rule 3's, which is about the stored list.
     - Tested: in every round of 130 random audits, the pulls and repeats together have just the draws that the formula gives, each once for each open contest.
 
