@@ -71,13 +71,13 @@ class Client:
 
 
 class Team:
-    """An official, two observers and two boards."""
+    """An official, two observers and two boards, whose names begin with `prefix`."""
 
-    def __init__(self):
-        self.official = Client("ann")
-        Client("root", "/login").call("PUT", "/officials/ann")
-        self.observers = [Client("olga"), Client("omar")]
-        self.boards = [Client("board1"), Client("board2")]
+    def __init__(self, prefix=""):
+        self.official = Client(f"{prefix}ann")
+        Client("root", "/login").call("PUT", f"/officials/{self.official.name}")
+        self.observers = [Client(f"{prefix}olga"), Client(f"{prefix}omar")]
+        self.boards = [Client(f"{prefix}board1"), Client(f"{prefix}board2")]
         self.piece_numbers = itertools.count()
 
     def start_audit(self, terms):
