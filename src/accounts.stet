@@ -16,7 +16,7 @@ pub const admin_role = 2
 // A caller who may start an audit.
 pub type Official = verbs.HasRole<Text, official_role>
 
-pub fn add_routes(edit router: http.Router<Text>) {
+pub fn add_writes(edit router: http.Router<Text>) {
   router.write("POST /logout", log_out)
   router.write("PUT /officials/:name", add_official)
   router.write("DELETE /officials/:name", remove_official)

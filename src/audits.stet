@@ -13,9 +13,12 @@ import ./progress
 import ./risk { DrawLimit, RiskLimit }
 import ./state { Audit, Person, Phase, Role, State, Terms, database }
 
-pub fn add_routes(edit router: http.Router<Text>) {
+pub fn add_reads(edit router: http.Router<Text>) {
   router.read("GET /audits", list)
   router.read("GET /audits/:id", show)
+}
+
+pub fn add_writes(edit router: http.Router<Text>) {
   router.write("POST /audits/:id/full-count", order_full_count)
   router.with(
     http.Options { max_body: contests.max_json_bytes },

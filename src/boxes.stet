@@ -20,14 +20,16 @@ const box_list_limits = http.Options { max_body: 200 << 20, cpu: 10s, memory: 1 
 const max_part_bytes = 32 << 20
 const record_limits = http.Options { max_body: max_part_bytes, cpu: 5s, memory: 1 << 30 }
 
-pub fn add_routes(edit router: http.Router<Text>) {
-  router.with(box_list_limits, group => {
-    group.read("GET /audits/:id/boxes", list)
-    group.write("PUT /audits/:id/boxes", load_list)
-  })
-
+pub fn add_reads(edit router: http.Router<Text>) {
+  router.with(box_list_limits, group => group.read("GET /audits/:id/boxes", list))
   router.with(record_limits, group => {
     group.read("GET /audits/:id/boxes/:box/records", show_records)
+  })
+}
+
+pub fn add_writes(edit router: http.Router<Text>) {
+  router.with(box_list_limits, group => group.write("PUT /audits/:id/boxes", load_list))
+  router.with(record_limits, group => {
     group.write("PUT /audits/:id/boxes/:box/records", load_records)
   })
 }

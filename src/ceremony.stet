@@ -12,8 +12,9 @@ import ./state { State, database }
 // One observer alone would know the seed in advance.
 const min_observers = 2
 
-pub fn add_routes(edit router: http.Router<Text>) {
-  router.read("GET /audits/:id/seed", show)
+pub fn add_reads(edit router: http.Router<Text>) { router.read("GET /audits/:id/seed", show) }
+
+pub fn add_writes(edit router: http.Router<Text>) {
   router.write("PUT /audits/:id/seal", seal_piece)
   router.with(http.Options { cpu: 5s }, group => group.write("POST /audits/:id/lock", lock))
   router.with(progress.round_limits, group => group.write("POST /audits/:id/reveal", reveal_piece))

@@ -21,14 +21,38 @@ import ./rounds
 import ./state { database }
 
 fn add_routes(edit router: http.Router<Text>) {
-  accounts.add_routes(edit router)
-  audits.add_routes(edit router)
-  people.add_routes(edit router)
-  boxes.add_routes(edit router)
-  ceremony.add_routes(edit router)
-  pulls.add_routes(edit router)
-  rounds.add_routes(edit router)
+  add_reads(edit router)
+  add_writes(edit router)
+}
+
+// So every route is held to the claims of one of these.
+claim before http.Router.adds(_, _, _) inside add_reads, add_writes { true }
+
+fn add_reads(edit router: http.Router<Text>) {
+  claim before http.Router.adds(_, route, _) { not route.writes }
+
+  audits.add_reads(edit router)
+  people.add_reads(edit router)
+  boxes.add_reads(edit router)
+  ceremony.add_reads(edit router)
+  pulls.add_reads(edit router)
+  rounds.add_reads(edit router)
   router.health("/healthz", () => true)
+}
+
+fn add_writes(edit router: http.Router<Text>) {
+  claim before http.Router.adds(_, route, _) { route.writes }
+
+  // A write's time depends on all that's stored, so no route may go by its own work alone.
+  claim before http.Router.with(_, own, _) { own.cpu is none and own.time_limit is none }
+
+  accounts.add_writes(edit router)
+  audits.add_writes(edit router)
+  people.add_writes(edit router)
+  boxes.add_writes(edit router)
+  ceremony.add_writes(edit router)
+  pulls.add_writes(edit router)
+  rounds.add_writes(edit router)
 }
 
 fn sign_in(request: http.SignInRequest) -> auth.SignIn<Text> {

@@ -10,8 +10,9 @@ import ./state { BoardChange, Person, Phase, Role, State, database }
 const max_people = 500
 const max_board_changes = 1_000
 
-pub fn add_routes(edit router: http.Router<Text>) {
-  router.read("GET /audits/:id/people", list)
+pub fn add_reads(edit router: http.Router<Text>) { router.read("GET /audits/:id/people", list) }
+
+pub fn add_writes(edit router: http.Router<Text>) {
   router.write("POST /audits/:id/people", appoint)
   router.with(progress.round_limits, group => {
     group.write("DELETE /audits/:id/people/:name", dismiss)

@@ -10,9 +10,12 @@ import ./paging { Page }
 import ./samples { Draw }
 import ./state { State, database }
 
-pub fn add_routes(edit router: http.Router<Text>) {
+pub fn add_reads(edit router: http.Router<Text>) {
   router.read("GET /audits/:id/rounds/:round/pulls", list)
   router.read("GET /audits/:id/rounds/:round/repeats", list_repeats)
+}
+
+pub fn add_writes(edit router: http.Router<Text>) {
   router.with(http.Options { max_body: contests.max_json_bytes }, group => {
     group.write("PUT /audits/:id/readings/:box/:position", enter_reading)
   })

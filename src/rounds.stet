@@ -15,9 +15,12 @@ import ./samples { Sizes }
 import ./scans
 import ./state { Pull, Round, State, database }
 
-pub fn add_routes(edit router: http.Router<Text>) {
+pub fn add_reads(edit router: http.Router<Text>) {
   router.read("GET /audits/:id/rounds/:round", show)
   router.read("GET /audits/:id/rounds/:round/comparisons", list_comparisons)
+}
+
+pub fn add_writes(edit router: http.Router<Text>) {
   router.with(progress.round_limits, group => {
     group.write("POST /audits/:id/rounds/:round/close", close)
   })
