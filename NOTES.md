@@ -19,6 +19,8 @@ None.
 13. After the lock, no board is appointed or dismissed without an entry in `board_changes`, and no entry ever changes or goes.
 14. Replacing the admin changes no password, and gives nobody a place in an audit.
 15. A round's pulls and repeats together show each of its draws for each open contest exactly once.
+16. No valid write within the limits fails for lack of time because of how much is stored. It waits its turn, and then gets its usual answer.
+17. A reading that got 204 is saved, and counts at the close unless its board corrects it.
 
 ## Other rules
 - The test is Kaplan-Markov on a ballot-by-ballot comparison, run once for each winner.

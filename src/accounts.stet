@@ -21,8 +21,8 @@ pub fn add_writes(edit router: http.Router<Text>) {
   router.write("PUT /officials/:name", add_official)
   router.write("DELETE /officials/:name", remove_official)
 
-  // These hash a password, so they get a longer time limit.
-  router.with(members.slow, group => {
+  // These hash a password, but wait their turn as any write does.
+  router.with(http.Options { ..members.slow, time_limit: none }, group => {
     group.write("POST /join", join)
     group.write("POST /login", log_in)
     group.write("POST /password", change_password)

@@ -20,11 +20,11 @@ pub fn add_reads(edit router: http.Router<Text>) {
 
 pub fn add_writes(edit router: http.Router<Text>) {
   router.write("POST /audits/:id/full-count", order_full_count)
+  router.write("DELETE /audits/:id", delete)
   router.with(
     http.Options { max_body: contests.max_json_bytes },
     group => group.write("POST /audits", create),
   )
-  router.with(http.Options { cpu: 5s }, group => group.write("DELETE /audits/:id", delete))
 }
 
 pub data Summary { id: Text, name: Text, phase: Phase, your_role: Role }

@@ -14,15 +14,18 @@ import ./sampling { BoxSize, Boxes, max_box_size }
 import ./state { State, database }
 
 // Every contest may name every box, in 400 bytes of UTF-8.
-const box_list_limits = http.Options { max_body: 200 << 20, cpu: 10s, memory: 1 << 30 }
+const box_list_limits = http.Options { max_body: 200 << 20, memory: 1 << 30 }
 
 // A box whose records take more than this is loaded and shown in parts.
 const max_part_bytes = 32 << 20
-const record_limits = http.Options { max_body: max_part_bytes, cpu: 5s, memory: 1 << 30 }
+const record_limits = http.Options { max_body: max_part_bytes, memory: 1 << 30 }
 
 pub fn add_reads(edit router: http.Router<Text>) {
-  router.with(box_list_limits, group => group.read("GET /audits/:id/boxes", list))
-  router.with(record_limits, group => {
+  router.with(http.Options { ..box_list_limits, cpu: 10s }, group => {
+    group.read("GET /audits/:id/boxes", list)
+  })
+
+  router.with(http.Options { ..record_limits, cpu: 5s }, group => {
     group.read("GET /audits/:id/boxes/:box/records", show_records)
   })
 }

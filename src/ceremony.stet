@@ -16,7 +16,7 @@ pub fn add_reads(edit router: http.Router<Text>) { router.read("GET /audits/:id/
 
 pub fn add_writes(edit router: http.Router<Text>) {
   router.write("PUT /audits/:id/seal", seal_piece)
-  router.with(http.Options { cpu: 5s }, group => group.write("POST /audits/:id/lock", lock))
+  router.write("POST /audits/:id/lock", lock)
   router.with(progress.round_limits, group => group.write("POST /audits/:id/reveal", reveal_piece))
 }
 

@@ -19,10 +19,11 @@ import ./progress
 import ./pulls
 import ./rounds
 import ./state { database }
+import ./writes
 
 fn add_routes(edit router: http.Router<Text>) {
   add_reads(edit router)
-  add_writes(edit router)
+  router.with(writes.limits, group => add_writes(edit group))
 }
 
 // So every route is held to the claims of one of these.
@@ -63,7 +64,13 @@ fn main() {
   system.private_file_modes()  // so that this machine's other users can't read what it saves
   host = settings.host("HOST") else "127.0.0.1"
   port = settings.port("PORT") else 8080
-  http_config = http.Config { max_body: 65_536, staff_role: accounts.admin_role }
+
+  // A write may also have to wait for a slot, or for memory, that the ones ahead of it hold.
+  http_config = http.Config {
+    max_body: 65_536,
+    queue_timeout: 24h,
+    staff_role: accounts.admin_role,
+  }
 
   // Check the settings first, since opening the data may upgrade it, and that can't be undone.
   http_config.validate(host)

@@ -10,7 +10,7 @@ import ./weighing { weigh }
 
 // A round may pull half a million ballots, which is 10,000 for each contest. These are the limits
 // for a request that goes through them all, and for the change that saves them.
-pub const round_limits = http.Options { cpu: 60s, memory: 4 << 30 }
+pub const round_limits = http.Options { memory: 4 << 30 }
 pub const max_change_bytes = 512 << 20
 
 // Once the seed is known, ends each contest that's too close for any sample, and opens the first
