@@ -1,7 +1,7 @@
 #!/bin/sh
-# Runs test/largest.py with 50 contests on five million ballots, which takes 3 GB of memory, then
-# most_observers.py, which spends a minute hashing their passwords, and then most_samples.py, which
-# enters half a million readings.
+# Runs test/largest.py with 50 contests on five million ballots, then most_observers.py, which spends
+# a minute hashing their passwords, most_samples.py, which enters half a million readings, and
+# longest_queue.py. The memory settings are the ones that README.md gives.
 # Usage: slow/largest.sh PROGRAM
 set -e
 PROGRAM=$(realpath "$1")
@@ -10,6 +10,7 @@ folder=$(mktemp -d)
 trap 'rm -rf "$folder"' EXIT
 cd "$folder"
 export PROGRAM PORT="${PORT:-18080}" PYTHONPATH="$project/test"
-DATA=data "$project/test/largest.py" 50
+STET_MEMORY=4G DATA=data "$project/test/largest.py" 50
 DATA=observers "$project/slow/most_observers.py"
-DATA=samples "$project/slow/most_samples.py"
+STET_MEMORY=8G DATA=samples "$project/slow/most_samples.py"
+STET_MEMORY=8G DATA=queue "$project/slow/longest_queue.py"
