@@ -7,7 +7,16 @@ An HTTP service that checks an election's scanners against the paper. An officia
     stet build
     ADMIN_NAME=ann ADMIN_PASSWORD='a long password' tmp/main
 
-It listens on `HOST` and `PORT` (127.0.0.1:8080), and saves to the folder `DATA` (data/). It speaks plain HTTP, so put a TLS proxy in front of it, and set `STET_BEHIND_PROXY=https`. Records are also held in memory: the largest audit, of five million ballots with 50 contests, takes about 2 GB, and up to 4 GB if each has its own large sample. Take a backup before you start this build on older data, since earlier builds can't open what it saves.
+It listens on `HOST` and `PORT` (127.0.0.1:8080), and saves to the folder `DATA` (data/). It speaks plain HTTP, so put a TLS proxy in front of it, and set `STET_BEHIND_PROXY=https`. Take a backup before you start this build on older data, since earlier builds can't open what it saves.
+
+**All audits are also held in memory,** within `STET_MEMORY`, or else the container's or the machine's. These settings have been seen to work for one audit, so allow more if the server holds others:
+
+| For | Set |
+|-|-|
+| Five million ballots of 50 contests, which share one sample | `STET_MEMORY=4G` |
+| The same with the largest round, of 50 samples and nearly half a million ballots | `STET_MEMORY=8G`. That leaves some room: it also ran with 6G, but didn't open with 4G. |
+
+**507 means that the server is full:** three quarters of its memory is in use, or the disk has no room. That write wasn't saved, and reads go on. Restart with a higher `STET_MEMORY`, or free some disk, and send it again. A large request may instead get 503 or 500 with "low on memory", and after a 500, check whether it was done.
 
 **Restoring a backup can undo a lock,** and the service can't detect it. An audit that was locked after the backup comes back unlocked with its old seals, and pieces that were revealed since are no longer refused. Whoever saw the draws could then change the records to suit them, and lock again. So after a restore, every unlocked audit needs new pieces: tell its observers, and have each seal a new one before the lock.
 
@@ -72,7 +81,9 @@ After a few wrong passwords, `POST /password` allows one try every 30 s for that
 | `GET /rounds/N/comparisons` | all | Shows a closed round's records beside its readings, and where they differ. |
 | `POST /full-count` | official | Ends a locked audit by ordering a full count of its open contests. |
 
-Audits, pulls, repeats and comparisons come in pages: pass a reply's `next` as `?from=`, and up to 1,000 as `limit`. A refusal is `{error, message}`. An audit may have 50 contests of 50 candidates, 10,000 boxes of up to 10,000 ballots, five million ballots in all, 10,000 draws in each sample and 500 people. The largest round, of 50 samples and nearly half a million ballots, takes about 10 s to open and 5 s to close, and other writes wait meanwhile.
+Audits, pulls, repeats and comparisons come in pages: pass a reply's `next` as `?from=`, and up to 1,000 as `limit`. A refusal is `{error, message}`. An audit may have 50 contests of 50 candidates, 10,000 boxes of up to 10,000 ballots, five million ballots in all, 10,000 draws in each sample and 500 people. The largest round, of 50 samples and nearly half a million ballots, takes about 10 s to open and 5 s to close. Dismissing a board in it takes about 5 s too, even with few ballots unread. Other writes wait meanwhile, in every audit.
+
+A write has no time limit. It waits its turn, even for a disk that has stalled, and then gets its usual answer. So give clients and the proxy a timeout of some minutes.
 
 A box list may take 200 MiB, which holds any list whose names are sent as UTF-8, without `\u` escapes.
 
@@ -213,6 +224,11 @@ The numbers are those of the rules in NOTES.md. What's **proved** holds for ever
     - Tested: after random runs of joins, promotions and restarts, only the newest admin and their officials have a role, and no restart has changed a password, a session or a place in an audit. Even with a crash, the new admin comes and the old roles go together.
 15. **Every draw is shown.** This has no proof beyond rule 3's, which is about the stored list.
     - Tested: in every round of 130 random audits, the pulls and repeats together have just the draws that the formula gives, each once for each open contest.
+16. **A write waits its turn.**
+    - Proved: every route that writes is added in one place, and none sets its own limit on time or CPU time.
+    - Tested: the limits that they share are enough. Those are 60 s of CPU time at a stretch, and a day's wait to be let in. Every kind of write gets its usual answer behind slow ones, and so do the largest round's readings, and other people's writes among them.
+17. **An accepted reading counts.** This has no proof beyond those of rules 5 and 6.
+    - Tested: in the largest round, 20,000 readings outlast a kill, and once every reading has got 204, the close confirms the audit.
 
 **Only tested, for all the rules:**
 - Box lists, records and readings, including `missing`, are stored as they were sent.

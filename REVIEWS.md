@@ -1,6 +1,6 @@
 # Reviews
 
-The owner has since settled questions 1 to 13, and README.md and NOTES.md have the answers. Question 14 is still open.
+The owner has since settled all 14 questions, and README.md and NOTES.md have the answers.
 
 ## 2027-01-08, at 5a697ea: no bug found
 
