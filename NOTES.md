@@ -6,21 +6,15 @@ None.
 ## Rules that must always hold
 1. A board never sees the scanner's record of a ballot before the round that drew it has closed, even as another ballot's look-alike.
 2. A ballot that can't be found counts as the worst case for every reported winner whose contest's sample drew it.
-3. No contest's boxes change after the lock, and the same seed and box list always give each sample the same draws.
-4. Nobody can steer the sample, as long as one observer's piece is secret and can't be guessed: the boxes, the records and the seals are fixed before any piece is revealed, and the seed takes every piece, exactly as it was sealed.
-5. A contest is confirmed only when all its winners pass the stated test at one close, on draws from all of its boxes and no others. Otherwise its sample grows, or it goes to a full count. An audit is confirmed only when every contest is.
-6. Only the board that was given a ballot can enter its reading, and nothing that a closed round found ever changes.
-7. Only the people of an audit can see it or act in it.
-8. No audit is locked with the seal of a piece that has already been revealed on this service.
-9. Nobody changes a password but its owner, and afterwards neither the old password nor an old token works.
-10. A contest goes to a full count only by its own test, its own stray or the official's order. After a contest ends, its status and results never change.
-11. A ballot is left out of its round's discrepancies only if it was found, and its marks are its record's in every contest.
-12. No error, risk, decision or pull list changes because of `differs` or `look_alikes`.
-13. After the lock, no board is appointed or dismissed without an entry in `board_changes`, and no entry ever changes or goes.
-14. Replacing the admin changes no password, and gives nobody a place in an audit.
-15. A round's pulls and repeats together show each of its draws for each open contest exactly once.
-16. No valid write within the limits fails for lack of time because of how much is stored. It waits its turn, and then gets its usual answer.
-17. A reading that got 204 is saved, and counts at the close unless its board corrects it.
+3. No contest's boxes change after the lock, and the same seed and box list always give each sample the same draws. A round's pulls and repeats together show each of its draws for each open contest exactly once.
+4. Nobody can steer the sample, as long as one observer's piece is secret and can't be guessed. The boxes, the records and the seals are fixed before any piece is revealed, no audit is locked with the seal of a piece that has already been revealed on this service, and the seed takes every piece, exactly as it was sealed.
+5. A contest is confirmed only when all its winners pass the stated test at one close, on draws from all of its boxes and no others. It goes to a full count only by its own test, its own stray or the official's order. Otherwise its sample grows. Once it ends, its status and results never change. An audit is confirmed only when every contest is.
+6. Only the board that was given a ballot can enter its reading. A reading that got 204 is saved, and counts at the close unless that board corrects it. Nothing that a closed round found ever changes.
+7. Only the people of an audit can see it or act in it, and replacing the admin gives nobody a place in one.
+8. Nobody changes a password but its owner, even by replacing the admin. After a change, neither the old password nor an old token works.
+9. A ballot is left out of its round's discrepancies only if it was found, and its marks are its record's in every contest.
+10. After the lock, no board is appointed or dismissed without an entry in `board_changes`, and no entry ever changes or goes.
+11. No valid write within the limits fails for lack of time because of how much is stored. It waits its turn, and then gets its usual answer.
 
 ## Other rules
 - The test is Kaplan-Markov on a ballot-by-ballot comparison, run once for each winner.

@@ -83,7 +83,7 @@ After a few wrong passwords, `POST /password` allows one try every 30 s for that
 
 Audits, pulls, repeats and comparisons come in pages: pass a reply's `next` as `?from=`, and up to 1,000 as `limit`. A refusal is `{error, message}`. An audit may have 50 contests of 50 candidates, 10,000 boxes of up to 10,000 ballots, five million ballots in all, 10,000 draws in each sample and 500 people. The largest round, of 50 samples and nearly half a million ballots, takes about 10 s to open and 5 s to close. Dismissing a board in it takes about 5 s too, even with few ballots unread. Other writes wait meanwhile, in every audit.
 
-A write has no time limit. It waits its turn, even for a disk that has stalled, and then gets its usual answer. So give clients and the proxy a timeout of some minutes.
+A write has no time limit. It waits its turn, even for a disk that has stalled, and then gets its usual answer. It may use 60 s of CPU time at a stretch, and wait a day to be let in. So give clients and the proxy a timeout of some minutes.
 
 A box list may take 200 MiB, which holds any list whose names are sent as UTF-8, without `\u` escapes.
 
@@ -180,59 +180,48 @@ The numbers are those of the rules in NOTES.md. What's **proved** holds for ever
    - Tested: the same for the other writes and for putting comparisons into pages, and that each route answers for the real caller.
 2. **A missing ballot is the worst case.**
    - Proved: each draw of one is a two-vote overstatement for every winner of that sample's open contests. No reading overstates by more, and a larger error always counts more against the winner.
-3. **The draws repeat.**
-   - Proved: no route changes a contest's boxes after the lock. A draw is the ballot that the formula above gives, in whatever order the boxes were listed. The seed and the draws use no clock or randomness. Opening a round leaves each draw listed once, on its ballot, if the earlier ones were. No route adds a ballot or a draw at any other time, or removes one.
+3. **The draws repeat, and each is shown.**
+   - Proved: no route changes a contest's boxes after the lock. A draw is the ballot that the stated formula gives, in whatever order the boxes were listed. The seed and the draws use no clock or randomness. Opening a round leaves each draw stored once, on its ballot, if the earlier ones were. No route adds a ballot or a draw at any other time, or removes one.
    - Checked as a round opens: the whole stored list is what the formula gives.
-   - Tested: the draws match Rivest's published example, two boxes can't share a name, and the boards' pages make up the stored list, with the right `draws_by_contest`.
+   - Tested: the draws match Rivest's published example, two boxes can't share a name, and the boards' pages make up the stored list. In every round of 130 random audits, the pulls and repeats together have just the draws that the formula gives, each once for each open contest.
 4. **Nobody steers the sample.**
    - Proved: no route changes an audit's terms or moves it back a phase. None stores a piece before the lock, or changes the boxes, records, observers or seals after it. None locks an audit unless it has two observers, a seal from each, and every box marked `has_records`. There's no seed until every sealed piece is revealed.
+   - Proved: no route locks an audit with the seal of a piece that any audit has revealed, and none changes or removes a piece that was revealed in a locked audit.
    - Checked: a stored piece matches its seal.
-   - Tested: `has_records` means a record for every ballot, the lock finds all the observers, and the seed is the stated hash of every piece.
-5. **Only the test confirms.**
+   - Tested: `has_records` means a record for every ballot, the lock finds all the observers, and the seed is the stated hash of every piece. A known piece's seal is refused, a refused lock names the right observers, and neither refusal tells of the other audit.
+5. **A contest ends for its own reason, and once.**
    - Proved: the winners have the most votes, and a margin is the lead over the strongest loser. Contests share a sample just when they have the same boxes, and a contest's N is the ballots in those boxes.
    - Proved: at a close, each winner of an open contest gets the error of every draw of its sample, and of no other. The test confirms a contest just when all its winners pass, and calls for a full count just when one can't pass at the largest sample. Otherwise the sample grows by at least enough. A sample with no open contest doesn't grow.
-   - Proved: no route closes a round without carrying out its decision. None confirms a contest unless all its winners passed at that close with no stray, or an audit unless every contest is confirmed.
+   - Proved: no route closes a round without carrying out its decision. None confirms a contest unless all its winners passed at that close with no stray. None sends one to a full count unless one of its winners can't pass at the largest sample, the close found a stray in it, or the official orders it.
+   - Proved: once a contest has ended, no route changes that, and no later close tests it. An audit is confirmed only if every contest is, and goes to a full count only once every contest has ended.
+   - Proved: a close counts just the round's ballots that were read with a mark outside the contest's boxes as its strays. A contest gets a `warning` just when it's shown as confirmed and the close of one of the audit's rounds counted a stray in it.
    - Checked at a close: each open contest's sample has as many draws as it should.
-   - Tested: that "pass" means what's stated above, which takes in the risk's formula, its limit and which marks count as votes. Also that the largest sample and each round's size are the stated ones, that the records add up to the reported votes at the lock, and that no record has a stray.
-6. **Readings and results stand.**
+   - Tested: "pass" means what "The draw and the test" says, which takes in the risk's formula, its limit and which marks count as votes. The largest sample and each round's size are the stated ones. The records add up to the reported votes at the lock, and none has a stray. A stray comes before `too_close` as the reason, and a contest's `strays` is the right total.
+6. **Readings count, and results stand.**
    - Proved: no route changes a closed round or its results, or hands a ballot that has been read to another board. Only a ballot's board changes its reading, and only while its round is open.
    - Checked at a close: every ballot has a reading.
+   - Tested: an accepted reading is saved. In the largest round, 20,000 readings outlast a kill, and once every reading has got 204, the close confirms the audit.
 7. **An audit is private.**
    - Proved: no route lets a stranger change an audit. Only its official changes its people, boxes and records, and nobody becomes its official but by starting it. Only an observer sets their own seal. The access check lets in none but the audit's people.
    - Tested: every route makes that check, and allows just the roles under "Routes". So it's only tested that a stranger can read nothing, and that the official alone locks an audit or closes a round.
-8. **No known piece is used.**
-   - Proved: no route locks an audit with the seal of a piece that any audit has revealed, and none changes or removes a revealed piece.
-   - Tested: a known piece's seal is refused, a refused lock names the right observers, and neither refusal tells of the other audit.
-9. **Only its owner changes a password.** None of this is proved.
+   - Tested: after random runs of joins, promotions and restarts, only the newest admin and their officials have a role, and no restart has changed a place in an audit. Even with a crash, the new admin comes and the old roles go together.
+8. **Only its owner changes a password.** None of this is proved.
    - The compiler makes sure that no code uses the library's ways to reset one.
-   - Tested: a change needs the old password and ends every old token, even with a login or a second change at the same time, a crash or a restart.
-10. **A contest ends for its own reason, and once.**
-    - Proved: no route sends a contest to a full count unless one of its winners can't pass at the largest sample, the close found a stray in it, or the official orders it. A close counts just the round's ballots that were read with a mark outside the contest's boxes as its strays. Once a contest has ended, no route changes that, and no later close tests it. An audit goes to a full count only once every contest has ended.
-    - Proved: a contest gets a `warning` just when it's shown as confirmed and the close of one of the audit's rounds counted a stray in it.
-    - Tested: a stray comes before `too_close` as the reason, and a contest's `strays` is the right total.
-11. **No discrepancy is left out.**
-    - Proved: `only=discrepancies` drops a ballot just when it was found, and its marks are its record's in every contest. `differs` names just the contests whose marks differ. `look_alikes` has just the matching positions within two, among the records that the caller is allowed.
-    - Tested: the route passes on the audit's contests and the caller's `only`, its pages hold every ballot of the round, and `look_alikes` is `[]` whenever `differs` is.
-12. **The lists change nothing.** This has no proof beyond those of rules 3 and 5.
-    - The compiler makes sure that their route saves nothing, and that only the code of the rounds' routes can make them.
-    - Tested: audits with look-alikes get the stated errors, risks, decisions and pulls.
-13. **Board changes stay on view.**
+   - Tested: a change needs the old password and ends every old token, even with a login or a second change at the same time, a crash or a restart. Replacing the admin changes no password and ends no session.
+9. **No discrepancy is left out.**
+   - Proved: `only=discrepancies` drops a ballot just when it was found, and its marks are its record's in every contest. `differs` names just the contests whose marks differ. A search for look-alikes finds just the matching positions within two, among the records that the caller is allowed.
+   - The compiler makes sure that their route saves nothing, and that only the code of the rounds' routes can make those two lists.
+   - Tested: the route passes on the audit's contests and the caller's `only`, its pages hold every ballot of the round, and `look_alikes` is `[]` whenever `differs` is. Audits with look-alikes get the stated errors, risks, decisions and pulls.
+10. **Board changes stay on view.**
     - Proved: after the lock, no route appoints or dismisses a board without adding an entry that has its name, the change and the time. Only a locked audit's official adds one, after the others, and no route changes or removes one.
     - Tested: nothing else adds an entry, `GET /people` shows them all in order, and the limit is 1,000.
-14. **Replacing the admin takes only roles.** None of this is proved.
-    - The compiler makes sure that no code resets a password, as for rule 9.
-    - Tested: after random runs of joins, promotions and restarts, only the newest admin and their officials have a role, and no restart has changed a password, a session or a place in an audit. Even with a crash, the new admin comes and the old roles go together.
-15. **Every draw is shown.** This has no proof beyond rule 3's, which is about the stored list.
-    - Tested: in every round of 130 random audits, the pulls and repeats together have just the draws that the formula gives, each once for each open contest.
-16. **A write waits its turn.**
+11. **A write waits its turn.**
     - Proved: every route that writes is added in one place, and none sets its own limit on time or CPU time.
-    - Tested: the limits that they share are enough. Those are 60 s of CPU time at a stretch, and a day's wait to be let in. Every kind of write gets its usual answer behind slow ones, and so do the largest round's readings, and other people's writes among them.
-17. **An accepted reading counts.** This has no proof beyond those of rules 5 and 6.
-    - Tested: in the largest round, 20,000 readings outlast a kill, and once every reading has got 204, the close confirms the audit.
+    - Tested: the limits that they share are enough. Every kind of write gets its usual answer behind slow ones, and so do the largest round's readings, and other people's writes among them.
 
 **Only tested, for all the rules:**
 - Box lists, records and readings, including `missing`, are stored as they were sent.
-- A close hands the test the right stored data: this audit's terms, boxes and ballots, this round's number and sizes, and which contests are open. The proofs of rules 2, 5 and 10 start from what it's handed.
+- A close hands the test the right stored data: this audit's terms, boxes and ballots, this round's number and sizes, and which contests are open. The proofs of rules 2 and 5 start from what it's handed.
 - Replies show what was stored or worked out, also for audits that an earlier build saved.
 - A valid request is accepted. A server that refused everything would meet most of the proofs.
 - The rules survive crashes, failing disks, simultaneous requests and the largest inputs.
