@@ -105,7 +105,7 @@ fn probe(team: Team, round: Int) {
 fn outsiders_of(team: Team) -> List<TestClient> { team.boards + [team.observers[0]] }
 
 // `probe` sends today's writes to an audit. Those that two_worlds makes up take minutes here, so it
-// only tries any new route. rounds.tests has it try the rest on a smaller audit, but for readings.
+// only tries any new route. The last test has it try the rest on a smaller audit, but for readings.
 fn compare_worlds(scene: concurrent fn(edit Worlds)) {
   two_worlds.run(with_server, scene, except: [
     "POST /join",
@@ -168,4 +168,37 @@ test "a confirmed audit keeps the records of the ballots that it never drew" {
     expect team.close(1).text_at("decision") == "confirm"
     probe(team, 1)
   })
+}
+
+// Every ballot's record differs between the two worlds. The scene enters each kind of reading
+// itself, since two_worlds makes up more requests for that route than a test can hold.
+test "nothing that a board reads or does in an open round depends on the records" {
+  set_time_limit(5m)
+  two_worlds.run(
+    with_server,
+    worlds => {
+      team = scenes.appointed("ann", scenes.two_votes_to_none)
+      _ = team.official.put("{team.path}/boxes", `{"boxes":[{"name":"east","ballots":4}]}`)
+      _ = worlds.secretly_either(
+        owner: team.official,
+        outsiders: [team.boards[0]],
+        () => team.load("east", `{"ballots":[{"Mayor":["Ada"]},{"Mayor":["Ada"]},{},{}]}`),
+        () => team.load("east", `{"ballots":[{},{},{"Mayor":["Ada"]},{"Mayor":["Ada"]}]}`),
+      )
+      team.seal_and_lock()
+      team.reveal_all()
+      for reading in ["{missing}", seen(`{}`), seen(for_ben), seen(for_ada)] {
+        team.read_round(1, _ => reading)
+      }
+
+      expect team.boards[0].delete("{team.path}/people/ann_board2").status() == 403
+      expect team.pulls(team.boards[0], 1).size == 1
+      worlds.also_get(
+        ["boxes/east/records", "rounds/1", "rounds/1/pulls", "rounds/1/comparisons"].map(
+          rest => "{team.path}/{rest}"
+        )
+      )
+    },
+    except: ["PUT /audits/:id/readings/:box/:position", "POST /password"],
+  )
 }

@@ -9,6 +9,10 @@ import ./scenes { Team, log_in, missing, records_by, seen, sign_up }
 // In town, the scanner recorded the first `for_eve` ballots for Eve, and the rest for Fay.
 pub data County { team: Team, for_eve: Int }
 
+pub const ada = `{"Governor":["Ada"]}`
+pub const ada_and_eve = `{"Governor":["Ada"],"Mayor":["Eve"]}`
+pub const ada_and_fay = `{"Governor":["Ada"],"Mayor":["Fay"]}`
+
 pub const mayor_in_town = `[{"name":"Mayor","boxes":["town"]}]`
 
 // It has the observers olga and omar and one board, but no boxes yet.
@@ -41,8 +45,7 @@ pub fn County.list_boxes(self, local_contests: Str?) -> Reply {
 }
 
 pub fn County.record(self, box: Str, position: Int) -> Text {
-  if box == "east" { return `{"Governor":["Ada"]}` }
-  `{"Governor":["Ada"],"Mayor":["` + if position <= @for_eve { `Eve"]}` } else { `Fay"]}` }
+  if box == "east" { ada } else if position <= @for_eve { ada_and_eve } else { ada_and_fay }
 }
 
 pub fn County.load(self, local_contests: Str? = mayor_in_town) {
@@ -109,25 +112,33 @@ pub fn County.finish(self, round: Int, odd_place: Str = "", odd_reading: Str = m
   @team.close(round)
 }
 
-data Shown { ballots: Int, sample_size: Int, status: Text, reason: Text? }
-data ShownAudit is Json { contests: List<Shown> }
+// `warning` tells a null from a field that's left out.
+data ShownContest {
+  ballots: Int,
+  sample_size: Int,
+  status: Text,
+  reason: Text?,
+  strays: Int,
+  warning: Text??,
+}
 
-// Governor's and Mayor's, as in "open at 5 of 200" or "full_count (ordered) at 11 of 60".
+data ShownAudit is Json { contests: List<ShownContest> }
+
+fn County.contests(self) -> List<ShownContest> {
+  (json.try_decode<ShownAudit>(@get().body) else panic("that isn't an audit")).contests
+}
+
+// Each contest's, as in "open at 5 of 200" or "full_count (ordered) at 11 of 60".
 pub fn County.statuses(self) -> List<Text> {
-  shown = json.try_decode<ShownAudit>(@get().body) else panic("that isn't an audit")
-  shown.contests.map(contest => {
+  @contests().map(contest => {
     reason = if contest.reason is some(given) { " ({given})" } else { "" }
     "{contest.status}{reason} at {contest.sample_size} of {contest.ballots}"
   })
 }
 
-data ShownStrays { strays: Int, warning: Text?? }
-data StraysInAudit is Json { contests: List<ShownStrays> }
-
-// Governor's and Mayor's, as in "0" or "4 (late_stray)".
+// Each contest's, as in "0" or "4 (late_stray)".
 pub fn County.strays(self) -> List<Text> {
-  shown = json.try_decode<StraysInAudit>(@get().body) else panic("its contests have no strays")
-  shown.contests.map(contest => {
+  @contests().map(contest => {
     warning = contest.warning else return "{contest.strays}"
     "{contest.strays} ({warning else "null"})"
   })

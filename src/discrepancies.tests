@@ -1,14 +1,11 @@
 import json { Json }
 import server/scenarios { Reply }
-import ./county { County }
+import ./county { County, ada, ada_and_eve, ada_and_fay }
 import ./scenes { missing, records_by, refusal, seen, with_server }
 
 with scenarios
 
-const ada = `{"Governor":["Ada"]}`
 const ada_and_ben = `{"Governor":["Ada","Ben"]}`
-const ada_and_eve = `{"Governor":["Ada"],"Mayor":["Eve"]}`
-const ada_and_fay = `{"Governor":["Ada"],"Mayor":["Fay"]}`
 const only = "only=discrepancies"
 
 // The county's usual records, but for three overvotes and a blank.
@@ -218,8 +215,7 @@ test "boards and observers are shown a look-alike only once a closed round has p
 
 test "look-alikes reach the ends of the box, and stop there" {
   with_server(() => {
-    terms = `{"name":"Tiny","risk_limit_percent":80,"contests":[{"name":"Mayor","candidates":[{"name":"Ada","votes":2},{"name":"Ben","votes":0}]}]}`
-    team = scenes.appointed("ann", terms)
+    team = scenes.appointed("ann", scenes.two_votes_to_none)
     _ = team.official.put("{team.path}/boxes", `{"boxes":[{"name":"east","ballots":4}]}`)
     _ = team.load("east", `{"ballots":[{},{"Mayor":["Ada"]},{"Mayor":["Ada"]},{}]}`)
     team.seal_and_lock()

@@ -1,6 +1,6 @@
 // Each contest comes to its own end.
 import server/scenarios
-import ./county { County, mayor_in_town, two_overs }
+import ./county { County, ada_and_eve, ada_and_fay, mayor_in_town, two_overs }
 import ./scenes { seen, with_server }
 
 with scenarios
@@ -69,8 +69,6 @@ test "an order before the seed is known ends every contest" {
   })
 }
 
-const ada_and_eve = `{"Governor":["Ada"],"Mayor":["Eve"]}`
-
 test "a stray sends its contest to a full count at the close, though its winner passes" {
   with_server(() => {
     audit = county.drawn()
@@ -105,7 +103,7 @@ test "a stray in a contest that has ended is shown, and changes nothing" {
     expect audit.statuses() == ["open at 10 of 200", "confirmed at 11 of 60"]
     expect audit.pulled(2) == "east 38, east 64, east 91, east 128, town 54"
 
-    closed = audit.finish(2, "east 38", seen(`{"Governor":["Ada"],"Mayor":["Fay"]}`))
+    closed = audit.finish(2, "east 38", seen(ada_and_fay))
     expect closed.json_at("strays") == `{"Mayor":1}` and closed.text_at("decision") == "confirm"
     expect audit.statuses() == ["confirmed at 10 of 200", "confirmed at 11 of 60"]
   })
@@ -128,8 +126,6 @@ test "a stray stops its sample from growing, and counts only in its own round" {
     expect second.text_at("decision") == "full_count"
   })
 }
-
-const ada_and_fay = `{"Governor":["Ada"],"Mayor":["Fay"]}`
 
 // Mayor was confirmed in round 1. Round 2 is open, and its four ballots from east have strays.
 fn with_late_strays() -> County {

@@ -1,6 +1,5 @@
 import tasks
 import server/scenarios
-import server/two_worlds
 import ./scenes {
   as_scanned, drawn, first_is_missing, for_ben, missing, refusal, seen, with_server,
 }
@@ -109,38 +108,3 @@ test "a round's records are shown once it closes, and no others" {
     expect refusal(board.get("{team.path}/rounds/2/comparisons")) == "409 round_not_closed"
   })
 }
-
-// Every ballot's record differs between the two worlds. The scene enters each kind of reading
-// itself, since two_worlds makes up more requests for that route than a test can hold.
-test "nothing that a board reads or does in an open round depends on the records" {
-  set_time_limit(5m)
-  two_worlds.run(
-    with_server,
-    worlds => {
-      team = scenes.appointed("ann", two_votes_to_none)
-      _ = team.official.put("{team.path}/boxes", `{"boxes":[{"name":"east","ballots":4}]}`)
-      _ = worlds.secretly_either(
-        owner: team.official,
-        outsiders: [team.boards[0]],
-        () => team.load("east", `{"ballots":[{"Mayor":["Ada"]},{"Mayor":["Ada"]},{},{}]}`),
-        () => team.load("east", `{"ballots":[{},{},{"Mayor":["Ada"]},{"Mayor":["Ada"]}]}`),
-      )
-      team.seal_and_lock()
-      team.reveal_all()
-      for reading in ["{missing}", seen(`{}`), seen(for_ben), seen(scenes.for_ada)] {
-        team.read_round(1, _ => reading)
-      }
-
-      expect team.boards[0].delete("{team.path}/people/ann_board2").status() == 403
-      expect team.pulls(team.boards[0], 1).size == 1
-      worlds.also_get(
-        ["boxes/east/records", "rounds/1", "rounds/1/pulls", "rounds/1/comparisons"].map(
-          rest => "{team.path}/{rest}"
-        )
-      )
-    },
-    except: ["PUT /audits/:id/readings/:box/:position", "POST /password"],
-  )
-}
-
-const two_votes_to_none = `{"name":"Tiny","risk_limit_percent":80,"contests":[{"name":"Mayor","candidates":[{"name":"Ada","votes":2},{"name":"Ben","votes":0}]}]}`

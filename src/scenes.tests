@@ -10,19 +10,29 @@ pub fn with_server(scene: fn()) {
   scenarios.run(main.main, settings: ["ADMIN_NAME=root", "ADMIN_PASSWORD=root password"], scene)
 }
 
-pub fn sign_up(name: Str) -> TestClient {
-  as_user(name).with_login(anonymous().post("/join", "name={name}&password={name}+password", :form))
+const usual_timeout = TestClient {}.timeout
+
+// `timeout` is how long the client waits for each reply, including this one.
+pub fn sign_up(name: Str, timeout: Duration = usual_timeout) -> TestClient {
+  signed_in_by("/join", name, timeout)
 }
 
-pub fn log_in(name: Str) -> TestClient {
-  as_user(name)
-    .with_login(anonymous().post("/login", "name={name}&password={name}+password", :form))
+pub fn log_in(name: Str, timeout: Duration = usual_timeout) -> TestClient {
+  signed_in_by("/login", name, timeout)
+}
+
+fn signed_in_by(route: Str, name: Str, timeout: Duration) -> TestClient {
+  form = "name={name}&password={name}+password"
+  reply = anonymous().with_timeout(timeout).post(route, form, :form)
+  as_user(name).with_timeout(timeout).with_login(reply)
 }
 
 // A refusal's status and code, as in "409 wrong_phase".
 pub fn refusal(reply: Reply) -> Text { "{reply.status()} {reply.text_at("error")}" }
 
 pub const mayoral_race = `{"name":"Spring election","contests":[{"name":"Mayor","candidates":[{"name":"Ada","votes":140},{"name":"Ben","votes":60}]}]}`
+
+pub const two_votes_to_none = `{"name":"Tiny","risk_limit_percent":80,"contests":[{"name":"Mayor","candidates":[{"name":"Ada","votes":2},{"name":"Ben","votes":0}]}]}`
 
 // An audit's path, its people, who are signed in, and its observers' pieces.
 pub data Team {

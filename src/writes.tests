@@ -1,28 +1,25 @@
 import tasks
-import server/scenarios { TestClient, anonymous, as_user, set_disk_fault, wait }
-import ./scenes { Team, with_server }
+import server/scenarios { TestClient, set_disk_fault, wait }
+import ./scenes { Team, log_in, sign_up, with_server }
 
 with scenarios
 
-fn patient(name: Str, route: Str = "/join") -> TestClient {
-  reply = anonymous().with_timeout(1h).post(route, "name={name}&password={name}+password", :form)
-  as_user(name).with_timeout(1h).with_login(reply)
-}
+const patience = 1h
 
 fn start_audit(official: TestClient) -> Text {
   "/audits/{official.post("/audits", scenes.mayoral_race).text_at("id")}"
 }
 
 fn use_every_write(admin: TestClient, name: Str) {
-  official = patient(name)
+  official = sign_up(name, patience)
   expect admin.put("/officials/{name}", "").status() == 204
   expect official.delete(start_audit(official)).status() == 204
 
   team = Team {
     path: start_audit(official),
     official,
-    observers: List.filled_by(2, at => patient("{name}_observer{at}")),
-    boards: List.filled_by(2, at => patient("{name}_board{at}")),
+    observers: List.filled_by(2, at => sign_up("{name}_observer{at}", patience)),
+    boards: List.filled_by(2, at => sign_up("{name}_board{at}", patience)),
     pieces: ["{name} 1", "{name} 2"],
   }
 
@@ -49,7 +46,7 @@ fn use_every_write(admin: TestClient, name: Str) {
 // A slow disk stands in for large changes, since work takes no time here.
 test "every write waits its turn behind slow ones" {
   with_server(() => {
-    admin = patient("root", "/login")
+    admin = log_in("root", patience)
     set_disk_fault(:slow(each(20s, 29s)))
     _ = tasks.map_index(3, at => use_every_write(admin, "ann{at}"))
   })
@@ -58,7 +55,7 @@ test "every write waits its turn behind slow ones" {
 // The store starts a sync again after 30 s, so on this disk the writes wait until it's mended.
 test "writes that are held up for many minutes still get their usual answers" {
   with_server(() => {
-    admin = patient("root", "/login")
+    admin = log_in("root", patience)
     set_disk_fault(:slow(70s))
     _ = tasks.all(
       () => tasks.map_index(3, at => use_every_write(admin, "ann{at}")),
