@@ -1,6 +1,7 @@
 import json
 import server/scenarios { anonymous }
-import ./scenes { Team, refusal, routes, sign_up, with_server }
+import ./replies { refusal }
+import ./scenes { Team, routes, sign_up, with_server }
 
 with scenarios
 

@@ -2,7 +2,9 @@ import json
 import tasks
 import server/scenarios { Reply, TestClient, anonymous, as_user, kill, power_loss, start }
 import ./county
-import ./scenes { mayoral_race, refusal, sign_up, with_server }
+import ./elections { for_ada, mayoral_race }
+import ./replies { refusal }
+import ./scenes { sign_up, with_server }
 
 test "the admin alone says who may start audits" with scenarios {
   with_server(() => {
@@ -156,7 +158,7 @@ test "a new password ends its owner's sessions, and keeps their work" with scena
     team.reveal_all()
     (first, second) = (team.boards[0], scenes.log_in("board1"))
     pulls = team.pulls(first, 1)
-    expect team.enter(first, pulls[0], scenes.seen(scenes.for_ada)).status() == 204
+    expect team.enter(first, pulls[0], scenes.seen(for_ada)).status() == 204
     before = first.get("{team.path}/rounds/1/pulls").body
 
     reply = change(first, "board1 password", another)
@@ -169,9 +171,9 @@ test "a new password ends its owner's sessions, and keeps their work" with scena
     board = as_user("board1").with_login(reply)
     shown = board.get("{team.path}/rounds/1/pulls")
     expect shown.body == before and shown.int_at("pulls.0.position") == 25
-    expect shown.json_at("pulls.0.reading") == scenes.seen(scenes.for_ada)
+    expect shown.json_at("pulls.0.reading") == scenes.seen(for_ada)
     for pull in pulls[1..] {
-      expect team.enter(board, pull, scenes.seen(scenes.for_ada)).status() == 204
+      expect team.enter(board, pull, scenes.seen(for_ada)).status() == 204
     }
 
     expect team.close(1).text_at("decision") == "confirm"
@@ -289,12 +291,12 @@ test "a new admin takes the roles from the old one and the officials, and nothin
     with scenarios {
   with_server(() => {
     (audit, pal) = (county.drawn(), sign_up("pal"))
-    path = audit.team.path
-    expect audit.team.official.put("/officials/pal", "").status() == 204
-    root = as_user("root").with_login(change(audit.team.official, "root password", another))
+    path = audit.path
+    expect audit.official.put("/officials/pal", "").status() == 204
+    root = as_user("root").with_login(change(audit.official, "root password", another))
     for name in ["root", "", "olga"] {
       restart_with_admin(name)
-      expect [root, pal, audit.team.observers[0]].map(client => rank_of(client))
+      expect [root, pal, audit.observers[0]].map(client => rank_of(client))
         == [:admin, :official, :member]
     }
 
@@ -306,7 +308,7 @@ test "a new admin takes the roles from the old one and the officials, and nothin
 
     expect log_in_with("root", "root password").status() == 401
     official = as_user("root").with_login(log_in_with("root", another))
-    continued = county.County { ..audit, team: scenes.Team { ..audit.team, official } }
+    continued = scenes.Team { ..audit, official }
     expect continued.finish(1).text_at("decision") == "confirm"
 
     second = scenes.log_in("second")

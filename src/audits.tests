@@ -1,5 +1,7 @@
 import server/scenarios { anonymous }
-import ./scenes { appointed, refusal, log_in, mayoral_race, sign_up, with_server }
+import ./elections { mayoral_race }
+import ./replies { refusal }
+import ./scenes { appointed, log_in, sign_up, with_server }
 
 with scenarios
 

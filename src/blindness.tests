@@ -4,7 +4,8 @@ import json
 import server/scenarios { Reply, TestClient }
 import server/two_worlds { Worlds }
 import ./sampling { BallotBox, Location, Sampler }
-import ./scenes { Team, for_ada, for_ben, missing, seen, with_server }
+import ./elections { Election, for_ada, for_ben, records_by }
+import ./scenes { Team, missing, seen, with_server }
 import ./seeds
 
 with scenarios
@@ -40,10 +41,7 @@ fn load_records(team: Team, shown: [Location], is_flipped: Bool) -> Reply {
       List.filled_by(box.ballots, at => marked.has(Location { box: box.name, position: at + 1 }))
     team.load(
       box.name,
-      scenes.records_by(
-        position => if marks_at[position - 1] { for_ada } else { `{}` },
-        box.ballots,
-      ),
+      records_by(position => if marks_at[position - 1] { for_ada } else { `{}` }, box.ballots),
     )
   })
 
@@ -52,7 +50,7 @@ fn load_records(team: Team, shown: [Location], is_flipped: Bool) -> Reply {
 
 // Opens the first round. The records of `shown` are the same in both worlds.
 fn drawn_in(edit worlds: Worlds, shown: [Location]) -> Team {
-  team = scenes.appointed("ann", terms)
+  team = scenes.appointed("ann", Election { terms, boxes: [] })
   _ = team.official.put("{team.path}/boxes", json.object().put("boxes", two_boxes).finish())
   _ = worlds.secretly_either(
     owner: team.official,
@@ -177,13 +175,14 @@ test "nothing that a board reads or does in an open round depends on the records
   two_worlds.run(
     with_server,
     worlds => {
-      team = scenes.appointed("ann", scenes.two_votes_to_none)
-      _ = team.official.put("{team.path}/boxes", `{"boxes":[{"name":"east","ballots":4}]}`)
+      (one, other) = (elections.tiny(1, 2), elections.tiny(3, 4))
+      team = scenes.appointed("ann", one)
+      _ = team.list_boxes(none)
       _ = worlds.secretly_either(
         owner: team.official,
         outsiders: [team.boards[0]],
-        () => team.load("east", `{"ballots":[{"Mayor":["Ada"]},{"Mayor":["Ada"]},{},{}]}`),
-        () => team.load("east", `{"ballots":[{},{},{"Mayor":["Ada"]},{"Mayor":["Ada"]}]}`),
+        () => team.load("east", elections.body_of(one.boxes[0].records)),
+        () => team.load("east", elections.body_of(other.boxes[0].records)),
       )
       team.seal_and_lock()
       team.reveal_all()

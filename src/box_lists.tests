@@ -1,11 +1,13 @@
 import tasks
 import server/scenarios
-import ./county { County, mayor_in_town }
-import ./scenes { records_by, refusal, with_server }
+import ./county { mayor_in_town }
+import ./elections { records_by }
+import ./replies { refusal }
+import ./scenes { Team, with_server }
 
 with scenarios
 
-fn boxes_with_records(audit: County) -> List<Text> {
+fn boxes_with_records(audit: Team) -> List<Text> {
   shown = audit.get("/boxes")
   [0, 1]
     .filter(at => shown.json_at("boxes.{at}.has_records") == "true")
@@ -27,7 +29,7 @@ test "local contests are shown as they were sent, until a new list replaces them
 test "local contests that make no sense are refused, and change nothing" {
   with_server(() => {
     audit = county.appointed()
-    audit.load()
+    audit.load_all()
     before = audit.get("/boxes").body
     for bad in [
       `[{"name":"Dog catcher","boxes":["town"]}]`,
@@ -48,27 +50,27 @@ test "local contests that make no sense are refused, and change nothing" {
 test "a record can't have a mark in a contest that isn't in its box" {
   with_server(() => {
     audit = county.appointed()
-    audit.load()
-    path = "{audit.team.path}/boxes/east/records"
-    before = audit.team.official.get(path).body
+    audit.load_all()
+    path = "{audit.path}/boxes/east/records"
+    before = audit.official.get(path).body
     for stray in [`{"Mayor":["Eve"]}`, `{"Mayor":["Eve","Fay"]}`] {
-      whole = audit.team.load("east", records_by(at => if at == 3 { stray } else { `{}` }, 140))
+      whole = audit.load("east", records_by(at => if at == 3 { stray } else { `{}` }, 140))
       expect refusal(whole) == "400 bad_marks" and whole.text_at("field") == "ballots[2]"
       for query in ["", "?from=140"] {
-        reply = audit.team.official.put("{path}{query}", records_by(_ => stray, 1))
+        reply = audit.official.put("{path}{query}", records_by(_ => stray, 1))
         expect refusal(reply) == "400 bad_marks"
       }
     }
 
-    expect audit.team.official.get(path).body == before
-    expect audit.team.load("east", records_by(_ => `{"Mayor":[]}`, 140)).status() == 204
+    expect audit.official.get(path).body == before
+    expect audit.load("east", records_by(_ => `{"Mayor":[]}`, 140)).status() == 204
   })
 }
 
 test "a new list drops the records of a box that loses a contest, and no others" {
   with_server(() => {
     audit = county.appointed()
-    audit.load()
+    audit.load_all()
     for local_contests in [some(mayor_in_town), none] {
       expect audit.list_boxes(local_contests).status() == 204
       expect boxes_with_records(audit) == ["east", "town"]
@@ -82,7 +84,7 @@ test "a new list drops the records of a box that loses a contest, and no others"
       `{"boxes":[{"name":"town","ballots":60},{"name":"east","ballots":140}],"local_contests":`
     for (local_to, kept) in [("town", 1), ("east", 0)] {
       body = turned + mayor_in_town.replace("town", local_to) + "}"
-      expect audit.team.official.put("{audit.team.path}/boxes", body).status() == 204
+      expect audit.official.put("{audit.path}/boxes", body).status() == 204
       expect boxes_with_records(audit).size == kept
     }
   })
@@ -94,11 +96,7 @@ test "records that race with a new list never leave a stray" {
     expect audit.list_boxes(none).status() == 204
     marked = records_by(_ => `{"Mayor":["Eve"]}`, 140)
     statuses = simulate(only: [], () => tasks.map_index(2, at => {
-      reply = if at == 0 {
-        audit.team.load("east", marked)
-      } else {
-        audit.list_boxes(mayor_in_town)
-      }
+      reply = if at == 0 { audit.load("east", marked) } else { audit.list_boxes(mayor_in_town) }
 
       reply.status()
     }))
@@ -111,8 +109,8 @@ test "records that race with a new list never leave a stray" {
 test "a contest's boxes can't change after the lock" {
   with_server(() => {
     audit = county.appointed()
-    audit.load()
-    audit.team.seal_and_lock()
+    audit.load_all()
+    audit.seal_and_lock()
     expect refusal(audit.list_boxes(none)) == "409 wrong_phase"
     expect audit.get("/boxes").json_at("local_contests") == mayor_in_town
   })

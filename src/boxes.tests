@@ -1,5 +1,7 @@
 import server/scenarios { Reply }
-import ./scenes { Team, appointed, loaded, refusal, with_server }
+import ./elections { for_ada, for_ben, records_by, spring_records, two_boxes }
+import ./replies { refusal }
+import ./scenes { Team, appointed, loaded, with_server }
 
 with scenarios
 
@@ -7,11 +9,11 @@ test "only the official can load records, or read them back" {
   with_server(() => {
     team = loaded()
     path = "{team.path}/boxes/east/records"
-    expect team.official.get(path).body == scenes.records()
+    expect team.official.get(path).body == spring_records
     for other in [team.boards[0], team.observers[0]] {
       expect refusal(other.get(path)) == "403 wrong_role"
-      expect refusal(other.put(path, scenes.records())) == "403 wrong_role"
-      expect refusal(other.put("{team.path}/boxes", scenes.two_boxes)) == "403 wrong_role"
+      expect refusal(other.put(path, spring_records)) == "403 wrong_role"
+      expect refusal(other.put("{team.path}/boxes", two_boxes)) == "403 wrong_role"
       expect other.get("{team.path}/boxes").int_at("ballots") == 200
     }
   })
@@ -36,11 +38,11 @@ test "a box list that makes no sense is refused" {
     team = appointed()
     too_many = List.filled_by(501, at => sampling.BallotBox { name: "{at}", ballots: 10_000 })
     for body in [
-      scenes.two_boxes.replace("west", "EAST"),
-      scenes.two_boxes.replace("west", "a/b"),
-      scenes.two_boxes.replace("west", ".."),
-      scenes.two_boxes.replace("west", "..;"),
-      scenes.two_boxes.replace("100", "0"),
+      two_boxes.replace("west", "EAST"),
+      two_boxes.replace("west", "a/b"),
+      two_boxes.replace("west", ".."),
+      two_boxes.replace("west", "..;"),
+      two_boxes.replace("100", "0"),
       json.object().put("boxes", too_many).finish(),
       `{"boxes":[]}`,
     ] {
@@ -55,9 +57,9 @@ test "a box with an odd name can still be loaded" {
     for name in [
       "Ward 3 #2?", "100%", "%2F", "Åre", "a;b", "%2e%2e", "a%2F..", ";a", "a..", "a+b",
     ] {
-      listed = scenes.two_boxes.replace("west", name)
+      listed = two_boxes.replace("west", name)
       expect team.official.put("{team.path}/boxes", listed).status() == 204
-      expect team.load(name.percent_encode(), scenes.records()).status() == 204
+      expect team.load(name.percent_encode(), spring_records).status() == 204
     }
   })
 }
@@ -65,9 +67,9 @@ test "a box with an odd name can still be loaded" {
 test "records have to fit their box and the contests" {
   with_server(() => {
     team = loaded()
-    expect team.load("north", scenes.records()).status() == 404
+    expect team.load("north", spring_records).status() == 404
     expect refusal(team.load("east", `{"ballots":[{}]}`)) == "409 wrong_count"
-    expect team.load("east", scenes.records_by(_ => `{}`, 10_001)).status() == 400
+    expect team.load("east", records_by(_ => `{}`, 10_001)).status() == 400
     for bad in [`{"Judge":[]}`, `{"Mayor":["Cy"]}`, `{"Mayor":["Ada","Ada"]}`] {
       reply = team.load("east", `{"ballots":[{},` + bad + `]}`)
       expect refusal(reply) == "400 bad_marks" and reply.text_at("field") == "ballots[1]"
@@ -82,7 +84,7 @@ test "a box can't have a name with only a dot or two after a semicolon" {
   with_server(() => {
     team = appointed()
     for name in ["Ward 3;.", "a;..", "a;.;b"] {
-      listed = scenes.two_boxes.replace("west", name)
+      listed = two_boxes.replace("west", name)
       expect team.official.put("{team.path}/boxes", listed).status() == 400
     }
   })
@@ -130,10 +132,8 @@ test "a part replaces the records from its position on" (parts: [SentPart; 8]) {
 
     var model = List<Text>()
     for SentPart { kept, are_for_ada } in parts {
-      sent =
-        are_for_ada.map(is_hers => if is_hers { "{scenes.for_ada}" } else { "{scenes.for_ben}" })
-      reply =
-        load_part(team, kept + 1, scenes.records_by(position => sent[position - 1], sent.size))
+      sent = are_for_ada.map(is_hers => if is_hers { "{for_ada}" } else { "{for_ben}" })
+      reply = load_part(team, kept + 1, records_by(position => sent[position - 1], sent.size))
       if kept > model.size {
         expect refusal(reply) == "409 records_missing"
       } else if kept + sent.size > 4 {
@@ -156,8 +156,8 @@ test "a box that's partly loaded holds up the lock, and is kept only while its s
     team = appointed()
     for observer, piece in team.pieces { _ = team.seal(observer, piece) }
     _ = team.official.put("{team.path}/boxes", east_of(201))
-    expect load_part(team, 1, scenes.records()).status() == 204
-    expect load_part(team, 101, scenes.records()).status() == 204
+    expect load_part(team, 1, spring_records).status() == 204
+    expect load_part(team, 101, spring_records).status() == 204
     expect refusal(team.lock()) == "409 records_missing"
 
     is_resized = each(false, true)

@@ -1,6 +1,8 @@
 import tasks
 import server/scenarios { kill, power_loss, start }
-import ./scenes { Team, appointed, loaded, locked, refusal, unanimous, with_server }
+import ./elections { for_ben, records_by, scanned_at, spring_records, two_boxes }
+import ./replies { refusal }
+import ./scenes { Team, appointed, loaded, locked, unanimous, with_server }
 
 with scenarios
 
@@ -8,8 +10,8 @@ test "an audit can't be locked until every box has its records" {
   with_server(() => {
     team = appointed()
     expect refusal(team.lock()) == "409 no_boxes"
-    _ = team.official.put("{team.path}/boxes", scenes.two_boxes)
-    _ = team.load("east", scenes.records())
+    _ = team.official.put("{team.path}/boxes", two_boxes)
+    _ = team.load("east", spring_records)
     expect refusal(team.lock()) == "409 records_missing"
   })
 }
@@ -17,8 +19,8 @@ test "an audit can't be locked until every box has its records" {
 test "the records have to add up to the reported results, and an overvote adds nothing" {
   with_server(() => {
     team = loaded()
-    overvoted = scenes.records_by(position => {
-      if position == 1 { `{"Mayor":["Ada","Ben"]}` } else { scenes.scanned_at(position) }
+    overvoted = records_by(position => {
+      if position == 1 { `{"Mayor":["Ada","Ben"]}` } else { scanned_at(position) }
     })
 
     _ = team.load("west", overvoted)
@@ -57,8 +59,8 @@ test "the lock fixes all that could steer the sample" {
     team = locked()
     _ = scenes.sign_up("eve")
     for reply in [
-      team.official.put("{team.path}/boxes", scenes.two_boxes),
-      team.load("east", scenes.records()),
+      team.official.put("{team.path}/boxes", two_boxes),
+      team.load("east", spring_records),
       team.seal(0, "fig"),
       team.appoint("eve", "observer"),
       team.dismiss("ann_observer1"),
@@ -160,7 +162,7 @@ test "a piece stays known after a restart, to people who are told nothing of its
 // Two audits in which the same people have sealed the same pieces.
 fn twins(pieces: [Str]) -> (Team, Team) {
   first = Team { ..unanimous(), pieces: pieces.map(piece => "{piece}") }
-  second = Team { ..first.again(), pieces: first.pieces }
+  second = first.again()
   for team in [first, second] {
     for observer, piece in pieces { expect team.seal(observer, piece).status() == 204 }
   }
@@ -206,7 +208,7 @@ test "every other refusal comes before that of a known piece" {
 
     _ = second.appoint(scenes.sign_up("eve").name, "observer")
     expect refusal(second.lock()) == "409 seals_missing"
-    _ = second.load("east", scenes.records_by(_ => scenes.for_ben, 200))
+    _ = second.load("east", records_by(_ => for_ben, 200))
     expect refusal(second.lock()) == "409 totals_differ"
   })
 }

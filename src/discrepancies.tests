@@ -1,7 +1,9 @@
 import json { Json }
 import server/scenarios { Reply }
-import ./county { County, ada, ada_and_eve, ada_and_fay }
-import ./scenes { missing, records_by, refusal, seen, with_server }
+import ./county { ada, ada_and_eve, ada_and_fay }
+import ./elections { Election, blank, box_of }
+import ./replies { refusal, two_overs }
+import ./scenes { Team, missing, seen, with_server }
 
 with scenarios
 
@@ -9,24 +11,20 @@ const ada_and_ben = `{"Governor":["Ada","Ben"]}`
 const only = "only=discrepancies"
 
 // The county's usual records, but for three overvotes and a blank.
-fn record_at(box: Str, position: Int) -> Text {
-  match (box, position) {
-    ("east", 23 | 28 | 57) => ada_and_ben
-    ("east", 26) => `{}`
-    ("east", _) => ada
-    else => if position <= 45 { ada_and_eve } else { ada_and_fay }
-  }
+fn with_odd_records() -> Election {
+  var election = county.election()
+  election.terms = election.terms.replace(`"votes":200`, `"votes":196`)
+  election.boxes[0] = box_of("east", 140, position => match position {
+    23 | 28 | 57 => ada_and_ben
+    26 => blank
+    else => ada
+  })
+
+  election
 }
 
-fn drawn() -> County {
-  audit = county.appointed(for_ada: 196)
-  expect audit.list_boxes(county.mayor_in_town).status() == 204
-  for (box, size) in [("east", 140), ("town", 60)] {
-    expect audit.team.load(box, records_by(at => record_at(box, at), size)).status() == 204
-  }
-
-  audit.team.seal_and_lock()
-  audit.team.reveal_all()
+fn drawn() -> Team {
+  audit = county.drawn(with_odd_records())
   expect audit.pulled(1)
     == "east 25, east 57, east 71, east 127, town 4, town 7, town 11, "
       + "town 28, town 34, town 45, town 52, town 57, town 58"
@@ -34,22 +32,22 @@ fn drawn() -> County {
 }
 
 // Reads every ballot as it was recorded, but for those that `odd` gives a place and a reading for.
-fn County.read(self, round: Int, odd: [(Text, Text)]) {
+fn Team.read(self, round: Int, odd: [(Text, Text)]) {
   readings = Map.of(odd, each => each)
-  @team.read_round(round, pull => {
-    readings.get("{pull.box} {pull.position}") else seen(record_at(pull.box, pull.position))
+  @read_round(round, pull => {
+    readings.get("{pull.box} {pull.position}") else seen(@election.record(pull.box, pull.position))
   })
 }
 
-fn closed_with(odd: [(Text, Text)]) -> County {
+fn closed_with(odd: [(Text, Text)]) -> Team {
   audit = drawn()
   audit.read(1, odd)
-  expect audit.team.close(1).status() == 200
+  expect audit.close(1).status() == 200
   audit
 }
 
-fn County.comparisons(self, query: Str = "", round: Int = 1) -> Reply {
-  @team.official.get("{@team.path}/rounds/{round}/comparisons?{query}")
+fn Team.comparisons(self, query: Str = "", round: Int = 1) -> Reply {
+  @official.get("{@path}/rounds/{round}/comparisons?{query}")
 }
 
 data Entry { box: Text, position: Int, differs: List<Text>, look_alikes: List<Int> }
@@ -78,7 +76,7 @@ test "neither the order of marks nor a contest that's left out makes a differenc
   })
 }
 
-fn two_misread_and_one_missing() -> County {
+fn two_misread_and_one_missing() -> Team {
   closed_with([
     ("town 45", seen(ada_and_fay)),
     ("town 52", seen(ada_and_eve)),
@@ -123,7 +121,7 @@ test "an overvote differs from a blank, though that's no error" {
     audit = closed_with([("east 57", seen(`{}`))])
     expect flagged(audit.comparisons()) == ["east 57 [Governor] []"]
     expect entries(audit.comparisons(only)) == ["east 57 [Governor] []"]
-    expect county.two_overs(audit.get("/rounds/1")) == ["Ada 0", "Eve 0"]
+    expect two_overs(audit.get("/rounds/1")) == ["Ada 0", "Eve 0"]
   })
 }
 
@@ -139,7 +137,7 @@ test "a contest that has ended can differ" {
     audit = closed_with([("town 57", missing)])
     expect audit.statuses()[0].starts_with("confirmed")
     audit.read(2, [("town 15", seen(`{"Governor":["Ben"],"Mayor":["Eve"]}`))])
-    expect audit.team.close(2).status() == 200
+    expect audit.close(2).status() == 200
     expect flagged(audit.comparisons(round: 2)) == ["town 15 [Governor] []"]
   })
 }
@@ -186,7 +184,7 @@ test "each round has its own discrepancies once it has closed, even after a rest
       == [2, 15, 16, 22, 33, 36, 38, 42, 47, 50, 59].map(position => "town {position}").join(", ")
     audit.read(2, [("town 2", seen(ada))])
     expect refusal(audit.comparisons(only, round: 2)) == "409 round_not_closed"
-    expect audit.team.close(2).status() == 200
+    expect audit.close(2).status() == 200
 
     scenarios.kill()
     scenarios.start([])
@@ -201,25 +199,21 @@ test "each round has its own discrepancies once it has closed, even after a rest
 test "boards and observers are shown a look-alike only once a closed round has pulled it" {
   with_server(() => {
     audit = closed_with([("town 45", seen(ada_and_fay))])
-    outsider = each(audit.team.boards[0], audit.team.observers[0])
-    path = "{audit.team.path}/rounds/1/comparisons?{each("", only)}"
+    outsider = each(audit.boards[0], audit.observers[0])
+    path = "{audit.path}/rounds/1/comparisons?{each("", only)}"
     expect audit.pulled(2).contains("town 47")
     audit.read(2, [])
     expect flagged(outsider.get(path)) == ["town 45 [Mayor] []"]
 
-    expect audit.team.close(2).status() == 200
+    expect audit.close(2).status() == 200
     expect flagged(outsider.get(path)) == ["town 45 [Mayor] [47]"]
-    expect flagged(audit.team.official.get(path)) == ["town 45 [Mayor] [46, 47]"]
+    expect flagged(audit.official.get(path)) == ["town 45 [Mayor] [46, 47]"]
   })
 }
 
 test "look-alikes reach the ends of the box, and stop there" {
   with_server(() => {
-    team = scenes.appointed("ann", scenes.two_votes_to_none)
-    _ = team.official.put("{team.path}/boxes", `{"boxes":[{"name":"east","ballots":4}]}`)
-    _ = team.load("east", `{"ballots":[{},{"Mayor":["Ada"]},{"Mayor":["Ada"]},{}]}`)
-    team.seal_and_lock()
-    team.reveal_all()
+    team = scenes.drawn("ann", elections.tiny(2, 3))
     team.read_round(1, _ => seen(`{}`))
     expect team.close(1).status() == 200
     expect entries(team.official.get("{team.path}/rounds/1/comparisons"))

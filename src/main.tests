@@ -3,12 +3,21 @@ import json
 import server/access_test { Customer }
 import server/request_search
 import server/scenarios { TestClient, as_user }
+import ./elections { Election, box_of, for_ada }
 import ./scenes { Team, drawn, first_is_missing, with_server }
 
 with scenarios
 
-// It's small, to keep the searches quick. Its first round has two draws.
-const landslide = `{"name":"Spring election","risk_limit_percent":50,"max_draws":12,"contests":[{"name":"Mayor","seats":1,"candidates":[{"name":"Ada","votes":12},{"name":"Ben","votes":0}]}]}`
+// It's small, to keep the searches quick, and its first round has two draws. The box has its
+// customer's name in it, since that's the only text in a list of repeats.
+fn landslide(name: Str) -> Election {
+  terms = `{"name":"NAME election","risk_limit_percent":50,"max_draws":12,"contests":[{"name":"Mayor","seats":1,"candidates":[{"name":"Ada","votes":12},{"name":"Ben","votes":0}]}]}`
+  Election {
+    terms: terms.replace("NAME", name),
+    boxes: [box_of("{name}_east", 12, _ => for_ada)],
+    local_contests: `[{"name":"Mayor","boxes":["NAME_east"]}]`.replace("NAME", name),
+  }
+}
 
 // The searches need both customers to send the same requests, so these draw the same first round.
 // Both draw its ballot again in the second.
@@ -23,32 +32,6 @@ fn with_password_renewed(client: TestClient) -> TestClient {
   as_user(client.name).with_login(client.post("/password", body))
 }
 
-// The box has its customer's name in it, since that's the only text in a list of repeats.
-fn load_twelve(team: Team) {
-  box = "{team.official.name}_east"
-  listed =
-    `{"boxes":[{"name":"BOX","ballots":12}],"local_contests":[{"name":"Mayor","boxes":["BOX"]}]}`
-  expect team.official.put("{team.path}/boxes", listed.replace("BOX", box)).status() == 204
-  expect team.load(box, scenes.records_by(_ => scenes.for_ada, 12)).status() == 204
-}
-
-// Another audit with the same people, which lacks only its seals.
-fn spare_of(team: Team) -> Team {
-  spare = Team {
-    ..team,
-    boards: [team.boards[0]],
-    path: "/audits/{team.official.post("/audits", landslide).text_at("id")}",
-  }
-
-  for observer in team.observers {
-    expect spare.appoint(observer.name, "observer").status() == 201
-  }
-
-  expect spare.appoint(team.boards[0].name, "board").status() == 201
-  load_twelve(spare)
-  spare
-}
-
 fn set_up_customer(name: Str) -> Customer {
   set_up(name, _ => {})
 }
@@ -57,7 +40,7 @@ fn set_up_customer(name: Str) -> Customer {
 // leaves it one to lock, and two that are locked with the pieces that it has.
 fn set_up_with_spares(name: Str) -> Customer {
   set_up(name, team => {
-    spares = List.filled_by(3, _ => spare_of(team))
+    spares = List.filled_by(3, _ => Team { ..team, boards: [team.boards[0]] }.again())
     for observer, piece in ["kiwi", "plum"] {
       expect spares[0].seal(observer, piece).status() == 204
     }
@@ -73,15 +56,14 @@ fn set_up(name: Str, before_reveal: fn(Team)) -> Customer {
   // A role can only try the requests that work once if the set-up has no later use for its client.
   idle_board = with_password_renewed(scenes.sign_up("{name}_board3"))
 
-  terms = landslide.replace("Spring", name)
-  team = Team { ..scenes.appointed(name, terms), pieces: pieces_of(name) }
+  team = Team { ..scenes.appointed(name, landslide(name)), pieces: pieces_of(name) }
   Team { path, official, observers, boards, .. } = team
   expect team.appoint(idle_board.name, "board").status() == 201
-  mistake = official.post("/audits", terms).text_at("id")
+  mistake = official.post("/audits", team.election.terms).text_at("id")
   expect official.delete("/audits/{mistake}").status() == 204
   expect team.dismiss(boards[1].name).status() == 204
 
-  load_twelve(team)
+  team.load_all()
   team.seal_and_lock()
   before_reveal(team)
   team.reveal_all()

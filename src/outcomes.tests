@@ -1,7 +1,8 @@
 // Each contest comes to its own end.
 import server/scenarios
-import ./county { County, ada_and_eve, ada_and_fay, mayor_in_town, two_overs }
-import ./scenes { seen, with_server }
+import ./county { ada_and_eve, ada_and_fay, mayor_in_town }
+import ./replies { two_overs }
+import ./scenes { Team, seen, with_server }
 
 with scenarios
 
@@ -9,7 +10,7 @@ test "a contest is open from the start, and has the ballots of its own boxes" {
   with_server(() => {
     audit = county.appointed()
     expect audit.statuses() == ["open at 0 of 0", "open at 0 of 0"]
-    audit.load()
+    audit.load_all()
     expect audit.statuses() == ["open at 0 of 200", "open at 0 of 60"]
   })
 }
@@ -17,38 +18,38 @@ test "a contest is open from the start, and has the ballots of its own boxes" {
 test "a contest that's too close goes to a full count, and the other is still audited" {
   with_server(() => {
     is_local = each(false, true)
-    audit = county.drawn(if is_local { some(mayor_in_town) } else { none }, for_eve: 31)
+    audit =
+      county.drawn(county.election(if is_local { some(mayor_in_town) } else { none }, for_eve: 31))
     mayor = "full_count (too_close) at 0 of {if is_local { 60 } else { 200 }}"
-    expect audit.statuses() == ["open at 5 of 200", mayor] and audit.team.phase() == "reading"
+    expect audit.statuses() == ["open at 5 of 200", mayor] and audit.phase() == "reading"
     expect audit.pulled(1) == "east 25, east 57, east 71, east 127, town 11"
     expect audit.get("/rounds/0").status() == 404
 
     closed = audit.finish(1)
     expect two_overs(closed) == ["Ada 0"] and audit.statuses() == ["confirmed at 5 of 200", mayor]
-    expect closed.text_at("decision") == "full_count" and audit.team.phase() == "full_count"
+    expect closed.text_at("decision") == "full_count" and audit.phase() == "full_count"
   })
 }
 
 test "if every contest is too close, there's no round" {
   with_server(() => {
-    audit = county.drawn(none, max_draws: 4)
+    audit = county.drawn(county.election(none, max_draws: 4))
     expect audit.statuses() == List.filled(2, "full_count (too_close) at 0 of 200")
-    expect audit.team.phase() == "full_count" and audit.get().int_at("rounds") == 0
+    expect audit.phase() == "full_count" and audit.get().int_at("rounds") == 0
   })
 }
 
 test "a contest is confirmed while another that shares its sample goes on" {
   with_server(() => {
-    audit = county.drawn(each(none, some(`[{"name":"Mayor","boxes":["town","east"]}]`)))
+    audit =
+      county.drawn(county.election(each(none, some(`[{"name":"Mayor","boxes":["town","east"]}]`))))
     first = audit.finish(1, "east 25")
     expect audit.draws_of(1, "east 113") == `[20,29] {"Governor":[20,29],"Mayor":[20,29]}`
     expect (first.int_at("sample_size"), first.int_at("ballots")) == (40, 37)
     expect first.text_at("decision") == "enlarge"
     expect audit.statuses() == ["confirmed at 40 of 200", "open at 84 of 200"]
 
-    for pull in audit.team.pulls(audit.team.official, 2) {
-      expect pull.draws_by_contest.keys() == ["Mayor"]
-    }
+    for pull in audit.pulls(audit.official, 2) { expect pull.draws_by_contest.keys() == ["Mayor"] }
 
     second = audit.finish(2)
     expect (second.int_at("sample_size"), second.int_at("ballots")) == (84, 31)
@@ -61,9 +62,9 @@ test "a contest is confirmed while another that shares its sample goes on" {
 test "an order before the seed is known ends every contest" {
   with_server(() => {
     audit = county.appointed()
-    audit.load()
-    audit.team.seal_and_lock()
-    expect audit.team.official.post("{audit.team.path}/full-count", "").status() == 204
+    audit.load_all()
+    audit.seal_and_lock()
+    expect audit.official.post("{audit.path}/full-count", "").status() == 204
     expect audit.statuses()
       == ["full_count (ordered) at 0 of 200", "full_count (ordered) at 0 of 60"]
   })
@@ -72,8 +73,8 @@ test "an order before the seed is known ends every contest" {
 test "a stray sends its contest to a full count at the close, though its winner passes" {
   with_server(() => {
     audit = county.drawn()
-    path = "{audit.team.path}/readings/east/25"
-    expect audit.team.boards[0].put(path, seen(ada_and_eve)).status() == 204
+    path = "{audit.path}/readings/east/25"
+    expect audit.boards[0].put(path, seen(ada_and_eve)).status() == 204
     expect audit.statuses() == ["open at 5 of 200", "open at 11 of 60"]
     expect not audit.get("/rounds/1").contains("strays")
 
@@ -89,8 +90,8 @@ test "a stray sends its contest to a full count at the close, though its winner 
 test "a stray that's corrected before the close, or a blank contest, is none" {
   with_server(() => {
     audit = county.drawn()
-    path = "{audit.team.path}/readings/east/25"
-    expect audit.team.boards[0].put(path, seen(ada_and_eve)).status() == 204
+    path = "{audit.path}/readings/east/25"
+    expect audit.boards[0].put(path, seen(ada_and_eve)).status() == 204
     closed = audit.finish(1, "east 25", seen(`{"Governor":["Ada"],"Mayor":[]}`))
     expect closed.json_at("strays") == `{}` and closed.text_at("decision") == "confirm"
   })
@@ -112,12 +113,16 @@ test "a stray in a contest that has ended is shown, and changes nothing" {
 test "a stray stops its sample from growing, and counts only in its own round" {
   with_server(() => {
     audit = county.drawn()
-    audit.team.read_round(1, pull => {
+    audit.read_round(1, pull => {
       if pull.box == "east" { return seen(`{"Governor":["Ada"],"Mayor":["Eve","Fay"]}`) }
-      if pull.position == 11 { scenes.missing } else { seen(audit.record("town", pull.position)) }
+      if pull.position == 11 {
+        scenes.missing
+      } else {
+        seen(audit.election.record("town", pull.position))
+      }
     })
 
-    first = audit.team.close(1)
+    first = audit.close(1)
     expect first.json_at("strays") == `{"Mayor":4}` and first.text_at("decision") == "enlarge"
     expect audit.statuses() == ["open at 10 of 200", "full_count (stray_ballot) at 11 of 60"]
 
@@ -128,11 +133,13 @@ test "a stray stops its sample from growing, and counts only in its own round" {
 }
 
 // Mayor was confirmed in round 1. Round 2 is open, and its four ballots from east have strays.
-fn with_late_strays() -> County {
+fn with_late_strays() -> Team {
   audit = county.drawn()
   expect audit.finish(1, "east 25").text_at("decision") == "enlarge"
-  audit.team.read_round(2, pull => {
-    seen(if pull.box == "east" { ada_and_fay } else { audit.record("town", pull.position) })
+  audit.read_round(2, pull => {
+    seen(
+      if pull.box == "east" { ada_and_fay } else { audit.election.record("town", pull.position) }
+    )
   })
 
   audit
@@ -142,8 +149,8 @@ test "a contest with a stray after it was confirmed has a warning, once that rou
   with_server(() => {
     audit = with_late_strays()
     expect audit.strays() == ["0", "0"]
-    expect audit.team.close(2).text_at("decision") == "confirm"
-    expect audit.strays() == ["0", "4 (late_stray)"] and audit.team.phase() == "confirmed"
+    expect audit.close(2).text_at("decision") == "confirm"
+    expect audit.strays() == ["0", "4 (late_stray)"] and audit.phase() == "confirmed"
     expect audit.statuses() == ["confirmed at 10 of 200", "confirmed at 11 of 60"]
   })
 }
@@ -151,7 +158,7 @@ test "a contest with a stray after it was confirmed has a warning, once that rou
 test "the strays of a round that a full count cuts short aren't counted" {
   with_server(() => {
     audit = with_late_strays()
-    expect audit.team.official.post("{audit.team.path}/full-count", "").status() == 204
+    expect audit.official.post("{audit.path}/full-count", "").status() == 204
     expect audit.strays() == ["0", "0"]
   })
 }
@@ -159,13 +166,13 @@ test "the strays of a round that a full count cuts short aren't counted" {
 test "strays add up over the rounds, and a contest that's to be counted has no warning" {
   with_server(() => {
     audit = county.drawn()
-    audit.team.read_round(1, pull => match (pull.box[..], pull.position) {
+    audit.read_round(1, pull => match (pull.box[..], pull.position) {
       ("east", 25) => seen(ada_and_fay)
       ("east", 57) => scenes.missing
-      else => seen(audit.record(pull.box, pull.position))
+      else => seen(audit.election.record(pull.box, pull.position))
     })
 
-    expect audit.team.close(1).text_at("decision") == "enlarge"
+    expect audit.close(1).text_at("decision") == "enlarge"
     expect audit.statuses()[1] == "full_count (stray_ballot) at 11 of 60"
     expect audit.strays() == ["0", "1"]
     expect audit.finish(2, "east 38", seen(ada_and_fay)).text_at("decision") == "full_count"

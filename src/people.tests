@@ -2,7 +2,8 @@ import json { Json }
 import tasks
 import server/scenarios { start, wait }
 import ./county
-import ./scenes { Team, appointed, drawn, refusal, sign_up, with_server }
+import ./replies { refusal }
+import ./scenes { Team, appointed, drawn, sign_up, with_server }
 
 with scenarios
 
@@ -60,13 +61,12 @@ fn history(team: Team) -> List<Text> {
 
 test "a swap of boards stays on view after it's swapped back" {
   with_server(() => {
-    (audit, helper) = (county.appointed(), sign_up("helper"))
-    team = audit.team
+    (team, helper) = (county.appointed(), sign_up("helper"))
     expect team.appoint("helper", "board").status() == 201
     expect team.dismiss("helper").status() == 204
-    audit.load()
+    team.load_all()
     team.seal_and_lock()
-    people_at_lock = audit.get("/people").json_at("people")
+    people_at_lock = team.get("/people").json_at("people")
     team.reveal_all()
     expect history(team).is_empty()
     expect refusal(team.dismiss("board1")) == "409 needs_board"
@@ -77,7 +77,7 @@ test "a swap of boards stays on view after it's swapped back" {
     given = team.pulls(helper, 1)
     expect given.size == 13
     for pull in given {
-      reading = scenes.seen(audit.record(pull.box, pull.position))
+      reading = scenes.seen(team.election.record(pull.box, pull.position))
       expect team.enter(helper, pull, reading).status() == 204
     }
 
@@ -86,7 +86,7 @@ test "a swap of boards stays on view after it's swapped back" {
     expect team.close(1).text_at("decision") == "confirm"
 
     start([])
-    expect audit.get("/people").json_at("people") == people_at_lock
+    expect team.get("/people").json_at("people") == people_at_lock
     expect history(team)
       == ["helper appointed", "board1 dismissed", "board1 appointed", "helper dismissed"]
   })
@@ -119,26 +119,25 @@ fn swap_helper(team: Team, count: Int) {
 test "after 1,000 board changes another is refused, and the audit goes on" {
   set_time_limit(5m)
   with_server(() => {
-    audit = county.appointed()
-    team = audit.team
+    team = county.appointed()
     _ = sign_up("helper")
-    audit.load()
+    team.load_all()
     team.seal_and_lock()
     swap_helper(team, 1_000)
     expect history(team)
       == List.filled(500, "helper").flat_map(name => { ["{name} appointed", "{name} dismissed"] })
 
-    before = audit.get("/people").body
+    before = team.get("/people").body
     expect refusal(team.appoint("helper", "board")) == "409 too_many_changes"
     expect refusal(team.appoint("board1", "board")) == "409 already_appointed"
     expect refusal(team.appoint("helper", "observer")) == "409 wrong_phase"
     expect refusal(team.dismiss("board1")) == "409 needs_board"
     expect team.appoint("nobody", "board").status() == 400
     expect team.dismiss("helper").status() == 404
-    expect audit.get("/people").body == before
+    expect team.get("/people").body == before
 
     team.reveal_all()
-    expect audit.finish(1).text_at("decision") == "confirm"
+    expect team.finish(1).text_at("decision") == "confirm"
   })
 }
 

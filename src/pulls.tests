@@ -1,6 +1,8 @@
 import server/scenarios
-import ./county { County, repeats_in }
-import ./scenes { drawn, for_ada, locked, mayoral_race, missing, refusal, seen, with_server }
+import ./county
+import ./elections { Election, for_ada, mayoral_race, spring }
+import ./replies { refusal, repeats_in }
+import ./scenes { Team, drawn, locked, missing, seen, with_server }
 
 with scenarios
 
@@ -31,7 +33,8 @@ test "two audits with the same seed and boxes pull the same ballots" {
 
 test "an audit that needs more draws than it allows goes straight to a full count" {
   with_server(() => {
-    team = locked("ann", mayoral_race.replace(`"contests"`, `"max_draws":14,"contests"`))
+    terms = mayoral_race.replace(`"contests"`, `"max_draws":14,"contests"`)
+    team = locked("ann", Election { ..spring, terms })
     team.reveal_all()
     expect team.phase() == "full_count"
     expect team.official.get("{team.path}/rounds/1/pulls").status() == 404
@@ -85,17 +88,16 @@ test "a reading that's unclear is refused" {
 }
 
 // Town 11 was missing in round 1, and round 2 is open.
-fn in_second_round() -> County {
+fn in_second_round() -> Team {
   audit = county.drawn()
   expect repeats_in(audit.get("/rounds/1/repeats")).is_empty()
   expect audit.finish(1, "town 11").text_at("decision") == "enlarge"
   audit
 }
 
-fn check_second_repeats(audit: County) {
-  team = audit.team
-  for person in [team.official, team.observers[0]] + team.boards {
-    expect repeats_in(person.get("{team.path}/rounds/2/repeats"))
+fn check_second_repeats(audit: Team) {
+  for person in [audit.official, audit.observers[0]] + audit.boards {
+    expect repeats_in(person.get("{audit.path}/rounds/2/repeats"))
       == [`town 11 of 1 {"Mayor":[23]}`, `town 52 of 1 {"Mayor":[39,44]}`]
   }
 
@@ -122,7 +124,7 @@ test "a round lists the earlier ballots that it drew again, whether it's open or
     ]
 
     expect audit.pulled(3) == "town 40, town 43, town 53"
-    pulled = audit.team.pulls(audit.team.official, 3)
+    pulled = audit.pulls(audit.official, 3)
     expect pulled.flat_map(pull => pull.draws_by_contest.get("Mayor") else []).sorted()
       == [53, 54, 56]
   })
@@ -137,7 +139,7 @@ test "repeats come in pages, and are refused as pulls are" {
     expect repeats_in(second) == [`town 52 of 1 {"Mayor":[39,44]}`]
       and not second.contains(`"next"`)
 
-    expect scenes.sign_up("eve").get("{audit.team.path}/rounds/2/repeats").status() == 404
+    expect scenes.sign_up("eve").get("{audit.path}/rounds/2/repeats").status() == 404
     for rest in ["0/LIST", "-1/LIST", "3/LIST", "x/LIST", "2/LIST?limit=0", "2/LIST?limit=1001"] {
       reply = audit.get("/rounds/{rest.replace("LIST", "repeats")}")
       expect refusal(reply) == refusal(audit.get("/rounds/{rest.replace("LIST", "pulls")}"))
@@ -148,10 +150,10 @@ test "repeats come in pages, and are refused as pulls are" {
 test "a board that was given none of them gets all the repeats, even after a full count" {
   with_server(() => {
     var audit = in_second_round()
-    audit.team.boards.push(scenes.sign_up("helper"))
-    expect audit.team.appoint("helper", "board").status() == 201
+    audit.boards.push(scenes.sign_up("helper"))
+    expect audit.appoint("helper", "board").status() == 201
     check_second_repeats(audit)
-    expect audit.team.official.post("{audit.team.path}/full-count", "").status() == 204
+    expect audit.official.post("{audit.path}/full-count", "").status() == 204
     check_second_repeats(audit)
   })
 }

@@ -1,8 +1,8 @@
 import tasks
 import server/scenarios
-import ./scenes {
-  as_scanned, drawn, first_is_missing, for_ben, missing, refusal, seen, with_server,
-}
+import ./elections { for_ben, scanned_at }
+import ./replies { refusal }
+import ./scenes { as_scanned, drawn, first_is_missing, missing, seen, with_server }
 
 with scenarios
 
@@ -100,7 +100,7 @@ test "a round's records are shown once it closes, and no others" {
     (shown, pulled) = (board.get("{team.path}/rounds/1/comparisons"), team.pulls(team.official, 1))
     expect shown.int_at("comparisons.size") == pulled.size
     for at, pull in pulled {
-      expect shown.json_at("comparisons.{at}.record") == scenes.scanned_at(pull.position)
+      expect shown.json_at("comparisons.{at}.record") == scanned_at(pull.position)
       expect shown.json_at("comparisons.{at}.reading") == first_is_missing(pull)
     }
 

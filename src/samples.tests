@@ -1,9 +1,10 @@
 // A local contest is sampled from its own boxes.
 import server/scenarios { kill, start }
 import ./box_lists { LocalContest }
-import ./county { County, risks, two_overs }
+import ./county
+import ./replies { risks, two_overs }
+import ./scenes { Team, seen, with_server }
 import ./sampling { BallotBox }
-import ./scenes { seen, with_server }
 
 with scenarios
 
@@ -21,7 +22,7 @@ test "contests share a sample just when they have the same boxes" {
 
 test "each sample is drawn from its own boxes, and has its own limit" {
   with_server(() => {
-    audit = county.drawn(max_draws: each(10_000, 11))
+    audit = county.drawn(county.election(max_draws: each(10_000, 11)))
     expect audit.statuses() == ["open at 5 of 200", "open at 11 of 60"]
     expect audit.pulled(1)
       == "east 25, east 57, east 71, east 127, town 4, town 7, town 11, town 28, town 34, town 45, town 52, town 57, town 58"
@@ -36,7 +37,7 @@ test "each sample is drawn from its own boxes, and has its own limit" {
 }
 
 // Only Mayor's sample drew town 57.
-fn with_town_57_missing() -> County {
+fn with_town_57_missing() -> Team {
   audit = county.drawn()
   first = audit.finish(1, "town 57")
   expect first.text_at("decision") == "enlarge" and two_overs(first) == ["Ada 0", "Eve 1"]
@@ -62,9 +63,9 @@ test "a ballot counts only in the samples that drew it" {
 test "an order for a full count leaves a confirmed contest alone" {
   with_server(() => {
     audit = with_town_57_missing()
-    expect audit.team.official.post("{audit.team.path}/full-count", "").status() == 204
+    expect audit.official.post("{audit.path}/full-count", "").status() == 204
     expect audit.statuses() == ["confirmed at 5 of 200", "full_count (ordered) at 23 of 60"]
-    expect audit.team.phase() == "full_count"
+    expect audit.phase() == "full_count"
   })
 }
 
@@ -92,13 +93,12 @@ test "a box goes to one board, whichever samples drew from it" {
     audit = county.appointed()
     for name in ["board2", "board3"] {
       _ = scenes.sign_up(name)
-      expect audit.team.appoint(name, "board").status() == 201
+      expect audit.appoint(name, "board").status() == 201
     }
 
-    audit.load()
-    audit.team.seal_and_lock()
-    audit.team.reveal_all()
-    expect Set.of(audit.team.pulls(audit.team.official, 1).map(pull => (pull.box, pull.board))).size
-      == 2
+    audit.load_all()
+    audit.seal_and_lock()
+    audit.reveal_all()
+    expect Set.of(audit.pulls(audit.official, 1).map(pull => (pull.box, pull.board))).size == 2
   })
 }

@@ -1,8 +1,10 @@
 // Helpers for the tests that run the real server on a simulated network, disk and clock.
 import json
 import server/scenarios { Reply, TestClient, anonymous, as_user }
+import ./elections { Election, scanned_at, spring, spring_records, two_boxes }
 import ./main
 import ./pulls { PullList, PullView }
+import ./replies
 import ./seeds
 import ./state { Role }
 
@@ -27,77 +29,68 @@ fn signed_in_by(route: Str, name: Str, timeout: Duration) -> TestClient {
   as_user(name).with_timeout(timeout).with_login(reply)
 }
 
-// A refusal's status and code, as in "409 wrong_phase".
-pub fn refusal(reply: Reply) -> Text { "{reply.status()} {reply.text_at("error")}" }
+pub const usual_pieces: List<Text> = ["apple", "pear"]
 
-pub const mayoral_race = `{"name":"Spring election","contests":[{"name":"Mayor","candidates":[{"name":"Ada","votes":140},{"name":"Ben","votes":60}]}]}`
-
-pub const two_votes_to_none = `{"name":"Tiny","risk_limit_percent":80,"contests":[{"name":"Mayor","candidates":[{"name":"Ada","votes":2},{"name":"Ben","votes":0}]}]}`
-
-// An audit's path, its people, who are signed in, and its observers' pieces.
+// An audit's path, its election, its people, who are signed in, and its observers' pieces.
 pub data Team {
   path: Text,
+  election: Election,
   official: TestClient,
   observers: List<TestClient>,
   boards: List<TestClient>,
   pieces: List<Text> = usual_pieces,
 }
 
+// What an observer is shown at a path under the audit's.
+pub fn Team.get(self, rest: Str = "") -> Reply { @observers[0].get("{@path}{rest}") }
+
+pub fn Team.phase(self) -> Text { @official.get(@path).text_at("phase") }
+
+pub fn Team.statuses(self) -> List<Text> { replies.statuses_in(@get()) }
+
+pub fn Team.strays(self) -> List<Text> { replies.strays_in(@get()) }
+
+// ## Setting an audit up
+
+// Starts an audit and appoints its people. It has no boxes yet.
+pub fn start_audit(
+  election: Election,
+  official: TestClient,
+  observers: [TestClient],
+  boards: [TestClient],
+) -> Team {
+  path = "/audits/{official.post("/audits", election.terms).text_at("id")}"
+  team = Team { path, election, official, observers, boards }
+  for observer in observers {
+    expect team.appoint(observer.name, "observer").status() == 201
+  }
+
+  for board in boards { expect team.appoint(board.name, "board").status() == 201 }
+  team
+}
+
 pub fn Team.appoint(self, name: Str, role: Str) -> Reply {
   @official.post("{@path}/people", json.object().put("name", name).put("role", role).finish())
 }
 
-// Starts an audit, with two observers and two boards.
-pub fn appointed(name: Str = "ann", terms: Str = mayoral_race) -> Team {
-  official = sign_up(name)
-  expect log_in("root").put("/officials/{name}", "").status() == 204
-  team = Team {
-    path: "/audits/{official.post("/audits", terms).text_at("id")}",
-    official,
-    observers: [sign_up("{name}_observer1"), sign_up("{name}_observer2")],
-    boards: [sign_up("{name}_board1"), sign_up("{name}_board2")],
-  }
+pub fn Team.dismiss(self, name: Str) -> Reply { @official.delete("{@path}/people/{name}") }
 
-  for observer in team.observers {
-    expect team.appoint(observer.name, "observer").status() == 201
-  }
-
-  for board in team.boards { expect team.appoint(board.name, "board").status() == 201 }
-  team
+// Lists the election's boxes with these local contests, or with that field left out.
+pub fn Team.list_boxes(self, local_contests: Str?) -> Reply {
+  @official.put("{@path}/boxes", Election { ..@election, local_contests }.box_list())
 }
-
-pub fn Team.phase(self) -> Text { @official.get(@path).text_at("phase") }
-
-pub const two_boxes = `{"boxes":[{"name":"east","ballots":100},{"name":"west","ballots":100}]}`
-pub const for_ada = `{"Mayor":["Ada"]}`
-pub const for_ben = `{"Mayor":["Ben"]}`
-
-// In each box, the scanner recorded 70 votes for Ada and then 30 for Ben.
-pub fn scanned_at(position: Int) -> Text {
-  if position <= 70 { for_ada } else { for_ben }
-}
-
-pub fn records_by(marks_at: fn(Int) -> Text, count: Int = 100) -> Text {
-  `{"ballots":[` + List.filled_by(count, at => marks_at(at + 1)).join(",") + `]}`
-}
-
-pub fn records() -> Text { records_by(scanned_at) }
 
 pub fn Team.load(self, box: Str, body: Str) -> Reply {
   @official.put("{@path}/boxes/{box}/records", body)
 }
 
-// An audit that has its people, boxes and records.
-pub fn loaded(name: Str = "ann", terms: Str = mayoral_race) -> Team {
-  team = appointed(name, terms)
-  expect team.official.put("{team.path}/boxes", two_boxes).status() == 204
-  for box in ["east", "west"] { expect team.load(box, records()).status() == 204 }
-  team
+// Loads the election's list of boxes, and all their records.
+pub fn Team.load_all(self) {
+  expect @list_boxes(@election.local_contests).status() == 204
+  for box in @election.boxes {
+    expect @load(box.name, elections.body_of(box.records)).status() == 204
+  }
 }
-
-pub fn Team.dismiss(self, name: Str) -> Reply { @official.delete("{@path}/people/{name}") }
-
-pub const usual_pieces: List<Text> = ["apple", "pear"]
 
 pub fn seal_of(piece: Str) -> Text { json.object().put("seal", seeds.hash(piece)).finish() }
 
@@ -106,13 +99,6 @@ pub fn Team.seal(self, observer: Int, piece: Str) -> Reply {
 }
 
 pub fn Team.lock(self) -> Reply { @official.post("{@path}/lock", "") }
-
-// An audit that's waiting for its observers to reveal their pieces.
-pub fn locked(name: Str = "ann", terms: Str = mayoral_race) -> Team {
-  team = loaded(name, terms)
-  team.seal_and_lock()
-  team
-}
 
 pub fn Team.seal_and_lock(self) {
   for observer, piece in @pieces { expect @seal(observer, piece).status() == 204 }
@@ -127,37 +113,72 @@ pub fn Team.reveal_all(self) {
   for observer, piece in @pieces { expect @reveal_piece(observer, piece).status() == 204 }
 }
 
+// Takes an audit that has only its people through the last reveal.
+pub fn Team.load_and_draw(self) {
+  @load_all()
+  @seal_and_lock()
+  @reveal_all()
+}
+
+// ## Audits at each stage
+
+fn new_official(name: Str) -> TestClient {
+  official = sign_up(name)
+  expect log_in("root").put("/officials/{name}", "").status() == 204
+  official
+}
+
+// An audit with two observers and two boards, whose names begin with the official's.
+pub fn appointed(name: Str = "ann", election: Election = spring) -> Team {
+  start_audit(
+    election,
+    new_official(name),
+    [sign_up("{name}_observer1"), sign_up("{name}_observer2")],
+    [sign_up("{name}_board1"), sign_up("{name}_board2")],
+  )
+}
+
+// An audit that has its people, boxes and records.
+pub fn loaded(name: Str = "ann", election: Election = spring) -> Team {
+  team = appointed(name, election)
+  team.load_all()
+  team
+}
+
+// An audit that's waiting for its observers to reveal their pieces.
+pub fn locked(name: Str = "ann", election: Election = spring) -> Team {
+  team = loaded(name, election)
+  team.seal_and_lock()
+  team
+}
+
 // An audit whose first round is open.
-pub fn drawn(name: Str = "ann", terms: Str = mayoral_race) -> Team {
-  team = locked(name, terms)
-  team.reveal_all()
+pub fn drawn(name: Str = "ann", election: Election = spring) -> Team {
+  team = appointed(name, election)
+  team.load_and_draw()
   team
 }
 
-const all_for_ada = `{"name":"Unanimous","contests":[{"name":"Mayor","candidates":[{"name":"Ada","votes":200},{"name":"Ben","votes":0}]}]}`
+// An audit with the observers olga and omar, and the board board1.
+pub fn with_one_board(election: Election, official: TestClient) -> Team {
+  start_audit(election, official, [sign_up("olga"), sign_up("omar")], [sign_up("board1")])
+}
 
-// An audit of one box of 200 ballots, all recorded for Ada. It lacks only its seals.
+// Ann's audit of the unanimous election. It lacks only its seals.
 pub fn unanimous() -> Team {
-  official = sign_up("ann")
-  expect log_in("root").put("/officials/ann", "").status() == 204
-  unanimous_by(official, [sign_up("olga"), sign_up("omar")], sign_up("board1"))
-}
-
-pub fn unanimous_by(official: TestClient, observers: [TestClient], board: TestClient) -> Team {
-  path = "/audits/{official.post("/audits", all_for_ada).text_at("id")}"
-  team = Team { path, official, observers, boards: [board] }
-  for observer in observers {
-    expect team.appoint(observer.name, "observer").status() == 201
-  }
-
-  expect team.appoint(board.name, "board").status() == 201
-  expect official.put("{path}/boxes", `{"boxes":[{"name":"east","ballots":200}]}`).status() == 204
-  expect team.load("east", records_by(_ => for_ada, 200)).status() == 204
+  team = with_one_board(elections.unanimous, new_official("ann"))
+  team.load_all()
   team
 }
 
-// Another such audit, with the same people.
-pub fn Team.again(self) -> Team { unanimous_by(@official, @observers, @boards[0]) }
+// Another audit with the same election, people and pieces. It lacks only its seals.
+pub fn Team.again(self) -> Team {
+  team = Team { ..start_audit(@election, @official, @observers, @boards), pieces: @pieces }
+  team.load_all()
+  team
+}
+
+// ## Rounds
 
 // The whole pull list that someone gets, fetched in small pages.
 pub fn Team.pulls(self, person: TestClient, round: Int) -> List<PullView> {
@@ -172,6 +193,20 @@ pub fn Team.pulls(self, person: TestClient, round: Int) -> List<PullView> {
     found += page.pulls
     cursor = page.next else return found
   }
+}
+
+fn place_of(pull: PullView) -> Text { "{pull.box} {pull.position}" }
+
+// A round's ballots, as in "east 25, town 4".
+pub fn Team.pulled(self, round: Int) -> Text {
+  @pulls(@official, round).map(pull => place_of(pull)).join(", ")
+}
+
+// A pull's `draws`, and then its `draws_by_contest`.
+pub fn Team.draws_of(self, round: Int, place: Str) -> Text {
+  listed = @pulls(@official, round)
+  pull = listed.first_where(each => place_of(each) == place) else panic("it wasn't pulled")
+  "{json.encode(pull.draws)} {json.encode(pull.draws_by_contest)}"
 }
 
 pub fn Team.first_positions(self) -> List<Int> { @pulls(@official, 1).map(pull => pull.position) }
@@ -201,6 +236,21 @@ pub fn first_is_missing(pull: PullView) -> Text {
 
 pub fn Team.close(self, round: Int) -> Reply { @official.post("{@path}/rounds/{round}/close", "") }
 
+// Reads every ballot as it was recorded, but for the one at `odd_place`, and closes the round.
+pub fn Team.finish(self, round: Int, odd_place: Str = "", odd_reading: Str = missing) -> Reply {
+  @read_round(round, pull => {
+    if place_of(pull) == odd_place {
+      odd_reading
+    } else {
+      seen(@election.record(pull.box, pull.position))
+    }
+  })
+
+  @close(round)
+}
+
+// ## Every route
+
 // A request under /audits/ID, and the only role that may send it, unless all may.
 pub data Route { method: Text, rest: Text, role: Role? = none, body: Text = "" }
 
@@ -216,7 +266,7 @@ pub fn routes() -> List<Route> {
     Route { method: "GET", rest: "/rounds/1/repeats" },
     Route { method: "GET", rest: "/rounds/1/comparisons" },
     Route { method: "GET", rest: "/boxes/east/records", role: :official },
-    Route { method: "PUT", rest: "/boxes/east/records", role: :official, body: records() },
+    Route { method: "PUT", rest: "/boxes/east/records", role: :official, body: spring_records },
     Route { method: "PUT", rest: "/boxes", role: :official, body: two_boxes },
     Route {
       method: "POST",

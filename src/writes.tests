@@ -1,37 +1,26 @@
 import tasks
 import server/scenarios { TestClient, set_disk_fault, wait }
-import ./scenes { Team, log_in, sign_up, with_server }
+import ./elections { spring }
+import ./scenes { Team, log_in, sign_up, start_audit, with_server }
 
 with scenarios
 
 const patience = 1h
 
-fn start_audit(official: TestClient) -> Text {
-  "/audits/{official.post("/audits", scenes.mayoral_race).text_at("id")}"
-}
-
 fn use_every_write(admin: TestClient, name: Str) {
   official = sign_up(name, patience)
   expect admin.put("/officials/{name}", "").status() == 204
-  expect official.delete(start_audit(official)).status() == 204
+  mistake = start_audit(spring, official, [], [])
+  expect official.delete(mistake.path).status() == 204
 
+  observers = List.filled_by(2, at => sign_up("{name}_observer{at}", patience))
+  boards = List.filled_by(2, at => sign_up("{name}_board{at}", patience))
   team = Team {
-    path: start_audit(official),
-    official,
-    observers: List.filled_by(2, at => sign_up("{name}_observer{at}", patience)),
-    boards: List.filled_by(2, at => sign_up("{name}_board{at}", patience)),
+    ..start_audit(spring, official, observers, boards),
     pieces: ["{name} 1", "{name} 2"],
   }
 
-  for observer in team.observers {
-    expect team.appoint(observer.name, "observer").status() == 201
-  }
-
-  for board in team.boards { expect team.appoint(board.name, "board").status() == 201 }
-  expect official.put("{team.path}/boxes", scenes.two_boxes).status() == 204
-  for box in ["east", "west"] { expect team.load(box, scenes.records()).status() == 204 }
-  team.seal_and_lock()
-  team.reveal_all()
+  team.load_and_draw()
   team.read_round(1, scenes.first_is_missing)
   expect team.close(1).text_at("decision") == "enlarge"
   expect team.dismiss(team.boards[1].name).status() == 204
