@@ -11,7 +11,7 @@ fn audit_in(phase: Phase) -> Team {
   if phase is not :setup | :revealing { team.reveal_all() }
   if phase == :full_count { _ = team.official.post("{team.path}/full-count", "") }
   if phase == :confirmed {
-    team.read_round(1, scenes.as_scanned)
+    team.read_as_recorded(1)
     _ = team.close(1)
   }
 

@@ -31,18 +31,9 @@ fn drawn() -> Team {
   audit
 }
 
-// Reads every ballot as it was recorded, but for those that `odd` gives a place and a reading for.
-fn Team.read(self, round: Int, odd: [(Text, Text)]) {
-  readings = Map.of(odd, each => each)
-  @read_round(round, pull => {
-    readings.get("{pull.box} {pull.position}") else seen(@election.record(pull.box, pull.position))
-  })
-}
-
 fn closed_with(odd: [(Text, Text)]) -> Team {
   audit = drawn()
-  audit.read(1, odd)
-  expect audit.close(1).status() == 200
+  expect audit.finish(1, but: odd).status() == 200
   audit
 }
 
@@ -136,7 +127,7 @@ test "a contest that has ended can differ" {
   with_server(() => {
     audit = closed_with([("town 57", missing)])
     expect audit.statuses()[0].starts_with("confirmed")
-    audit.read(2, [("town 15", seen(`{"Governor":["Ben"],"Mayor":["Eve"]}`))])
+    audit.read_as_recorded(2, but: [("town 15", seen(`{"Governor":["Ben"],"Mayor":["Eve"]}`))])
     expect audit.close(2).status() == 200
     expect flagged(audit.comparisons(round: 2)) == ["town 15 [Governor] []"]
   })
@@ -182,7 +173,7 @@ test "each round has its own discrepancies once it has closed, even after a rest
     audit = closed_with([("town 57", missing)])
     expect audit.pulled(2)
       == [2, 15, 16, 22, 33, 36, 38, 42, 47, 50, 59].map(position => "town {position}").join(", ")
-    audit.read(2, [("town 2", seen(ada))])
+    audit.read_as_recorded(2, but: [("town 2", seen(ada))])
     expect refusal(audit.comparisons(only, round: 2)) == "409 round_not_closed"
     expect audit.close(2).status() == 200
 
@@ -202,7 +193,7 @@ test "boards and observers are shown a look-alike only once a closed round has p
     outsider = each(audit.boards[0], audit.observers[0])
     path = "{audit.path}/rounds/1/comparisons?{each("", only)}"
     expect audit.pulled(2).contains("town 47")
-    audit.read(2, [])
+    audit.read_as_recorded(2)
     expect flagged(outsider.get(path)) == ["town 45 [Mayor] []"]
 
     expect audit.close(2).status() == 200

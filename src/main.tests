@@ -4,7 +4,7 @@ import server/access_test { Customer }
 import server/request_search
 import server/scenarios { TestClient, as_user }
 import ./elections { Election, box_of, for_ada }
-import ./scenes { Team, drawn, first_is_missing, with_server }
+import ./scenes { Team, drawn, with_server }
 
 with scenarios
 
@@ -47,7 +47,7 @@ fn set_up_with_spares(name: Str) -> Customer {
 
     for spare in spares[1..] { spare.seal_and_lock() }
     spares[2].reveal_all()
-    spares[2].read_round(1, first_is_missing)
+    spares[2].lose_first_draw()
   })
 }
 
@@ -70,7 +70,7 @@ fn set_up(name: Str, before_reveal: fn(Team)) -> Customer {
 
   // This board comes back too late to be given a ballot, so it's free to leave again.
   expect team.appoint(boards[1].name, "board").status() == 201
-  team.read_round(1, first_is_missing)
+  team.lose_first_draw()
   expect team.close(1).status() == 200
   expect official.get("{path}/rounds/2/repeats").int_at("repeats.size") > 0
   Customer {
@@ -123,7 +123,7 @@ test "whatever fails, a round closes once and keeps its readings" {
   set_time_limit(5m)
   with_server(() => {
     team = drawn()
-    team.read_round(1, first_is_missing)
+    team.lose_first_draw()
     (official, path) =
       (team.official.with_header("idempotency-key", "k"), "{team.path}/rounds/1/close")
     reply = simulate(() => official.post(path, ""))

@@ -2,7 +2,7 @@
 import server/scenarios
 import ./county { ada_and_eve, ada_and_fay, mayor_in_town }
 import ./replies { two_overs }
-import ./scenes { Team, seen, with_server }
+import ./scenes { Team, missing, seen, with_server }
 
 with scenarios
 
@@ -43,7 +43,7 @@ test "a contest is confirmed while another that shares its sample goes on" {
   with_server(() => {
     audit =
       county.drawn(county.election(each(none, some(`[{"name":"Mayor","boxes":["town","east"]}]`))))
-    first = audit.finish(1, "east 25")
+    first = audit.finish(1, but: [("east 25", missing)])
     expect audit.draws_of(1, "east 113") == `[20,29] {"Governor":[20,29],"Mayor":[20,29]}`
     expect (first.int_at("sample_size"), first.int_at("ballots")) == (40, 37)
     expect first.text_at("decision") == "enlarge"
@@ -78,7 +78,7 @@ test "a stray sends its contest to a full count at the close, though its winner 
     expect audit.statuses() == ["open at 5 of 200", "open at 11 of 60"]
     expect not audit.get("/rounds/1").contains("strays")
 
-    closed = audit.finish(1, "east 25", seen(ada_and_eve))
+    closed = audit.finish(1, but: [("east 25", seen(ada_and_eve))])
     expect closed.json_at("strays") == `{"Mayor":1}` and closed.text_at("decision") == "full_count"
     expect closed.text_at("winners.1.name") == "Eve"
       and closed.json_at("winners.1.passes") == "true"
@@ -92,7 +92,7 @@ test "a stray that's corrected before the close, or a blank contest, is none" {
     audit = county.drawn()
     path = "{audit.path}/readings/east/25"
     expect audit.boards[0].put(path, seen(ada_and_eve)).status() == 204
-    closed = audit.finish(1, "east 25", seen(`{"Governor":["Ada"],"Mayor":[]}`))
+    closed = audit.finish(1, but: [("east 25", seen(`{"Governor":["Ada"],"Mayor":[]}`))])
     expect closed.json_at("strays") == `{}` and closed.text_at("decision") == "confirm"
   })
 }
@@ -100,29 +100,26 @@ test "a stray that's corrected before the close, or a blank contest, is none" {
 test "a stray in a contest that has ended is shown, and changes nothing" {
   with_server(() => {
     audit = county.drawn()
-    expect audit.finish(1, "east 25").json_at("strays") == `{}`
+    expect audit.finish(1, but: [("east 25", missing)]).json_at("strays") == `{}`
     expect audit.statuses() == ["open at 10 of 200", "confirmed at 11 of 60"]
     expect audit.pulled(2) == "east 38, east 64, east 91, east 128, town 54"
 
-    closed = audit.finish(2, "east 38", seen(ada_and_fay))
+    closed = audit.finish(2, but: [("east 38", seen(ada_and_fay))])
     expect closed.json_at("strays") == `{"Mayor":1}` and closed.text_at("decision") == "confirm"
     expect audit.statuses() == ["confirmed at 10 of 200", "confirmed at 11 of 60"]
   })
 }
 
+// The same marks, as they're read at each of these positions in east.
+fn in_east(positions: [Int], marks: Str) -> List<(Text, Text)> {
+  positions.map(position => ("east {position}", seen(marks)))
+}
+
 test "a stray stops its sample from growing, and counts only in its own round" {
   with_server(() => {
     audit = county.drawn()
-    audit.read_round(1, pull => {
-      if pull.box == "east" { return seen(`{"Governor":["Ada"],"Mayor":["Eve","Fay"]}`) }
-      if pull.position == 11 {
-        scenes.missing
-      } else {
-        seen(audit.election.record("town", pull.position))
-      }
-    })
-
-    first = audit.close(1)
+    overvotes = in_east([25, 57, 71, 127], `{"Governor":["Ada"],"Mayor":["Eve","Fay"]}`)
+    first = audit.finish(1, but: overvotes + [("town 11", missing)])
     expect first.json_at("strays") == `{"Mayor":4}` and first.text_at("decision") == "enlarge"
     expect audit.statuses() == ["open at 10 of 200", "full_count (stray_ballot) at 11 of 60"]
 
@@ -135,13 +132,8 @@ test "a stray stops its sample from growing, and counts only in its own round" {
 // Mayor was confirmed in round 1. Round 2 is open, and its four ballots from east have strays.
 fn with_late_strays() -> Team {
   audit = county.drawn()
-  expect audit.finish(1, "east 25").text_at("decision") == "enlarge"
-  audit.read_round(2, pull => {
-    seen(
-      if pull.box == "east" { ada_and_fay } else { audit.election.record("town", pull.position) }
-    )
-  })
-
+  expect audit.finish(1, but: [("east 25", missing)]).text_at("decision") == "enlarge"
+  audit.read_as_recorded(2, but: in_east([38, 64, 91, 128], ada_and_fay))
   audit
 }
 
@@ -166,16 +158,12 @@ test "the strays of a round that a full count cuts short aren't counted" {
 test "strays add up over the rounds, and a contest that's to be counted has no warning" {
   with_server(() => {
     audit = county.drawn()
-    audit.read_round(1, pull => match (pull.box[..], pull.position) {
-      ("east", 25) => seen(ada_and_fay)
-      ("east", 57) => scenes.missing
-      else => seen(audit.election.record(pull.box, pull.position))
-    })
-
-    expect audit.close(1).text_at("decision") == "enlarge"
+    first = audit.finish(1, but: [("east 25", seen(ada_and_fay)), ("east 57", missing)])
+    expect first.text_at("decision") == "enlarge"
     expect audit.statuses()[1] == "full_count (stray_ballot) at 11 of 60"
     expect audit.strays() == ["0", "1"]
-    expect audit.finish(2, "east 38", seen(ada_and_fay)).text_at("decision") == "full_count"
+    expect audit.finish(2, but: [("east 38", seen(ada_and_fay))]).text_at("decision")
+      == "full_count"
     expect audit.strays() == ["0", "2"]
   })
 }

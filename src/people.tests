@@ -40,8 +40,8 @@ test "a dismissed board's readings stand, and the rest of its list goes to the o
     expect team.dismiss(leaving.name).status() == 204
 
     expect team.enter(leaving, given[1], scenes.missing).status() == 404
-    expect refusal(team.enter(staying, given[0], scenes.as_scanned(given[0]))) == "403 other_board"
-    for pull in team.pulls(staying, 1) { _ = team.enter(staying, pull, scenes.as_scanned(pull)) }
+    expect refusal(team.enter(staying, given[0], team.as_recorded(given[0]))) == "403 other_board"
+    for pull in team.pulls(staying, 1) { _ = team.enter(staying, pull, team.as_recorded(pull)) }
     expect team.close(1).int_at("winners.0.errors.two_over") == given[0].draws.size
   })
 }
@@ -77,8 +77,7 @@ test "a swap of boards stays on view after it's swapped back" {
     given = team.pulls(helper, 1)
     expect given.size == 13
     for pull in given {
-      reading = scenes.seen(team.election.record(pull.box, pull.position))
-      expect team.enter(helper, pull, reading).status() == 204
+      expect team.enter(helper, pull, team.as_recorded(pull)).status() == 204
     }
 
     expect team.appoint("board1", "board").status() == 201

@@ -91,7 +91,7 @@ test "a reading that's unclear is refused" {
 fn in_second_round() -> Team {
   audit = county.drawn()
   expect repeats_in(audit.get("/rounds/1/repeats")).is_empty()
-  expect audit.finish(1, "town 11").text_at("decision") == "enlarge"
+  expect audit.finish(1, but: [("town 11", missing)]).text_at("decision") == "enlarge"
   audit
 }
 

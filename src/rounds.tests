@@ -2,14 +2,14 @@ import tasks
 import server/scenarios
 import ./elections { for_ben, scanned_at }
 import ./replies { refusal }
-import ./scenes { as_scanned, drawn, first_is_missing, missing, seen, with_server }
+import ./scenes { drawn, missing, seen, with_server }
 
 with scenarios
 
 test "a round with no errors confirms the election" {
   with_server(() => {
     team = drawn()
-    team.read_round(1, as_scanned)
+    team.read_as_recorded(1)
     closed = team.close(1)
     expect closed.text_at("decision") == "confirm" and team.phase() == "confirmed"
     expect closed.int_at("winners.0.margin") == 80
@@ -23,12 +23,12 @@ test "only the official closes a round, and not before every ballot is read" {
   with_server(() => {
     team = drawn()
     for pull in team.pulls(team.boards[0], 1) {
-      _ = team.enter(team.boards[0], pull, as_scanned(pull))
+      _ = team.enter(team.boards[0], pull, team.as_recorded(pull))
     }
 
     expect refusal(team.close(1)) == "409 unread_ballots"
     expect team.close(2).status() == 404
-    team.read_round(1, as_scanned)
+    team.read_as_recorded(1)
     expect refusal(team.boards[0].post("{team.path}/rounds/1/close", "")) == "403 wrong_role"
   })
 }
@@ -36,17 +36,17 @@ test "only the official closes a round, and not before every ballot is read" {
 test "a missing ballot enlarges the sample, and can't be found afterward" {
   with_server(() => {
     team = drawn()
-    team.read_round(1, first_is_missing)
+    team.lose_first_draw()
     first = team.close(1)
     expect first.text_at("decision") == "enlarge" and first.int_at("winners.0.errors.two_over") == 1
     expect refusal(team.close(1)) == "409 round_closed"
     for board in team.boards {
       for pull in team.pulls(board, 1) {
-        expect refusal(team.enter(board, pull, as_scanned(pull))) == "409 round_closed"
+        expect refusal(team.enter(board, pull, team.as_recorded(pull))) == "409 round_closed"
       }
     }
 
-    team.read_round(2, as_scanned)
+    team.read_as_recorded(2)
     second = team.close(2)
     expect second.int_at("sample_size") == 30 and second.int_at("winners.0.errors.two_over") == 1
     expect team.phase() == "confirmed"
@@ -76,7 +76,7 @@ test "paper that shows another winner leads to a full count" {
 test "a correction that races with two closes is counted or refused" {
   with_server(() => {
     team = drawn()
-    team.read_round(1, as_scanned)
+    team.read_as_recorded(1)
     pull = team.pulls(team.boards[0], 1)[0]
     statuses = simulate(only: [], () => tasks.map_index(3, at => {
       reply = if at == 1 { team.enter(team.boards[0], pull, missing) } else { team.close(1) }
@@ -93,7 +93,7 @@ test "a round's records are shown once it closes, and no others" {
   with_server(() => {
     team = drawn()
     board = team.boards[0]
-    team.read_round(1, first_is_missing)
+    team.lose_first_draw()
     expect refusal(board.get("{team.path}/rounds/1/comparisons")) == "409 round_not_closed"
     _ = team.close(1)
 
@@ -101,7 +101,8 @@ test "a round's records are shown once it closes, and no others" {
     expect shown.int_at("comparisons.size") == pulled.size
     for at, pull in pulled {
       expect shown.json_at("comparisons.{at}.record") == scanned_at(pull.position)
-      expect shown.json_at("comparisons.{at}.reading") == first_is_missing(pull)
+      expect shown.json_at("comparisons.{at}.reading")
+        == if pull.draws.has(1) { missing } else { seen(scanned_at(pull.position)) }
     }
 
     expect board.get(team.path).int_at("rounds") == 2

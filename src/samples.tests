@@ -3,7 +3,7 @@ import server/scenarios { kill, start }
 import ./box_lists { LocalContest }
 import ./county
 import ./replies { risks, two_overs }
-import ./scenes { Team, seen, with_server }
+import ./scenes { Team, missing, seen, with_server }
 import ./sampling { BallotBox }
 
 with scenarios
@@ -39,7 +39,7 @@ test "each sample is drawn from its own boxes, and has its own limit" {
 // Only Mayor's sample drew town 57.
 fn with_town_57_missing() -> Team {
   audit = county.drawn()
-  first = audit.finish(1, "town 57")
+  first = audit.finish(1, but: [("town 57", missing)])
   expect first.text_at("decision") == "enlarge" and two_overs(first) == ["Ada 0", "Eve 1"]
   expect audit.statuses() == ["confirmed at 5 of 200", "open at 23 of 60"]
   audit
@@ -54,7 +54,7 @@ test "a ballot counts only in the samples that drew it" {
 
     kill()
     start([])
-    second = audit.finish(2, "town 2", seen(`{"Governor":["Ben"],"Mayor":["Eve"]}`))
+    second = audit.finish(2, but: [("town 2", seen(`{"Governor":["Ben"],"Mayor":["Eve"]}`))])
     expect second.text_at("decision") == "confirm" and risks(second) == ["Eve 4.740"]
     expect audit.statuses() == ["confirmed at 5 of 200", "confirmed at 23 of 60"]
   })
@@ -73,7 +73,7 @@ test "a ballot counts once for each draw in each sample" {
   with_server(() => {
     audit = county.drawn()
     first_list = audit.draws_of(1, "town 11")
-    expect two_overs(audit.finish(1, "town 11")) == ["Ada 1", "Eve 3"]
+    expect two_overs(audit.finish(1, but: [("town 11", missing)])) == ["Ada 1", "Eve 3"]
     expect audit.statuses() == ["open at 10 of 200", "open at 47 of 60"]
 
     second = audit.finish(2)

@@ -1,7 +1,7 @@
 // Helpers for the tests that run the real server on a simulated network, disk and clock.
 import json
 import server/scenarios { Reply, TestClient, anonymous, as_user }
-import ./elections { Election, scanned_at, spring, spring_records, two_boxes }
+import ./elections { Election, spring, spring_records, two_boxes }
 import ./main
 import ./pulls { PullList, PullView }
 import ./replies
@@ -216,7 +216,9 @@ pub const missing = `{"status":"missing"}`
 pub fn seen(marks: Str) -> Text { `{"status":"found","marks":` + marks + `}` }
 
 // What a board sees if the scanner was right.
-pub fn as_scanned(pull: PullView) -> Text { seen(scanned_at(pull.position)) }
+pub fn Team.as_recorded(self, pull: PullView) -> Text {
+  seen(@election.record(pull.box, pull.position))
+}
 
 pub fn Team.enter(self, board: TestClient, pull: PullView, reading: Str) -> Reply {
   board.put("{@path}/readings/{pull.box}/{pull.position}", reading)
@@ -229,23 +231,23 @@ pub fn Team.read_round(self, round: Int, paper: fn(PullView) -> Text) {
   }
 }
 
+// Reads every ballot as it was recorded, but for these. Each is a place, such as "east 25", and the
+// reading to enter there.
+pub fn Team.read_as_recorded(self, round: Int, but: [(Text, Text)] = []) {
+  odd = Map.of(but, each => each)
+  @read_round(round, pull => odd.get(place_of(pull)) else @as_recorded(pull))
+}
+
 // The scanner was right, but the first ballot that was drawn is lost.
-pub fn first_is_missing(pull: PullView) -> Text {
-  if pull.draws.has(1) { missing } else { as_scanned(pull) }
+pub fn Team.lose_first_draw(self) {
+  @read_round(1, pull => if pull.draws.has(1) { missing } else { @as_recorded(pull) })
 }
 
 pub fn Team.close(self, round: Int) -> Reply { @official.post("{@path}/rounds/{round}/close", "") }
 
-// Reads every ballot as it was recorded, but for the one at `odd_place`, and closes the round.
-pub fn Team.finish(self, round: Int, odd_place: Str = "", odd_reading: Str = missing) -> Reply {
-  @read_round(round, pull => {
-    if place_of(pull) == odd_place {
-      odd_reading
-    } else {
-      seen(@election.record(pull.box, pull.position))
-    }
-  })
-
+// Reads a round as `read_as_recorded` does, and closes it.
+pub fn Team.finish(self, round: Int, but: [(Text, Text)] = []) -> Reply {
+  @read_as_recorded(round, but)
   @close(round)
 }
 

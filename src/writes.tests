@@ -21,7 +21,7 @@ fn use_every_write(admin: TestClient, name: Str) {
   }
 
   team.load_and_draw()
-  team.read_round(1, scenes.first_is_missing)
+  team.lose_first_draw()
   expect team.close(1).text_at("decision") == "enlarge"
   expect team.dismiss(team.boards[1].name).status() == 204
   expect official.post("{team.path}/full-count", "").status() == 204
