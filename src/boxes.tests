@@ -167,3 +167,23 @@ test "a box that's partly loaded holds up the lock, and is kept only while its s
     expect (last.status(), team.lock().status()) == if is_resized { (409, 409) } else { (204, 204) }
   })
 }
+
+test "a box that's loaded in parts can be locked once it's whole and adds up" {
+  with_server(() => {
+    team = scenes.with_one_board(elections.unanimous(6))
+    expect team.list_boxes(none).status() == 204
+    for observer, piece in team.pieces { expect team.seal(observer, piece).status() == 204 }
+    expect refusal(team.load("east", all_for_ada(4))) == "409 wrong_count"
+    expect load_part(team, 1, all_for_ada(4)).status() == 204 and not has_records(team)
+    expect refusal(team.lock()) == "409 records_missing"
+    expect refusal(load_part(team, 6, all_for_ada(1))) == "409 records_missing"
+    expect refusal(load_part(team, 5, all_for_ada(3))) == "409 wrong_count"
+
+    one_blank = elections.body_of([elections.blank, for_ada, for_ada])
+    expect load_part(team, 4, one_blank).status() == 204 and has_records(team)
+    expect refusal(team.lock()) == "409 totals_differ"
+    expect load_part(team, 4, all_for_ada(3)).status() == 204 and team.lock().status() == 204
+  })
+}
+
+fn all_for_ada(count: Int) -> Text { records_by(_ => for_ada, count) }

@@ -54,10 +54,16 @@ pub const spring = Election {
 pub const two_boxes = spring.box_list()
 pub const spring_records = records_by(scanned_at)
 
-// It has one box of 200 ballots, all recorded for Ada.
-pub const unanimous = Election {
-  terms: `{"name":"Unanimous","contests":[{"name":"Mayor","candidates":[{"name":"Ada","votes":200},{"name":"Ben","votes":0}]}]}`,
-  boxes: [box_of("east", 200, _ => for_ada)],
+// The terms of one contest, Mayor, with these reported votes.
+pub fn ada_against_ben(ada: Int, ben: Int) -> Text {
+  `{"name":"Mayoral","contests":[{"name":"Mayor","candidates":[{"name":"Ada","votes":ADA},{"name":"Ben","votes":BEN}]}]}`
+    .replace("ADA", "{ada}")
+    .replace("BEN", "{ben}")
+}
+
+// It has one box, whose ballots are all recorded for Ada.
+pub fn unanimous(ballots: Int = 200) -> Election {
+  Election { terms: ada_against_ben(ballots, 0), boxes: [box_of("east", ballots, _ => for_ada)] }
 }
 
 // It has one box of four ballots. Two are for Ada, at these positions, and the others are blank.

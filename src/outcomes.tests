@@ -1,8 +1,10 @@
 // Each contest comes to its own end.
 import server/scenarios
 import ./county { ada_and_eve, ada_and_fay, mayor_in_town }
-import ./replies { two_overs }
+import ./elections { Election, ada_against_ben, box_of, for_ada, for_ben }
+import ./replies { refusal, two_overs }
 import ./scenes { Team, missing, seen, with_server }
+import ./seeds
 
 with scenarios
 
@@ -36,6 +38,19 @@ test "if every contest is too close, there's no round" {
     audit = county.drawn(county.election(none, max_draws: 4))
     expect audit.statuses() == List.filled(2, "full_count (too_close) at 0 of 200")
     expect audit.phase() == "full_count" and audit.get().int_at("rounds") == 0
+  })
+}
+
+test "a tie ends at the last reveal, which still shows the seed" {
+  with_server(() => {
+    east = box_of("east", 200, position => if position <= 100 { for_ada } else { for_ben })
+    audit = scenes.with_one_board(Election { terms: ada_against_ben(100, 100), boxes: [east] })
+    audit.load_and_draw()
+    expect audit.phase() == "full_count" and audit.get().int_at("rounds") == 0
+    expect audit.statuses() == ["full_count (too_close) at 0 of 200"]
+    expect audit.get("/seed").text_at("seed") == seeds.hash("apple\npear")
+    expect audit.get("/rounds/1").status() == 404
+    expect refusal(audit.official.post("{audit.path}/full-count", "")) == "409 wrong_phase"
   })
 }
 

@@ -2,7 +2,8 @@ import json { Json }
 import tasks
 import server/scenarios { start, wait }
 import ./county
-import ./replies { refusal }
+import ./elections { Election, box_of, for_ada }
+import ./replies { refusal, two_overs }
 import ./scenes { Team, appointed, drawn, sign_up, with_server }
 
 with scenarios
@@ -43,6 +44,31 @@ test "a dismissed board's readings stand, and the rest of its list goes to the o
     expect refusal(team.enter(staying, given[0], team.as_recorded(given[0]))) == "403 other_board"
     for pull in team.pulls(staying, 1) { _ = team.enter(staying, pull, team.as_recorded(pull)) }
     expect team.close(1).int_at("winners.0.errors.two_over") == given[0].draws.size
+  })
+}
+
+test "a dismissed board's missing ballot still counts, and is shown under its name" {
+  with_server(() => {
+    boxes = [box_of("east", 140, _ => for_ada), box_of("town", 60, _ => for_ada)]
+    var team = scenes.with_one_board(Election { ..elections.unanimous(), boxes })
+    (first, second) = (copy team.boards[0], sign_up("board2"))
+    expect team.appoint("board2", "board").status() == 201
+    team.load_and_draw()
+    expect team.given_to(first, 1) == "east 25, east 57, east 71, east 127"
+    expect team.given_to(second, 1) == "town 11"
+
+    lost = team.pulls(first, 1)[0]
+    expect team.enter(first, lost, scenes.missing).status() == 204
+    expect team.dismiss("board1").status() == 204 and first.get(team.path).status() == 404
+    expect team.given_to(second, 1) == "east 57, east 71, east 127, town 11"
+    expect refusal(team.enter(second, lost, team.as_recorded(lost))) == "403 other_board"
+
+    team.boards = [second]
+    closed = team.finish(1)
+    expect closed.text_at("decision") == "enlarge" and two_overs(closed) == ["Ada 1"]
+    shown = team.get("/rounds/1/comparisons")
+    expect shown.int_at("comparisons.0.position") == 25
+    expect shown.text_at("comparisons.0.board") == "board1"
   })
 }
 

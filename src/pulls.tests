@@ -1,7 +1,7 @@
 import server/scenarios
 import ./county
 import ./elections { Election, for_ada, mayoral_race, spring }
-import ./replies { refusal, repeats_in }
+import ./replies { refusal, repeats_in, risks }
 import ./scenes { Team, drawn, locked, missing, seen, with_server }
 
 with scenarios
@@ -155,5 +155,20 @@ test "a board that was given none of them gets all the repeats, even after a ful
     check_second_repeats(audit)
     expect audit.official.post("{audit.path}/full-count", "").status() == 204
     check_second_repeats(audit)
+  })
+}
+
+test "a round that has only a repeat closes with no readings" {
+  with_server(() => {
+    team = scenes.with_one_board(elections.unanimous(11))
+    team.load_and_draw()
+    expect team.first_positions() == [2, 4, 7, 9, 10]
+    expect team.finish(1, but: [("east 7", seen(elections.blank))]).text_at("decision") == "enlarge"
+
+    second = team.get("/rounds/2")
+    expect ["sample_size", "ballots", "unread"].map(field => second.int_at(field)) == [6, 0, 0]
+    expect repeats_in(team.get("/rounds/2/repeats")) == [`east 10 of 1 {"Mayor":[6]}`]
+    closed = team.close(2)
+    expect closed.text_at("decision") == "confirm" and risks(closed) == ["Ada 3.758"]
   })
 }

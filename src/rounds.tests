@@ -1,7 +1,7 @@
 import tasks
 import server/scenarios
-import ./elections { for_ben, scanned_at }
-import ./replies { refusal }
+import ./elections { Election, box_of, for_ben, scanned_at }
+import ./replies { refusal, risks }
 import ./scenes { drawn, missing, seen, with_server }
 
 with scenarios
@@ -107,5 +107,34 @@ test "a round's records are shown once it closes, and no others" {
 
     expect board.get(team.path).int_at("rounds") == 2
     expect refusal(board.get("{team.path}/rounds/2/comparisons")) == "409 round_not_closed"
+  })
+}
+
+const council = Election {
+  terms: `{"name":"Council","contests":[{"name":"Council","seats":2,"candidates":[{"name":"Ada","votes":200},{"name":"Ben","votes":150},{"name":"Cy","votes":50}]}]}`,
+  boxes: [
+    box_of("east", 200, position => {
+      if position <= 150 { `{"Council":["Ada","Ben"]}` } else { `{"Council":["Ada","Cy"]}` }
+    }),
+  ],
+}
+
+test "an overvote on the paper counts against both winners, and each has their own risk" {
+  with_server(() => {
+    team = scenes.with_one_board(council)
+    team.load_and_draw()
+    expect team.first_positions() == [25, 38, 57, 64, 71, 91, 127, 128, 151, 172, 194]
+
+    first = team.finish(1, but: [("east 25", seen(`{"Council":["Ada","Ben","Cy"]}`))])
+    expect risks(first) == ["Ada 1.400", "Ben 9.336"]
+    for at, (margin, passes) in [(150, "true"), (100, "false")] {
+      expect first.int_at("winners.{at}.margin") == margin
+      expect first.json_at("winners.{at}.passes") == passes
+      expect first.json_at("winners.{at}.errors")
+        == `{"two_over":0,"one_over":1,"one_under":0,"two_under":0}`
+    }
+
+    expect team.pulled(2) == "east 142, east 182, east 196"
+    expect team.finish(2).text_at("decision") == "confirm"
   })
 }

@@ -2,6 +2,7 @@
 import server/scenarios { kill, start }
 import ./box_lists { LocalContest }
 import ./county
+import ./elections { Election, ada_against_ben, blank, box_of, for_ada }
 import ./replies { risks, two_overs }
 import ./scenes { Team, missing, seen, with_server }
 import ./sampling { BallotBox }
@@ -100,5 +101,22 @@ test "a box goes to one board, whichever samples drew from it" {
     audit.seal_and_lock()
     audit.reveal_all()
     expect Set.of(audit.pulls(audit.official, 1).map(pull => (pull.box, pull.board))).size == 2
+  })
+}
+
+test "a box that's in no contest is never drawn" {
+  with_server(() => {
+    audit = scenes.with_one_board(Election {
+      terms: ada_against_ben(60, 0),
+      boxes: [box_of("east", 140, _ => blank), box_of("town", 60, _ => for_ada)],
+      local_contests: county.mayor_in_town,
+    })
+
+    audit.load_and_draw()
+    expect audit.get("/boxes").int_at("ballots") == 200 and audit.statuses() == ["open at 5 of 60"]
+    expect audit.pulled(1) == "town 7, town 11, town 45, town 57"
+    expect audit.pulls(audit.official, 1).map(pull => "{pull.draws}")
+      == ["[5]", "[1, 2]", "[4]", "[3]"]
+    expect audit.finish(1).text_at("decision") == "confirm"
   })
 }

@@ -159,14 +159,20 @@ pub fn drawn(name: Str = "ann", election: Election = spring) -> Team {
   team
 }
 
-// An audit with the observers olga and omar, and the board board1.
-pub fn with_one_board(election: Election, official: TestClient) -> Team {
-  start_audit(election, official, [sign_up("olga"), sign_up("omar")], [sign_up("board1")])
+// An audit with the observers olga and omar, and the board board1. Its official is ann, unless
+// another is given. It has no boxes yet.
+pub fn with_one_board(election: Election, official: TestClient? = none) -> Team {
+  start_audit(
+    election,
+    official else new_official("ann"),
+    [sign_up("olga"), sign_up("omar")],
+    [sign_up("board1")],
+  )
 }
 
-// Ann's audit of the unanimous election. It lacks only its seals.
+// Ann's audit of a unanimous election. It lacks only its seals.
 pub fn unanimous() -> Team {
-  team = with_one_board(elections.unanimous, new_official("ann"))
+  team = with_one_board(elections.unanimous())
   team.load_all()
   team
 }
@@ -197,10 +203,12 @@ pub fn Team.pulls(self, person: TestClient, round: Int) -> List<PullView> {
 
 fn place_of(pull: PullView) -> Text { "{pull.box} {pull.position}" }
 
-// A round's ballots, as in "east 25, town 4".
-pub fn Team.pulled(self, round: Int) -> Text {
-  @pulls(@official, round).map(pull => place_of(pull)).join(", ")
+// The ballots on someone's list for a round, as in "east 25, town 4".
+pub fn Team.given_to(self, person: TestClient, round: Int) -> Text {
+  @pulls(person, round).map(pull => place_of(pull)).join(", ")
 }
+
+pub fn Team.pulled(self, round: Int) -> Text { @given_to(@official, round) }
 
 // A pull's `draws`, and then its `draws_by_contest`.
 pub fn Team.draws_of(self, round: Int, place: Str) -> Text {
