@@ -11,7 +11,8 @@ import ./outcomes { Verdict }
 import ./paging { Page }
 import ./progress
 import ./risk { DrawLimit, RiskLimit }
-import ./state { Audit, Person, Phase, Role, State, Terms, database }
+import ./state { Audit, Person, Phase, Role, State, database }
+import ./terms { Terms }
 
 pub fn add_reads(edit router: http.Router<Text>) {
   router.read("GET /audits", list)

@@ -4,14 +4,13 @@ import server/saved_state { Tx }
 import server/store
 import ./ballots { Reading }
 import ./box_lists { BoxList }
-import ./contests { Contests }
-import ./names { Name }
 import ./outcomes { Ending, Outcome, Verdict }
-import ./risk { DrawLimit, Draws, RiskLimit }
+import ./risk { Draws }
 import ./samples { Draw, Sizes }
 import ./sampling { Boxes, Location, Sampler }
 import ./scans { Scans }
 import ./seeds { Contribution }
+import ./terms { Terms }
 import ./weighing { Comparison, Facts }
 
 // An audit goes through these in order, and ends in one of the last two.
@@ -20,8 +19,6 @@ pub Phase is Json
 
 pub fn Phase.is_over(self) -> Bool { self is :confirmed | :full_count }
 
-// What's audited, and how strictly.
-pub data Terms { name: Name, risk_limit: RiskLimit, draw_limit: DrawLimit, contests: Contests }
 pub data Audit { terms: Terms, phase: Phase }
 
 pub type Role = official | observer | board

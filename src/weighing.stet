@@ -5,7 +5,7 @@ import ./contests { Contest, Standings, Votes }
 import ./outcomes { ContestOutcome, Outcome, RoundDecision, Verdict, Weighing }
 import ./risk { BallotCount, Draws, Errors, Finding, Gain, Test }
 import ./samples { Draw, Sizes }
-import ./state { Terms }
+import ./terms { Terms }
 
 // A ballot that was pulled. It counts in a sample once for each time that the sample drew it.
 pub data Comparison { box: Text, round: Int, draws: List<Draw>, record: Marks, reading: Reading }
