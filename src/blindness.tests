@@ -3,7 +3,8 @@
 import json
 import server/scenarios { Reply, TestClient }
 import server/two_worlds { Worlds }
-import ./sampling { BallotBox, Location, Sampler }
+import ./box_lists { BallotBox }
+import ./drawing { Location, Sampler }
 import ./elections { Election, for_ada, for_ben, records_by }
 import ./scenes { Team, missing, seen, with_server }
 import ./seeds

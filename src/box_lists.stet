@@ -1,7 +1,30 @@
 // An audit's list of boxes, and which of them hold each contest's ballots. A contest is given by
 // its position in the audit's terms, and a box by its position in the list.
+import json { Json }
 import server/store
-import ./sampling { BallotBox }
+import ./names { Name }
+
+pub const max_boxes = 10_000
+pub const max_box_size = 10_000
+
+// A box's name is one part of a URL's path, and the server refuses a part that could pass for "..".
+pub type BoxName = Name
+  where not it.has('/') and not it.has('\\') and not it.starts_with("."),
+    "can't have a slash, or begin with a dot"
+
+// The server also splits a path at each semicolon. This isn't in BoxName's `where`, which names
+// that are already stored have to meet.
+pub fn fits_in_a_path(name: BoxName) -> Bool {
+  name.split(';').all(part => part != "." and part != "..")
+}
+
+pub type BoxSize = Int where 1 <= it <= max_box_size
+pub data BallotBox { name: BoxName, ballots: BoxSize }
+pub BallotBox is Json
+
+pub type Boxes = List<BallotBox> where 1 <= it.size <= max_boxes, "must have 1 to 10,000 boxes"
+
+pub fn ballot_count(boxes: [BallotBox]) -> Int { boxes.sum(box => box.ballots) }
 
 // Its boxes are in the order in which they were sent.
 pub data LocalContest { contest: Int, boxes: List<Int> }

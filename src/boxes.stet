@@ -5,12 +5,11 @@ import server/http { Later, Request, Response, SignedIn }
 import server/verbs { Verbs }
 import ./access
 import ./ballots { Marks }
-import ./box_lists { BoxList }
+import ./box_lists { BoxList, BoxSize, Boxes, max_box_size }
 import ./contests { Contest, Contests, max_ballots }
 import ./named_locals { NamedLocal }
 import ./named_marks { NamedMarks }
 import ./names
-import ./sampling { BoxSize, Boxes, max_box_size }
 import ./state { State, database }
 
 // Every contest may name every box, in 400 bytes of UTF-8.
@@ -58,7 +57,7 @@ pub fn list_for(state: State, member_id: Str, id: Str) -> BoxListView {
   })
 
   BoxListView {
-    ballots: sampling.ballot_count(listed.boxes),
+    ballots: box_lists.ballot_count(listed.boxes),
     boxes: views,
     local_contests: named_locals.describe(listed, viewer.audit(state).terms.contests),
   }
@@ -90,12 +89,12 @@ fn load_list(
     code: "duplicate_name",
   )
   error.check(
-    boxes.all(box => sampling.fits_in_a_path(box.name)),
+    boxes.all(box => box_lists.fits_in_a_path(box.name)),
     "a box's name can't have only a dot or two after a semicolon",
     code: "bad_name",
   )
   error.check(
-    sampling.ballot_count(boxes) <= max_ballots,
+    box_lists.ballot_count(boxes) <= max_ballots,
     "an audit has at most {max_ballots} ballots",
     code: "too_many_ballots",
   )

@@ -1,4 +1,5 @@
 import server/scenarios { Reply }
+import ./box_lists { BallotBox }
 import ./elections { for_ada, for_ben, records_by, spring_records, two_boxes }
 import ./replies { refusal }
 import ./scenes { Team, appointed, loaded, with_server }
@@ -36,7 +37,7 @@ test "a new box list keeps only the records that still fit it" {
 test "a box list that makes no sense is refused" {
   with_server(() => {
     team = appointed()
-    too_many = List.filled_by(501, at => sampling.BallotBox { name: "{at}", ballots: 10_000 })
+    too_many = List.filled_by(501, at => BallotBox { name: "{at}", ballots: 10_000 })
     for body in [
       two_boxes.replace("west", "EAST"),
       two_boxes.replace("west", "a/b"),

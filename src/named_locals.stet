@@ -1,8 +1,7 @@
 // Local contests as callers write them, such as {"name": "Mayor", "boxes": ["town"]}.
 import error
-import ./box_lists { BoxList, LocalContest }
+import ./box_lists { BallotBox, BoxList, LocalContest }
 import ./contests { Contest }
-import ./sampling { BallotBox }
 
 pub data NamedLocal { name: Text, boxes: List<Text> }
 

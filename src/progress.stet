@@ -1,10 +1,10 @@
 // How an audit moves from its seed, through its rounds, to its end.
 import server/http
 import server/store
+import ./drawing { Location, Sampler }
 import ./outcomes { Ending, Verdict }
 import ./risk { Draws }
 import ./samples { Draw, Sizes }
-import ./sampling { Location, Sampler }
 import ./state { Pull, Round, State }
 import ./weighing { weigh }
 

@@ -1,5 +1,6 @@
 // Contests that have exactly the same boxes share a sample. A sample is given by the position of
-// the first of its contests, so an audit with no local contests has only sample 0.
+// the first of its contests, so an audit with no local contests has only sample 0. drawing.stet
+// says which ballot each of a sample's draws picks.
 import ./box_lists { BoxList }
 import ./risk { Draws }
 

@@ -1,11 +1,10 @@
 // A local contest is sampled from its own boxes.
 import server/scenarios { kill, start }
-import ./box_lists { LocalContest }
+import ./box_lists { BallotBox, LocalContest }
 import ./county
 import ./elections { Election, ada_against_ben, blank, box_of, for_ada }
 import ./replies { risks, two_overs }
 import ./scenes { Team, missing, seen, with_server }
-import ./sampling { BallotBox }
 
 with scenarios
 

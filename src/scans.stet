@@ -4,8 +4,8 @@ import error
 import server/store
 import ./access { Viewer }
 import ./ballots { Marks }
+import ./box_lists { BallotBox, BoxSize }
 import ./contests { Contest }
-import ./sampling { BallotBox, BoxSize }
 import ./state { State }
 
 // The votes for each candidate, by contest.

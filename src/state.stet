@@ -3,11 +3,11 @@ import json { Json }
 import server/saved_state { Tx }
 import server/store
 import ./ballots { Reading }
-import ./box_lists { BoxList }
+import ./box_lists { BoxList, Boxes }
+import ./drawing { Location, Sampler }
 import ./outcomes { Ending, Outcome, Verdict }
 import ./risk { Draws }
 import ./samples { Draw, Sizes }
-import ./sampling { Boxes, Location, Sampler }
 import ./scans { Scans }
 import ./seeds { Contribution }
 import ./terms { Terms }
@@ -281,15 +281,16 @@ pub fn State.sizes_in(self, audit_id: Str, round: Int) -> Sizes {
   @rounds.get((audit_id, round))?.sizes else Sizes {}
 }
 
-// It's none until the seed is known.
+// A sample's number is the position of its first contest, and its other contests have just the same
+// boxes, so it's drawn from that one's. The sampler is none until the seed is known.
 pub fn State.sampler(self, audit_id: Str, sample: Int) -> Sampler? {
   claim if result is some(found) {
     listed = @box_list(audit_id)
     found.seed == @seed(audit_id)
-      and is_permutation(found.boxes, listed.own_boxes(sample, listed.boxes.size))
+      and is_permutation(found.boxes, listed.own_boxes(contest: sample, listed.boxes.size))
   }
 
-  Sampler(try @seed(audit_id), try Boxes.of(@box_list(audit_id).boxes_of(sample)))
+  Sampler(try @seed(audit_id), try Boxes.of(@box_list(audit_id).boxes_of(contest: sample)))
 }
 
 fn State.lists_each_draw_once(self, audit_id: Str) -> Bool {

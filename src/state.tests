@@ -1,9 +1,8 @@
 // These tests break each of `State.rules` on purpose. The routes never do, so nothing else would
 // notice if a rule were weakened.
-import ./box_lists { LocalContest }
+import ./box_lists { BallotBox, LocalContest }
 import ./contests { Candidate, Contest }
 import ./progress
-import ./sampling { BallotBox }
 
 const east = BallotBox { name: "east", ballots: 20 }
 

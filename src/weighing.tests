@@ -1,5 +1,5 @@
+import ./box_lists { BallotBox }
 import ./contests { Candidate, Contest }
-import ./sampling { BallotBox }
 
 fn contest_of(name: Str, seats: Int, votes: [Int]) -> Contest {
   candidates = List.filled_by(votes.size, at => Candidate { name: "{name} {at}", votes: votes[at] })

@@ -1,3 +1,5 @@
+import ./box_lists
+
 test "the draws are those of Rivest's published example" {
   sampler = Sampler("3546311556112163624615351222", [BallotBox { name: "all", ballots: 876 }])
   positions = List.filled_by(10, at => sampler.draw(at + 1).position)
@@ -19,7 +21,8 @@ test "each ballot has exactly one index, so all are equally likely" (sizes: Size
   }
 
   sampler = Sampler("seed", boxes)
-  expect List.filled_by(ballot_count(boxes), index => sampler.locate(index)) == every_ballot
+  expect List.filled_by(box_lists.ballot_count(boxes), index => sampler.locate(index))
+    == every_ballot
 }
 
 test "the order of the box list doesn't change a draw" (seed: Text, sizes: Sizes, number: u16) {

@@ -1,30 +1,7 @@
 // Drawing ballots from a list of boxes. This is Rivest's SHA-256 sampler, so that anyone can repeat
 // a draw with other software.
-import json { Json }
 import sha256
-import ./names { Name }
-
-pub const max_boxes = 10_000
-pub const max_box_size = 10_000
-
-// A box's name is one part of a URL's path, and the server refuses a part that could pass for "..".
-pub type BoxName = Name
-  where not it.has('/') and not it.has('\\') and not it.starts_with("."),
-    "can't have a slash, or begin with a dot"
-
-// The server also splits a path at each semicolon. This isn't in BoxName's `where`, which names
-// that are already stored have to meet.
-pub fn fits_in_a_path(name: BoxName) -> Bool {
-  name.split(';').all(part => part != "." and part != "..")
-}
-
-pub type BoxSize = Int where 1 <= it <= max_box_size
-pub data BallotBox { name: BoxName, ballots: BoxSize }
-pub BallotBox is Json
-
-pub type Boxes = List<BallotBox> where 1 <= it.size <= max_boxes, "must have 1 to 10,000 boxes"
-
-pub fn ballot_count(boxes: [BallotBox]) -> Int { boxes.sum(box => box.ballots) }
+import ./box_lists { BallotBox, Boxes }
 
 // Where a paper ballot is. The first in a box has position 1.
 pub data Location { box: Text, position: Int }
