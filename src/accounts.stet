@@ -7,6 +7,7 @@ import server/http { Anyone, NoLimit, Request, Response, SignedIn, Staff }
 import server/members
 import server/saved_state { Tx }
 import server/verbs { Verbs }
+import ./limits
 import ./state { database }
 
 const member_role = 0
@@ -20,9 +21,7 @@ pub fn add_writes(edit router: http.Router<Text>) {
   router.write("POST /logout", log_out)
   router.write("PUT /officials/:name", add_official)
   router.write("DELETE /officials/:name", remove_official)
-
-  // These hash a password, but wait their turn as any write does.
-  router.with(http.Options { ..members.slow, time_limit: none }, group => {
+  router.with(limits.password_write, group => {
     group.write("POST /join", join)
     group.write("POST /login", log_in)
     group.write("POST /password", change_password)

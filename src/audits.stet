@@ -6,6 +6,7 @@ import server/verbs { Verbs }
 import ./access
 import ./accounts { Official }
 import ./contests { Candidate, Contests }
+import ./limits
 import ./names { Name }
 import ./outcomes { Verdict }
 import ./paging { Page }
@@ -22,10 +23,7 @@ pub fn add_reads(edit router: http.Router<Text>) {
 pub fn add_writes(edit router: http.Router<Text>) {
   router.write("POST /audits/:id/full-count", order_full_count)
   router.write("DELETE /audits/:id", delete)
-  router.with(
-    http.Options { max_body: contests.max_json_bytes },
-    group => group.write("POST /audits", create),
-  )
+  router.with(limits.whole_ballot_write, group => group.write("POST /audits", create))
 }
 
 pub data Summary { id: Text, name: Text, phase: Phase, your_role: Role }

@@ -7,31 +7,22 @@ import ./access
 import ./ballots { Marks }
 import ./box_lists { BoxList, BoxSize, Boxes, max_box_size }
 import ./contests { Contest, Contests, max_ballots }
+import ./limits
 import ./named_locals { NamedLocal }
 import ./named_marks { NamedMarks }
 import ./names
 import ./state { State, database }
 
-// Every contest may name every box, in 400 bytes of UTF-8.
-const box_list_limits = http.Options { max_body: 200 << 20, memory: 1 << 30 }
-
-// A box whose records take more than this is loaded and shown in parts.
-const max_part_bytes = 32 << 20
-const record_limits = http.Options { max_body: max_part_bytes, memory: 1 << 30 }
-
 pub fn add_reads(edit router: http.Router<Text>) {
-  router.with(http.Options { ..box_list_limits, cpu: 10s }, group => {
-    group.read("GET /audits/:id/boxes", list)
-  })
-
-  router.with(http.Options { ..record_limits, cpu: 5s }, group => {
+  router.with(limits.box_list_read, group => group.read("GET /audits/:id/boxes", list))
+  router.with(limits.records_read, group => {
     group.read("GET /audits/:id/boxes/:box/records", show_records)
   })
 }
 
 pub fn add_writes(edit router: http.Router<Text>) {
-  router.with(box_list_limits, group => group.write("PUT /audits/:id/boxes", load_list))
-  router.with(record_limits, group => {
+  router.with(limits.box_list_write, group => group.write("PUT /audits/:id/boxes", load_list))
+  router.with(limits.records_write, group => {
     group.write("PUT /audits/:id/boxes/:box/records", load_records)
   })
 }
@@ -140,7 +131,7 @@ fn page_of(records: [Marks], from: BoxSize, on_ballot: [Contest]) -> RecordPage 
   for position in from..=records.size {
     record = json.encode_raw(named_marks.describe(records[position - 1], on_ballot))
     bytes += record.text().size
-    if bytes > max_part_bytes { return RecordPage { ballots: shown, next: position } }
+    if bytes > limits.max_part_bytes { return RecordPage { ballots: shown, next: position } }
     shown.push(record)
   }
 

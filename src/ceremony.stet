@@ -5,6 +5,7 @@ import json { Json }
 import server/http { Request, Response, SignedIn }
 import server/verbs { Verbs }
 import ./access { Viewer }
+import ./limits
 import ./progress
 import ./seeds { Contribution, Seal }
 import ./state { State, database }
@@ -17,7 +18,10 @@ pub fn add_reads(edit router: http.Router<Text>) { router.read("GET /audits/:id/
 pub fn add_writes(edit router: http.Router<Text>) {
   router.write("PUT /audits/:id/seal", seal_piece)
   router.write("POST /audits/:id/lock", lock)
-  router.with(progress.round_limits, group => group.write("POST /audits/:id/reveal", reveal_piece))
+  router.with(
+    limits.whole_round_write,
+    group => group.write("POST /audits/:id/reveal", reveal_piece),
+  )
 }
 
 pub data ObserverView { name: Text, seal: Text?, piece: Text? }

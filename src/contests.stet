@@ -6,10 +6,6 @@ pub const max_ballots = 5_000_000
 pub const max_contests = 50
 pub const max_candidates = 50
 
-// Room for a request that names every contest and candidate. A character may be escaped in 12
-// bytes.
-pub const max_json_bytes = 4 << 20
-
 pub type Votes = Int where 0 <= it <= max_ballots
 pub data Candidate { name: Name, votes: Votes }
 

@@ -14,16 +14,15 @@ import ./audits
 import ./blindness
 import ./boxes
 import ./ceremony
+import ./limits
 import ./people
-import ./progress
 import ./pulls
 import ./rounds
 import ./state { database }
-import ./writes
 
 fn add_routes(edit router: http.Router<Text>) {
   add_reads(edit router)
-  router.with(writes.limits, group => add_writes(edit group))
+  router.with(limits.every_write, group => add_writes(edit group))
 }
 
 // So every route is held to the claims of one of these.
@@ -64,18 +63,16 @@ fn main() {
   system.private_file_modes()  // so that this machine's other users can't read what it saves
   host = settings.host("HOST") else "127.0.0.1"
   port = settings.port("PORT") else 8080
-
-  // A write may also have to wait for a slot, or for memory, that the ones ahead of it hold.
   http_config = http.Config {
-    max_body: 65_536,
-    queue_timeout: 24h,
+    max_body: limits.max_body,
+    queue_timeout: limits.queue_timeout,
     staff_role: accounts.admin_role,
   }
 
   // Check the settings first, since opening the data may upgrade it, and that can't be undone.
   http_config.validate(host)
   with saved_state.Store =
-      database.open(saved_state.Options { max_change_bytes: progress.max_change_bytes }) {
+      database.open(saved_state.Options { max_change_bytes: limits.max_change_bytes }) {
     accounts.add_admin()
     cores.each(config.core_count(port), _ => {
       http.serve(

@@ -4,6 +4,7 @@ import json { Json }
 import server/http { Created, Reply, Request, Response, SignedIn }
 import server/verbs { Verbs }
 import ./access
+import ./limits
 import ./progress
 import ./state { BoardChange, Person, Phase, Role, State, database }
 
@@ -14,7 +15,7 @@ pub fn add_reads(edit router: http.Router<Text>) { router.read("GET /audits/:id/
 
 pub fn add_writes(edit router: http.Router<Text>) {
   router.write("POST /audits/:id/people", appoint)
-  router.with(progress.round_limits, group => {
+  router.with(limits.whole_round_write, group => {
     group.write("DELETE /audits/:id/people/:name", dismiss)
   })
 }

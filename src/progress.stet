@@ -1,5 +1,4 @@
 // How an audit moves from its seed, through its rounds, to its end.
-import server/http
 import server/store
 import ./drawing { Location, Sampler }
 import ./outcomes { Ending, Verdict }
@@ -7,11 +6,6 @@ import ./risk { Draws }
 import ./samples { Draw, Sizes }
 import ./state { Pull, Round, State }
 import ./weighing { weigh }
-
-// A round may pull half a million ballots, which is 10,000 for each contest. These are the limits
-// for a request that goes through them all, and for the change that saves them.
-pub const round_limits = http.Options { memory: 4 << 30 }
-pub const max_change_bytes = 512 << 20
 
 // Once the seed is known, ends each contest that's too close for any sample, and opens the first
 // round for the rest.

@@ -5,6 +5,7 @@ import server/http { Request, Response, SignedIn }
 import server/verbs { Verbs }
 import ./access
 import ./contests { Contest }
+import ./limits
 import ./named_marks { NamedReading }
 import ./paging { Page }
 import ./samples { Draw }
@@ -16,7 +17,7 @@ pub fn add_reads(edit router: http.Router<Text>) {
 }
 
 pub fn add_writes(edit router: http.Router<Text>) {
-  router.with(http.Options { max_body: contests.max_json_bytes }, group => {
+  router.with(limits.whole_ballot_write, group => {
     group.write("PUT /audits/:id/readings/:box/:position", enter_reading)
   })
 }

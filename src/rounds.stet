@@ -6,6 +6,7 @@ import server/verbs { Verbs }
 import ./access { Viewer }
 import ./contests { Contest }
 import ./discrepancies
+import ./limits
 import ./named_marks { NamedMarks, NamedReading }
 import ./outcomes { Outcome, RoundDecision }
 import ./paging { Page }
@@ -21,7 +22,7 @@ pub fn add_reads(edit router: http.Router<Text>) {
 }
 
 pub fn add_writes(edit router: http.Router<Text>) {
-  router.with(progress.round_limits, group => {
+  router.with(limits.whole_round_write, group => {
     group.write("POST /audits/:id/rounds/:round/close", close)
   })
 }
