@@ -4,8 +4,8 @@ import json { Json }
 import server/http { Created, Reply, Request, Response, SignedIn }
 import server/verbs { Verbs }
 import ./access
+import ./dealing
 import ./limits
-import ./progress
 import ./state { BoardChange, Person, Phase, Role, State, database }
 
 const max_people = 500
@@ -101,7 +101,7 @@ fn dismiss(caller: SignedIn<Text>, request: Request, id: Str, name: Str) -> Resp
     } else {
       entry = BoardChange { name: person.name, change: :dismissed, at: tx.now }
       add_board_change(edit state, viewer.audit_id, entry)
-      progress.hand_over(edit state, viewer.audit_id, person.name)
+      dealing.hand_over(edit state, viewer.audit_id, person.name)
     }
 
     http.empty(204)

@@ -1,11 +1,15 @@
 // How an audit moves from its seed, through its rounds, to its end.
 import server/store
+import ./dealing { Dealer }
 import ./drawing { Location, Sampler }
 import ./outcomes { Ending, Verdict }
 import ./risk { Draws }
 import ./samples { Draw, Sizes }
 import ./state { Pull, Round, State }
 import ./weighing { weigh }
+
+type Endings = store.Table<(Text, Int), Ending>
+type Pulls = store.Table<(Text, Text, Int), Pull>
 
 // Once the seed is known, ends each contest that's too close for any sample, and opens the first
 // round for the rest.
@@ -22,6 +26,16 @@ pub fn close_round(edit state: State, audit_id: Str, round: Int, now: Moment) {
 
   decide(edit state, audit_id, round, now)
 }
+
+// Ends the audit, and each contest that's still open.
+pub fn order_full_count(edit state: State, audit_id: Str) {
+  orders =
+    state.verdicts(audit_id).map(ended => if ended is none { some(Verdict.ordered) } else { none })
+  end_contests(edit state.endings, audit_id, state.rounds.count_under(audit_id), orders)
+  state.set_phase(audit_id, :full_count)
+}
+
+// ## From a close to the next round
 
 // Weighs all that was drawn up to `round`, and carries out the decision.
 fn decide(edit state: State, audit_id: Str, round: Int, now: Moment) {
@@ -54,16 +68,6 @@ fn decide(edit state: State, audit_id: Str, round: Int, now: Moment) {
   }
 }
 
-// Ends the audit, and each contest that's still open.
-pub fn order_full_count(edit state: State, audit_id: Str) {
-  orders =
-    state.verdicts(audit_id).map(ended => if ended is none { some(Verdict.ordered) } else { none })
-  end_contests(edit state.endings, audit_id, state.rounds.count_under(audit_id), orders)
-  state.set_phase(audit_id, :full_count)
-}
-
-type Endings = store.Table<(Text, Int), Ending>
-
 // Ends each contest that has a verdict in the list.
 fn end_contests(edit endings: Endings, audit_id: Str, round: Int, verdicts: [Verdict?]) {
   claim has_ended(old endings, endings, audit_id, round, verdicts)
@@ -75,23 +79,7 @@ fn end_contests(edit endings: Endings, audit_id: Str, round: Int, verdicts: [Ver
   }
 }
 
-// Those contests had no ending and now have theirs, and no other row has changed.
-spec fn has_ended(
-  before: Endings,
-  after: Endings,
-  audit_id: Str,
-  round: Int,
-  verdicts: [Verdict?],
-) -> Bool {
-  every key: (Text, Int) {
-    if key.0 == audit_id and verdicts.get(key.1) is some(some(verdict)) {
-      before.row(key) is none and after.row(key) == Ending { verdict, round }
-    } else {
-      after.row(key) == before.row(key)
-    }
-  }
-}
-
+// Adds the next round, with the draws that take each sample to its size in `sizes`.
 fn open_round(edit state: State, audit_id: Str, sizes: Sizes, now: Moment) {
   claim has_opened(old state, state, audit_id, sizes)
 
@@ -126,22 +114,6 @@ fn open_round(edit state: State, audit_id: Str, sizes: Sizes, now: Moment) {
     state.board_names(audit_id),
   )
 }
-
-// There's one more round, which is larger than the last, and the pulls have only gained its draws.
-spec fn has_opened(before: State, after: State, audit_id: Str, sizes: Sizes) -> Bool {
-  round = before.rounds.count_under(audit_id) + 1
-  drawn = before.sizes(audit_id)
-  after.rounds.differs_only_at(before.rounds, (audit_id, round))
-    and before.rounds.row((audit_id, round)) is none
-    and after.rounds.row((audit_id, round)) is some(opened)
-    and opened.sizes == sizes
-    and opened.closed_at is none
-    and after.rounds.count_in(:under(audit_id)) == round
-    and sizes.exceeds(drawn)
-    and only_gains_draws(before.pulls, after.pulls, audit_id, round, drawn, sizes)
-}
-
-type Pulls = store.Table<(Text, Text, Int), Pull>
 
 // Takes each sample that has a sampler from its size in `drawn` to its size in `sizes`.
 fn grow_samples(
@@ -207,6 +179,39 @@ fn add_draws(
       pulls.insert((audit_id, box, position), pull)
     }
   }
+}
+
+// ## What the claims mean
+
+// Those contests had no ending and now have theirs, and no other row has changed.
+spec fn has_ended(
+  before: Endings,
+  after: Endings,
+  audit_id: Str,
+  round: Int,
+  verdicts: [Verdict?],
+) -> Bool {
+  every key: (Text, Int) {
+    if key.0 == audit_id and verdicts.get(key.1) is some(some(verdict)) {
+      before.row(key) is none and after.row(key) == Ending { verdict, round }
+    } else {
+      after.row(key) == before.row(key)
+    }
+  }
+}
+
+// There's one more round, which is larger than the last, and the pulls have only gained its draws.
+spec fn has_opened(before: State, after: State, audit_id: Str, sizes: Sizes) -> Bool {
+  round = before.rounds.count_under(audit_id) + 1
+  drawn = before.sizes(audit_id)
+  after.rounds.differs_only_at(before.rounds, (audit_id, round))
+    and before.rounds.row((audit_id, round)) is none
+    and after.rounds.row((audit_id, round)) is some(opened)
+    and opened.sizes == sizes
+    and opened.closed_at is none
+    and after.rounds.count_in(:under(audit_id)) == round
+    and sizes.exceeds(drawn)
+    and only_gains_draws(before.pulls, after.pulls, audit_id, round, drawn, sizes)
 }
 
 // Each of a sample's draws 1 to `size` is listed once, on the ballot that it picks, and no other
@@ -295,30 +300,4 @@ spec fn only_gains_draws(
       (was, none) => was is none
     }
   }
-}
-
-// Gives a dismissed board's unread ballots to the boards that are left. Its readings stand, so that
-// dismissing a board isn't a way to get rid of what it found.
-pub fn hand_over(edit state: State, audit_id: Str, dismissed: Str) {
-  var dealer = Dealer(state.board_names(audit_id))
-  for key in state.pulls.keys_in(:under(audit_id)) {
-    _ = state.pulls.update(key, pull => {
-      if pull.board == dismissed and pull.reading is none { pull.board = dealer.deal(key.1) }
-    })
-  }
-}
-
-// Shares ballots among boards. A box goes to one board, so that two never need it at once.
-type Dealer { loads: List<Load>, owners: Map<Text, Int> = Map() }
-data Load { board: Text, ballots: Int = 0 }
-
-fn Dealer.new(boards: [Text]) -> Dealer { Dealer { loads: boards.map(board => Load { board }) } }
-
-// Returns the board that's to pull one more ballot from a box.
-fn Dealer.deal(edit self, box: Str) -> Text {
-  least_busy = @loads.find_min_by(load => load.ballots) else panic("a locked audit has a board")
-  owner = @owners.get(box) else least_busy
-  @owners[box] = owner
-  @loads[owner].ballots += 1
-  @loads[owner].board
 }
