@@ -1,6 +1,8 @@
 // Who may do what in an audit. A handler gets an audit's id only from a Viewer.
 import error
-import ./state { Audit, Phase, Pull, Role, State }
+import server/store
+import ./paging { Page }
+import ./state { Audit, Phase, Pull, Role, Round, State }
 
 pub type Action = see | manage | contribute | read_ballots
 
@@ -53,6 +55,23 @@ pub fn Viewer.audit_in(self, state: State, phase: Phase) -> Audit {
   audit = @audit(state)
   if audit.phase != phase { fail wrong_phase(audit.phase) }
   audit
+}
+
+// Fails with 404 unless the round has been opened.
+pub fn Viewer.round(self, state: State, round: Int) -> Round {
+  error.found(state.rounds.get((@audit_id, round)))
+}
+
+// A page of the audit's ballots from all its rounds, by box and position. `entry_for` is given each
+// one's box, position and row, and returns none to leave it out.
+pub inline fn Viewer.page_of_pulls<Entry: Owned>(
+  self,
+  state: State,
+  wanted: Page,
+  entry_for: fn(Text, Int, Pull) -> Entry?,
+) -> store.Page<Entry> {
+  rows = state.pulls.all().under(@audit_id)
+  rows.page(wanted.from, wanted.limit, ((_, box, position), pull) => entry_for(box, position, pull))
 }
 
 pub fn Viewer.check_open(self, state: State, round: Int) {

@@ -44,11 +44,10 @@ fn list(caller: SignedIn<Text>, request: Request, id: Str, round: Int, wanted: P
 
 pub fn list_for(state: State, member_id: Str, id: Str, round: Int, wanted: Page) -> PullList {
   viewer = access.admit(state, member_id, id, :see)
-  sizes = error.found(state.rounds.get((viewer.audit_id, round))).sizes
+  sizes = viewer.round(state, round).sizes
   on_ballot = viewer.audit(state).terms.contests
   open = open_in(state, viewer.audit_id, round, on_ballot)
-  rows = state.pulls.all().under(viewer.audit_id)
-  page = rows.page(wanted.from, wanted.limit, ((_, box, position), pull) => {
+  page = viewer.page_of_pulls(state, wanted, (box, position, pull) => {
     if pull.round != round or not viewer.may_list(pull) { return none }
     own_reading = if viewer.was_given(pull) { pull.reading } else { none }
 
@@ -91,11 +90,10 @@ fn list_repeats(
 
 pub fn repeats_for(state: State, member_id: Str, id: Str, round: Int, wanted: Page) -> RepeatList {
   viewer = access.admit(state, member_id, id, :see)
-  sizes = error.found(state.rounds.get((viewer.audit_id, round))).sizes
+  sizes = viewer.round(state, round).sizes
   earlier = state.sizes_in(viewer.audit_id, round - 1)
   open = open_in(state, viewer.audit_id, round, viewer.audit(state).terms.contests)
-  rows = state.pulls.all().under(viewer.audit_id)
-  page = rows.page(wanted.from, wanted.limit, ((_, box, position), pull) => {
+  page = viewer.page_of_pulls(state, wanted, (box, position, pull) => {
     if pull.round >= round { return none }
     draws = pull.draws.filter(draw => sizes.includes(draw) and not earlier.includes(draw))
     if draws.is_empty() { return none }

@@ -56,7 +56,7 @@ table name_of(decision: RoundDecision) -> Str {
 }
 
 pub fn describe(state: State, viewer: Viewer, round: Int) -> RoundView {
-  Round { sizes, opened_at, closed_at } = error.found(state.rounds.get((viewer.audit_id, round)))
+  Round { sizes, opened_at, closed_at } = viewer.round(state, round)
   var ballots = 0, unread = 0
   for row in state.pulls.all().under(viewer.audit_id) {
     pull = row.value()
@@ -156,13 +156,12 @@ fn list_comparisons(
 ) -> ComparisonList {
   database.read(request, state => {
     viewer = access.admit(state, caller.id, id, :see)
-    if error.found(state.rounds.get((viewer.audit_id, round))).closed_at is none {
+    if viewer.round(state, round).closed_at is none {
       fail error.conflict("round {round} hasn't closed", code: "round_not_closed")
     }
 
     on_ballot = viewer.audit(state).terms.contests
-    rows = state.pulls.all().under(viewer.audit_id)
-    page = rows.page(wanted.from, wanted.limit, ((_, box, position), pull) => {
+    page = viewer.page_of_pulls(state, wanted, (box, position, pull) => {
       if pull.round != round { return none }
       compare(state, viewer, box, position, pull, on_ballot, filter.only)
     })
