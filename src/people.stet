@@ -50,7 +50,15 @@ fn check_can_change(role: Role, phase: Phase) {
   if not is_allowed { fail access.wrong_phase(phase) }
 }
 
-fn add_board_change(edit state: State, audit_id: Str, take entry: BoardChange) {
+fn check_is_not_last_board(state: State, audit_id: Str) {
+  if state.people_in(audit_id, :board).size < 2 {
+    fail error.conflict("appoint another board before dismissing the last", code: "needs_board")
+  }
+}
+
+// Changes are only listed after the lock, when none but boards come or go.
+fn list_change(edit state: State, audit_id: Str, take entry: BoardChange) {
+  if not state.is_locked(audit_id) { return }
   count = state.board_changes.count_under(audit_id)
   if count >= max_board_changes {
     fail error.conflict(
@@ -65,8 +73,7 @@ fn add_board_change(edit state: State, audit_id: Str, take entry: BoardChange) {
 fn appoint(caller: SignedIn<Text>, request: Request, id: Str, new: Appointment) -> Response {
   database.write(request, caller, (state, tx) => {
     viewer = access.admit(state, tx.user_id, id, :manage)
-    phase = viewer.audit(state).phase
-    check_can_change(new.role, phase)
+    check_can_change(new.role, viewer.audit(state).phase)
     member = error.check_field("name", tx.members.by_name(new.name), "isn't anyone's name")
     if state.people.has((viewer.audit_id, member.id)) {
       fail error.conflict("they already have a role in this audit", code: "already_appointed")
@@ -76,11 +83,8 @@ fn appoint(caller: SignedIn<Text>, request: Request, id: Str, new: Appointment) 
       fail error.conflict("an audit has at most {max_people} people", code: "too_many_people")
     }
 
-    if phase != :setup {
-      entry = BoardChange { name: member.name, change: :appointed, at: tx.now }
-      add_board_change(edit state, viewer.audit_id, entry)
-    }
-
+    entry = BoardChange { name: member.name, change: :appointed, at: tx.now }
+    list_change(edit state, viewer.audit_id, entry)
     state.people.insert((viewer.audit_id, member.id), Person { name: member.name, role: new.role })
     Created(Appointment { name: member.name, role: new.role }).respond()
   })
@@ -91,17 +95,19 @@ fn dismiss(caller: SignedIn<Text>, request: Request, id: Str, name: Str) -> Resp
     viewer = access.admit(state, tx.user_id, id, :manage)
     member = error.found(tx.members.by_name(name))
     person = error.found(state.people.get((viewer.audit_id, member.id)))
-    audit = viewer.audit(state)
-    check_can_change(person.role, audit.phase)
+    check_can_change(person.role, viewer.audit(state).phase)
+    is_locked = state.is_locked(viewer.audit_id)
+    if is_locked { check_is_not_last_board(state, viewer.audit_id) }
+
+    entry = BoardChange { name: person.name, change: :dismissed, at: tx.now }
+    list_change(edit state, viewer.audit_id, entry)
     state.people.remove((viewer.audit_id, member.id))
-    if audit.phase == :setup {
-      state.contributions.remove((viewer.audit_id, member.id))
-    } else if state.people_in(viewer.audit_id, :board).is_empty() {
-      fail error.conflict("appoint another board before dismissing the last", code: "needs_board")
-    } else {
-      entry = BoardChange { name: person.name, change: :dismissed, at: tx.now }
-      add_board_change(edit state, viewer.audit_id, entry)
+
+    // After the lock a board may leave unread ballots, and before it an observer may leave a seal.
+    if is_locked {
       dealing.hand_over(edit state, viewer.audit_id, person.name)
+    } else {
+      state.contributions.remove((viewer.audit_id, member.id))
     }
 
     http.empty(204)

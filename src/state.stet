@@ -253,7 +253,7 @@ fn State.is_in(self, audit_id: Str, phase: Phase) -> Bool {
   @audits.read(audit_id, audit => audit.phase) == phase
 }
 
-fn State.is_locked(self, audit_id: Str) -> Bool {
+pub fn State.is_locked(self, audit_id: Str) -> Bool {
   @audits.has(audit_id) and not @is_in(audit_id, :setup)
 }
 
