@@ -1,6 +1,8 @@
 // The stored data. Its parts in state/ have the rows, the ways to look them up, and the rules that
 // every change has to follow.
 part state/rows, state/old_rows, state/queries, state/rules
+part state/rules/lock, state/rules/results, state/rules/readings, state/rules/draws
+part state/rules/people
 
 import json { Json }
 import server/saved_state { Tx }
