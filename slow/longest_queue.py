@@ -6,8 +6,8 @@ import http.client
 import os
 from concurrent.futures import ThreadPoolExecutor
 
-from largest_round import PIECES, LargeAudit, names
-from service import Client, Team, running
+from helpers.large_audit import PIECES, LargeAudit, names
+from helpers.service import Client, Team, running
 
 # With STET_MEMORY=8G, the server takes in only ten of these at once, and the rest wait for room.
 PADDED_LIST = b'{"boxes":[{"name":"a","ballots":1}]}'.ljust(200 << 20)

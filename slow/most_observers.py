@@ -1,7 +1,7 @@
 #!/usr/bin/env python3
 """Has the built server refuse a lock that has to name the most observers that an audit can have,
 with the longest names."""
-from service import Client, Team, running, sha256
+from helpers.service import Client, Team, running, sha256
 
 CONTEST = {"name": "Mayor", "candidates": [{"name": "Ada", "votes": 6}, {"name": "Ben", "votes": 0}]}
 

@@ -5,8 +5,8 @@ import contextlib
 import time
 from concurrent.futures import ThreadPoolExecutor
 
-from largest_round import BALLOTS, PIECES, LargeAudit, names
-from service import Team, running
+from helpers.large_audit import BALLOTS, PIECES, LargeAudit, names
+from helpers.service import Team, running
 
 
 @contextlib.contextmanager

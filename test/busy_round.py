@@ -5,8 +5,8 @@ is sent twice."""
 import urllib.parse
 from concurrent.futures import ThreadPoolExecutor
 
-from largest_round import BALLOTS, PIECES, LargeAudit, names, offices
-from service import PASSWORD, Client, Team, running
+from helpers.large_audit import BALLOTS, PIECES, LargeAudit, names, offices
+from helpers.service import PASSWORD, Client, Team, running
 
 READINGS = 20_000
 

@@ -9,7 +9,7 @@ import string
 import sys
 import time
 
-from service import Client, Team, running
+from helpers.service import Client, Team, running
 
 longest = {}
 plain_call = Client.call

@@ -4,7 +4,7 @@ back."""
 import json
 import random
 
-from service import Team, running
+from helpers.service import Team, running
 
 
 def check(team, contests, records):

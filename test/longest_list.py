@@ -3,7 +3,7 @@
 nearly all of 10,000 boxes, whose names take 400 bytes."""
 import random
 
-from service import Team, running, widest_name
+from helpers.service import Team, running, widest_name
 
 names = [widest_name(number) for number in range(10_000)]
 candidates = [{"name": "Ada", "votes": 0}, {"name": "Ben", "votes": 0}]

@@ -1,7 +1,7 @@
 #!/usr/bin/env python3
 """Has the built server list repeats that each have draws in 50 contests with the widest names, and
 the most board changes that an audit can have, with the longest name."""
-from service import Client, Team, running, widest_name
+from helpers.service import Client, Team, running, widest_name
 
 offices = [widest_name(number) for number in range(50)]
 for_ada = {office: ["Ada"] for office in offices}

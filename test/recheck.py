@@ -5,7 +5,7 @@ import random
 from collections import Counter
 from fractions import Fraction
 
-from service import Team, running, sha256
+from helpers.service import Team, running, sha256
 
 GAMMA = Fraction("1.03905")
 RISK_LIMIT = Fraction(5, 100)

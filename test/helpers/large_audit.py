@@ -2,7 +2,7 @@
 million ballots in boxes whose names take 400 bytes."""
 import urllib.parse
 
-from service import widest_name
+from helpers.service import widest_name
 
 PIECES = ["apple", "pear"]
 BALLOTS = 459_397  # in round 1, with those pieces

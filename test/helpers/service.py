@@ -5,6 +5,8 @@ import http.client
 import itertools
 import json
 import os
+import pathlib
+import shutil
 import subprocess
 import urllib.parse
 
@@ -18,6 +20,12 @@ def sha256(text):
 def widest_name(number):
     """It has 100 characters of four bytes each."""
     return chr(0x20000) * 99 + chr(0x20000 + number)
+
+
+def use_saved_data(folder):
+    """Has the server start on a copy of a folder in test/, which an earlier build saved."""
+    os.environ["DATA"] = "data"
+    shutil.copytree(pathlib.Path(__file__).parent.parent / folder, "data")
 
 
 @contextlib.contextmanager
@@ -68,6 +76,15 @@ class Client:
             if not page.get("next"):
                 return items
             query["from"] = page["next"]
+
+    def audit_paths(self):
+        """The path of each of their audits, by its name."""
+        audits = self.all_pages("/audits", "audits")
+        return {audit["name"]: f"/audits/{audit['id']}" for audit in audits}
+
+
+def log_in(*names):
+    return [Client(name, "/login") for name in names]
 
 
 class Team:

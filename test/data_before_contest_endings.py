@@ -2,14 +2,9 @@
 """Starts the built server on old_rounds/, which was saved before each contest had its own end. Its
 audits have the boxes east (140) and town (60), with Governor on every ballot and Mayor on town's.
 East 25 was missing in the first round of "Round 2" and of "Ordered"."""
-import os
-import pathlib
-import shutil
+from helpers.service import log_in, running, use_saved_data
 
-from service import Client, running
-
-os.environ["DATA"] = "data"
-shutil.copytree(pathlib.Path(__file__).with_name("old_rounds"), "data")
+use_saved_data("old_rounds")
 
 
 def winner(contest, name, margin, risk_percent, passes):
@@ -53,8 +48,8 @@ def check_closed_rounds():
 
 
 with running():
-    ann, olga, omar, board = (Client(name, "/login") for name in ["ann", "olga", "omar", "board1"])
-    paths = {audit["name"]: f"/audits/{audit['id']}" for audit in ann.all_pages("/audits", "audits")}
+    ann, olga, omar, board = log_in("ann", "olga", "omar", "board1")
+    paths = ann.audit_paths()
     check_closed_rounds()
 
     path = paths["Round 2"]

@@ -1,18 +1,13 @@
 #!/usr/bin/env python3
 """Starts the built server on old_data/, which was saved before known pieces were refused. In its
 audit "Rehearsal", olga revealed apple and omar pear. "Second" was then locked with the same seals."""
-import os
-import pathlib
-import shutil
+from helpers.service import log_in, running, sha256, use_saved_data
 
-from service import Client, running, sha256
-
-os.environ["DATA"] = "data"
-shutil.copytree(pathlib.Path(__file__).with_name("old_data"), "data")
+use_saved_data("old_data")
 
 with running():
-    ann, olga, omar = (Client(name, "/login") for name in ["ann", "olga", "omar"])
-    paths = {audit["name"]: f"/audits/{audit['id']}" for audit in ann.all_pages("/audits", "audits")}
+    ann, olga, omar = log_in("ann", "olga", "omar")
+    paths = ann.audit_paths()
 
     shown = ann.call("GET", paths["Rehearsal"])["contests"]
     contests = [{"name": each["name"], "candidates": each["candidates"]} for each in shown]

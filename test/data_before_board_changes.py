@@ -3,14 +3,9 @@
 strays or repeats. Its audits are root's, with the boxes east (140) and town (60), and Mayor local to
 town. "Late strays" was confirmed with four strays in round 2. In "Repeats", town 11 was missing,
 and round 3 is open."""
-import os
-import pathlib
-import shutil
+from helpers.service import Client, log_in, running, use_saved_data
 
-from service import Client, running
-
-os.environ["DATA"] = "data"
-shutil.copytree(pathlib.Path(__file__).with_name("old_strays"), "data")
+use_saved_data("old_strays")
 
 # For each round, a ballot's position in town, the round that pulled it, and its draws for Mayor.
 REPEATS = {
@@ -27,8 +22,8 @@ def board_changes(path):
 
 
 with running():
-    root, olga, board = (Client(name, "/login") for name in ["root", "olga", "board1"])
-    paths = {audit["name"]: f"/audits/{audit['id']}" for audit in root.all_pages("/audits", "audits")}
+    root, olga, board = log_in("root", "olga", "board1")
+    paths = root.audit_paths()
     late, repeated = paths["Late strays"], paths["Repeats"]
 
     contests = olga.call("GET", late)["contests"]
