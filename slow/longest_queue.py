@@ -1,9 +1,6 @@
 #!/usr/bin/env python3
 """Sends the built server a minute's worth of dismissals in the largest round, and other writes with
 them. Each has to wait its turn, and get its usual answer."""
-import contextlib
-import http.client
-import os
 from concurrent.futures import ThreadPoolExecutor
 
 from helpers.large_audit import PIECES, LargeAudit, names
@@ -11,14 +8,6 @@ from helpers.service import Client, Team, running
 
 # With STET_MEMORY=8G, the server takes in only ten of these at once, and the rest wait for room.
 PADDED_LIST = b'{"boxes":[{"name":"a","ballots":1}]}'.ljust(200 << 20)
-
-
-def status_of(client, method, path, body=None):
-    connection = http.client.HTTPConnection("127.0.0.1", int(os.environ["PORT"]), timeout=600)
-    with contextlib.closing(connection):
-        connection.request(method, path, body, client.headers)
-        return connection.getresponse().status
-
 
 with running(), ThreadPoolExecutor(8) as pool, ThreadPoolExecutor(40) as crowd:
     team = Team()
@@ -35,5 +24,6 @@ with running(), ThreadPoolExecutor(8) as pool, ThreadPoolExecutor(40) as crowd:
     writes += [(team.official, "PUT", f"{LargeAudit(team).path}/boxes", PADDED_LIST)] * 12
 
     team.make_seed(audit.path, PIECES)
-    statuses = list(crowd.map(lambda write: status_of(*write), writes))
-    assert statuses == [204] * len(writes), statuses
+    sent = [crowd.submit(client.call, *request, status=204, timeout=600) for client, *request in writes]
+    for write in sent:
+        write.result()

@@ -1,20 +1,10 @@
 #!/usr/bin/env python3
 """Takes the built server through the largest round that there can be, and prints how long each step
 took. No request is sent twice."""
-import contextlib
-import time
 from concurrent.futures import ThreadPoolExecutor
 
 from helpers.large_audit import BALLOTS, PIECES, LargeAudit, names
-from helpers.service import Team, running
-
-
-@contextlib.contextmanager
-def timed(step):
-    start = time.monotonic()
-    yield
-    print(f"{time.monotonic() - start:6.2f} s", step, flush=True)
-
+from helpers.service import Team, running, timed
 
 with running(), ThreadPoolExecutor(8) as pool:
     team = Team()

@@ -2,23 +2,12 @@
 """Enters the first readings of the largest round on the built server, eight at a time, while other
 people write too. The store is then rewriting its file, and has the writes do that work. No request
 is sent twice."""
-import urllib.parse
 from concurrent.futures import ThreadPoolExecutor
 
 from helpers.large_audit import BALLOTS, PIECES, LargeAudit, names, offices
 from helpers.service import PASSWORD, Client, Team, running
 
 READINGS = 20_000
-
-
-def first_pulls(audit, count):
-    pulls, cursor = [], ""
-    while len(pulls) < count:
-        query = urllib.parse.urlencode({"limit": 1000, "from": cursor})
-        page = audit.board.call("GET", f"{audit.path}/rounds/1/pulls?{query}")
-        pulls += page["pulls"]
-        cursor = page["next"]
-    return pulls[:count]
 
 
 def join_as_board(audit):
@@ -65,7 +54,8 @@ with running(), ThreadPoolExecutor(8) as pool, ThreadPoolExecutor(3) as others:
     audit.load_list()
     list(pool.map(audit.load_box, names))
     team.make_seed(audit.path, PIECES)
-    *pulls, unread = first_pulls(audit, READINGS + 1)
+    listed = f"{audit.path}/rounds/1/pulls"
+    *pulls, unread = audit.board.all_pages(listed, "pulls", stop_after=READINGS + 1)
 
     meanwhile = [
         others.submit(join_as_board, audit),

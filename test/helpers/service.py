@@ -8,9 +8,12 @@ import os
 import pathlib
 import shutil
 import subprocess
+import time
 import urllib.parse
 
 PASSWORD = "a long password"
+
+request_times = []  # in seconds, for `timed`
 
 
 def sha256(text):
@@ -46,6 +49,15 @@ def running(admin="root"):
         server.wait()
 
 
+@contextlib.contextmanager
+def timed(step):
+    """Prints how long a step took, and the longest that one of its requests did."""
+    start, earlier = time.monotonic(), len(request_times)
+    yield
+    total, longest = time.monotonic() - start, max(request_times[earlier:])
+    print(f"{total:6.2f} s, at most {longest:5.2f} s a request:", step, flush=True)
+
+
 class Client:
     def __init__(self, name, route="/join"):
         self.name = name
@@ -53,28 +65,30 @@ class Client:
         token = self.call("POST", route, {"name": name, "password": PASSWORD})["token"]
         self.headers["Authorization"] = f"Bearer {token}"
 
-    def call(self, method, path, body=None, status=None, escapes=True):
-        """Returns the reply's JSON. It has to have `status`, or else be a success. With `escapes`,
-        the body is sent in ASCII."""
-        connection = http.client.HTTPConnection("127.0.0.1", int(os.environ["PORT"]), timeout=120)
+    def call(self, method, path, body=None, status=None, escapes=True, timeout=120):
+        """Returns the reply's JSON. It has to have `status`, or else be a success. A body of bytes
+        is sent as it is, and any other as JSON, which with `escapes` is in ASCII."""
+        if body is not None and not isinstance(body, bytes):
+            body = json.dumps(body, separators=(",", ":"), ensure_ascii=escapes).encode()
+        start = time.monotonic()
+        connection = http.client.HTTPConnection("127.0.0.1", int(os.environ["PORT"]), timeout=timeout)
         with contextlib.closing(connection):
-            sent = None
-            if body is not None:
-                sent = json.dumps(body, separators=(",", ":"), ensure_ascii=escapes).encode()
-            connection.request(method, path, sent, self.headers)
+            connection.request(method, path, body, self.headers)
             reply = connection.getresponse()
             text = reply.read()
+        request_times.append(time.monotonic() - start)
         is_expected = reply.status == status if status else reply.status < 300
         assert is_expected, f"{method} {path}: {reply.status} {text[:300]}"
         return json.loads(text) if text else None
 
-    def all_pages(self, path, field, limit=1000, **filters):
+    def all_pages(self, path, field, limit=1000, stop_after=None, **filters):
+        """Returns a list's entries, or just the first `stop_after` of them."""
         items, query = [], {"limit": limit, **filters}
         while True:
             page = self.call("GET", f"{path}?{urllib.parse.urlencode(query)}")
             items += page[field]
-            if not page.get("next"):
-                return items
+            if not page.get("next") or (stop_after and len(items) >= stop_after):
+                return items[:stop_after]
             query["from"] = page["next"]
 
     def audit_paths(self):
