@@ -63,9 +63,9 @@ call $ann POST $audit/rounds/1/close | jq .decision
 
 What's **proved** holds for every input. What's **checked** is tried each time it happens, and the request fails if it doesn't hold. What's **tested** was only tried on examples.
 
-In short, the proofs cover what boards can see, which ballots are drawn, what the lock fixes, how errors are counted, and how a contest ends. The risk's formula, passwords, keeping strangers from reading an audit, and surviving crashes are only tested.
+In short, there are proofs about what boards can see, which ballots are drawn, what the lock fixes, how errors are counted, and how a contest ends. The risk's formula, passwords, keeping strangers from reading an audit, and surviving crashes are only tested.
 
-The numbers below are those of the rules in [NOTES.md](NOTES.md). A proof that says "no route" covers any that's added later, and is checked on every write too.
+The list below says just how far each proof goes. Its numbers are those of the rules in [NOTES.md](NOTES.md). A proof that says "no route" covers any that's added later, and is checked on every write too.
 
 1. **Boards are blind.**
    - Proved: until a round that drew a ballot has closed, its record and its box's totals make no difference to what anyone but the official gets from today's `GET` routes, or from entering a reading. That includes refusals and look-alikes.
@@ -102,7 +102,7 @@ The numbers below are those of the rules in [NOTES.md](NOTES.md). A proof that s
    - Tested: a change needs the old password and ends every old token, even with a login or a second change at the same time, a crash or a restart. Replacing the admin changes no password and ends no session.
 9. **No discrepancy is left out.**
    - Proved: `only=discrepancies` drops a ballot just when it was found, and its marks are its record's in every contest. `differs` names just the contests whose marks differ. A search for look-alikes finds just the matching positions within two, among the records that the caller is allowed.
-   - The compiler makes sure that their route saves nothing, and that only the code of the rounds' routes can make those two lists.
+   - The compiler makes sure that the route saves nothing, and that only the code of the rounds' routes can work out `differs` or `look_alikes`.
    - Tested: the route passes on the audit's contests and the caller's `only`, its pages hold every ballot of the round, and `look_alikes` is `[]` whenever `differs` is. Audits with look-alikes get the stated errors, risks, decisions and pulls.
 10. **Board changes stay on view.**
     - Proved: after the lock, no route appoints or dismisses a board without adding an entry that has its name, the change and the time. Only a locked audit's official adds one, after the others, and no route changes or removes one.
